@@ -1,0 +1,120 @@
+import vectors
+import ./errand { Errand }
+
+const trip = Errand.despina
+
+// Two bytes choose a launch from anywhere in the first season.
+fn launch_at(date: u8, speed: u8) -> Launch {
+  Launch {
+    time: trip.opens * seconds_per_day + i32(date) * 40_501,
+    speed: launch.slowest + i32(speed) * 10_980,
+  }
+}
+
+// The card as it's thrown, and then at the end of each day of its flight.
+fn flight(choice: Launch) -> List<Card> {
+  var card = Card.thrown(choice, Sky.on(choice.day()))
+  var days: List<Card> = [card]
+  for day in choice.day()..=trip.last_day() {
+    card.fly(day, Sky.on(day), trip.birthday)
+    days.push(card)
+    if card.envelope.fate != :flying { break }
+  }
+
+  days
+}
+
+// Newton's law, written out again in F64s and with the planets on their true circles.
+fn newton(at: vectors.Vec2<F64>, time: F64) -> vectors.Vec2<F64> {
+  var total = at * (-1.0 / at.length().powi(3))
+  for planet in Planet.all {
+    toward = planet.position(time).to_f64() - at
+    total += toward * (F64(planet.mass) / toward.length().powi(3))
+  }
+
+  total * 0.00029592
+}
+
+test "a card leaves from Earth, with the launcher's speed added to Earth's" (date: u8, speed: u8) {
+  choice = launch_at(date, speed)
+  (card, time) = (Card.thrown(choice, Sky.on(choice.day())), F64(choice.time) / 86_400.0)
+  forward = Planet.earth.velocity(time).normalize_or_zero()
+  km_per_second = (card.velocity - Planet.earth.velocity(time)) * 1731.457
+  expect (card.at - Planet.earth.position(time) - forward * 0.05).length() < 0.0001
+  expect (km_per_second - forward * (F32(choice.speed) / 1e6)).length() < 0.001
+}
+
+test "nothing but gravity changes a card's course" (date: u8, speed: u8) {
+  days = flight(launch_at(date, speed))
+  for k in 2..days.size {
+    (before, after) = (days[k - 1], days[k])
+    pull = newton((before.at + before.velocity / 2).to_f64(), F64(after.day) + 0.5)
+    change = (after.velocity - before.velocity).to_f64()
+    expect (change - pull).length() < pull.length() * 0.002 + 0.00000001
+    expect (after.at - before.at - (before.velocity + after.velocity) / 2).length() < 0.000002
+  }
+}
+
+// Looks at every planet eight times a day, with each one's reach scaled by `margin`.
+fn planets_passed(days: [Card], margin: F32) -> List<Planet> {
+  var passed: List<Planet> = [:earth], beside: Planet? = Planet.earth
+  for k in 2..days.size {
+    for eighth in 1..=8 {
+      at = days[k - 1].at.mix(days[k].at, F32(eighth) / 8)
+      time = F64(days[k].day) + F64(eighth) / 8.0
+      near = Planet.all.first_where(it => (it.position(time) - at).length() < it.reach * margin)
+      if near is some(planet) and near != beside { passed.push(planet) }
+      beside = near
+    }
+  }
+
+  passed
+}
+
+test "the postmarks are the planets that a plain search of the path finds" {
+  var routes = Set<List<Planet>>()
+  for k in 0..256 {
+    days = flight(launch_at(u8(k), u8.wrap(k * 97)))
+    postmarks = days[days.size - 1].envelope.postmarks().map(mark => mark.planet)
+
+    // A card that grazes the very edge of a planet's reach may go either way.
+    expect postmarks == planets_passed(days, 1.001) or postmarks == planets_passed(days, 0.999)
+    routes.add(postmarks)
+  }
+
+  expect routes.has([:earth]) and routes.has([:earth, :jupiter]) and routes.size > 5
+}
+
+test "the launcher alone can't lift a card even to Uranus" (date: u8) {
+  days = flight(Launch { ..launch_at(date, 0), speed: launch.fastest })
+  energy = days[0].velocity.length_squared() / 2 - planets.sun_pull / days[0].at.length()
+  farthest = -planets.sun_pull / energy - 1
+  expect 3 < farthest < Planet.uranus.orbit
+}
+
+test "Jupiter flings some cards past Neptune's orbit, and swallows others" {
+  ends = List.filled_by(60, k => flight(launch_at(u8(100 + k), 70)).last() else panic("no flight"))
+  expect ends.any(card => card.at.length() > 6.4 and card.envelope.fate == :lost)
+  expect ends.any(card => card.envelope.fate == :crashed and card.envelope.beside == Planet.jupiter)
+  expect ends.all(card => card.envelope.fate != :flying)
+}
+
+test "two cards thrown a second apart, on either side of midnight, stay together" {
+  midnight = (trip.opens + 5) * seconds_per_day
+  earlier = flight(Launch { time: midnight - 1, speed: 6_000_000 })
+  later = flight(Launch { time: midnight, speed: 6_000_000 })
+  expect (earlier[301].at - later[300].at).length() < 0.0001
+}
+
+test "a card that crosses a planet or the Sun between two midnights strikes it" {
+  (sky, stride) = (Sky.on(0), shading.vec2(0.05, 0))
+  through_mars = Leg {
+    from: sky.position(:mars, 0) - stride,
+    to: sky.position(:mars, 1) + stride,
+    start: 0,
+  }
+
+  expect through_mars.encounter(sky) == :struck(:mars)
+  expect Leg { from: stride * -5, to: stride * 5, start: 0 }.encounter(sky) == :struck_sun
+  expect Leg { from: stride * 180, to: stride * 181, start: 0 }.encounter(sky) == :left_system
+}

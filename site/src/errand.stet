@@ -1,0 +1,25 @@
+// The birthdays that need a card. Each was chosen for a season when the planets can help.
+import ./envelope { Day }
+import ./planets { Sky }
+
+// Cards can be thrown for this many days, from the day that an errand opens.
+pub const season_days = 120
+
+pub table Errand | friend: Str | opens: Day | birthday: Day {
+  despina        | "Despina"   | 67         | 987
+  galatea        | "Galatea"   | 2065       | 3005
+  proteus        | "Proteus"   | 3564       | 4644
+  larissa        | "Larissa"   | 5562       | 6362
+  thalassa       | "Thalassa"  | 9059       | 10519
+}
+
+// No card is still flying once this day is over.
+pub fn Errand.last_day(self) -> Day { @birthday + envelope.days_of_grace }
+
+// After the last errand comes the first.
+pub fn Errand.next(self) -> Errand { Errand.all[(Int(self) + 1) % Errand.all.size] }
+
+// The sky on each day from the errand's first to its last.
+pub fn Errand.skies(self) -> List<Sky> {
+  List.filled_by(@last_day() - @opens + 1, k => Sky.on(@opens + k))
+}
