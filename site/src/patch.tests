@@ -1,0 +1,61 @@
+fn loop_through(points: [(u16, u16)]) -> Patch {
+  Patch { corners: points.map(((time, speed)) => Launch { time: i32(time), speed: i32(speed) }) }
+}
+
+fn launches_in(patch: Patch, count: BatchSize) -> List<Launch> {
+  (patch.spread(count) else panic("the patch is empty")).launches
+}
+
+test "a rectangle gets 400 dates, with 250 speeds on each" {
+  patch = Patch.rectangle(Launch { time: 0, speed: 1000 }, Launch { time: 4000, speed: 6000 })
+  spread = patch.spread(100_000) else panic("the patch is empty")
+  expect (spread.tile_width, spread.tile_height) == (10.0, 20.0)
+  for k, launch in spread.launches {
+    expect launch.time == k / 250 * 10 + 5 and launch.speed == k % 250 * 20 + 1010
+  }
+}
+
+test "a horseshoe is filled evenly, and its gap is left empty" {
+  horseshoe = loop_through([
+    (0, 0), (3000, 0), (3000, 1000), (1000, 1000), (1000, 2000), (3000, 2000), (3000, 3000),
+    (0, 3000),
+  ])
+  launches = launches_in(horseshoe, 7000)
+  for square in 0..9 {
+    inside = launches.count(it => it.time / 1000 == square % 3 and it.speed / 1000 == square / 3)
+    expect if square is 4 | 5 { inside == 0 } else { 970 < inside < 1030 }
+  }
+}
+
+// How far a launch is to the left of the line from one corner to the next.
+fn left_of(from: Launch, to: Launch, launch: Launch) -> F64 {
+  (across, up) = (F64(to.time - from.time), F64(to.speed - from.speed))
+  area = across * F64(launch.speed - from.speed) - up * F64(launch.time - from.time)
+  area / max((across * across + up * up).sqrt(), 1.0)
+}
+
+test "every launch is inside a triangle, to the nearest whole speed" (points: [(u16, u16); 3]) {
+  patch = loop_through(points)
+  corners = patch.corners
+  spread = patch.spread(200) else {
+    expect [0, 1, 2].any(
+      k => left_of(corners[k], corners[(k + 1) % 3], corners[(k + 2) % 3]).abs() < 3.0
+    )
+    return
+  }
+
+  for launch in spread.launches {
+    sides = [0, 1, 2].map(k => left_of(corners[k], corners[(k + 1) % 3], launch))
+    expect sides.all(side => side >= -1.0) or sides.all(side => side <= 1.0)
+  }
+}
+
+test "any scribble gives a whole batch or none" (corners: List<Launch>) {
+  if Patch { corners }.spread(50) is some(spread) { expect spread.launches.size == 50 }
+}
+
+test "a dot or a line encloses nothing" {
+  expect loop_through([]).spread(10) is none
+  expect loop_through([(5, 5)]).spread(10) is none
+  expect loop_through([(0, 0), (900, 900)]).spread(10) is none
+}
