@@ -12,6 +12,10 @@ const au_per_day_per_speed = F32(F64(seconds_per_day) / planets.kilometers_per_a
 // How near a card has come to Neptune's surface, and on which day.
 pub data Approach { distance: F32, day: Day }
 
+// One number for missing in both place and time. A day counts for about as far as a card flies in
+// one, so this is zero only for a delivery.
+pub fn Approach.miss(self, birthday: Day) -> F32 { @distance + F32(@day - birthday).abs() * 0.004 }
+
 // Only `fly` can change a card. `at` and `velocity` are as they were at the end of `day`.
 pub type Card {
   pub readonly launch: Launch,

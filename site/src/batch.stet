@@ -1,0 +1,74 @@
+// A batch of cards, which is flown and counted on the GPU.
+import gpu
+import ./card { Card }
+import ./envelope { Day }
+import ./errand { Errand }
+import ./launch { Launch }
+import ./planets { Sky }
+import ./tally { Tally }
+
+// Each of the GPU's threads counts this many cards, and the page adds up their answers.
+const bundle_size = 400
+
+// `today` is the first day that the cards haven't flown yet.
+pub type Batch {
+  pub readonly cards: gpu.Buffer<Card>,
+  pub readonly today: Day,
+  errand: Errand,
+  skies: gpu.Buffer<Sky>,
+}
+
+pub fn Batch.new(errand: Errand, launches: [Launch]) -> Batch {
+  (skies, choices, opens) = (gpu.Buffer.of(errand.skies()), gpu.Buffer.of(launches), errand.opens)
+  cards = gpu.Buffer.filled_by(launches.size, k => {
+    launch = choices.items()[k]
+    Card.thrown(launch, skies.items()[launch.day() - opens])
+  })
+
+  Batch { cards, today: opens, errand, skies }
+}
+
+// Flies every card to the end of this day, unless it has got there already.
+pub fn Batch.fly_through(edit self, last_day: Day) {
+  (first, last) = (@today, min(last_day, @errand.last_day()))
+  if first > last { return }
+
+  (opens, birthday) = (@errand.opens, @errand.birthday)
+  @cards.each((_, edit card) => {
+    for day in first..=last { card.fly(day, @skies.items()[day - opens], birthday) }
+  })
+
+  @today = last + 1
+}
+
+// What has become of some cards. `best` has come nearest to being delivered, and missed by `miss`.
+pub data Survey { tally: Tally, best: Card, miss: F32 }
+
+fn Survey.of(cards: [Card], birthday: Day) -> Survey {
+  var best = 0, miss = cards[0].nearest.miss(birthday)
+  for k, card in cards {
+    if card.nearest.miss(birthday) < miss { (best, miss) = (k, card.nearest.miss(birthday)) }
+  }
+
+  Survey { tally: Tally.of(cards, card => card.envelope.fate), best: cards[best], miss }
+}
+
+fn Survey.plus(self, other: Survey) -> Survey {
+  better = if other.miss < @miss { other } else { self }
+  Survey { ..better, tally: @tally.plus(other.tally) }
+}
+
+// Starts counting the cards as they are now. The batch can fly on while `gather` waits.
+pub fn Batch.start_survey(self) -> gpu.Buffer<Survey> {
+  (size, birthday) = (@cards.size, @errand.birthday)
+  gpu.Buffer.filled_by(size.ceil_div(bundle_size), k => {
+    Survey.of(@cards.items()[k * bundle_size..min((k + 1) * bundle_size, size)], birthday)
+  })
+}
+
+pub fn gather(bundles: gpu.Buffer<Survey>) -> Survey {
+  surveys = bundles.read()
+  var whole = surveys[0]
+  for survey in surveys[1..] { whole = whole.plus(survey) }
+  whole
+}
