@@ -1,0 +1,47 @@
+// The page's state, and the loop that moves and draws it.
+import browser
+import gpu
+import graphics
+import shading { Vec2, vec2 }
+import ./scene
+import ./world { World }
+
+pub var state = World.new(:despina)
+pub var has_gpu: Bool? = none
+var sky_canvas: HTMLCanvasElement? = none
+
+pub fn show_sky_on(canvas: HTMLCanvasElement) { @sky_canvas = canvas }
+
+// A browser may take its GPU away, as after a long sleep, and then have none for a while.
+task find_gpu {
+  loop {
+    @has_gpu = await gpu.start()
+    if @has_gpu == true {
+      await gpu.lost()
+      @has_gpu = none
+    }
+
+    await sleep(2s)
+  }
+}
+
+task play {
+  run while @has_gpu == true and @sky_canvas is some(sky)
+
+  var last_frame = await Window.next_frame()
+  loop {
+    now = await Window.next_frame()
+    @state.resize(fit_to_page(sky))
+
+    // A hidden tab gets no frames, so the gap is limited.
+    @state.step(F32(min(now - last_frame, 250.0) / 1000.0))
+    last_frame = now
+    scene.draw(sky, @state)
+  }
+}
+
+// Gives a canvas as many pixels as it covers, and returns its size on the page.
+fn fit_to_page(canvas: HTMLCanvasElement) -> Vec2 {
+  graphics.resize_to_display(canvas)
+  vec2(F32(max(canvas.client_width, 1)), F32(max(canvas.client_height, 1)))
+}
