@@ -2,13 +2,23 @@
 import browser
 import gpu
 import graphics
+import router
 import shading { Vec2, vec2 }
+import ./batch { Batch }
+import ./patch { BatchSize }
 import ./scene
+import ./throw { full_batch }
 import ./world { World }
 
-pub var state = World.new(:despina)
+pub var state = World.new(:despina, chosen_batch_size() else full_batch)
 pub var has_gpu: Bool? = none
 var sky_canvas: HTMLCanvasElement? = none
+
+// An address such as /?cards=10000 asks for smaller batches, which suit a slow GPU.
+fn chosen_batch_size() -> BatchSize? {
+  size = try (try router.query("cards")).to_int()
+  size.clamp(1000, full_batch)
+}
 
 pub fn show_sky_on(canvas: HTMLCanvasElement) { @sky_canvas = canvas }
 
@@ -28,6 +38,7 @@ task find_gpu {
 task play {
   run while @has_gpu == true and @sky_canvas is some(sky)
 
+  var batch = Batch.new(@state.throw.errand, @state.throw.spread.launches)
   var last_frame = await Window.next_frame()
   loop {
     now = await Window.next_frame()
@@ -36,7 +47,8 @@ task play {
     // A hidden tab gets no frames, so the gap is limited.
     @state.step(F32(min(now - last_frame, 250.0) / 1000.0))
     last_frame = now
-    scene.draw(sky, @state)
+    batch.fly_through(@state.today())
+    scene.draw(sky, @state, batch)
   }
 }
 

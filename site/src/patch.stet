@@ -1,13 +1,11 @@
 // A patch of launches that has been circled, and how a batch is spread across it.
+import ./bounds { Bounds }
 import ./launch { Launch, Second, Speed }
 
 pub type BatchSize = Int where 1 <= it <= 1_000_000
 
 // The loop goes through the corners in order, and back to the first. It may cross itself.
 pub data Patch { corners: List<Launch> }
-
-// The launches from `low` to `high`, in both time and speed.
-pub data Bounds { low: Launch, high: Launch }
 
 // Each launch stands for a tile of the patch, which is this many seconds wide and this many
 // millimeters a second high.

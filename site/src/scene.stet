@@ -4,21 +4,39 @@ import gpu
 import graphics { Frame }
 import shading { black, transparent }
 import ./backdrop
+import ./batch { Batch }
 import ./globe
+import ./spray { Spray, develop, glow }
 import ./world { World }
 
-pub fn draw(canvas: HTMLCanvasElement, world: World) {
+pub fn draw(canvas: HTMLCanvasElement, world: World, batch: Batch) {
   var frame = Frame.new(canvas)
   (camera, seconds) = (world.camera, world.seconds)
-  haze = frame.render_to_texture(200, 200, transparent, (edit pass) => {
+  spray = Spray {
+    bounds: world.throw.bounds,
+    today: world.today(),
+    time: world.time_of_day(),
+    pixel: camera.pixel(),
+  }
+
+  specks = frame.render_to_texture(frame.width, frame.height, transparent, (edit pass) => {
     pass.camera = camera.rectangle()
-    pass.fill(pixel => backdrop.haze(pixel.position_2d(), camera))
+    spray.draw_specks(edit pass, batch.cards)
+  })
+
+  haze = frame.render_to_texture(256, 256, transparent, (edit pass) => {
+    pass.camera = camera.rectangle()
+    pass.fill(
+      pixel => backdrop.haze(pixel.position_2d(), camera) + glow(pixel, specks, camera.size)
+    )
   })
 
   frame.render_to_screen(black, (edit pass) => {
     pass.camera = camera.rectangle()
     pass.fill(pixel => {
-      pixel.sample(haze, pixel.uv).rgb() + backdrop.lights(pixel.position_2d(), camera, seconds)
+      pixel.sample(haze, pixel.uv).rgb()
+        + backdrop.lights(pixel.position_2d(), camera, seconds)
+        + develop(pixel.sample(specks, pixel.uv).rgb())
     })
 
     pass.draw_quads(

@@ -1,0 +1,64 @@
+// How a batch looks in the sky. Each card is a speck of light in the ink of its latest postmark.
+import gpu
+import graphics { Fragment, RenderPass, Texture }
+import math { pi }
+import shading { Rgb, Vec2, cos, exp, ln, smoothstep, vec2, white }
+import ./bounds { Bounds }
+import ./card { Card }
+import ./dots { Dot }
+import ./envelope { Day }
+import ./inks { ink }
+
+// `time` is how much of `today` has gone by, and `pixel` is the width of one on the screen.
+pub data Spray { bounds: Bounds, today: Day, time: F32, pixel: F32 }
+
+pub fn Spray.draw_specks(self, edit pass: RenderPass, cards: gpu.Buffer<Card>) {
+  dots.draw(edit pass, cards, :add, card => @speck(card), point => smoothstep(1, 0, point.length()))
+}
+
+fn Spray.speck(self, card: Card) -> Dot? {
+  if not @is_aloft(card) { return none }
+  Dot { center: @position(card), reach: vec2(1.3, 1.3) * @pixel, color: @color(card) }
+}
+
+fn Spray.is_aloft(self, card: Card) -> Bool {
+  card.envelope.fate == :flying and @days_since(card.launch.day()) >= card.launch.time_of_day()
+}
+
+// The cards have been flown to the end of today, so this goes back by the hours that are left.
+fn Spray.position(self, card: Card) -> Vec2 { card.at - card.velocity * (1 - @time) }
+
+fn Spray.days_since(self, day: Day) -> F32 { F32(@today - day) + @time }
+
+// A fresh postmark shines for a few days. Stripes of equal speed show how the fan is stretched.
+fn Spray.color(self, card: Card) -> Rgb {
+  postmark = card.envelope.latest_postmark()
+  shine = 1 + 2 * exp(@days_since(postmark.day) * -0.15)
+  shade = 1 - @bounds.place_of(card.launch).y
+  stripe = 0.55 + 1.6 * cos(shade * pi * 12).powi(12)
+  ink(postmark.planet, shade) * (shine * stripe)
+}
+
+// A pixel may hold one card or thousands. Its brightness goes by the logarithm of that, so a lone
+// card can be seen and a dense fold keeps its color.
+pub fn develop(light: Rgb) -> Rgb {
+  cards = max(max(light.r, light.g), max(light.b, 0.0001))
+  level = ln(1 + cards * 1.5) * 0.22
+  (light / cards).mix(white, smoothstep(0.5, 2.2, level)) * min(level, 1)
+}
+
+const blur_samples = 24
+
+// Turning by this much each time spreads samples evenly around a point.
+const golden_angle: F32 = 2.4
+
+// The soft light around the cards. `size` is that of the picture, in the page's pixels.
+pub fn glow(pixel: Fragment, specks: Texture, size: Vec2) -> Rgb {
+  var sum = shading.black
+  for k in 0..blur_samples {
+    offset = shading.direction(F32(k) * golden_angle) * (F32(k) * 0.6)
+    sum += develop(pixel.sample(specks, pixel.uv + offset / size).rgb())
+  }
+
+  sum * (0.35 / blur_samples)
+}
