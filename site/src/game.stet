@@ -4,6 +4,7 @@ import gpu
 import graphics
 import router
 import shading { Vec2, vec2 }
+import extra/gestures { Motion }
 import ./batch { Batch }
 import ./patch { BatchSize }
 import ./scene
@@ -21,6 +22,14 @@ fn chosen_batch_size() -> BatchSize? {
 }
 
 pub fn show_sky_on(canvas: HTMLCanvasElement) { @sky_canvas = canvas }
+
+pub fn move_camera(motion: Motion) {
+  to = vec2(F32(motion.x), F32(motion.y))
+  @state.drag_camera(to - vec2(F32(motion.dx), F32(motion.dy)), to, F32(motion.scale))
+}
+
+pub fn zoom(scale: F64) { @state.zoom(F32(scale)) }
+pub fn track() { @state.track() }
 
 // A browser may take its GPU away, as after a long sleep, and then have none for a while.
 task find_gpu {

@@ -1,6 +1,7 @@
 // Everything about the game that doesn't need a GPU.
-import shading { Vec2 }
+import shading { Vec2, exp, vec2 }
 import ./camera { Camera }
+import ./director { Director, Shot }
 import ./envelope { Day }
 import ./errand { Errand }
 import ./patch { BatchSize }
@@ -11,11 +12,14 @@ pub type World {
   pub readonly throw: Throw,
   pub readonly day: F64,
   pub readonly seconds: F32 = 0,
-  pub readonly camera: Camera = Camera {},
+  pub readonly camera: Camera = Camera { radius: 2.8 },
+  pub readonly is_tracking: Bool = true,
+  pub readonly director: Frozen<Director>,
 }
 
 pub fn World.new(errand: Errand, size: BatchSize) -> World {
-  World { throw: Throw.first(errand, size), day: F64(errand.opens) }
+  throw = Throw.first(errand, size)
+  World { throw, day: F64(errand.opens), director: Frozen.of(Director.new(throw)) }
 }
 
 pub fn World.today(self) -> Day { Day(@day.to_int_clamped()) }
@@ -23,9 +27,35 @@ pub fn World.today(self) -> Day { Day(@day.to_int_clamped()) }
 // How much of today has gone by, from 0.0 to 1.0.
 pub fn World.time_of_day(self) -> F32 { F32(@day - @day.floor()) }
 
-pub fn World.resize(edit self, size: Vec2) { @camera.size = size }
-
 pub fn World.step(edit self, seconds: F32) {
   @seconds += seconds
-  @day = min(@day + F64(seconds) * 60.0, F64(@throw.errand.last_day()))
+  before = @director.shot(@day)
+  @day = min(@day + F64(seconds * @director.pace(@day)), F64(@throw.errand.last_day()))
+  if @is_tracking { @follow_shot(before, seconds) }
 }
+
+// ## The camera
+
+// The camera moves along with the director's shot, and eases away any difference between them.
+fn World.follow_shot(edit self, before: Shot, seconds: F32) {
+  wanted = @director.shot(@day)
+  carried = Shot { center: @camera.center + wanted.center - before.center, radius: @camera.radius }
+  shot = wanted.mix(carried, exp(seconds * -3))
+  (@camera.center, @camera.radius) = (shot.center, shot.radius)
+}
+
+pub fn World.resize(edit self, size: Vec2) { @camera.size = size }
+
+pub fn World.drag_camera(edit self, from: Vec2, to: Vec2, scale: F32) {
+  @is_tracking = false
+  @camera.drag(from, to, scale)
+}
+
+// A scale of 0 shows the whole solar system.
+pub fn World.zoom(edit self, scale: F32) {
+  middle = @camera.size / 2
+  @drag_camera(middle, middle, scale)
+  if scale == 0 { @camera.center = vec2(0, 0) }
+}
+
+pub fn World.track(edit self) { @is_tracking = true }

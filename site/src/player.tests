@@ -1,0 +1,68 @@
+// Steps and questions that the page's tests share.
+import shading { Vec2, vec2 }
+import test_tabs { BrowserTab, TestColor, css, open_blank_tab, wait }
+import time { Date }
+import ./errand { Errand }
+import ./launch { Launch }
+import ./planets { Planet }
+import ./route { Route }
+import ./words
+
+// Drawing in software is slow, so there are few frames, and they're only drawn by `look`.
+pub fn open_game() -> BrowserTab {
+  tab = open_blank_tab()
+  tab.add_gpu()
+  tab.resize(1100, 720)
+  tab.set_frame_rate(4)
+  tab.visit("/?cards=10000")
+  tab.set_gpu_drawing(false)
+  tab
+}
+
+pub fn look(tab: BrowserTab) {
+  tab.set_gpu_drawing(true)
+  wait(500ms)
+  tab.set_gpu_drawing(false)
+}
+
+// The day that the page says it is.
+pub fn day_of(tab: BrowserTab) -> F64 {
+  date = Date.parse(tab.attribute(css("time"), "datetime") else "") else panic("there's no date")
+  F64(time.days_between(words.day_zero, date))
+}
+
+pub fn wait_for_day(tab: BrowserTab, day: Int) {
+  while day_of(tab) < F64(day) { wait(250ms) }
+}
+
+// The pixel that a planet's label hangs from.
+pub fn label_of(tab: BrowserTab, planet: Planet) -> Vec2 {
+  box = tab.bounding_box(css(".label.{planet.name}"))
+  vec2(F32(box.x + box.width / 2.0), F32(box.y))
+}
+
+pub fn sky_pixel(tab: BrowserTab, pixel: Vec2) -> TestColor {
+  tab.color_at(css("#sky"), F64(pixel.x), F64(pixel.y))
+}
+
+// The pixel that shows a place in the solar system. Two planets' labels give the camera away.
+pub fn pixel_of(tab: BrowserTab, at: Vec2) -> Vec2 {
+  noon = day_of(tab) + 0.5
+  (jupiter, neptune) = (Planet.jupiter.position(noon), Planet.neptune.position(noon))
+  scale =
+    (label_of(tab, :jupiter) - label_of(tab, :neptune)).length() / (jupiter - neptune).length()
+  label_of(tab, :jupiter) + (at - jupiter) * scale
+}
+
+pub fn brightness(color: TestColor) -> Int { color.r + color.g + color.b }
+
+// The brightest color within two pixels of a place, since a card or a line is only one wide.
+pub fn sky_near(tab: BrowserTab, at: Vec2) -> TestColor {
+  corner = pixel_of(tab, at) - 2
+  colors = List.filled_by(25, k => sky_pixel(tab, corner + vec2(F32(k % 5), F32(k / 5))))
+  colors.max_by(brightness) else panic("there are no colors")
+}
+
+pub fn route_of(day: i32, speed: i32) -> Route {
+  Route.new(Launch { time: day * 86_400, speed }, :despina, Errand.despina.skies())
+}
