@@ -3,7 +3,7 @@
 
 :root { color-scheme: dark; --font-heading: "Iowan Old Style", Palatino, Georgia, serif; }
 html, body { margin: 0; height: 100%; background: #05060f; }
-main { height: 100dvh; color: #e9e6f2; }
+main { display: grid; grid-template-columns: minmax(0, 1fr) clamp(22rem, 36vw, 38rem); height: 100dvh; color: #e9e6f2; }
 canvas { position: absolute; inset: 0; width: 100%; height: 100%; touch-action: none; }
 
 .sky { position: relative; height: 100%; overflow: hidden; }
@@ -18,3 +18,31 @@ canvas { position: absolute; inset: 0; width: 100%; height: 100%; touch-action: 
   transition: color 0.5s, text-shadow 0.5s;
 }
 .label.faded { color: transparent; text-shadow: none; }
+
+.desk {
+  display: flex; flex-direction: column; gap: 0.75rem; padding: 1.1rem 1.2rem; overflow-y: auto;
+  background: #0d0f1f; border-left: 1px solid #23274a;
+}
+.desk h2 { margin: 0; font: italic 1.35rem/1.3 var(--font-heading); color: #f6ecd6; }
+.desk p { margin: 0; }
+.desk header p { color: #aeb4d4; }
+.desk b { color: #f8cf6d; font-weight: 600; }
+
+.counts { display: grid; grid-template-columns: repeat(4, 1fr); gap: 0.5rem; margin: 0; }
+.counts div { display: flex; flex-direction: column-reverse; padding-left: 0.55rem; border-left: 2px solid var(--tone); }
+.counts dt { font-size: 0.7rem; letter-spacing: 0.08em; text-transform: uppercase; color: #aeb4d4; }
+.counts dd { margin: 0; font-size: 1.15rem; line-height: 1.2; font-variant-numeric: tabular-nums; }
+.flying, .early { --tone: #3c9cf5; }
+.delivered { --tone: #fff; }
+.crashed { --tone: #d9483b; }
+.lost { --tone: #5d6288; }
+.punctual { --tone: #f5d750; }
+.late { --tone: #e446c8; }
+
+.chart { display: grid; grid-template-columns: auto minmax(0, 1fr); gap: 0.2rem; margin: 0; font-size: 0.75rem; color: #aeb4d4; }
+.plot { position: relative; aspect-ratio: 7 / 5; outline: 1px solid #2c3159; cursor: crosshair; }
+.axis { display: flex; justify-content: space-between; white-space: nowrap; font-variant-numeric: tabular-nums; }
+.speeds { writing-mode: vertical-rl; rotate: 180deg; }
+.dates, .chart figcaption { grid-column: 2; }
+.chart figcaption { display: flex; flex-wrap: wrap; justify-content: space-between; gap: 0 0.4rem; margin: 0; font-size: inherit; }
+.key::before { content: ""; display: inline-block; width: 0.7em; height: 0.7em; margin-right: 0.3em; background: var(--tone); }

@@ -1,7 +1,12 @@
 import shading { vec2 }
 import test_tabs { css, open_tab, wait }
+import ./chart
+import ./errand { Errand }
+import ./route { Route }
+import ./throw { Throw }
 import ./player {
-  brightness, day_of, label_of, look, open_game, route_of, sky_near, sky_pixel, wait_for_day,
+  brightness, chart_at, counts, day_of, label_of, look, open_game, route_of, sky_near, sky_pixel,
+  wait_for_day,
 }
 
 with test_tabs
@@ -50,4 +55,29 @@ test "dragging the sky takes the camera, until it's told to follow the cards aga
   expect (label_of(tab, :earth) - before - vec2(60, -20)).length() < 1
   tab.click("Follow the cards")
   expect not tab.is_visible("Follow the cards")
+}
+
+test "the counts total the batch at every frame, and the chart shows how each card did" {
+  set_time_limit(5m)
+  tab = open_game()
+  wait(1s)
+  expect counts(tab) == [10_000, 0, 0, 0]
+  expect tab.texts(css(".axis span")) == ["4.80 km/s", "7.60 km/s", "9 Mar 2027", "7 Jul 2027"]
+  while counts(tab)[0] > 0 {
+    wait(250ms)
+    expect counts(tab).sum() == 10_000
+  }
+
+  expect day_of(tab) == F64(Errand.despina.last_day())
+  expect 100 < counts(tab)[2] < counts(tab)[3]
+
+  look(tab)
+  throw = Throw.first(:despina, 10_000)
+  for k in 40..10_000 by 331 {
+    card = Route.new(throw.spread.launches[k], :despina, Errand.despina.skies()).card
+    expected = chart.color_of(card, Errand.despina.birthday).to_srgb() * 255
+    x = (F32(card.launch.time) / 86_400 - 67) / 120
+    seen = chart_at(tab, vec2(x, (7.6 - F32(card.launch.speed) / 1e6) / 2.8))
+    expect (F32(seen.r) - expected.r).abs() < 3 and (F32(seen.b) - expected.b).abs() < 3
+  }
 }

@@ -1,7 +1,7 @@
 // A batch of cards, which is flown and counted on the GPU.
 import gpu
 import ./card { Card }
-import ./envelope { Day }
+import ./envelope { Day, Fate }
 import ./errand { Errand }
 import ./launch { Launch }
 import ./planets { Sky }
@@ -58,7 +58,7 @@ fn Survey.plus(self, other: Survey) -> Survey {
   Survey { ..better, tally: @tally.plus(other.tally) }
 }
 
-// Starts counting the cards as they are now. The batch can fly on while `gather` waits.
+// Starts counting the cards as they are now. The batch can fly on while the answers are read.
 pub fn Batch.start_survey(self) -> gpu.Buffer<Survey> {
   (size, birthday) = (@cards.size, @errand.birthday)
   gpu.Buffer.filled_by(size.ceil_div(bundle_size), k => {
@@ -66,9 +66,19 @@ pub fn Batch.start_survey(self) -> gpu.Buffer<Survey> {
   })
 }
 
-pub fn gather(bundles: gpu.Buffer<Survey>) -> Survey {
-  surveys = bundles.read()
-  var whole = surveys[0]
-  for survey in surveys[1..] { whole = whole.plus(survey) }
+pub fn gather(bundles: [Survey]) -> Survey {
+  claim every fate: Fate {
+    result.tally.count(fate) == bundles.sum(it => Int(it.tally.count(fate)))
+  }
+
+  var whole = bundles[0]
+  for k in 1..bundles.size {
+    invariant every fate: Fate {
+      whole.tally.count(fate) == bundles[..k].sum(it => Int(it.tally.count(fate)))
+    }
+
+    whole = whole.plus(bundles[k])
+  }
+
   whole
 }

@@ -15,24 +15,24 @@ fn launches() -> List<Launch> {
 
 test "the counts total the batch all through a flight, and none is flying at the end" {
   var batch = Batch.new(trip, launches())
-  expect gather(batch.start_survey()).tally.flying == 1001
+  expect gather(batch.start_survey().items()).tally.flying == 1001
   for day in trip.opens..trip.last_day() + 100 by 100 {
     batch.fly_through(day)
-    counts = gather(batch.start_survey()).tally
+    counts = gather(batch.start_survey().items()).tally
     expect counts.total == 1001
     for fate in Fate.all {
       expect counts.count(fate) == batch.cards.items().count(it => it.envelope.fate == fate)
     }
   }
 
-  end = gather(batch.start_survey()).tally
+  end = gather(batch.start_survey().items()).tally
   expect end.flying == 0 and end.crashed > 50 and end.lost > 50
 }
 
 test "a survey finds the card that missed by least" {
   var batch = Batch.new(trip, launches())
   batch.fly_through(trip.last_day())
-  best = gather(batch.start_survey()).best
+  best = gather(batch.start_survey().items()).best
   expect batch.cards.items().min_by(it => it.nearest.miss(trip.birthday)) == best
   expect best.nearest.distance < 0.5
 }

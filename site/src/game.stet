@@ -5,7 +5,8 @@ import graphics
 import router
 import shading { Vec2, vec2 }
 import extra/gestures { Motion }
-import ./batch { Batch }
+import ./batch { Batch, Survey, gather }
+import ./chart
 import ./patch { BatchSize }
 import ./scene
 import ./throw { full_batch }
@@ -14,6 +15,7 @@ import ./world { World }
 pub var state = World.new(:despina, chosen_batch_size() else full_batch)
 pub var has_gpu: Bool? = none
 var sky_canvas: HTMLCanvasElement? = none
+var chart_canvas: HTMLCanvasElement? = none
 
 // An address such as /?cards=10000 asks for smaller batches, which suit a slow GPU.
 fn chosen_batch_size() -> BatchSize? {
@@ -22,6 +24,7 @@ fn chosen_batch_size() -> BatchSize? {
 }
 
 pub fn show_sky_on(canvas: HTMLCanvasElement) { @sky_canvas = canvas }
+pub fn show_chart_on(canvas: HTMLCanvasElement) { @chart_canvas = canvas }
 
 pub fn move_camera(motion: Motion) {
   to = vec2(F32(motion.x), F32(motion.y))
@@ -45,7 +48,7 @@ task find_gpu {
 }
 
 task play {
-  run while @has_gpu == true and @sky_canvas is some(sky)
+  run while @has_gpu == true and @sky_canvas is some(sky) and @chart_canvas is some(plot)
 
   var batch = Batch.new(@state.throw.errand, @state.throw.spread.launches)
   var last_frame = await Window.next_frame()
@@ -57,8 +60,19 @@ task play {
     @state.step(F32(min(now - last_frame, 250.0) / 1000.0))
     last_frame = now
     batch.fly_through(@state.today())
+    if not take_survey.running { take_survey(batch.start_survey()) }
     scene.draw(sky, @state, batch)
+    graphics.resize_to_display(plot)
+    chart.draw(plot, @state.throw, batch)
   }
+}
+
+// The GPU takes a moment to answer, and the frames don't wait for it.
+action take_survey(bundles: gpu.Buffer<Survey>) {
+  skip if running
+
+  survey = gather(await bundles.read())
+  @state.receive(survey)
 }
 
 // Gives a canvas as many pixels as it covers, and returns its size on the page.

@@ -66,3 +66,14 @@ pub fn sky_near(tab: BrowserTab, at: Vec2) -> TestColor {
 pub fn route_of(day: i32, speed: i32) -> Route {
   Route.new(Launch { time: day * 86_400, speed }, :despina, Errand.despina.skies())
 }
+
+// The cards that are flying, delivered, crashed and lost, as the page shows them.
+pub fn counts(tab: BrowserTab) -> List<Int> {
+  tab.texts(css(".counts dd")).filter_map(text => text.replace(",", "").to_int())
+}
+
+// A place on the chart runs from (0, 0) to (1, 1).
+pub fn chart_at(tab: BrowserTab, place: Vec2) -> TestColor {
+  box = tab.bounding_box(css("#chart"))
+  tab.color_at(css("#chart"), F64(place.x) * box.width, F64(place.y) * box.height)
+}

@@ -21,8 +21,10 @@ fn Spray.speck(self, card: Card) -> Dot? {
   Dot { center: @position(card), reach: vec2(1.3, 1.3) * @pixel, color: @color(card) }
 }
 
+// A lost card is still shown on the day that it's lost, so the fan stays up when the flight ends.
 fn Spray.is_aloft(self, card: Card) -> Bool {
-  card.envelope.fate == :flying and @days_since(card.launch.day()) >= card.launch.time_of_day()
+  is_thrown = @days_since(card.launch.day()) >= card.launch.time_of_day()
+  is_thrown and card.day == @today and card.envelope.fate is :flying | :lost
 }
 
 // The cards have been flown to the end of today, so this goes back by the hours that are left.
@@ -43,7 +45,7 @@ fn Spray.color(self, card: Card) -> Rgb {
 // card can be seen and a dense fold keeps its color.
 pub fn develop(light: Rgb) -> Rgb {
   cards = max(max(light.r, light.g), max(light.b, 0.0001))
-  level = ln(1 + cards * 1.5) * 0.22
+  level = ln(1 + cards * 1.5) * 0.25
   (light / cards).mix(white, smoothstep(0.5, 2.2, level)) * min(level, 1)
 }
 

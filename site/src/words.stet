@@ -1,5 +1,6 @@
 // How the page words its dates and numbers.
 import time { Date }
+import ./launch { Second, Speed, seconds_per_day }
 
 pub const day_zero = Date { year: 2027, month: 1, day: 1 }
 
@@ -12,3 +13,20 @@ pub fn day_and_month(day: Int) -> Text {
 pub fn date(day: Int) -> Text { "{day_and_month(day)} {date_of(day).year}" }
 
 expect date(0) == "1 Jan 2027" and date(424) == "29 Feb 2028"
+
+// The time of day is given once a batch's launches `span` only a few days.
+pub fn moment(second: Second, span: Int) -> Text {
+  day = second / seconds_per_day
+  if span > 10 * seconds_per_day { return date(day) }
+  minutes = Int(second % seconds_per_day / 60)
+  "{day_and_month(day)}, {(minutes / 60).zero_pad(2)}:{(minutes % 60).zero_pad(2)}"
+}
+
+// The less that a batch's speeds `span`, the more digits it takes to tell them apart.
+pub fn speed(value: Speed, span: Int) -> Text {
+  digits = if span > 500_000 { 2 } else if span > 50_000 { 3 } else { 4 }
+  "{(F64(value) / 1e6).to_fixed(digits)} km/s"
+}
+
+expect moment(90_300, 9_000_000) == "2 Jan 2027" and moment(90_300, 9000) == "2 Jan, 01:05"
+expect speed(5_432_100, 900_000) == "5.43 km/s" and speed(5_432_100, 900) == "5.4321 km/s"

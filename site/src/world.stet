@@ -1,5 +1,6 @@
 // Everything about the game that doesn't need a GPU.
 import shading { Vec2, exp, vec2 }
+import ./batch { Survey }
 import ./camera { Camera }
 import ./director { Director, Shot }
 import ./envelope { Day }
@@ -15,6 +16,7 @@ pub type World {
   pub readonly camera: Camera = Camera { radius: 2.8 },
   pub readonly is_tracking: Bool = true,
   pub readonly director: Frozen<Director>,
+  pub readonly survey: Survey? = none,
 }
 
 pub fn World.new(errand: Errand, size: BatchSize) -> World {
@@ -33,6 +35,8 @@ pub fn World.step(edit self, seconds: F32) {
   @day = min(@day + F64(seconds * @director.pace(@day)), F64(@throw.errand.last_day()))
   if @is_tracking { @follow_shot(before, seconds) }
 }
+
+pub fn World.receive(edit self, survey: Survey) { @survey = survey }
 
 // ## The camera
 
