@@ -1,7 +1,8 @@
 // The page.
+import widgets/toasts
 import ./desk_view { DeskView }
 import ./sky_view { SkyView }
 
 view Page() {
-  <main class="dark"><SkyView/><DeskView/></main>
+  <main class="dark"><SkyView/><DeskView/><toasts.ToastList/></main>
 }

@@ -5,8 +5,8 @@ import ./errand { Errand }
 import ./route { Route }
 import ./throw { Throw }
 import ./player {
-  brightness, chart_at, counts, day_of, label_of, look, open_game, route_of, sky_near, sky_pixel,
-  wait_for_day,
+  brightness, chart_at, circle, counts, day_of, label_of, look, open_game, route_of, sky_near,
+  sky_pixel, wait_for_day,
 }
 
 with test_tabs
@@ -80,4 +80,27 @@ test "the counts total the batch at every frame, and the chart shows how each ca
     seen = chart_at(tab, vec2(x, (7.6 - F32(card.launch.speed) / 1e6) / 2.8))
     expect (F32(seen.r) - expected.r).abs() < 3 and (F32(seen.b) - expected.b).abs() < 3
   }
+}
+
+test "circling a patch throws the next batch across it alone, and Widen goes back" {
+  set_time_limit(3m)
+  tab = open_game()
+  wait(2s)
+  expect tab.is_disabled("Widen")
+  circle(tab, [vec2(0.254, 0.25), vec2(0.754, 0.25), vec2(0.254, 0.75)])
+  expect tab.count(css(".plot polyline")) == 1
+  tab.pointer_up()
+  look(tab)
+  expect tab.count(css(".plot polyline")) == 0
+  expect tab.texts(css(".desk header p")) == ["Throw 2, to arrive on 14 Sep 2029"]
+  expect tab.texts(css(".axis span")) == ["5.50 km/s", "6.90 km/s", "8 Apr 2027", "7 Jun 2027"]
+  expect counts(tab) == [10_000, 0, 0, 0] and day_of(tab) < 100.0
+  expect chart_at(tab, vec2(0.3, 0.3)).b > 35 and chart_at(tab, vec2(0.7, 0.7)).b < 25
+
+  circle(tab, [vec2(0.2, 0.5), vec2(0.8, 0.5)])
+  tab.pointer_up()
+  expect tab.is_visible("The launcher can't be set so finely. Circle more.")
+
+  tab.click("Widen")
+  expect tab.texts(css(".axis span")) == ["4.80 km/s", "7.60 km/s", "9 Mar 2027", "7 Jul 2027"]
 }

@@ -1,7 +1,7 @@
 // A rectangle of launches, which is what the chart shows. A place on the chart runs from (0, 0) at
 // the top left to (1, 1), with later launches to the right and faster ones above.
 import shading { Vec2, vec2 }
-import ./launch { Launch }
+import ./launch { Launch, Second, Speed }
 
 pub data Bounds { low: Launch, high: Launch }
 
@@ -13,4 +13,11 @@ pub fn Bounds.place_of(self, launch: Launch) -> Vec2 {
     F32(launch.time - @low.time) / F32(@seconds()),
     F32(@high.speed - launch.speed) / F32(@speeds()),
   )
+}
+
+// A place outside the chart gives the nearest launch on its edge.
+pub fn Bounds.launch_at(self, place: Vec2) -> Launch {
+  later = (F64(place.x) * F64(@seconds())).to_int_clamped(0, @seconds())
+  slower = (F64(place.y) * F64(@speeds())).to_int_clamped(0, @speeds())
+  Launch { time: Second(@low.time + later), speed: Speed(@high.speed - slower) }
 }

@@ -1,7 +1,12 @@
 // The chart, with its axes and its key.
 import browser
+import shading { Vec2, vec2 }
 import ./game
 import ./words
+
+fn place_of(event: PointerEvent) -> Vec2 {
+  vec2(F32(event.x / max(event.width, 1.0)), F32(event.y / max(event.height, 1.0)))
+}
 
 pub view ChartView() {
   live bounds = game.state.throw.bounds
@@ -12,14 +17,7 @@ pub view ChartView() {
       <i>"speed"</i>
       <span>{words.speed(@bounds.high.speed, @bounds.speeds())}</span>
     </div>
-    <div class="plot">
-      <canvas
-        id="chart"
-        role="img"
-        aria-label="A chart of every launch by date and speed, colored by how near it came"
-        on.mount={game.show_chart_on(element)}
-      ></canvas>
-    </div>
+    <Plot/>
     <div class="dates axis">
       <span>{words.moment(@bounds.low.time, @bounds.seconds())}</span>
       <i>"launch date"</i>
@@ -33,4 +31,40 @@ pub view ChartView() {
       <span class="key delivered">"delivered"</span>
     </figcaption>
   </figure>
+}
+
+view Plot() {
+  // This is the pointer that's drawing, so that a second finger can't join in.
+  var pen: Int? = none
+
+  fn press(event: PointerEvent) {
+    if @pen is not none or event.button != 0 { return }
+    @pen = event.id
+    game.drop_lasso()
+    game.draw_to(place_of(event))
+  }
+
+  fn lift(event: PointerEvent, is_canceled: Bool) {
+    if @pen != event.id { return }
+    @pen = none
+    if is_canceled { game.drop_lasso() } else { game.close_lasso() }
+  }
+
+  <div class="plot">
+    <canvas
+      id="chart"
+      role="img"
+      aria-label="A chart of every launch by date and speed, colored by how near it came"
+      on.mount={game.show_chart_on(element)}
+      on.pointerdown={press(event)}
+      on.pointermove={if @pen == event.id { game.draw_to(place_of(event)) }}
+      on.pointerup={lift(event, is_canceled: false)}
+      on.pointercancel={lift(event, is_canceled: true)}
+    ></canvas>
+    if game.state.lasso is some(lasso) {
+      <svg viewBox="0 0 1 1" preserveAspectRatio="none" aria-hidden="true">
+        <polyline points={lasso.places.map(place => "{place.x},{place.y}").join(" ")}/>
+      </svg>
+    }
+  </div>
 }

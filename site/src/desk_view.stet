@@ -1,4 +1,5 @@
 // The sorting desk beside the sky, where the batch is counted and charted.
+import icons { Icon }
 import ./chart_view { ChartView }
 import ./envelope { Fate }
 import ./game
@@ -10,10 +11,15 @@ pub view DeskView() {
   <aside class="desk">
     <header>
       <h2>"For {@errand.friend}, on Neptune"</h2>
-      <p>"To arrive on " <b>{words.date(@errand.birthday)}</b></p>
+      <p>"Throw {game.state.throw.number}, to arrive on " <b>{words.date(@errand.birthday)}</b></p>
     </header>
     <Counts/>
     <ChartView/>
+    <div class="row">
+      <button disabled={game.state.throw.number == 1} on.click={game.widen()}>
+        <Icon name={icons.undo_2}/>"Widen"
+      </button>
+    </div>
   </aside>
 }
 

@@ -5,6 +5,7 @@ import graphics
 import router
 import shading { Vec2, vec2 }
 import extra/gestures { Motion }
+import widgets/toasts
 import ./batch { Batch, Survey, gather }
 import ./chart
 import ./patch { BatchSize }
@@ -34,6 +35,16 @@ pub fn move_camera(motion: Motion) {
 pub fn zoom(scale: F64) { @state.zoom(F32(scale)) }
 pub fn track() { @state.track() }
 
+pub fn draw_to(place: Vec2) { @state.draw_to(place) }
+pub fn drop_lasso() { @state.drop_lasso() }
+pub fn widen() { @state.widen() }
+
+pub fn close_lasso() {
+  if not @state.close_lasso() {
+    toasts.show("The launcher can't be set so finely. Circle more.")
+  }
+}
+
 // A browser may take its GPU away, as after a long sleep, and then have none for a while.
 task find_gpu {
   loop {
@@ -49,7 +60,10 @@ task find_gpu {
 
 task play {
   run while @has_gpu == true and @sky_canvas is some(sky) and @chart_canvas is some(plot)
+  restart on @state.batches_thrown
 
+  // A survey of the batch before mustn't be taken for one of this.
+  take_survey.stop()
   var batch = Batch.new(@state.throw.errand, @state.throw.spread.launches)
   var last_frame = await Window.next_frame()
   loop {

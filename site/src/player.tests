@@ -77,3 +77,15 @@ pub fn chart_at(tab: BrowserTab, place: Vec2) -> TestColor {
   box = tab.bounding_box(css("#chart"))
   tab.color_at(css("#chart"), F64(place.x) * box.width, F64(place.y) * box.height)
 }
+
+pub fn point_on_chart(tab: BrowserTab, place: Vec2) {
+  box = tab.bounding_box(css("#chart"))
+  tab.point_at(css("#chart"), F64(place.x) * box.width, F64(place.y) * box.height)
+}
+
+// Draws through these places on the chart, and leaves the pointer down.
+pub fn circle(tab: BrowserTab, places: [Vec2]) {
+  point_on_chart(tab, places[0])
+  tab.pointer_down()
+  for place in places[1..] { point_on_chart(tab, place) }
+}

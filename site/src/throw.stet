@@ -1,10 +1,15 @@
 // The plan for one batch: which birthday it's for, and every card's launch.
 import ./bounds { Bounds }
 import ./errand { Errand, season_days }
+import ./lasso { Lasso }
 import ./launch { Launch, seconds_per_day }
 import ./patch { BatchSize, Patch, Spread }
 
 pub const full_batch = 100_000
+
+// In a patch that's any narrower than this, rounding would matter more than the player's choices.
+const least_seconds = 120
+const least_speeds = 200
 
 // `number` counts the throws that have narrowed the spray this far, starting from 1.
 pub type Throw {
@@ -19,6 +24,24 @@ pub fn Throw.first(errand: Errand, size: BatchSize) -> Throw {
   bounds = limits(errand)
   spread = Patch.rectangle(bounds.low, bounds.high).spread(size) else panic("the season is empty")
   Throw { errand, number: 1, bounds, spread: Frozen.of(spread) }
+}
+
+// The next throw, whose batch is spread inside a loop on this one's chart. Returns none if the loop
+// has too little in it.
+pub fn Throw.narrowed(self, lasso: Lasso) -> Throw? {
+  @across(Patch { corners: lasso.places.map(place => @bounds.launch_at(place)) })
+}
+
+fn Throw.across(self, patch: Patch) -> Throw? {
+  claim if result is some(next) { next.spread.launches.size == @spread.launches.size }
+  claim if result is some(next) {
+    every choice in next.spread.launches { patch.has(choice) }
+  }
+
+  bounds = try patch.bounds()
+  if bounds.seconds() < least_seconds or bounds.speeds() < least_speeds { return none }
+  spread = try patch.spread(@spread.launches.size)
+  Throw { errand: @errand, number: @number + 1, bounds, spread: Frozen.of(spread) }
 }
 
 fn limits(errand: Errand) -> Bounds {

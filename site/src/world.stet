@@ -1,12 +1,17 @@
 // Everything about the game that doesn't need a GPU.
 import shading { Vec2, exp, vec2 }
+import extra/undo { History }
 import ./batch { Survey }
 import ./camera { Camera }
 import ./director { Director, Shot }
 import ./envelope { Day }
 import ./errand { Errand }
+import ./lasso { Lasso }
 import ./patch { BatchSize }
 import ./throw { Throw }
+
+// This gives the camera time to get back to Earth before a batch leaves.
+const lead_days = 45
 
 // `day` is the time in the solar system, and `seconds` is how long the viewer has been watching.
 pub type World {
@@ -17,6 +22,9 @@ pub type World {
   pub readonly is_tracking: Bool = true,
   pub readonly director: Frozen<Director>,
   pub readonly survey: Survey? = none,
+  pub readonly lasso: Lasso? = none,
+  pub readonly batches_thrown: Int = 1,
+  wider: History<Throw> = History<Throw>.new(),
 }
 
 pub fn World.new(errand: Errand, size: BatchSize) -> World {
@@ -37,6 +45,38 @@ pub fn World.step(edit self, seconds: F32) {
 }
 
 pub fn World.receive(edit self, survey: Survey) { @survey = survey }
+
+// ## Throwing
+
+// The calendar goes back to a little before the first launch.
+fn World.start(edit self, take throw: Throw) {
+  @day = F64(max(throw.bounds.low.day() - lead_days, throw.errand.opens))
+  @director = Frozen.of(Director.new(throw))
+  @throw = throw
+  (@survey, @lasso, @is_tracking) = (none, none, true)
+  @batches_thrown += 1
+}
+
+pub fn World.draw_to(edit self, place: Vec2) {
+  if edit @lasso is some(lasso) { lasso.extend(place) } else { @lasso = Lasso.new(place) }
+}
+
+pub fn World.drop_lasso(edit self) { @lasso = none }
+
+// Returns false if the loop had too little in it for a batch.
+pub fn World.close_lasso(edit self) -> Bool {
+  lasso = @lasso.take() else return false
+  next = @throw.narrowed(lasso.finished()) else return false
+  @wider.record(@throw)
+  @start(next)
+  true
+}
+
+// Goes back to the throw before the latest loop.
+pub fn World.widen(edit self) {
+  var throw = @throw
+  if @wider.undo(edit throw) { @start(throw) }
+}
 
 // ## The camera
 
