@@ -104,3 +104,14 @@ test "circling a patch throws the next batch across it alone, and Widen goes bac
   tab.click("Widen")
   expect tab.texts(css(".axis span")) == ["4.80 km/s", "7.60 km/s", "9 Mar 2027", "7 Jul 2027"]
 }
+
+test "the next birthday has its own friend and season" {
+  tab = open_tab("/?cards=1000")
+  tab.click("Next birthday")
+  expect tab.texts(css(".desk header"))
+    == ["For Galatea, on Neptune Throw 1, to arrive on 25 Mar 2035"]
+  expect tab.texts(css(".dates span")) == ["27 Aug 2032", "25 Dec 2032"]
+  expect tab.is_checked("Postmaster aims")
+  tab.click("Postmaster aims")
+  expect not tab.is_checked("Postmaster aims")
+}

@@ -40,8 +40,7 @@ view Plot() {
   fn press(event: PointerEvent) {
     if @pen is not none or event.button != 0 { return }
     @pen = event.id
-    game.drop_lasso()
-    game.draw_to(place_of(event))
+    game.begin_lasso(place_of(event))
   }
 
   fn lift(event: PointerEvent, is_canceled: Bool) {

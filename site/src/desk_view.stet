@@ -19,6 +19,16 @@ pub view DeskView() {
       <button disabled={game.state.throw.number == 1} on.click={game.widen()}>
         <Icon name={icons.undo_2}/>"Widen"
       </button>
+      <button on.click={game.next_errand()}><Icon name={icons.cake}/>"Next birthday"</button>
+      <label class="end">
+        <input
+          type="checkbox"
+          role="switch"
+          checked={game.state.has_postmaster}
+          on.change={game.set_postmaster(checked)}
+        />
+        "Postmaster aims"
+      </label>
     </div>
   </aside>
 }

@@ -35,6 +35,9 @@ pub fn move_camera(motion: Motion) {
 pub fn zoom(scale: F64) { @state.zoom(F32(scale)) }
 pub fn track() { @state.track() }
 
+pub fn next_errand() { @state.next_errand() }
+pub fn set_postmaster(is_on_duty: Bool) { @state.set_postmaster(is_on_duty) }
+pub fn begin_lasso(place: Vec2) { @state.begin_lasso(place) }
 pub fn draw_to(place: Vec2) { @state.draw_to(place) }
 pub fn drop_lasso() { @state.drop_lasso() }
 pub fn widen() { @state.widen() }

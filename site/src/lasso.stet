@@ -32,3 +32,8 @@ pub fn Lasso.finished(self) -> Lasso {
   start = @places[0]
   if @places.all(place => (place - start).length() < tap_size) { Lasso.around(start) } else { self }
 }
+
+// The loop as it was when this share of it had been drawn.
+pub fn Lasso.first_part(self, share: F32) -> Lasso {
+  Lasso { places: @places[..(share * F32(@places.size)).to_int_clamped(1, @places.size)] }
+}

@@ -8,6 +8,7 @@ import ./envelope { Day }
 import ./errand { Errand }
 import ./lasso { Lasso }
 import ./patch { BatchSize }
+import ./postmaster
 import ./throw { Throw }
 
 // This gives the camera time to get back to Earth before a batch leaves.
@@ -24,6 +25,8 @@ pub type World {
   pub readonly survey: Survey? = none,
   pub readonly lasso: Lasso? = none,
   pub readonly batches_thrown: Int = 1,
+  pub readonly has_postmaster: Bool = true,
+  postmaster_seconds: F32 = 0,
   wider: History<Throw> = History<Throw>.new(),
 }
 
@@ -42,9 +45,16 @@ pub fn World.step(edit self, seconds: F32) {
   before = @director.shot(@day)
   @day = min(@day + F64(seconds * @director.pace(@day)), F64(@throw.errand.last_day()))
   if @is_tracking { @follow_shot(before, seconds) }
+  if @has_postmaster { @step_postmaster(seconds) }
 }
 
 pub fn World.receive(edit self, survey: Survey) { @survey = survey }
+
+// The survey of a batch whose flight is over.
+pub fn World.outcome(self) -> Survey? {
+  survey = try @survey
+  if @today() == @throw.errand.last_day() and survey.tally.flying == 0 { survey } else { none }
+}
 
 // ## Throwing
 
@@ -54,11 +64,17 @@ fn World.start(edit self, take throw: Throw) {
   @director = Frozen.of(Director.new(throw))
   @throw = throw
   (@survey, @lasso, @is_tracking) = (none, none, true)
+  @postmaster_seconds = 0
   @batches_thrown += 1
 }
 
+pub fn World.begin_lasso(edit self, place: Vec2) {
+  @set_postmaster(false)
+  @lasso = Lasso.new(place)
+}
+
 pub fn World.draw_to(edit self, place: Vec2) {
-  if edit @lasso is some(lasso) { lasso.extend(place) } else { @lasso = Lasso.new(place) }
+  if edit @lasso is some(lasso) { lasso.extend(place) }
 }
 
 pub fn World.drop_lasso(edit self) { @lasso = none }
@@ -76,6 +92,31 @@ pub fn World.close_lasso(edit self) -> Bool {
 pub fn World.widen(edit self) {
   var throw = @throw
   if @wider.undo(edit throw) { @start(throw) }
+}
+
+pub fn World.next_errand(edit self) {
+  @wider.clear()
+  @start(Throw.first(@throw.errand.next(), @throw.spread.launches.size))
+}
+
+// ## The postmaster
+
+pub fn World.set_postmaster(edit self, is_on_duty: Bool) {
+  (@has_postmaster, @postmaster_seconds, @lasso) = (is_on_duty, 0, none)
+}
+
+fn World.step_postmaster(edit self, seconds: F32) {
+  survey = @outcome() else return
+  @postmaster_seconds += seconds
+  match postmaster.next_move(@throw, survey, @postmaster_seconds) {
+    :wait => {}
+    :draw(lasso) => @lasso = lasso
+    :close(lasso) => {
+      @lasso = lasso
+      if not @close_lasso() { @next_errand() }
+    }
+    :move_on => @next_errand()
+  }
 }
 
 // ## The camera

@@ -1,0 +1,40 @@
+import ./batch { Batch, gather }
+
+// Does what the page does, until the next batch is thrown or a minute has gone by. Returns the
+// flight's last survey.
+fn play_one_batch(edit world: World) -> Survey {
+  var batch = Batch.new(world.throw.errand, world.throw.spread.launches)
+  batch.fly_through(world.throw.errand.last_day())
+  (survey, number) = (gather(batch.start_survey().items()), world.batches_thrown)
+  for _ in 0..240 {
+    if world.today() == world.throw.errand.last_day() { world.receive(survey) }
+    world.step(0.25)
+    if world.batches_thrown != number { break }
+  }
+
+  survey
+}
+
+test "every birthday can be reached by narrowing, and only with a giant planet's help" {
+  set_time_limit(5m)
+  errand = each(Errand.all)
+  var world = World.new(errand, 10_000)
+  var survey = play_one_batch(edit world)
+  expect survey.tally.delivered < 3
+  for _ in 0..4 {
+    if world.throw.errand == errand { survey = play_one_batch(edit world) }
+  }
+
+  expect survey.tally.delivered >= 50 and world.throw.errand == errand.next()
+  postmarks = survey.best.envelope.postmarks()
+  expect survey.best.envelope.fate == :delivered and survey.best.day == errand.birthday
+  expect postmarks.any(mark => mark.planet is :jupiter | :saturn)
+  expect postmarks.last()?.planet == some(:neptune)
+}
+
+test "once the player draws, the postmaster leaves the chart to her" {
+  var world = World.new(:despina, 1000)
+  world.begin_lasso(vec2(0.5, 0.5))
+  _ = play_one_batch(edit world)
+  expect world.batches_thrown == 1 and world.lasso == Lasso.new(vec2(0.5, 0.5))
+}
