@@ -48,3 +48,28 @@ canvas { position: absolute; inset: 0; width: 100%; height: 100%; touch-action: 
 .key::before { content: ""; display: inline-block; width: 0.7em; height: 0.7em; margin-right: 0.3em; background: var(--tone); }
 .plot svg { position: absolute; inset: 0; width: 100%; height: 100%; pointer-events: none; }
 .plot polyline { fill: #fff2; stroke: #fff; stroke-width: 2px; stroke-linejoin: round; fill-rule: evenodd; vector-effect: non-scaling-stroke; }
+.pin { position: absolute; width: 13px; height: 13px; translate: -50% -50%; border: 1.5px solid #fff; border-radius: 50%; box-shadow: 0 0 0 1px #0009; pointer-events: none; }
+
+.postcard {
+  margin-top: auto; padding: 0.5rem 0.8rem; rotate: -0.8deg; color: #33293a; background: #f3ead6;
+  border: 5px solid; border-image: repeating-linear-gradient(-45deg, #c8453a 0 9px, #f3ead6 0 16px, #34579f 0 25px, #f3ead6 0 32px) 5;
+}
+.postcard .posted { font: 0.72rem ui-monospace, monospace; color: #655a66; }
+.postcard .news { font: italic 1.05rem var(--font-heading); }
+.postcard ol { display: flex; flex-wrap: wrap; gap: 0.2rem; margin: 0.4rem 0; padding: 0; list-style: none; }
+.postcard li {
+  display: grid; place-content: center; width: 4.1rem; height: 4.1rem; margin: 0; border: 3px double; border-radius: 50%;
+  font: 0.64rem/1.15 ui-monospace, monospace; text-align: center; text-transform: uppercase; rotate: -9deg;
+}
+.postcard li:nth-child(2n) { rotate: 11deg; }
+.postcard li:nth-child(3n) { rotate: -3deg; }
+.postcard .mercury { color: #655c55; }
+.postcard .venus { color: #6f6f00; }
+.postcard .earth { color: #1769b5; }
+.postcard .mars { color: #bd2a20; }
+.postcard .jupiter { color: #a85500; }
+.postcard .saturn { color: #b0287f; }
+.postcard .uranus { color: #087a4e; }
+.postcard .neptune { color: #3d38b8; }
+@keyframes stamp { from { scale: 1.7; opacity: 0; } }
+@media (prefers-reduced-motion: no-preference) { .postcard li { animation: stamp 0.18s ease-in; } }

@@ -4,9 +4,10 @@ import ./chart
 import ./errand { Errand }
 import ./route { Route }
 import ./throw { Throw }
+import ./words
 import ./player {
-  brightness, chart_at, circle, counts, day_of, label_of, look, open_game, route_of, sky_near,
-  sky_pixel, wait_for_day,
+  brightness, chart_at, circle, counts, day_of, label_of, look, open_game, point_on_chart, route_of,
+  sky_near, sky_pixel, wait_for_day,
 }
 
 with test_tabs
@@ -114,4 +115,34 @@ test "the next birthday has its own friend and season" {
   expect tab.is_checked("Postmaster aims")
   tab.click("Postmaster aims")
   expect not tab.is_checked("Postmaster aims")
+}
+
+test "pointing at a launch shows its card's route in the sky, and its postmarks in order" {
+  set_time_limit(5m)
+  tab = open_game()
+  tab.click("Postmaster aims")
+  wait_for_day(tab, Errand.despina.last_day())
+
+  // This is the first card of the batch to go by way of both Jupiter and Saturn.
+  throw = Throw.first(:despina, 10_000)
+  var index = 4500
+  while throw.route_of(index).card.envelope.postmarks().map(it => it.planet)
+      != [:earth, :jupiter, :saturn] {
+    index += 1
+  }
+
+  route = throw.route_of(index)
+  look(tab)
+  before = sky_near(tab, route.position(1000.0))
+  point_on_chart(tab, throw.place_of(index))
+  look(tab)
+  expect brightness(sky_near(tab, route.position(1000.0))) > max(brightness(before), 500)
+
+  days = route.card.envelope.postmarks().map(mark => words.date(mark.day))
+  expect tab.texts(css(".postcard li"))
+    == ["Earth {days[0]}", "Jupiter {days[1]}", "Saturn {days[2]}"]
+  expect tab.has_text(css(".postcard .news"), "Lost. It missed by")
+  point_on_chart(tab, vec2(0.7, 0.05))
+  wait(500ms)
+  expect tab.texts(css(".postcard .news")) == ["Crashed into Jupiter."]
 }

@@ -41,16 +41,18 @@ pub fn Batch.fly_through(edit self, last_day: Day) {
   @today = last + 1
 }
 
-// What has become of some cards. `best` has come nearest to being delivered, and missed by `miss`.
-pub data Survey { tally: Tally, best: Card, miss: F32 }
+// What has become of some cards. The one at index `best` of the batch has come nearest to being
+// delivered, and missed by `miss`.
+pub data Survey { tally: Tally, best: Size, miss: F32 }
 
-fn Survey.of(cards: [Card], birthday: Day) -> Survey {
+// `first` is the index in the batch of the first of these cards.
+fn Survey.of(cards: [Card], first: Size, birthday: Day) -> Survey {
   var best = 0, miss = cards[0].nearest.miss(birthday)
   for k, card in cards {
     if card.nearest.miss(birthday) < miss { (best, miss) = (k, card.nearest.miss(birthday)) }
   }
 
-  Survey { tally: Tally.of(cards, card => card.envelope.fate), best: cards[best], miss }
+  Survey { tally: Tally.of(cards, card => card.envelope.fate), best: first + best, miss }
 }
 
 fn Survey.plus(self, other: Survey) -> Survey {
@@ -58,11 +60,17 @@ fn Survey.plus(self, other: Survey) -> Survey {
   Survey { ..better, tally: @tally.plus(other.tally) }
 }
 
+// A copy of one card, which is quicker to read back than the whole batch.
+pub fn Batch.copy_card(self, index: Size) -> gpu.Buffer<Card> {
+  gpu.Buffer.filled_by(1, _ => @cards.items()[index])
+}
+
 // Starts counting the cards as they are now. The batch can fly on while the answers are read.
 pub fn Batch.start_survey(self) -> gpu.Buffer<Survey> {
   (size, birthday) = (@cards.size, @errand.birthday)
   gpu.Buffer.filled_by(size.ceil_div(bundle_size), k => {
-    Survey.of(@cards.items()[k * bundle_size..min((k + 1) * bundle_size, size)], birthday)
+    first = k * bundle_size
+    Survey.of(@cards.items()[first..min(first + bundle_size, size)], first, birthday)
   })
 }
 

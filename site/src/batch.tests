@@ -32,7 +32,7 @@ test "the counts total the batch all through a flight, and none is flying at the
 test "a survey finds the card that missed by least" {
   var batch = Batch.new(trip, launches())
   batch.fly_through(trip.last_day())
-  best = gather(batch.start_survey().items()).best
+  best = batch.copy_card(gather(batch.start_survey().items()).best).items()[0]
   expect batch.cards.items().min_by(it => it.nearest.miss(trip.birthday)) == best
   expect best.nearest.distance < 0.5
 }

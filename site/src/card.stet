@@ -79,7 +79,7 @@ fn Leg.distance_to(self, planet: Planet, sky: Sky) -> F32 {
 }
 
 // How near the line between two points comes to the origin.
-fn least_length(from: Vec2, to: Vec2) -> F32 {
+pub fn least_length(from: Vec2, to: Vec2) -> F32 {
   along = to - from
   (from + along * saturate(-from.dot(along) / max(along.length_squared(), 1e-20))).length()
 }

@@ -56,10 +56,19 @@ view Plot() {
       aria-label="A chart of every launch by date and speed, colored by how near it came"
       on.mount={game.show_chart_on(element)}
       on.pointerdown={press(event)}
-      on.pointermove={if @pen == event.id { game.draw_to(place_of(event)) }}
+      on.pointermove={
+        if @pen == event.id {
+          game.draw_to(place_of(event))
+        } else {
+          game.point_at(place_of(event))
+        }
+      }
+      on.pointerleave={game.point_at(none)}
       on.pointerup={lift(event, is_canceled: false)}
       on.pointercancel={lift(event, is_canceled: true)}
     ></canvas>
+    pin = game.state.throw.place_of(game.state.followed.index) * 100
+    <span class="pin" style.left="{F64(pin.x)}%" style.top="{F64(pin.y)}%"></span>
     if game.state.lasso is some(lasso) {
       <svg viewBox="0 0 1 1" preserveAspectRatio="none" aria-hidden="true">
         <polyline points={lasso.places.map(place => "{place.x},{place.y}").join(" ")}/>

@@ -3,6 +3,7 @@ import icons { Icon }
 import ./chart_view { ChartView }
 import ./envelope { Fate }
 import ./game
+import ./postcard_view { Postcard }
 import ./words
 
 pub view DeskView() {
@@ -30,6 +31,7 @@ pub view DeskView() {
         "Postmaster aims"
       </label>
     </div>
+    if game.state.postcard is some(card) { <Postcard card={card} errand={@errand}/> }
   </aside>
 }
 

@@ -19,21 +19,25 @@ pub fn Shot.mix(self, other: Shot, amount: F32) -> Shot {
   Shot { center: @center.mix(other.center, amount), radius: mix(@radius, other.radius, amount) }
 }
 
-// `hope` goes from 0.0 to 1.0 as the scouts come nearer to a delivery.
-pub type Director { pub readonly scouts: List<Route>, birthday: F64, hope: F32 }
+// `hope` goes from 0.0 to 1.0 as the scouts come nearer to a delivery. `star` is the index in the
+// batch of the scout that comes nearest.
+pub type Director { pub readonly star: Size, scouts: List<Route>, birthday: F64, hope: F32 }
 
 pub fn Director.new(throw: Throw) -> Director {
-  (errand, launches) = (throw.errand, throw.spread.launches)
-  skies = errand.skies()
+  (birthday, size) = (throw.errand.birthday, throw.spread.launches.size)
+  scouts = List.filled_by(scout_count, k => throw.route_of(scout_index(k, size)))
+  ranked = List.filled_by(scout_count, k => (scouts[k].card.nearest.miss(birthday), k)).sorted()
+  Director {
+    star: scout_index(ranked[0].1, size),
+    scouts,
+    birthday: F64(birthday) + 0.5,
+    hope: smoothstep(1.6, 0.15, ranked[scout_count / 4].0),
+  }
+}
 
-  // Steps of the golden ratio scatter the scouts over both dates and speeds.
-  scouts = List.filled_by(scout_count, k => {
-    Route.new(launches[(k + 1) * 618_034 % 1_000_000 * launches.size / 1_000_000], errand, skies)
-  })
-
-  misses = scouts.map(scout => scout.card.nearest.miss(errand.birthday)).sorted()
-  hope = smoothstep(1.6, 0.15, misses[scout_count / 4])
-  Director { scouts, birthday: F64(errand.birthday) + 0.5, hope }
+// Steps of the golden ratio scatter the scouts over both dates and speeds.
+pub fn scout_index(scout: Size, batch_size: Size) -> Size {
+  (scout + 1) * 618_034 % 1_000_000 * batch_size / 1_000_000
 }
 
 // Follows the batch out, closes in on Neptune for the birthday, and then stands back.

@@ -7,6 +7,7 @@ import shading { Vec2, vec2 }
 import extra/gestures { Motion }
 import widgets/toasts
 import ./batch { Batch, Survey, gather }
+import ./card { Card }
 import ./chart
 import ./patch { BatchSize }
 import ./scene
@@ -38,6 +39,7 @@ pub fn track() { @state.track() }
 pub fn next_errand() { @state.next_errand() }
 pub fn set_postmaster(is_on_duty: Bool) { @state.set_postmaster(is_on_duty) }
 pub fn begin_lasso(place: Vec2) { @state.begin_lasso(place) }
+pub fn point_at(place: Vec2?) { @state.point_at(place) }
 pub fn draw_to(place: Vec2) { @state.draw_to(place) }
 pub fn drop_lasso() { @state.drop_lasso() }
 pub fn widen() { @state.widen() }
@@ -77,7 +79,10 @@ task play {
     @state.step(F32(min(now - last_frame, 250.0) / 1000.0))
     last_frame = now
     batch.fly_through(@state.today())
-    if not take_survey.running { take_survey(batch.start_survey()) }
+    if not take_survey.running {
+      take_survey(batch.start_survey(), batch.copy_card(@state.followed.index))
+    }
+
     scene.draw(sky, @state, batch)
     graphics.resize_to_display(plot)
     chart.draw(plot, @state.throw, batch)
@@ -85,11 +90,13 @@ task play {
 }
 
 // The GPU takes a moment to answer, and the frames don't wait for it.
-action take_survey(bundles: gpu.Buffer<Survey>) {
+action take_survey(bundles: gpu.Buffer<Survey>, followed: gpu.Buffer<Card>) {
   skip if running
 
   survey = gather(await bundles.read())
   @state.receive(survey)
+  cards = await followed.read()
+  @state.receive_postcard(cards[0])
 }
 
 // Gives a canvas as many pixels as it covers, and returns its size on the page.

@@ -21,6 +21,6 @@ pub fn next_move(throw: Throw, survey: Survey, seconds: F32) -> Move {
 
   progress = (seconds - time_to_study) / time_to_draw
   if progress < 0 { return :wait }
-  circle = Lasso.around(throw.bounds.place_of(survey.best.launch))
+  circle = Lasso.around(throw.place_of(survey.best))
   if progress < 1.3 { :draw(circle.first_part(progress)) } else { :close(circle) }
 }

@@ -7,6 +7,7 @@ import ./backdrop
 import ./batch { Batch }
 import ./globe
 import ./spray { Spray, develop, glow }
+import ./trail
 import ./world { World }
 
 pub fn draw(canvas: HTMLCanvasElement, world: World, batch: Batch) {
@@ -39,6 +40,7 @@ pub fn draw(canvas: HTMLCanvasElement, world: World, batch: Batch) {
         + develop(pixel.sample(specks, pixel.uv).rgb())
     })
 
+    trail.draw(edit pass, world.followed.route, world.day, camera.pixel())
     pass.draw_quads(
       gpu.Buffer.of(globe.all_on(world.day, camera.pixel())),
       :premultiplied,

@@ -1,9 +1,12 @@
 // The plan for one batch: which birthday it's for, and every card's launch.
+import shading { Vec2 }
 import ./bounds { Bounds }
 import ./errand { Errand, season_days }
 import ./lasso { Lasso }
 import ./launch { Launch, seconds_per_day }
 import ./patch { BatchSize, Patch, Spread }
+import ./planets { Sky }
+import ./route { Route }
 
 pub const full_batch = 100_000
 
@@ -17,13 +20,14 @@ pub type Throw {
   pub readonly number: Int,
   pub readonly bounds: Bounds,
   pub readonly spread: Frozen<Spread>,
+  skies: Frozen<List<Sky>>,
 }
 
 // The first throw tries everything that the launcher can do in the errand's season.
 pub fn Throw.first(errand: Errand, size: BatchSize) -> Throw {
   bounds = limits(errand)
   spread = Patch.rectangle(bounds.low, bounds.high).spread(size) else panic("the season is empty")
-  Throw { errand, number: 1, bounds, spread: Frozen.of(spread) }
+  Throw { errand, number: 1, bounds, spread: Frozen.of(spread), skies: Frozen.of(errand.skies()) }
 }
 
 // The next throw, whose batch is spread inside a loop on this one's chart. Returns none if the loop
@@ -41,7 +45,25 @@ fn Throw.across(self, patch: Patch) -> Throw? {
   bounds = try patch.bounds()
   if bounds.seconds() < least_seconds or bounds.speeds() < least_speeds { return none }
   spread = try patch.spread(@spread.launches.size)
-  Throw { errand: @errand, number: @number + 1, bounds, spread: Frozen.of(spread) }
+  Throw { ..self, number: @number + 1, bounds, spread: Frozen.of(spread) }
+}
+
+// Where on the chart the card with this index is.
+pub fn Throw.place_of(self, index: Size) -> Vec2 { @bounds.place_of(@spread.launches[index]) }
+
+// The index of the card that's nearest to a place on the chart.
+pub fn Throw.card_at(self, place: Vec2) -> Size {
+  var nearest: Size = 0, least = (@place_of(0) - place).length_squared()
+  for index, choice in @spread.launches {
+    gap = (@bounds.place_of(choice) - place).length_squared()
+    if gap < least { (nearest, least) = (index, gap) }
+  }
+
+  nearest
+}
+
+pub fn Throw.route_of(self, index: Size) -> Route {
+  Route.new(@spread.launches[index], @errand, @skies)
 }
 
 fn limits(errand: Errand) -> Bounds {

@@ -1,6 +1,9 @@
 // How the page words its dates and numbers.
 import time { Date }
+import ./card { Card }
+import ./errand { Errand }
 import ./launch { Second, Speed, seconds_per_day }
+import ./planets
 
 pub const day_zero = Date { year: 2027, month: 1, day: 1 }
 
@@ -30,3 +33,33 @@ pub fn speed(value: Speed, span: Int) -> Text {
 
 expect moment(90_300, 9_000_000) == "2 Jan 2027" and moment(90_300, 9000) == "2 Jan, 01:05"
 expect speed(5_432_100, 900_000) == "5.43 km/s" and speed(5_432_100, 900) == "5.4321 km/s"
+
+pub fn news_of(card: Card, errand: Errand) -> Text {
+  (nearest, envelope) = (card.nearest, card.envelope)
+  timing = lateness(nearest.day - errand.birthday)
+  match (envelope.fate, envelope.beside) {
+    (:flying, _) => "On its way to {errand.friend}."
+    (:delivered, _) => "Delivered on {errand.friend}'s birthday!"
+    (:crashed, some(:neptune)) => "Crashed into Neptune, {timing}."
+    (:crashed, some(planet)) => "Crashed into {planet.label}."
+    (:crashed, none) => "Crashed into the Sun."
+    (:lost, _) => "Lost. It missed by {distance(nearest.distance)}, {timing}."
+  }
+}
+
+fn lateness(days: Int) -> Text {
+  if days == 0 { return "on the day" }
+  "{days.abs().with_noun("day", "days")} {if days < 0 { "early" } else { "late" }}"
+}
+
+fn distance(au: F32) -> Text {
+  kilometers = F64(au) * planets.kilometers_per_au
+  if kilometers < 1e6 { return "{kilometers.to_int_clamped().with_commas()} km" }
+  "{(kilometers / 1e6).to_fixed(0)} million km"
+}
+
+expect lateness(-1) == "1 day early"
+  and lateness(0) == "on the day"
+  and lateness(2) == "2 days late"
+
+expect distance(0.001) == "149,597 km" and distance(2) == "299 million km"

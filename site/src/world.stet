@@ -3,16 +3,25 @@ import shading { Vec2, exp, vec2 }
 import extra/undo { History }
 import ./batch { Survey }
 import ./camera { Camera }
+import ./card { Card }
 import ./director { Director, Shot }
 import ./envelope { Day }
 import ./errand { Errand }
 import ./lasso { Lasso }
 import ./patch { BatchSize }
 import ./postmaster
+import ./route { Route }
 import ./throw { Throw }
 
 // This gives the camera time to get back to Earth before a batch leaves.
 const lead_days = 45
+
+// The card whose route is drawn, by its index in the batch.
+pub data Followed { index: Size, route: Frozen<Route> }
+
+fn Followed.new(throw: Throw, index: Size) -> Followed {
+  Followed { index, route: Frozen.of(throw.route_of(index)) }
+}
 
 // `day` is the time in the solar system, and `seconds` is how long the viewer has been watching.
 pub type World {
@@ -27,12 +36,17 @@ pub type World {
   pub readonly batches_thrown: Int = 1,
   pub readonly has_postmaster: Bool = true,
   postmaster_seconds: F32 = 0,
+  pub readonly followed: Followed,
+  pub readonly postcard: Card? = none,
+  pointed_at: Size? = none,
   wider: History<Throw> = History<Throw>.new(),
 }
 
 pub fn World.new(errand: Errand, size: BatchSize) -> World {
   throw = Throw.first(errand, size)
-  World { throw, day: F64(errand.opens), director: Frozen.of(Director.new(throw)) }
+  director = Director.new(throw)
+  followed = Followed.new(throw, director.star)
+  World { throw, day: F64(errand.opens), director: Frozen.of(director), followed }
 }
 
 pub fn World.today(self) -> Day { Day(@day.to_int_clamped()) }
@@ -45,15 +59,29 @@ pub fn World.step(edit self, seconds: F32) {
   before = @director.shot(@day)
   @day = min(@day + F64(seconds * @director.pace(@day)), F64(@throw.errand.last_day()))
   if @is_tracking { @follow_shot(before, seconds) }
+  @choose_followed()
   if @has_postmaster { @step_postmaster(seconds) }
 }
 
 pub fn World.receive(edit self, survey: Survey) { @survey = survey }
+pub fn World.receive_postcard(edit self, card: Card) { @postcard = card }
 
 // The survey of a batch whose flight is over.
 pub fn World.outcome(self) -> Survey? {
   survey = try @survey
   if @today() == @throw.errand.last_day() and survey.tally.flying == 0 { survey } else { none }
+}
+
+// ## Following one card
+
+pub fn World.point_at(edit self, place: Vec2?) { @pointed_at = place.map(it => @throw.card_at(it)) }
+
+// Unless the player points at a card, this is the director's star until the birthday, and then the
+// best of the batch.
+fn World.choose_followed(edit self) {
+  best = if @today() >= @throw.errand.birthday { @survey?.best } else { none }
+  index = @pointed_at else (best else @director.star)
+  if index != @followed.index { @followed = Followed.new(@throw, index) }
 }
 
 // ## Throwing
@@ -62,8 +90,10 @@ pub fn World.outcome(self) -> Survey? {
 fn World.start(edit self, take throw: Throw) {
   @day = F64(max(throw.bounds.low.day() - lead_days, throw.errand.opens))
   @director = Frozen.of(Director.new(throw))
+  @followed = Followed.new(throw, @director.star)
   @throw = throw
-  (@survey, @lasso, @is_tracking) = (none, none, true)
+  (@survey, @postcard, @lasso, @pointed_at) = (none, none, none, none)
+  @is_tracking = true
   @postmaster_seconds = 0
   @batches_thrown += 1
 }

@@ -1,8 +1,8 @@
 import ./batch { Batch, gather }
 
 // Does what the page does, until the next batch is thrown or a minute has gone by. Returns the
-// flight's last survey.
-fn play_one_batch(edit world: World) -> Survey {
+// flight's last survey, and its best card.
+fn play_one_batch(edit world: World) -> (Survey, Card) {
   var batch = Batch.new(world.throw.errand, world.throw.spread.launches)
   batch.fly_through(world.throw.errand.last_day())
   (survey, number) = (gather(batch.start_survey().items()), world.batches_thrown)
@@ -12,22 +12,23 @@ fn play_one_batch(edit world: World) -> Survey {
     if world.batches_thrown != number { break }
   }
 
-  survey
+  (survey, batch.cards.items()[survey.best])
 }
 
 test "every birthday can be reached by narrowing, and only with a giant planet's help" {
   set_time_limit(5m)
   errand = each(Errand.all)
   var world = World.new(errand, 10_000)
-  var survey = play_one_batch(edit world)
-  expect survey.tally.delivered < 3
+  var latest = play_one_batch(edit world)
+  expect latest.0.tally.delivered < 3
   for _ in 0..4 {
-    if world.throw.errand == errand { survey = play_one_batch(edit world) }
+    if world.throw.errand == errand { latest = play_one_batch(edit world) }
   }
 
+  (survey, best) = latest
   expect survey.tally.delivered >= 50 and world.throw.errand == errand.next()
-  postmarks = survey.best.envelope.postmarks()
-  expect survey.best.envelope.fate == :delivered and survey.best.day == errand.birthday
+  postmarks = best.envelope.postmarks()
+  expect best.envelope.fate == :delivered and best.day == errand.birthday
   expect postmarks.any(mark => mark.planet is :jupiter | :saturn)
   expect postmarks.last()?.planet == some(:neptune)
 }
