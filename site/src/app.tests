@@ -1,6 +1,7 @@
 import shading { vec2 }
 import test_tabs { css, open_tab, wait }
 import ./chart
+import ./director { scout_index }
 import ./errand { Errand }
 import ./route { Route }
 import ./throw { Throw }
@@ -41,6 +42,11 @@ test "cards are drawn where gravity takes them, in the ink of their latest postm
   expect plain.b > 90 and plain.b > plain.r + 40
   stamped = sky_near(tab, route_of(137, 6_000_000).position(day_of(tab)))
   expect stamped.r > 90 and stamped.r > stamped.b + 30
+
+  // One of the cards that's drawn as an envelope is far brighter than a speck, and is cream.
+  sheet = Throw.first(:despina, 10_000).route_of(scout_index(1, 10_000))
+  paper = sky_near(tab, sheet.position(day_of(tab) + 0.5))
+  expect paper.r > paper.b > 130
 }
 
 test "dragging the sky takes the camera, until it's told to follow the cards again" {

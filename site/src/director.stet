@@ -1,6 +1,6 @@
 // Chooses where the camera looks and how fast the days go by. The cards themselves stay on the GPU,
 // so the director flies a few scouts ahead of them to learn where they'll be.
-import shading { Vec2, mix, smoothstep, vec2 }
+import shading { Vec2, mix, random, smoothstep, vec2 }
 import ./planets { Planet }
 import ./route { Route }
 import ./throw { Throw }
@@ -20,24 +20,28 @@ pub fn Shot.mix(self, other: Shot, amount: F32) -> Shot {
 }
 
 // `hope` goes from 0.0 to 1.0 as the scouts come nearer to a delivery. `star` is the index in the
-// batch of the scout that comes nearest.
+// batch of the scout with the best story, which is a near miss by way of several planets.
 pub type Director { pub readonly star: Size, scouts: List<Route>, birthday: F64, hope: F32 }
 
 pub fn Director.new(throw: Throw) -> Director {
   (birthday, size) = (throw.errand.birthday, throw.spread.launches.size)
   scouts = List.filled_by(scout_count, k => throw.route_of(scout_index(k, size)))
-  ranked = List.filled_by(scout_count, k => (scouts[k].card.nearest.miss(birthday), k)).sorted()
+  misses = scouts.map(scout => scout.card.nearest.miss(birthday))
+  stories = List.filled_by(scout_count, k => {
+    (misses[k] - F32(scouts[k].card.envelope.postmarks().size), k)
+  })
+
   Director {
-    star: scout_index(ranked[0].1, size),
+    star: scout_index(stories.sorted()[0].1, size),
     scouts,
     birthday: F64(birthday) + 0.5,
-    hope: smoothstep(1.6, 0.15, ranked[scout_count / 4].0),
+    hope: smoothstep(1.6, 0.15, misses.sorted()[scout_count / 4]),
   }
 }
 
-// Steps of the golden ratio scatter the scouts over both dates and speeds.
+// Any regular step would line the scouts up with the batch's columns.
 pub fn scout_index(scout: Size, batch_size: Size) -> Size {
-  (scout + 1) * 618_034 % 1_000_000 * batch_size / 1_000_000
+  (random(scout + 1000) * F32(batch_size)).to_int_clamped(0, batch_size - 1)
 }
 
 // Follows the batch out, closes in on Neptune for the birthday, and then stands back.

@@ -6,6 +6,7 @@ import shading { black, transparent }
 import ./backdrop
 import ./batch { Batch }
 import ./globe
+import ./paper
 import ./spray { Spray, develop, glow }
 import ./trail
 import ./world { World }
@@ -47,5 +48,6 @@ pub fn draw(canvas: HTMLCanvasElement, world: World, batch: Batch) {
       planet => planet.quad(),
       (pixel, planet) => planet.color_at(pixel.position_2d(), seconds),
     )
+    paper.draw(edit pass, batch.cards, world.followed.index, spray)
   })
 }

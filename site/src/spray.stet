@@ -1,13 +1,16 @@
 // How a batch looks in the sky. Each card is a speck of light in the ink of its latest postmark.
 import gpu
 import graphics { Fragment, RenderPass, Texture }
-import math { pi }
-import shading { Rgb, Vec2, cos, exp, ln, smoothstep, vec2, white }
+import math { pi, tau }
+import shading { Rgb, Vec2, cos, direction, exp, ln, random, rgb, smoothstep, vec2, white }
 import ./bounds { Bounds }
 import ./card { Card }
 import ./dots { Dot }
 import ./envelope { Day }
 import ./inks { ink }
+import ./planets { sun_pull }
+
+const ember_days: F32 = 14
 
 // `time` is how much of `today` has gone by, and `pixel` is the width of one on the screen.
 pub data Spray { bounds: Bounds, today: Day, time: F32, pixel: F32 }
@@ -17,20 +20,36 @@ pub fn Spray.draw_specks(self, edit pass: RenderPass, cards: gpu.Buffer<Card>) {
 }
 
 fn Spray.speck(self, card: Card) -> Dot? {
+  if card.envelope.fate == :crashed { return @ember(card) }
   if not @is_aloft(card) { return none }
   Dot { center: @position(card), reach: vec2(1.3, 1.3) * @pixel, color: @color(card) }
 }
 
+// A crash leaves an ember, which drifts off the planet and goes out.
+fn Spray.ember(self, card: Card) -> Dot? {
+  age = @days_since(card.day)
+  if age > ember_days or card.envelope.beside is none { return none }
+
+  seed = Int(card.launch.time ^ card.launch.speed)
+  drift = direction(random(seed) * tau) * (random(-seed) * 0.003)
+  orbiting = card.at.perpendicular() * (sun_pull / card.at.length().powi(3)).sqrt()
+  Dot {
+    center: card.at + orbiting * (age - 1) + drift * age,
+    reach: vec2(1.3, 1.3) * @pixel,
+    color: rgb(1, 0.1, 0.02) * (1 - age / ember_days).powi(2),
+  }
+}
+
 // A lost card is still shown on the day that it's lost, so the fan stays up when the flight ends.
-fn Spray.is_aloft(self, card: Card) -> Bool {
+pub fn Spray.is_aloft(self, card: Card) -> Bool {
   is_thrown = @days_since(card.launch.day()) >= card.launch.time_of_day()
   is_thrown and card.day == @today and card.envelope.fate is :flying | :lost
 }
 
 // The cards have been flown to the end of today, so this goes back by the hours that are left.
-fn Spray.position(self, card: Card) -> Vec2 { card.at - card.velocity * (1 - @time) }
+pub fn Spray.position(self, card: Card) -> Vec2 { card.at - card.velocity * (1 - @time) }
 
-fn Spray.days_since(self, day: Day) -> F32 { F32(@today - day) + @time }
+pub fn Spray.days_since(self, day: Day) -> F32 { F32(@today - day) + @time }
 
 // A fresh postmark shines for a few days. Stripes of equal speed show how the fan is stretched.
 fn Spray.color(self, card: Card) -> Rgb {
@@ -58,7 +77,7 @@ const golden_angle: F32 = 2.4
 pub fn glow(pixel: Fragment, specks: Texture, size: Vec2) -> Rgb {
   var sum = shading.black
   for k in 0..blur_samples {
-    offset = shading.direction(F32(k) * golden_angle) * (F32(k) * 0.6)
+    offset = direction(F32(k) * golden_angle) * (F32(k) * 0.6)
     sum += develop(pixel.sample(specks, pixel.uv + offset / size).rgb())
   }
 
