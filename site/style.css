@@ -73,3 +73,6 @@ canvas { position: absolute; inset: 0; width: 100%; height: 100%; touch-action: 
 .postcard .neptune { color: #3d38b8; }
 @keyframes stamp { from { scale: 1.7; opacity: 0; } }
 @media (prefers-reduced-motion: no-preference) { .postcard li { animation: stamp 0.18s ease-in; } }
+
+.advice { min-height: 3em; color: #d5d8ee; }
+.advice.reply { font: italic 1.1rem/1.25 var(--font-heading); color: #f8cf6d; }

@@ -3,12 +3,13 @@ import test_tabs { css, open_tab, wait }
 import ./chart
 import ./director { scout_index }
 import ./errand { Errand }
+import ./planets { Planet }
 import ./route { Route }
 import ./throw { Throw }
 import ./words
 import ./player {
-  brightness, chart_at, circle, counts, day_of, label_of, look, open_game, point_on_chart, route_of,
-  sky_near, sky_pixel, wait_for_day,
+  brightness, chart_at, colors_around, circle, counts, day_of, label_of, look, open_game,
+  point_on_chart, route_of, sky_near, sky_pixel, wait_for_day,
 }
 
 with test_tabs
@@ -151,4 +152,34 @@ test "pointing at a launch shows its card's route in the sky, and its postmarks 
   point_on_chart(tab, vec2(0.7, 0.05))
   wait(500ms)
   expect tab.texts(css(".postcard .news")) == ["Crashed into Jupiter."]
+}
+
+test "two taps narrow a full batch until cards arrive on the birthday, and Neptune has a party" {
+  set_time_limit(10m)
+  tab = open_game("/")
+  for place in [vec2(0.5277, 0.765), vec2(0.5, 0.5)] {
+    circle(tab, [place])
+    tab.pointer_up()
+  }
+
+  birthday = Errand.despina.birthday
+  wait_for_day(tab, birthday - 8)
+  look(tab)
+  expect day_of(tab) < F64(birthday) and counts(tab)[1] == 0
+  above = vec2(0.5, -1.25) * Planet.neptune.radius
+  expect sky_near(tab, Planet.neptune.position(day_of(tab) + 0.5) + above).r < 240
+
+  wait_for_day(tab, birthday + 5)
+  look(tab)
+  expect 100 < counts(tab)[1] < 1000 and counts(tab).sum() == 100_000
+  expect tab.has_text(css(".advice"), "Despina writes: “I've run out of mantelpiece")
+  expect tab.texts(css(".postcard strong")) == ["Earth", "Jupiter", "Saturn", "Uranus", "Neptune"]
+  expect tab.texts(css(".postcard .news")) == ["Delivered on Despina's birthday!"]
+
+  // Only the hat and the confetti are both bright red and short of blue.
+  expect sky_near(tab, Planet.neptune.position(day_of(tab) + 0.5) + above).r == 255
+  beside = label_of(tab, :neptune) + vec2(-115, 30)
+  expect [9, 12, 15, 17, 19, 21].any(
+    spacing => colors_around(tab, beside, F32(spacing)).any(it => it.r > 245 and it.b < 170)
+  )
 }

@@ -1,5 +1,6 @@
 // The sorting desk beside the sky, where the batch is counted and charted.
 import icons { Icon }
+import ./advice
 import ./chart_view { ChartView }
 import ./envelope { Fate }
 import ./game
@@ -16,6 +17,9 @@ pub view DeskView() {
     </header>
     <Counts/>
     <ChartView/>
+    <p class="advice" class.reply={game.state.delivered() > 0} role="status">
+      {advice.about(game.state)}
+    </p>
     <div class="row">
       <button disabled={game.state.throw.number == 1} on.click={game.widen()}>
         <Icon name={icons.undo_2}/>"Widen"

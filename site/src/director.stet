@@ -52,13 +52,14 @@ pub fn Director.shot(self, day: F64) -> Shot {
   overview = Shot { center: neptune * 0.33, radius: widest_radius }
   @steady_shot(day)
     .mix(arrival, smoothstep(-130, -12, late))
-    .mix(overview, smoothstep(12, 120, late))
+    .mix(overview, smoothstep(18, 120, late))
 }
 
 // Days a second. Time slows for a close flyby, and almost stops on the birthday.
 pub fn Director.pace(self, day: F64) -> F32 {
   cruising = (@shot(day).radius * 50).clamp(38, 85)
-  mix(mix(20, 3.5, @hope), cruising, smoothstep(0, 24, F32(day - @birthday).abs()))
+  late = F32(day - @birthday)
+  mix(mix(20, 3.5, @hope), cruising, smoothstep(0, -30, late) + smoothstep(0, 60, late))
 }
 
 // The mean of the shots for some weeks on either side, which smooths away their jolts.

@@ -21,11 +21,12 @@ table paint_of(planet: Planet) -> Paint {
 pub data Globe { planet: Planet, at: Vec2, radius: F32, pixel: F32 }
 
 // From far away a planet is drawn larger than it is, so that it can still be seen.
+pub fn Globe.new(planet: Planet, day: F64, pixel: F32) -> Globe {
+  Globe { planet, at: planet.position(day), radius: planet.radius * max(1, pixel * 120), pixel }
+}
+
 pub fn all_on(day: F64, pixel: F32) -> List<Globe> {
-  Planet.all.map(planet => {
-    radius = planet.radius * max(1, pixel * 100)
-    Globe { planet, at: planet.position(day), radius, pixel }
-  })
+  Planet.all.map(it => Globe.new(it, day, pixel))
 }
 
 pub fn Globe.quad(self) -> Quad {

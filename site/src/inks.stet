@@ -11,7 +11,7 @@ table shades(planet: Planet) -> (Rgb, Rgb) {
   :jupiter => (rgb(1, 0.58, 0.08), rgb(1, 0.2, 0.04))
   :saturn  => (rgb(1, 0.2, 0.42), rgb(0.85, 0.12, 1))
   :uranus  => (rgb(0.1, 1, 0.62), rgb(0.4, 1, 0.15))
-  :neptune => (rgb(0.5, 0.7, 1), rgb(0.65, 0.55, 1))
+  :neptune => (rgb(0.16, 0.5, 1), rgb(0.36, 0.3, 1))
 }
 
 pub fn ink(planet: Planet, shade: F32 = 0.35) -> Rgb {

@@ -9,12 +9,12 @@ import ./route { Route }
 import ./words
 
 // Drawing in software is slow, so there are few frames, and they're only drawn by `look`.
-pub fn open_game() -> BrowserTab {
+pub fn open_game(address: Str = "/?cards=10000") -> BrowserTab {
   tab = open_blank_tab()
   tab.add_gpu()
   tab.resize(1100, 720)
   tab.set_frame_rate(4)
-  tab.visit("/?cards=10000")
+  tab.visit(address)
   tab.set_gpu_drawing(false)
   tab
 }
@@ -56,11 +56,14 @@ pub fn pixel_of(tab: BrowserTab, at: Vec2) -> Vec2 {
 
 pub fn brightness(color: TestColor) -> Int { color.r + color.g + color.b }
 
+// The colors of a square of five pixels by five, which are this far apart.
+pub fn colors_around(tab: BrowserTab, pixel: Vec2, spacing: F32) -> List<TestColor> {
+  List.filled_by(25, k => sky_pixel(tab, pixel + vec2(F32(k % 5 - 2), F32(k / 5 - 2)) * spacing))
+}
+
 // The brightest color within two pixels of a place, since a card or a line is only one wide.
 pub fn sky_near(tab: BrowserTab, at: Vec2) -> TestColor {
-  corner = pixel_of(tab, at) - 2
-  colors = List.filled_by(25, k => sky_pixel(tab, corner + vec2(F32(k % 5), F32(k / 5))))
-  colors.max_by(brightness) else panic("there are no colors")
+  colors_around(tab, pixel_of(tab, at), 1).max_by(brightness) else panic("there are no colors")
 }
 
 pub fn route_of(day: i32, speed: i32) -> Route {

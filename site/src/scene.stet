@@ -7,6 +7,7 @@ import ./backdrop
 import ./batch { Batch }
 import ./globe
 import ./paper
+import ./party
 import ./spray { Spray, develop, glow }
 import ./trail
 import ./world { World }
@@ -49,5 +50,9 @@ pub fn draw(canvas: HTMLCanvasElement, world: World, batch: Batch) {
       (pixel, planet) => planet.color_at(pixel.position_2d(), seconds),
     )
     paper.draw(edit pass, batch.cards, world.followed.index, spray)
+    if world.delivered() > 0 {
+      neptune = globe.Globe.new(:neptune, world.day, camera.pixel())
+      party.draw(edit pass, neptune, world.delivered(), world.party_seconds)
+    }
   })
 }

@@ -22,7 +22,8 @@ pub fn Spray.draw_specks(self, edit pass: RenderPass, cards: gpu.Buffer<Card>) {
 fn Spray.speck(self, card: Card) -> Dot? {
   if card.envelope.fate == :crashed { return @ember(card) }
   if not @is_aloft(card) { return none }
-  Dot { center: @position(card), reach: vec2(1.3, 1.3) * @pixel, color: @color(card) }
+  radius = (1.3 + smoothstep(0.003, 0.0006, @pixel) * 0.9) * @pixel
+  Dot { center: @position(card), reach: vec2(radius, radius), color: @color(card) }
 }
 
 // A crash leaves an ember, which drifts off the planet and goes out.

@@ -38,6 +38,7 @@ pub type World {
   postmaster_seconds: F32 = 0,
   pub readonly followed: Followed,
   pub readonly postcard: Card? = none,
+  pub readonly party_seconds: F32 = 0,
   pointed_at: Size? = none,
   wider: History<Throw> = History<Throw>.new(),
 }
@@ -59,12 +60,15 @@ pub fn World.step(edit self, seconds: F32) {
   before = @director.shot(@day)
   @day = min(@day + F64(seconds * @director.pace(@day)), F64(@throw.errand.last_day()))
   if @is_tracking { @follow_shot(before, seconds) }
+  if @delivered() > 0 { @party_seconds += seconds }
   @choose_followed()
   if @has_postmaster { @step_postmaster(seconds) }
 }
 
 pub fn World.receive(edit self, survey: Survey) { @survey = survey }
 pub fn World.receive_postcard(edit self, card: Card) { @postcard = card }
+
+pub fn World.delivered(self) -> Int { @survey?.tally.delivered else 0 }
 
 // The survey of a batch whose flight is over.
 pub fn World.outcome(self) -> Survey? {
@@ -94,7 +98,7 @@ fn World.start(edit self, take throw: Throw) {
   @throw = throw
   (@survey, @postcard, @lasso, @pointed_at) = (none, none, none, none)
   @is_tracking = true
-  @postmaster_seconds = 0
+  (@postmaster_seconds, @party_seconds) = (0, 0)
   @batches_thrown += 1
 }
 
