@@ -8,7 +8,7 @@ canvas { position: absolute; inset: 0; width: 100%; height: 100%; touch-action: 
 
 .sky { position: relative; height: 100%; overflow: hidden; }
 .sky .alert { position: absolute; inset: 45% 1rem auto; }
-.sky header { position: absolute; top: 1.1rem; left: 1.4rem; pointer-events: none; text-shadow: 0 0 8px #05060f; }
+.sky > header { position: absolute; inset: 0 0 auto; padding: 1.1rem 1.4rem 2.5rem; background: linear-gradient(#05060fcc, #05060f88 45%, transparent); pointer-events: none; text-shadow: 0 0 8px #05060f; }
 .sky h1 { margin: 0; font: italic 1.7rem/1.2 var(--font-heading); color: #f6ecd6; }
 .sky time { font-variant-numeric: tabular-nums; letter-spacing: 0.08em; text-transform: uppercase; color: #aeb4d4; }
 .sky .track { position: absolute; top: 1.2rem; right: 1rem; }
@@ -25,7 +25,8 @@ canvas { position: absolute; inset: 0; width: 100%; height: 100%; touch-action: 
 }
 .desk h2 { margin: 0; font: italic 1.35rem/1.3 var(--font-heading); color: #f6ecd6; }
 .desk p { margin: 0; }
-.desk header p { color: #aeb4d4; }
+.desk > header { display: flex; justify-content: space-between; align-items: start; }
+.desk hgroup p { color: #aeb4d4; }
 .desk b { color: #f8cf6d; font-weight: 600; }
 
 .counts { display: grid; grid-template-columns: repeat(4, 1fr); gap: 0.5rem; margin: 0; }
@@ -35,6 +36,7 @@ canvas { position: absolute; inset: 0; width: 100%; height: 100%; touch-action: 
 .flying, .early { --tone: #3c9cf5; }
 .delivered { --tone: #fff; }
 .crashed { --tone: #d9483b; }
+.wrecked { --tone: #470a12; }
 .lost { --tone: #5d6288; }
 .punctual { --tone: #f5d750; }
 .late { --tone: #e446c8; }
@@ -74,5 +76,21 @@ canvas { position: absolute; inset: 0; width: 100%; height: 100%; touch-action: 
 @keyframes stamp { from { scale: 1.7; opacity: 0; } }
 @media (prefers-reduced-motion: no-preference) { .postcard li { animation: stamp 0.18s ease-in; } }
 
-.advice { min-height: 3em; color: #d5d8ee; }
+.advice { min-height: 2.8rem; color: #d5d8ee; }
 .advice.reply { font: italic 1.1rem/1.25 var(--font-heading); color: #f8cf6d; }
+
+.timeline { position: absolute; inset: auto 8.5rem 0.5rem 1rem; display: flex; align-items: center; gap: 0.25rem; }
+.timeline [aria-pressed="true"] { color: #201600; background: #f2b84b; }
+.bar { position: relative; flex: 1; height: 3px; margin: 0.6rem 0 0 0.6rem; background: #ffffff26; }
+.bar div { height: 100%; background: #e9e6f2; }
+.bar span { position: absolute; bottom: 3px; translate: -50%; font-size: 1.15rem; line-height: 1; color: #f8cf6d; }
+
+.desk .help p, .help dl { margin: 0.8rem 0; }
+
+@media (max-width: 46rem) and (orientation: portrait) {
+  main { grid-template: 42% minmax(0, 1fr) / minmax(0, 1fr); }
+  .sky > header { padding: 0.6rem 0.9rem 1.5rem; }
+  .sky h1 { font-size: 1.2rem; }
+  .sky .track { top: 0.6rem; right: 0.5rem; }
+  .desk { gap: 0.5rem; padding: 0.6rem 0.9rem; border-left: 0; border-top: 1px solid #23274a; }
+}

@@ -1,8 +1,15 @@
-// The page.
+// The page: the sky, and the sorting desk beside it.
 import widgets/toasts
+import widgets/tooltips
+import ./controls
 import ./desk_view { DeskView }
 import ./sky_view { SkyView }
 
 view Page() {
-  <main class="dark"><SkyView/><DeskView/><toasts.ToastList/></main>
+  <main class="dark" on.keydown={controls.press(event)}>
+    <SkyView/>
+    <DeskView/>
+    <toasts.ToastList/>
+    <tooltips.Tooltips/>
+  </main>
 }

@@ -1,11 +1,11 @@
 import shading { vec2 }
 import test_tabs { css, open_tab, wait }
-import ./chart
 import ./director { scout_index }
 import ./errand { Errand }
 import ./planets { Planet }
 import ./route { Route }
 import ./throw { Throw }
+import ./tile
 import ./words
 import ./player {
   brightness, chart_at, colors_around, circle, counts, day_of, label_of, look, open_game,
@@ -83,7 +83,7 @@ test "the counts total the batch at every frame, and the chart shows how each ca
   throw = Throw.first(:despina, 10_000)
   for k in 40..10_000 by 331 {
     card = Route.new(throw.spread.launches[k], :despina, Errand.despina.skies()).card
-    expected = chart.color_of(card, Errand.despina.birthday).to_srgb() * 255
+    expected = tile.color_of(card, Errand.despina.birthday).to_srgb() * 255
     x = (F32(card.launch.time) / 86_400 - 67) / 120
     seen = chart_at(tab, vec2(x, (7.6 - F32(card.launch.speed) / 1e6) / 2.8))
     expect (F32(seen.r) - expected.r).abs() < 3 and (F32(seen.b) - expected.b).abs() < 3
@@ -97,12 +97,15 @@ test "circling a patch throws the next batch across it alone, and Widen goes bac
   expect tab.is_disabled("Widen")
   circle(tab, [vec2(0.254, 0.25), vec2(0.754, 0.25), vec2(0.254, 0.75)])
   expect tab.count(css(".plot polyline")) == 1
+  tab.set_gpu_drawing(true)  // The next chart begins with a picture of this one.
   tab.pointer_up()
   look(tab)
   expect tab.count(css(".plot polyline")) == 0
   expect tab.texts(css(".desk header p")) == ["Throw 2, to arrive on 14 Sep 2029"]
   expect tab.texts(css(".axis span")) == ["5.50 km/s", "6.90 km/s", "8 Apr 2027", "7 Jun 2027"]
   expect counts(tab) == [10_000, 0, 0, 0] and day_of(tab) < 100.0
+  wait(1s)  // The chart takes this long to finish zooming in.
+  look(tab)
   expect chart_at(tab, vec2(0.3, 0.3)).b > 35 and chart_at(tab, vec2(0.7, 0.7)).b < 25
 
   circle(tab, [vec2(0.2, 0.5), vec2(0.8, 0.5)])
@@ -116,7 +119,7 @@ test "circling a patch throws the next batch across it alone, and Widen goes bac
 test "the next birthday has its own friend and season" {
   tab = open_tab("/?cards=1000")
   tab.click("Next birthday")
-  expect tab.texts(css(".desk header"))
+  expect tab.texts(css(".desk hgroup"))
     == ["For Galatea, on Neptune Throw 1, to arrive on 25 Mar 2035"]
   expect tab.texts(css(".dates span")) == ["27 Aug 2032", "25 Dec 2032"]
   expect tab.is_checked("Postmaster aims")
@@ -182,4 +185,44 @@ test "two taps narrow a full batch until cards arrive on the birthday, and Neptu
   expect [9, 12, 15, 17, 19, 21].any(
     spacing => colors_around(tab, beside, F32(spacing)).any(it => it.r > 245 and it.b < 170)
   )
+}
+
+test "the flight goes on where it was if the GPU is taken away and comes back" {
+  set_time_limit(3m)
+  tab = open_game()
+  wait_for_day(tab, 450)
+  (day, crashed) = (day_of(tab), counts(tab)[2])
+  tab.lose_gpu(missing_for: 1s)
+  wait(3s)
+  look(tab)
+  expect day < day_of(tab) < day + 200.0
+  expect 0 < crashed < counts(tab)[2] and counts(tab).sum() == 10_000
+  expect sky_near(tab, vec2(0, 0)).r == 255
+}
+
+test "the flight can be paused, hurried, thrown again and narrowed from the keyboard" {
+  set_time_limit(3m)
+  tab = open_game("/?cards=1000")
+  wait(1s)
+  tab.press("p")
+  paused_on = day_of(tab)
+  wait(1s)
+  expect day_of(tab) == paused_on and tab.attribute("Pause", "aria-pressed") == "true"
+  tab.press("h")
+  wait(1s)
+  expect day_of(tab) > paused_on + 150.0
+  tab.click("Throw again")
+  expect day_of(tab) == F64(Errand.despina.opens)
+  tab.press("c")
+  expect tab.has_text(css(".desk hgroup"), "Throw 2") and not tab.is_checked("Postmaster aims")
+  tab.press("?")
+  expect tab.has_text(css("dialog"), "borrows some of its speed")
+}
+
+test "on a phone, the sky and the whole chart are both in view" {
+  tab = open_tab("/?cards=1000")
+  tab.resize(390, 800)
+  (sky, plot) = (tab.bounding_box(css("#sky")), tab.bounding_box(css("#chart")))
+  expect sky.width == 390.0 and not sky.overlaps(plot) and plot.y + plot.height < 800.0
+  expect not tab.overflows_horizontally(css(".desk"))
 }

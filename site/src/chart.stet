@@ -1,68 +1,89 @@
-// The chart has a tile for each launch. The nearer its card has come to Neptune, the brighter it
-// is, and its hue says whether that was early, on the day or late.
+// The chart has a tile for each launch. After a patch is circled, it zooms in on a picture of the
+// chart before, and the new tiles sharpen that as their cards come in.
 import browser
-import graphics { Frame }
-import shading { Camera2d, Rgb, fract, ln, rgb, smoothstep, vec2, white }
+import graphics { Frame, RenderPass, Sampler, Texture, create_texture_by_drawing }
+import shading { Camera2d, Rgb, Vec2, rgb, smoothstep, vec2 }
 import ./batch { Batch }
-import ./card { Approach, Card }
+import ./card { Card }
 import ./dots { Dot }
-import ./envelope { Day }
-import ./inks { ink }
 import ./throw { Throw }
+import ./tile
 
 const untried = rgb(0.002, 0.0025, 0.007)
-const wreck = rgb(0.012, 0.001, 0.002)
+const whole = Camera2d { top_left: vec2(0, 0), size: vec2(1, 1) }
+const zoom_seconds: F32 = 1.5
+const sampler = Sampler { repeats: false, mipmaps: false }
 
-pub fn draw(canvas: HTMLCanvasElement, throw: Throw, batch: Batch) {
-  (bounds, birthday) = (throw.bounds, throw.errand.birthday)
-  tile = vec2(
-    F32(throw.spread.tile_width) / F32(bounds.seconds()),
-    F32(throw.spread.tile_height) / F32(bounds.speeds()),
-  )
+// `earlier` is the picture of the chart before, which covers `earlier_area` of this one. A chart
+// that follows no loop has a blank picture.
+pub type Chart { throw: Throw, earlier: Texture, earlier_area: Camera2d }
 
-  // The tiles overlap a little, so that rounding can't leave cracks between them.
-  reach = tile * 0.55
+pub fn Chart.new(throw: Throw) -> Chart {
+  Chart { throw, earlier: graphics.create_texture([0], 1), earlier_area: whole }
+}
+
+// The chart for the next throw. `batch` is this chart's own.
+pub fn Chart.next(self, batch: Batch, throw: Throw) -> Chart {
+  if throw.errand != @throw.errand or throw.number <= @throw.number { return Chart.new(throw) }
+
+  earlier = create_texture_by_drawing(800, 560, untried.opaque(), sampler: sampler, (edit pass) => {
+    pass.camera = whole
+    @paint(edit pass, batch, 1)
+  })
+
+  (low, high) =
+    (throw.bounds.place_of(@throw.bounds.low), throw.bounds.place_of(@throw.bounds.high))
+  Chart {
+    throw,
+    earlier,
+    earlier_area: Camera2d { top_left: low.min(high), size: (high - low).abs() },
+  }
+}
+
+// The batch was thrown `seconds` ago.
+pub fn Chart.draw(self, canvas: HTMLCanvasElement, batch: Batch, seconds: F32) {
+  from = @earlier_area
+  zoomed = 1 - smoothstep(zoom_seconds, 0, seconds).powi(2)
   Frame.new(canvas).render_to_screen(untried, (edit pass) => {
-    pass.camera = Camera2d { top_left: vec2(0, 0), size: vec2(1, 1) }
-    dots.draw(
-      edit pass,
-      batch.cards,
-      :replace,
-      card => Dot { center: bounds.place_of(card.launch), reach, color: color_of(card, birthday) },
-      _ => 1,
-    )
+    pass.camera = Camera2d {
+      top_left: from.top_left.mix(whole.top_left, zoomed),
+      size: from.size.mix(whole.size, zoomed),
+    }
+
+    @paint(edit pass, batch, zoomed)
   })
 }
 
-// Far from Neptune the day means little, so a tile there has the ink of its latest postmark.
-pub fn color_of(card: Card, birthday: Day) -> Rgb {
-  (envelope, distance) = (card.envelope, card.nearest.distance)
-  if envelope.fate == :delivered { return white }
-  if envelope.fate == :crashed and envelope.beside != some(:neptune) { return wreck }
-
-  timing = timing_color(F32(card.nearest.day - birthday))
-  hue = timing.mix(ink(envelope.latest_postmark().planet, 0.7), smoothstep(1.1, 2.4, distance))
-  hue * (brightness(distance) * terrace(distance))
+// The earlier picture fades as `zoomed` goes from 0.0 to 1.0, and most of all outside the loop.
+fn Chart.paint(self, edit pass: RenderPass, batch: Batch, zoomed: F32) {
+  (bounds, birthday, earlier) = (@throw.bounds, @throw.errand.birthday, @earlier)
+  (area, reach) = (@earlier_area, @tile_reach())
+  pass.fill(pixel => untried + color_at(earlier, area, pixel.position_2d()) * (1 - zoomed * 0.94))
+  dots.draw(
+    edit pass,
+    batch.cards,
+    :replace,
+    card => {
+      center = bounds.place_of(card.launch)
+      guess = color_at(earlier, area, center) * (1 - zoomed * 0.55)
+      Dot { center, reach, color: tile.color_of(card, birthday).max(guess * doubt_about(card)) }
+    },
+    _ => 1,
+  )
 }
 
-// Distances and days both go by their logarithms, so one scale serves the widest fan and the
-// narrowest.
-fn remoteness(distance: F32) -> F32 { ln(1 + distance / 0.03) }
-
-fn brightness(distance: F32) -> F32 {
-  0.035 + max(1 - remoteness(distance) / 5.6, 0).pow(1.5) * 0.9
+// The tiles overlap a little, so that rounding can't leave cracks between them.
+fn Chart.tile_reach(self) -> Vec2 {
+  (spread, bounds) = (@throw.spread, @throw.bounds)
+  size = vec2(F32(spread.tile_width), F32(spread.tile_height))
+  size / vec2(F32(bounds.seconds()), F32(bounds.speeds())) * 0.55
 }
 
-// Shades the chart like a contour map, so that its slopes can be seen.
-fn terrace(distance: F32) -> F32 { 1 - fract(remoteness(distance) * 2 + distance * 4) * 0.45 }
+fn color_at(picture: Texture, area: Camera2d, place: Vec2) -> Rgb {
+  picture.sample((place - area.top_left) / area.size).rgb()
+}
 
-fn timing_color(days_late: F32) -> Rgb {
-  off = ln(1 + days_late.abs())
-  (near, far) = if days_late < 0 {
-    (rgb(0.05, 0.9, 0.5), rgb(0.03, 0.3, 1))
-  } else {
-    (rgb(1, 0.2, 0.1), rgb(0.85, 0.06, 0.65))
-  }
-
-  rgb(1, 0.75, 0.08).mix(near, smoothstep(0, 3.2, off)).mix(far, smoothstep(2.8, 4.9, off))
+// A card that's still flying far from Neptune has little to tell yet.
+fn doubt_about(card: Card) -> F32 {
+  if card.envelope.fate == :flying { smoothstep(0.7, 2.5, card.nearest.distance) } else { 0 }
 }

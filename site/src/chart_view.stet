@@ -24,11 +24,12 @@ pub view ChartView() {
       <span>{words.moment(@bounds.high.time, @bounds.seconds())}</span>
     </div>
     <figcaption>
-      <span>"Brighter is nearer:"</span>
+      <span>"Bright is near:"</span>
       <span class="key early">"early"</span>
       <span class="key punctual">"on the day"</span>
       <span class="key late">"late"</span>
       <span class="key delivered">"delivered"</span>
+      <span class="key wrecked">"crashed"</span>
     </figcaption>
   </figure>
 }

@@ -6,13 +6,12 @@ import router
 import shading { Vec2, vec2 }
 import extra/gestures { Motion }
 import widgets/toasts
-import ./batch { Batch, Survey, gather }
+import ./batch { Survey, gather }
 import ./card { Card }
-import ./chart
 import ./patch { BatchSize }
-import ./scene
+import ./stage { Stage }
 import ./throw { full_batch }
-import ./world { World }
+import ./world { Tempo, World }
 
 pub var state = World.new(:despina, chosen_batch_size() else full_batch)
 pub var has_gpu: Bool? = none
@@ -44,10 +43,18 @@ pub fn draw_to(place: Vec2) { @state.draw_to(place) }
 pub fn drop_lasso() { @state.drop_lasso() }
 pub fn widen() { @state.widen() }
 
+pub fn replay() { @state.replay() }
+pub fn toggle_tempo(tempo: Tempo) { @state.toggle_tempo(tempo) }
+
 pub fn close_lasso() {
-  if not @state.close_lasso() {
+  if @state.lasso is not none and not @state.close_lasso() {
     toasts.show("The launcher can't be set so finely. Circle more.")
   }
+}
+
+pub fn circle_followed() {
+  begin_lasso(@state.throw.place_of(@state.followed.index))
+  close_lasso()
 }
 
 // A browser may take its GPU away, as after a long sleep, and then have none for a while.
@@ -56,6 +63,7 @@ task find_gpu {
     @has_gpu = await gpu.start()
     if @has_gpu == true {
       await gpu.lost()
+      take_survey.stop()
       @has_gpu = none
     }
 
@@ -65,11 +73,8 @@ task find_gpu {
 
 task play {
   run while @has_gpu == true and @sky_canvas is some(sky) and @chart_canvas is some(plot)
-  restart on @state.batches_thrown
 
-  // A survey of the batch before mustn't be taken for one of this.
-  take_survey.stop()
-  var batch = Batch.new(@state.throw.errand, @state.throw.spread.launches)
+  var shown = Stage.new(@state)
   var last_frame = await Window.next_frame()
   loop {
     now = await Window.next_frame()
@@ -78,25 +83,27 @@ task play {
     // A hidden tab gets no frames, so the gap is limited.
     @state.step(F32(min(now - last_frame, 250.0) / 1000.0))
     last_frame = now
-    batch.fly_through(@state.today())
+    shown.catch_up(@state)
     if not take_survey.running {
-      take_survey(batch.start_survey(), batch.copy_card(@state.followed.index))
+      take_survey(
+        shown.number,
+        shown.batch.start_survey(),
+        shown.batch.copy_card(@state.followed.index),
+      )
     }
 
-    scene.draw(sky, @state, batch)
     graphics.resize_to_display(plot)
-    chart.draw(plot, @state.throw, batch)
+    shown.draw(@state, sky, plot)
   }
 }
 
 // The GPU takes a moment to answer, and the frames don't wait for it.
-action take_survey(bundles: gpu.Buffer<Survey>, followed: gpu.Buffer<Card>) {
+action take_survey(batch_number: Int, bundles: gpu.Buffer<Survey>, followed: gpu.Buffer<Card>) {
   skip if running
 
-  survey = gather(await bundles.read())
-  @state.receive(survey)
+  surveys = await bundles.read()
   cards = await followed.read()
-  @state.receive_postcard(cards[0])
+  @state.receive(batch_number, gather(surveys), cards[0])
 }
 
 // Gives a canvas as many pixels as it covers, and returns its size on the page.

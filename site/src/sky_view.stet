@@ -3,6 +3,7 @@ import browser
 import extra/gestures
 import extra/zoomable/buttons { Buttons }
 import ./camera
+import ./controls { Timeline }
 import ./game
 import ./globe
 import ./words
@@ -29,6 +30,7 @@ pub view SkyView() {
       <h1>"Birthday Cards to Neptune"</h1>
       <time datetime="{words.date_of(@today)}">{words.date(@today)}</time>
     </header>
+    <Timeline/>
     <Buttons
       can_zoom_in={@radius > camera.least_radius}
       can_zoom_out={@radius < camera.most_radius}

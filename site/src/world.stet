@@ -16,6 +16,12 @@ import ./throw { Throw }
 // This gives the camera time to get back to Earth before a batch leaves.
 const lead_days = 45
 
+pub table Tempo | rate: F32 {
+  paused        | 0
+  steady        | 1
+  hurried       | 5
+}
+
 // The card whose route is drawn, by its index in the batch.
 pub data Followed { index: Size, route: Frozen<Route> }
 
@@ -28,6 +34,8 @@ pub type World {
   pub readonly throw: Throw,
   pub readonly day: F64,
   pub readonly seconds: F32 = 0,
+  pub readonly thrown_at: F32 = 0,
+  pub readonly tempo: Tempo = :steady,
   pub readonly camera: Camera = Camera { radius: 2.8 },
   pub readonly is_tracking: Bool = true,
   pub readonly director: Frozen<Director>,
@@ -58,15 +66,22 @@ pub fn World.time_of_day(self) -> F32 { F32(@day - @day.floor()) }
 pub fn World.step(edit self, seconds: F32) {
   @seconds += seconds
   before = @director.shot(@day)
-  @day = min(@day + F64(seconds * @director.pace(@day)), F64(@throw.errand.last_day()))
+  days = seconds * @tempo.rate * @director.pace(@day)
+  @day = min(@day + F64(days), F64(@throw.errand.last_day()))
   if @is_tracking { @follow_shot(before, seconds) }
   if @delivered() > 0 { @party_seconds += seconds }
   @choose_followed()
   if @has_postmaster { @step_postmaster(seconds) }
 }
 
-pub fn World.receive(edit self, survey: Survey) { @survey = survey }
-pub fn World.receive_postcard(edit self, card: Card) { @postcard = card }
+pub fn World.toggle_tempo(edit self, tempo: Tempo) {
+  @tempo = if @tempo == tempo { :steady } else { tempo }
+}
+
+// The GPU takes a moment to answer, so its news may be of a batch that has since been replaced.
+pub fn World.receive(edit self, batch_number: Int, survey: Survey, postcard: Card) {
+  if batch_number == @batches_thrown { (@survey, @postcard) = (survey, postcard) }
+}
 
 pub fn World.delivered(self) -> Int { @survey?.tally.delivered else 0 }
 
@@ -99,8 +114,12 @@ fn World.start(edit self, take throw: Throw) {
   (@survey, @postcard, @lasso, @pointed_at) = (none, none, none, none)
   @is_tracking = true
   (@postmaster_seconds, @party_seconds) = (0, 0)
+  if @tempo == :paused { @tempo = :steady }
+  @thrown_at = @seconds
   @batches_thrown += 1
 }
+
+pub fn World.replay(edit self) { @start(@throw) }
 
 pub fn World.begin_lasso(edit self, place: Vec2) {
   @set_postmaster(false)

@@ -6,13 +6,14 @@ fn play_one_batch(edit world: World) -> (Survey, Card) {
   var batch = Batch.new(world.throw.errand, world.throw.spread.launches)
   batch.fly_through(world.throw.errand.last_day())
   (survey, number) = (gather(batch.start_survey().items()), world.batches_thrown)
+  best = batch.cards.items()[survey.best]
   for _ in 0..240 {
-    if world.today() == world.throw.errand.last_day() { world.receive(survey) }
+    if world.today() == world.throw.errand.last_day() { world.receive(number, survey, best) }
     world.step(0.25)
     if world.batches_thrown != number { break }
   }
 
-  (survey, batch.cards.items()[survey.best])
+  (survey, best)
 }
 
 test "every birthday can be reached by narrowing, and only with a giant planet's help" {
@@ -38,4 +39,12 @@ test "once the player draws, the postmaster leaves the chart to her" {
   world.begin_lasso(vec2(0.5, 0.5))
   _ = play_one_batch(edit world)
   expect world.batches_thrown == 1 and world.lasso == Lasso.new(vec2(0.5, 0.5))
+}
+
+test "a survey that comes back after the next throw is ignored" {
+  var world = World.new(:despina, 1000)
+  (survey, best) = play_one_batch(edit world)
+  expect world.batches_thrown == 2
+  world.receive(1, survey, best)
+  expect world.survey is none and world.postcard is none
 }

@@ -1,0 +1,115 @@
+// The game's commands, each of which has a button and a key, and the sheet that explains them.
+import icons { Icon }
+import widgets/dialog
+import widgets/shortcuts
+import ./game
+
+table Command | label: Str               | keys: Str {
+  pause       | "Pause"                  | "p"
+  hurry       | "Hurry"                  | "h"
+  replay      | "Throw again"            | "r"
+  narrow      | "Circle the ringed card" | "c"
+  widen       | "Widen"                  | "w"
+  next_errand | "Next birthday"          | "n"
+  help        | "How to play"            | "?"
+}
+
+var listener = shortcuts.Listener()
+var shows_help = false
+
+live commands = Command.all.map(it => shortcuts.Command { id: it, label: it.label, keys: it.keys })
+
+fn run(command: Command) {
+  match command {
+    :pause => game.toggle_tempo(:paused)
+    :hurry => game.toggle_tempo(:hurried)
+    :replay => game.replay()
+    :narrow => game.circle_followed()
+    :widen => game.widen()
+    :next_errand => game.next_errand()
+    :help => @shows_help = true
+  }
+}
+
+pub fn press(key: KeyEvent) {
+  if @listener.press(key, @commands) is some(command) { run(command) }
+}
+
+// The bar runs from the season's first day to the last day of grace, with a cake at the birthday.
+pub view Timeline() {
+  live errand = game.state.throw.errand
+  live days = F64(@errand.last_day() - @errand.opens)
+
+  <div class="timeline">
+    <IconButton command={:pause} aria-pressed={game.state.tempo == :paused}>
+      <Icon name={icons.pause}/>
+    </IconButton>
+    <IconButton command={:hurry} aria-pressed={game.state.tempo == :hurried}>
+      <Icon name={icons.fast_forward}/>
+    </IconButton>
+    <IconButton command={:replay}><Icon name={icons.rotate_ccw}/></IconButton>
+    <div class="bar" aria-hidden="true">
+      <div style.width="{(game.state.day - F64(@errand.opens)) / @days * 100.0}%"></div>
+      <span style.left="{F64(@errand.birthday - @errand.opens) / @days * 100.0}%">
+        <Icon name={icons.cake}/>
+      </span>
+    </div>
+  </div>
+}
+
+pub view ThrowButtons() {
+  <div class="row">
+    <IconButton command={:narrow}><Icon name={icons.lasso}/></IconButton>
+    <IconButton command={:widen} disabled={game.state.throw.number == 1}>
+      <Icon name={icons.undo_2}/>
+    </IconButton>
+    <button class.primary={game.state.delivered() > 0} on.click={run(:next_errand)}>
+      {Command.next_errand.label}
+    </button>
+    <label
+      class="end"
+      data-tip="He circles the best card of each batch, until you draw on the chart."
+    >
+      <input
+        type="checkbox"
+        role="switch"
+        checked={game.state.has_postmaster}
+        on.change={game.set_postmaster(checked)}
+      />
+      "Postmaster aims"
+    </label>
+  </div>
+}
+
+view IconButton(command: Command, children: view(), ...button) {
+  <button
+    class="icon"
+    aria-label={command.label}
+    data-tip={command.label}
+    data-tip-keys={command.keys.upper_ascii()}
+    on.click={run(command)}
+    ...
+  >
+    children()
+  </button>
+}
+
+pub view Help() {
+  <IconButton command={:help}><Icon name={icons.info}/></IconButton>
+  if @shows_help {
+    <dialog.Dialog class="help" aria-label="How to play" on.close={@shows_help = false}>
+      <h2>"How to play"</h2>
+      <p>
+        "A card that passes just behind a moving planet borrows some of its speed. Inside the planet's dashed ring it gets a postmark, and takes on that planet's color."
+      </p>
+      <p>
+        "Your friend is only out to catch cards on the birthday itself. On any other day, they crash."
+      </p>
+      <p>
+        "Point at the chart to follow any card. Draw a loop on it, or tap it, to spread a new batch across just those launches. Look for where a bright thread turns gold."
+      </p>
+      <shortcuts.Sheet commands={@commands}/>
+      <button on.click={@shows_help = false}>"Close"</button>
+    </dialog.Dialog>
+  }
+}

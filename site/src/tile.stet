@@ -1,0 +1,43 @@
+// The color of a launch on the chart. The nearer its card has come to Neptune, the brighter it is,
+// and its hue says whether that was early, on the day or late.
+import shading { Rgb, fract, ln, rgb, smoothstep, white }
+import ./card { Card }
+import ./envelope { Day }
+
+const wreck = rgb(0.014, 0.001, 0.003)
+const unhelped = rgb(0.12, 0.24, 0.9)
+const helped = rgb(0.55, 0.26, 1.3)
+
+// Far from Neptune the day means little, so a tile there shows whether a planet has had a hand.
+pub fn color_of(card: Card, birthday: Day) -> Rgb {
+  (envelope, distance) = (card.envelope, card.nearest.distance)
+  if envelope.fate == :delivered { return white }
+  if envelope.fate == :crashed and envelope.beside != some(:neptune) { return wreck }
+
+  timing = timing_color(F32(card.nearest.day - birthday))
+  distant = if envelope.postmarks().size == 1 { unhelped } else { helped }
+  hue = timing.mix(distant, smoothstep(1.1, 2.4, distance))
+  hue * (brightness(distance) * terrace(distance))
+}
+
+// Distances and days both go by their logarithms, so one scale serves the widest fan and the
+// narrowest.
+fn remoteness(distance: F32) -> F32 { ln(1 + distance / 0.03) }
+
+fn brightness(distance: F32) -> F32 {
+  0.035 + max(1 - remoteness(distance) / 5.6, 0).pow(1.5) * 0.9
+}
+
+// Shades the chart like a contour map, so that its slopes can be seen.
+fn terrace(distance: F32) -> F32 { 1 - fract(remoteness(distance) * 2 + distance * 4) * 0.45 }
+
+fn timing_color(days_late: F32) -> Rgb {
+  off = ln(1 + days_late.abs())
+  (near, far) = if days_late < 0 {
+    (rgb(0.05, 0.9, 0.5), rgb(0.03, 0.3, 1))
+  } else {
+    (rgb(1, 0.2, 0.1), rgb(0.85, 0.06, 0.65))
+  }
+
+  rgb(1, 0.75, 0.08).mix(near, smoothstep(0, 3.2, off)).mix(far, smoothstep(2.8, 4.9, off))
+}
