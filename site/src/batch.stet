@@ -46,18 +46,13 @@ pub fn Batch.fly_through(edit self, last_day: Day) {
 pub data Survey { tally: Tally, best: Size, miss: F32 }
 
 // `first` is the index in the batch of the first of these cards.
-fn Survey.of(cards: [Card], first: Size, birthday: Day) -> Survey {
+fn Survey.of(cards: [Card], fates: [Fate], first: Size, birthday: Day) -> Survey {
   var best = 0, miss = cards[0].nearest.miss(birthday)
   for k, card in cards {
     if card.nearest.miss(birthday) < miss { (best, miss) = (k, card.nearest.miss(birthday)) }
   }
 
-  Survey { tally: Tally.of(cards, card => card.envelope.fate), best: first + best, miss }
-}
-
-fn Survey.plus(self, other: Survey) -> Survey {
-  better = if other.miss < @miss { other } else { self }
-  Survey { ..better, tally: @tally.plus(other.tally) }
+  Survey { tally: Tally.of(fates), best: first + best, miss }
 }
 
 // A copy of one card, which is quicker to read back than the whole batch.
@@ -68,25 +63,16 @@ pub fn Batch.copy_card(self, index: Size) -> gpu.Buffer<Card> {
 // Starts counting the cards as they are now. The batch can fly on while the answers are read.
 pub fn Batch.start_survey(self) -> gpu.Buffer<Survey> {
   (size, birthday) = (@cards.size, @errand.birthday)
+
+  // The fates are counted apart from the cards, since proofs don't hold for a GPU's floats.
+  fates = gpu.Buffer.filled_by(size, k => @cards.items()[k].envelope.fate)
   gpu.Buffer.filled_by(size.ceil_div(bundle_size), k => {
-    first = k * bundle_size
-    Survey.of(@cards.items()[first..min(first + bundle_size, size)], first, birthday)
+    (first, end) = (k * bundle_size, min((k + 1) * bundle_size, size))
+    Survey.of(@cards.items()[first..end], fates.items()[first..end], first, birthday)
   })
 }
 
 pub fn gather(bundles: [Survey]) -> Survey {
-  claim every fate: Fate {
-    result.tally.count(fate) == bundles.sum(it => Int(it.tally.count(fate)))
-  }
-
-  var whole = bundles[0]
-  for k in 1..bundles.size {
-    invariant every fate: Fate {
-      whole.tally.count(fate) == bundles[..k].sum(it => Int(it.tally.count(fate)))
-    }
-
-    whole = whole.plus(bundles[k])
-  }
-
-  whole
+  nearest = bundles.min_by(bundle => bundle.miss) else panic("the batch is empty")
+  Survey { ..nearest, tally: Tally.sum(bundles.map(bundle => bundle.tally)) }
 }

@@ -19,7 +19,7 @@ test "the counts total the batch all through a flight, and none is flying at the
   for day in trip.opens..trip.last_day() + 100 by 100 {
     batch.fly_through(day)
     counts = gather(batch.start_survey().items()).tally
-    expect counts.total == 1001
+    expect counts.total() == 1001
     for fate in Fate.all {
       expect counts.count(fate) == batch.cards.items().count(it => it.envelope.fate == fate)
     }

@@ -37,7 +37,7 @@ view Counts() {
         <dt>{fate.name}</dt>
         <dd>
           if game.state.survey is some(survey) {
-            {Int(survey.tally.count(fate)).with_commas()}
+            {survey.tally.count(fate).with_commas()}
           } else {
             "–"
           }

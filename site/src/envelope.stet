@@ -30,9 +30,7 @@ pub type Envelope {
   pub readonly beside: Planet?,
   spaces: [Postmark; postmark_spaces],
   used: i32,
-}
-  claim 1 <= @used <= postmark_spaces
-  claim if @fate == :flying { @used < postmark_spaces }
+} where 1 <= used <= postmark_spaces and (fate != :flying or used < postmark_spaces)
 
 // Every card is first postmarked on Earth, where it's thrown.
 pub fn Envelope.posted_on(day: Day) -> Envelope {
@@ -71,18 +69,24 @@ pub fn Envelope.record(edit self, encounter: Encounter, day: Day, birthday: Day)
     (@fate == :lost) == (not has_struck and (is_hopeless or @postmarks().size == postmark_spaces))
   }
 
+  // Whatever happens, no postmark is rubbed out, and no card is waited for forever.
+  claim every k, mark in old @postmarks() { @postmarks().get(k) == mark }
+  claim if day >= birthday + days_of_grace { @fate != :flying }
+
   if @fate != :flying { return }
+  var spaces = @spaces, used = @used
   if encounter.planet() is some(planet) and @beside != planet {
-    @spaces[@used] = Postmark { planet, day }
-    @used += 1
+    spaces[used] = Postmark { planet, day }
+    used += 1
   }
 
-  @beside = encounter.planet()
-  is_given_up = day >= birthday + days_of_grace or @used == postmark_spaces
-  @fate = match encounter {
+  is_given_up = day >= birthday + days_of_grace or used == postmark_spaces
+  fate: Fate = match encounter {
     :struck(:neptune) if day == birthday => :delivered
     :struck(_) | :struck_sun => :crashed
     :left_system => :lost
     :nothing | :passed(_) => if is_given_up { :lost } else { :flying }
   }
+
+  self = Envelope { fate, beside: encounter.planet(), spaces, used }
 }

@@ -1,46 +1,55 @@
 // How many cards have met each fate.
 import ./envelope { Fate }
 
-// Other modules can't write the counts, so they always add up to the cards that were counted.
+// Other modules can't write the counts, so they can only come from counting cards.
 pub type Tally {
   pub readonly flying: i32 = 0,
   pub readonly delivered: i32 = 0,
   pub readonly crashed: i32 = 0,
   pub readonly lost: i32 = 0,
-  pub readonly total: i32 = 0,
 }
-  claim @flying + @delivered + @crashed + @lost == @total
 
-pub fn Tally.of<T>(cards: [T], fate_of: pure fn(T) -> Fate) -> Tally {
-  claim result.total == cards.size
-  claim every fate: Fate {
-    result.count(fate) == cards.count(card => fate_of(card) == fate)
-  }
+pub fn Tally.of(fates: [Fate]) -> Tally {
+  claim result.total() == fates.size
+  claim every fate: Fate { result.count(fate) == fates.count(it => it == fate) }
 
   var tally = Tally {}
-  for k, card in cards {
-    invariant tally.total == k
-    invariant every fate: Fate {
-      tally.count(fate) == cards[..k].count(it => fate_of(it) == fate)
-    }
+  for k, next in fates {
+    invariant tally.total() == k
+    invariant every fate: Fate { tally.count(fate) == fates[..k].count(it => it == fate) }
 
-    tally = tally.plus(Tally.one(fate_of(card)))
+    tally = tally.plus(Tally.one(next))
   }
 
   tally
 }
 
+pub fn Tally.sum(parts: [Tally]) -> Tally {
+  claim result.total() == parts.sum(Tally.total)
+  claim every fate: Fate { result.count(fate) == parts.sum(it => it.count(fate)) }
+
+  var whole = Tally {}
+  for k, part in parts {
+    invariant whole.total() == parts[..k].sum(Tally.total)
+    invariant every fate: Fate { whole.count(fate) == parts[..k].sum(it => it.count(fate)) }
+
+    whole = whole.plus(part)
+  }
+
+  whole
+}
+
 fn Tally.one(fate: Fate) -> Tally {
   match fate {
-    :flying => Tally { flying: 1, total: 1 }
-    :delivered => Tally { delivered: 1, total: 1 }
-    :crashed => Tally { crashed: 1, total: 1 }
-    :lost => Tally { lost: 1, total: 1 }
+    :flying => Tally { flying: 1 }
+    :delivered => Tally { delivered: 1 }
+    :crashed => Tally { crashed: 1 }
+    :lost => Tally { lost: 1 }
   }
 }
 
-pub fn Tally.plus(self, other: Tally) -> Tally {
-  claim result.total == @total + other.total
+fn Tally.plus(self, other: Tally) -> Tally {
+  claim result.total() == @total() + other.total()
   claim every fate: Fate { result.count(fate) == @count(fate) + other.count(fate) }
 
   Tally {
@@ -48,11 +57,10 @@ pub fn Tally.plus(self, other: Tally) -> Tally {
     delivered: @delivered + other.delivered,
     crashed: @crashed + other.crashed,
     lost: @lost + other.lost,
-    total: @total + other.total,
   }
 }
 
-pub fn Tally.count(self, fate: Fate) -> i32 {
+pub fn Tally.count(self, fate: Fate) -> Int {
   match fate {
     :flying => @flying
     :delivered => @delivered
@@ -60,3 +68,5 @@ pub fn Tally.count(self, fate: Fate) -> i32 {
     :lost => @lost
   }
 }
+
+pub fn Tally.total(self) -> Int { Int(@flying) + @delivered + @crashed + @lost }
