@@ -1,10 +1,10 @@
 // The line under the chart, which says what has happened and what to do next.
-import ./world { World }
+import ./flight { Flight }
 
-pub fn about(world: World) -> Text {
-  (throw, delivered) = (world.throw, world.delivered())
+pub fn about(flight: Flight) -> Text {
+  (throw, delivered) = (flight.throw, flight.delivered())
   if delivered > 0 { return "{throw.errand.friend} writes: “{reply(delivered)}”" }
-  if world.outcome() is not none {
+  if flight.outcome() is not none {
     return "None arrived on the day. Circle or tap a bright gold patch of the chart, and the next batch will try only those launches."
   }
 

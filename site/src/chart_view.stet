@@ -9,7 +9,7 @@ fn place_of(event: PointerEvent) -> Vec2 {
 }
 
 pub view ChartView() {
-  live bounds = game.state.throw.bounds
+  live bounds = game.state.flight.throw.bounds
 
   <figure class="chart">
     <div class="speeds axis">
@@ -68,7 +68,7 @@ view Plot() {
       on.pointerup={lift(event, is_canceled: false)}
       on.pointercancel={lift(event, is_canceled: true)}
     ></canvas>
-    pin = game.state.throw.place_of(game.state.followed.index) * 100
+    pin = game.state.flight.throw.place_of(game.state.flight.followed.index) * 100
     <span class="pin" style.left="{F64(pin.x)}%" style.top="{F64(pin.y)}%"></span>
     if game.state.lasso is some(lasso) {
       <svg viewBox="0 0 1 1" preserveAspectRatio="none" aria-hidden="true">

@@ -37,7 +37,7 @@ pub fn press(key: KeyEvent) {
 
 // The bar runs from the season's first day to the last day of grace, with a cake at the birthday.
 pub view Timeline() {
-  live errand = game.state.throw.errand
+  live errand = game.state.flight.throw.errand
   live days = F64(@errand.last_day() - @errand.opens)
 
   <div class="timeline">
@@ -49,7 +49,7 @@ pub view Timeline() {
     </IconButton>
     <IconButton command={:replay}><Icon name={icons.rotate_ccw}/></IconButton>
     <div class="bar" aria-hidden="true">
-      <div style.width="{(game.state.day - F64(@errand.opens)) / @days * 100.0}%"></div>
+      <div style.width="{(game.state.flight.day - F64(@errand.opens)) / @days * 100.0}%"></div>
       <span style.left="{F64(@errand.birthday - @errand.opens) / @days * 100.0}%">
         <Icon name={icons.cake}/>
       </span>
@@ -60,10 +60,10 @@ pub view Timeline() {
 pub view ThrowButtons() {
   <div class="row">
     <IconButton command={:narrow}><Icon name={icons.lasso}/></IconButton>
-    <IconButton command={:widen} disabled={game.state.throw.number == 1}>
+    <IconButton command={:widen} disabled={game.state.flight.throw.number == 1}>
       <Icon name={icons.undo_2}/>
     </IconButton>
-    <button class.primary={game.state.delivered() > 0} on.click={run(:next_errand)}>
+    <button class.primary={game.state.flight.delivered() > 0} on.click={run(:next_errand)}>
       {Command.next_errand.label}
     </button>
     <label

@@ -8,25 +8,26 @@ import ./postcard_view { Postcard }
 import ./words
 
 pub view DeskView() {
-  live errand = game.state.throw.errand
+  live errand = game.state.flight.throw.errand
 
   <aside class="desk">
     <header>
       <hgroup>
         <h2>"For {@errand.friend}, on Neptune"</h2>
         <p>
-          "Throw {game.state.throw.number}, to arrive on " <b>{words.date(@errand.birthday)}</b>
+          "Throw {game.state.flight.throw.number}, to arrive on "
+          <b>{words.date(@errand.birthday)}</b>
         </p>
       </hgroup>
       <Help/>
     </header>
     <Counts/>
     <ChartView/>
-    <p class="advice" class.reply={game.state.delivered() > 0} role="status">
-      {advice.about(game.state)}
+    <p class="advice" class.reply={game.state.flight.delivered() > 0} role="status">
+      {advice.about(game.state.flight)}
     </p>
     <ThrowButtons/>
-    if game.state.postcard is some(card) { <Postcard card={card} errand={@errand}/> }
+    if game.state.flight.postcard is some(card) { <Postcard card={card} errand={@errand}/> }
   </aside>
 }
 
@@ -36,7 +37,7 @@ view Counts() {
       <div class="{fate.name}">
         <dt>{fate.name}</dt>
         <dd>
-          if game.state.survey is some(survey) {
+          if game.state.flight.survey is some(survey) {
             {survey.tally.count(fate).with_commas()}
           } else {
             "–"

@@ -53,7 +53,7 @@ pub fn close_lasso() {
 }
 
 pub fn circle_followed() {
-  begin_lasso(@state.throw.place_of(@state.followed.index))
+  begin_lasso(@state.flight.throw.place_of(@state.flight.followed.index))
   close_lasso()
 }
 
@@ -86,9 +86,9 @@ task play {
     shown.catch_up(@state)
     if not take_survey.running {
       take_survey(
-        shown.number,
+        shown.flight_id,
         shown.batch.start_survey(),
-        shown.batch.copy_card(@state.followed.index),
+        shown.batch.copy_card(@state.flight.followed.index),
       )
     }
 
@@ -98,12 +98,12 @@ task play {
 }
 
 // The GPU takes a moment to answer, and the frames don't wait for it.
-action take_survey(batch_number: Int, bundles: gpu.Buffer<Survey>, followed: gpu.Buffer<Card>) {
+action take_survey(flight_id: Int, bundles: gpu.Buffer<Survey>, followed: gpu.Buffer<Card>) {
   skip if running
 
   surveys = await bundles.read()
   cards = await followed.read()
-  @state.receive(batch_number, gather(surveys), cards[0])
+  @state.receive(flight_id, gather(surveys), cards[0])
 }
 
 // Gives a canvas as many pixels as it covers, and returns its size on the page.

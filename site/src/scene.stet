@@ -1,24 +1,27 @@
 // Draws the solar system, from the back to the front.
 import browser
 import gpu
-import graphics { Frame }
+import graphics { Frame, RenderPass }
 import shading { black, transparent }
 import ./backdrop
 import ./batch { Batch }
-import ./globe
+import ./camera { Camera }
+import ./flight { Flight }
+import ./globe { Globe }
 import ./paper
 import ./party
 import ./spray { Spray, develop, glow }
 import ./trail
-import ./world { World }
 
-pub fn draw(canvas: HTMLCanvasElement, world: World, batch: Batch) {
+// The haze and the glow are soft, so they're drawn this small and then stretched.
+const haze_size = 320
+
+pub fn draw(canvas: HTMLCanvasElement, camera: Camera, flight: Flight, batch: Batch) {
   var frame = Frame.new(canvas)
-  (camera, seconds) = (world.camera, world.seconds)
   spray = Spray {
-    bounds: world.throw.bounds,
-    today: world.today(),
-    time: world.time_of_day(),
+    bounds: flight.throw.bounds,
+    today: flight.today(),
+    time: flight.time_of_day(),
     pixel: camera.pixel(),
   }
 
@@ -27,13 +30,14 @@ pub fn draw(canvas: HTMLCanvasElement, world: World, batch: Batch) {
     spray.draw_specks(edit pass, batch.cards)
   })
 
-  haze = frame.render_to_texture(256, 256, transparent, (edit pass) => {
+  haze = frame.render_to_texture(haze_size, haze_size, transparent, (edit pass) => {
     pass.camera = camera.rectangle()
     pass.fill(
       pixel => backdrop.haze(pixel.position_2d(), camera) + glow(pixel, specks, camera.size)
     )
   })
 
+  seconds = flight.seconds
   frame.render_to_screen(black, (edit pass) => {
     pass.camera = camera.rectangle()
     pass.fill(pixel => {
@@ -42,17 +46,22 @@ pub fn draw(canvas: HTMLCanvasElement, world: World, batch: Batch) {
         + develop(pixel.sample(specks, pixel.uv).rgb())
     })
 
-    trail.draw(edit pass, world.followed.route, world.day, camera.pixel())
-    pass.draw_quads(
-      gpu.Buffer.of(globe.all_on(world.day, camera.pixel())),
-      :premultiplied,
-      planet => planet.quad(),
-      (pixel, planet) => planet.color_at(pixel.position_2d(), seconds),
-    )
-    paper.draw(edit pass, batch.cards, world.followed.index, spray)
-    if world.delivered() > 0 {
-      neptune = globe.Globe.new(:neptune, world.day, camera.pixel())
-      party.draw(edit pass, neptune, world.delivered(), world.party_seconds)
-    }
+    draw_foreground(edit pass, flight, batch, spray)
   })
+}
+
+fn draw_foreground(edit pass: RenderPass, flight: Flight, batch: Batch, spray: Spray) {
+  (day, seconds) = (flight.day, flight.seconds)
+  trail.draw(edit pass, flight.followed.route, day, spray.pixel)
+  pass.draw_quads(
+    gpu.Buffer.of(globe.all_on(day, spray.pixel)),
+    :premultiplied,
+    planet => planet.quad(),
+    (pixel, planet) => planet.color_at(pixel.position_2d(), seconds),
+  )
+  paper.draw(edit pass, batch.cards, flight.followed.index, spray)
+  if flight.delivered() > 0 {
+    neptune = Globe.new(:neptune, day, spray.pixel)
+    party.draw(edit pass, neptune, flight.delivered(), flight.party_seconds)
+  }
 }

@@ -10,7 +10,7 @@ import ./words
 
 pub view SkyView() {
   var pointers = gestures.Pointers.new()
-  live today = game.state.today()
+  live today = game.state.flight.today()
   live radius = game.state.camera.radius
 
   <section class="sky">
@@ -49,7 +49,7 @@ pub view SkyView() {
 view Labels() {
   lens = game.state.camera
 
-  for ball in globe.all_on(game.state.day, lens.pixel()) key ball.planet {
+  for ball in globe.all_on(game.state.flight.day, lens.pixel()) key ball.planet {
     at = lens.to_screen(ball.at)
     <span
       class="label {ball.planet.name}"

@@ -5,22 +5,24 @@ import ./chart { Chart }
 import ./scene
 import ./world { World }
 
-// `number` says which of the world's batches this is.
-pub type Stage { pub readonly number: Int, pub readonly batch: Batch, chart: Chart }
+pub type Stage { pub readonly flight_id: Int, pub readonly batch: Batch, chart: Chart }
 
-pub fn Stage.new(world: World) -> Stage { stage_for(world, Chart.new(world.throw)) }
+pub fn Stage.new(world: World) -> Stage { stage_for(world, Chart.new(world.flight.throw)) }
 
 fn stage_for(world: World, take chart: Chart) -> Stage {
-  batch = Batch.new(world.throw.errand, world.throw.spread.launches)
-  Stage { number: world.batches_thrown, batch, chart }
+  batch = Batch.new(world.flight.throw.errand, world.flight.throw.spread.launches)
+  Stage { flight_id: world.flight.id, batch, chart }
 }
 
 pub fn Stage.catch_up(edit self, world: World) {
-  if @number != world.batches_thrown { self = stage_for(world, @chart.next(@batch, world.throw)) }
-  @batch.fly_through(world.today())
+  if @flight_id != world.flight.id {
+    self = stage_for(world, @chart.next(@batch, world.flight.throw))
+  }
+
+  @batch.fly_through(world.flight.today())
 }
 
 pub fn Stage.draw(self, world: World, sky: HTMLCanvasElement, plot: HTMLCanvasElement) {
-  scene.draw(sky, world, @batch)
-  @chart.draw(plot, @batch, world.seconds - world.thrown_at)
+  scene.draw(sky, world.camera, world.flight, @batch)
+  @chart.draw(plot, @batch, world.flight.seconds)
 }

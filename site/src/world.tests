@@ -3,14 +3,17 @@ import ./batch { Batch, gather }
 // Does what the page does, until the next batch is thrown or a minute has gone by. Returns the
 // flight's last survey, and its best card.
 fn play_one_batch(edit world: World) -> (Survey, Card) {
-  var batch = Batch.new(world.throw.errand, world.throw.spread.launches)
-  batch.fly_through(world.throw.errand.last_day())
-  (survey, number) = (gather(batch.start_survey().items()), world.batches_thrown)
+  var batch = Batch.new(world.flight.throw.errand, world.flight.throw.spread.launches)
+  batch.fly_through(world.flight.throw.errand.last_day())
+  (survey, number) = (gather(batch.start_survey().items()), world.flight.id)
   best = batch.cards.items()[survey.best]
   for _ in 0..240 {
-    if world.today() == world.throw.errand.last_day() { world.receive(number, survey, best) }
+    if world.flight.today() == world.flight.throw.errand.last_day() {
+      world.receive(number, survey, best)
+    }
+
     world.step(0.25)
-    if world.batches_thrown != number { break }
+    if world.flight.id != number { break }
   }
 
   (survey, best)
@@ -23,11 +26,11 @@ test "every birthday can be reached by narrowing, and only with a giant planet's
   var latest = play_one_batch(edit world)
   expect latest.0.tally.delivered < 3
   for _ in 0..4 {
-    if world.throw.errand == errand { latest = play_one_batch(edit world) }
+    if world.flight.throw.errand == errand { latest = play_one_batch(edit world) }
   }
 
   (survey, best) = latest
-  expect survey.tally.delivered >= 50 and world.throw.errand == errand.next()
+  expect survey.tally.delivered >= 50 and world.flight.throw.errand == errand.next()
   postmarks = best.envelope.postmarks()
   expect best.envelope.fate == :delivered and best.day == errand.birthday
   expect postmarks.any(mark => mark.planet is :jupiter | :saturn)
@@ -38,13 +41,13 @@ test "once the player draws, the postmaster leaves the chart to her" {
   var world = World.new(:despina, 1000)
   world.begin_lasso(vec2(0.5, 0.5))
   _ = play_one_batch(edit world)
-  expect world.batches_thrown == 1 and world.lasso == Lasso.new(vec2(0.5, 0.5))
+  expect world.flight.id == 1 and world.lasso == Lasso.new(vec2(0.5, 0.5))
 }
 
 test "a survey that comes back after the next throw is ignored" {
   var world = World.new(:despina, 1000)
   (survey, best) = play_one_batch(edit world)
-  expect world.batches_thrown == 2
+  expect world.flight.id == 2
   world.receive(1, survey, best)
-  expect world.survey is none and world.postcard is none
+  expect world.flight.survey is none and world.flight.postcard is none
 }

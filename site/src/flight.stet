@@ -1,0 +1,80 @@
+// One batch's flight as the page sees it: the date, the latest counts, and the card it's following.
+import shading { Vec2 }
+import ./batch { Survey }
+import ./card { Card }
+import ./director { Director, Shot }
+import ./envelope { Day }
+import ./route { Route }
+import ./throw { Throw }
+
+// This gives the camera time to get back to Earth before a batch leaves.
+const lead_days = 45
+
+// The card whose route is drawn, by its index in the batch.
+pub data Followed { index: Size, route: Frozen<Route> }
+
+fn Followed.new(throw: Throw, index: Size) -> Followed {
+  Followed { index, route: Frozen.of(throw.route_of(index)) }
+}
+
+// No two flights of a world have the same `id`. `day` is the time in the solar system, and
+// `seconds` is how long the viewer has been watching this flight.
+pub type Flight {
+  pub readonly id: Int,
+  pub readonly throw: Throw,
+  pub readonly day: F64,
+  pub readonly seconds: F32 = 0,
+  pub readonly party_seconds: F32 = 0,
+  pub readonly survey: Survey? = none,
+  pub readonly followed: Followed,
+  pub readonly postcard: Card? = none,
+  pointed_at: Size? = none,
+  director: Frozen<Director>,
+}
+
+pub fn Flight.new(id: Int, take throw: Throw) -> Flight {
+  day = F64(max(throw.bounds.low.day() - lead_days, throw.errand.opens))
+  director = Director.new(throw)
+  followed = Followed.new(throw, director.star)
+  Flight { id, throw, day, followed, director: Frozen.of(director) }
+}
+
+// `rate` multiplies the director's pace.
+pub fn Flight.step(edit self, seconds: F32, rate: F32) {
+  @seconds += seconds
+  if @delivered() > 0 { @party_seconds += seconds }
+  @day = min(@day + F64(seconds * rate * @director.pace(@day)), F64(@throw.errand.last_day()))
+  @choose_followed()
+}
+
+// The GPU takes a moment to answer, so its news may be of a flight that has since been replaced.
+pub fn Flight.receive(edit self, flight_id: Int, survey: Survey, postcard: Card) {
+  if flight_id == @id { (@survey, @postcard) = (survey, postcard) }
+}
+
+pub fn Flight.point_at(edit self, place: Vec2?) {
+  @pointed_at = place.map(it => @throw.card_at(it))
+}
+
+// Unless the player points at a card, this is the director's star until the birthday, and then the
+// best of the batch.
+fn Flight.choose_followed(edit self) {
+  best = if @today() >= @throw.errand.birthday { @survey?.best } else { none }
+  index = @pointed_at else (best else @director.star)
+  if index != @followed.index { @followed = Followed.new(@throw, index) }
+}
+
+pub fn Flight.today(self) -> Day { Day(@day.to_int_clamped()) }
+
+// How much of today has gone by, from 0.0 to 1.0.
+pub fn Flight.time_of_day(self) -> F32 { F32(@day - @day.floor()) }
+
+pub fn Flight.shot(self) -> Shot { @director.shot(@day) }
+
+pub fn Flight.delivered(self) -> Int { @survey?.tally.delivered else 0 }
+
+// The last survey, once the flight is over.
+pub fn Flight.outcome(self) -> Survey? {
+  survey = try @survey
+  if @today() == @throw.errand.last_day() and survey.tally.flying == 0 { survey } else { none }
+}
