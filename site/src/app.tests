@@ -163,6 +163,7 @@ test "two taps narrow a full batch until cards arrive on the birthday, and Neptu
   for place in [vec2(0.5277, 0.765), vec2(0.5, 0.5)] {
     circle(tab, [place])
     tab.pointer_up()
+    wait(2s)
   }
 
   birthday = Errand.despina.birthday

@@ -6,12 +6,12 @@ import shading { Camera2d, Rgb, Vec2, rgb, smoothstep, vec2 }
 import ./batch { Batch }
 import ./card { Card }
 import ./dots { Dot }
+import ./flight { zoom_seconds }
 import ./throw { Throw }
 import ./tile
 
 const untried = rgb(0.002, 0.0025, 0.007)
 const whole = Camera2d { top_left: vec2(0, 0), size: vec2(1, 1) }
-const zoom_seconds: F32 = 1.5
 const sampler = Sampler { repeats: false, mipmaps: false }
 
 // `earlier` is the picture of the chart before, which covers `earlier_area` of this one. A chart

@@ -69,7 +69,12 @@ view Plot() {
       on.pointercancel={lift(event, is_canceled: true)}
     ></canvas>
     pin = game.state.flight.throw.place_of(game.state.flight.followed.index) * 100
-    <span class="pin" style.left="{F64(pin.x)}%" style.top="{F64(pin.y)}%"></span>
+    <span
+      class="pin"
+      hidden={game.state.flight.is_zooming()}
+      style.left="{F64(pin.x)}%"
+      style.top="{F64(pin.y)}%"
+    ></span>
     if game.state.lasso is some(lasso) {
       <svg viewBox="0 0 1 1" preserveAspectRatio="none" aria-hidden="true">
         <polyline points={lasso.places.map(place => "{place.x},{place.y}").join(" ")}/>

@@ -10,6 +10,9 @@ import ./throw { Throw }
 // This gives the camera time to get back to Earth before a batch leaves.
 const lead_days = 45
 
+// The chart takes this long to zoom in on a patch.
+pub const zoom_seconds: F32 = 1.5
+
 // The card whose route is drawn, by its index in the batch.
 pub data Followed { index: Size, route: Frozen<Route> }
 
@@ -68,6 +71,8 @@ pub fn Flight.today(self) -> Day { Day(@day.to_int_clamped()) }
 
 // How much of today has gone by, from 0.0 to 1.0.
 pub fn Flight.time_of_day(self) -> F32 { F32(@day - @day.floor()) }
+
+pub fn Flight.is_zooming(self) -> Bool { @throw.number > 1 and @seconds < zoom_seconds }
 
 pub fn Flight.shot(self) -> Shot { @director.shot(@day) }
 

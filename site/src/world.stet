@@ -38,7 +38,7 @@ pub fn World.step(edit self, seconds: F32) {
   before = @flight.shot()
   @flight.step(seconds, @tempo.rate)
   if @is_tracking { @follow_shot(before, seconds) }
-  if @has_postmaster { @step_postmaster(seconds) }
+  if @has_postmaster and @tempo != :paused { @step_postmaster(seconds) }
 }
 
 pub fn World.toggle_tempo(edit self, tempo: Tempo) {
@@ -61,9 +61,10 @@ fn World.start(edit self, take throw: Throw) {
 
 pub fn World.replay(edit self) { @start(@flight.throw) }
 
+// While the chart is zooming, a loop wouldn't hold the launches that it seems to.
 pub fn World.begin_lasso(edit self, place: Vec2) {
   @set_postmaster(false)
-  @lasso = Lasso.new(place)
+  if not @flight.is_zooming() { @lasso = Lasso.new(place) }
 }
 
 pub fn World.draw_to(edit self, place: Vec2) {

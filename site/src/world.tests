@@ -51,3 +51,26 @@ test "a survey that comes back after the next throw is ignored" {
   world.receive(1, survey, best)
   expect world.flight.survey is none and world.flight.postcard is none
 }
+
+test "the second half of a double click doesn't narrow the spray again" {
+  var world = World.new(:despina, 1000)
+  for _ in 0..2 {
+    world.begin_lasso(vec2(0.3, 0.3))
+    _ = world.close_lasso()
+    world.step(0.2)
+  }
+
+  expect world.flight.throw.number == 2
+}
+
+test "the postmaster waits while the game is paused" {
+  var world = World.new(:despina, 1000)
+  world.set_postmaster(false)
+  _ = play_one_batch(edit world)
+  world.set_postmaster(true)
+  for number in [1, 2] {
+    world.toggle_tempo(:paused)
+    for _ in 0..40 { world.step(0.25) }
+    expect world.flight.throw.number == number
+  }
+}
