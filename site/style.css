@@ -3,7 +3,8 @@
 
 :root { color-scheme: dark; --font-heading: "Iowan Old Style", Palatino, Georgia, serif; }
 html, body { margin: 0; height: 100%; background: #05060f; }
-main { display: grid; grid-template-columns: minmax(0, 1fr) clamp(22rem, 36vw, 38rem); height: 100dvh; color: #e9e6f2; }
+main { display: grid; grid-template-columns: minmax(0, 1fr) clamp(24rem, min(36vw, 64vh), 44rem); height: 100dvh; color: #e9e6f2; }
+button:not(.primary, :hover, [aria-pressed="true"]) { background: #1f2344; }
 canvas { position: absolute; inset: 0; width: 100%; height: 100%; touch-action: none; }
 
 .sky { position: relative; height: 100%; overflow: hidden; }
@@ -20,7 +21,7 @@ canvas { position: absolute; inset: 0; width: 100%; height: 100%; touch-action: 
 .label.faded { color: transparent; text-shadow: none; }
 
 .desk {
-  display: flex; flex-direction: column; gap: 0.75rem; padding: 1.1rem 1.2rem; overflow-y: auto;
+  display: flex; flex-direction: column; gap: 0.75rem; padding: 1.1rem 1.2rem; overflow: hidden auto;
   background: #0d0f1f; border-left: 1px solid #23274a;
 }
 .desk h2 { margin: 0; font: italic 1.35rem/1.3 var(--font-heading); color: #f6ecd6; }
@@ -42,6 +43,7 @@ canvas { position: absolute; inset: 0; width: 100%; height: 100%; touch-action: 
 .late { --tone: #e446c8; }
 
 .chart { display: grid; grid-template-columns: auto minmax(0, 1fr); gap: 0.2rem; margin: 0; font-size: 0.75rem; color: #aeb4d4; }
+/* lasso.stet has this shape too, so that its circles are round. */
 .plot { position: relative; aspect-ratio: 7 / 5; outline: 1px solid #2c3159; cursor: crosshair; }
 .axis { display: flex; justify-content: space-between; white-space: nowrap; font-variant-numeric: tabular-nums; }
 .speeds { writing-mode: vertical-rl; rotate: 180deg; }
@@ -76,8 +78,8 @@ canvas { position: absolute; inset: 0; width: 100%; height: 100%; touch-action: 
 @keyframes stamp { from { scale: 1.7; opacity: 0; } }
 @media (prefers-reduced-motion: no-preference) { .postcard li { animation: stamp 0.18s ease-in; } }
 
-.advice { min-height: 2.8rem; color: #d5d8ee; }
-.advice.reply { font: italic 1.1rem/1.25 var(--font-heading); color: #f8cf6d; }
+.advice { color: #d5d8ee; }
+.advice .reply { margin-bottom: 0.2rem; font: italic 1.1rem/1.25 var(--font-heading); color: #f8cf6d; }
 
 .timeline { position: absolute; inset: auto 8.5rem 0.5rem 1rem; display: flex; align-items: center; gap: 0.25rem; }
 .timeline [aria-pressed="true"] { color: #201600; background: #f2b84b; }
@@ -85,12 +87,14 @@ canvas { position: absolute; inset: 0; width: 100%; height: 100%; touch-action: 
 .bar div { height: 100%; background: #e9e6f2; }
 .bar span { position: absolute; bottom: 3px; translate: -50%; font-size: 1.15rem; line-height: 1; color: #f8cf6d; }
 
-.desk .help p, .help dl { margin: 0.8rem 0; }
+.help { background: #14172e; }
+.desk .help p, .help dl { margin: 0.8rem 0; color: inherit; }
 
 @media (max-width: 46rem) and (orientation: portrait) {
   main { grid-template: 42% minmax(0, 1fr) / minmax(0, 1fr); }
   .sky > header { padding: 0.6rem 0.9rem 1.5rem; }
   .sky h1 { font-size: 1.2rem; }
   .sky .track { top: 0.6rem; right: 0.5rem; }
+  .chart { font-size: 0.65rem; }
   .desk { gap: 0.5rem; padding: 0.6rem 0.9rem; border-left: 0; border-top: 1px solid #23274a; }
 }

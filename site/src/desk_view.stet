@@ -23,10 +23,13 @@ pub view DeskView() {
     </header>
     <Counts/>
     <ChartView/>
-    <p class="advice" class.reply={game.state.flight.delivered() > 0} role="status">
-      {advice.about(game.state.flight)}
-    </p>
     <ThrowButtons/>
+    <div class="advice" role="status">
+      if advice.reply(game.state.flight.delivered()) is some(reply) {
+        <p class="reply">"{@errand.friend} writes: “{reply}”"</p>
+      }
+      <p>{advice.about(game.state.flight)}</p>
+    </div>
     if game.state.flight.postcard is some(card) { <Postcard card={card} errand={@errand}/> }
   </aside>
 }

@@ -49,7 +49,7 @@ pub fn Director.shot(self, day: F64) -> Shot {
   late = F32(day - @birthday)
   neptune = Planet.neptune.position(day)
   arrival = Shot { center: neptune * mix(0.86, 1, @hope), radius: mix(2.2, 0.3, @hope) }
-  overview = Shot { center: neptune * 0.33, radius: widest_radius }
+  overview = Shot { center: neptune * 0.4, radius: widest_radius }
   @steady_shot(day)
     .mix(arrival, smoothstep(-130, -12, late))
     .mix(overview, smoothstep(18, 120, late))

@@ -5,7 +5,7 @@ import ./lasso { Lasso }
 import ./throw { Throw }
 
 // These are in seconds.
-const time_to_study: F32 = 3
+const time_to_study: F32 = 5
 const time_to_draw: F32 = 1.5
 const time_to_celebrate: F32 = 7
 

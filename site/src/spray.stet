@@ -79,8 +79,9 @@ pub fn glow(pixel: Fragment, specks: Texture, size: Vec2) -> Rgb {
   var sum = shading.black
   for k in 0..blur_samples {
     offset = direction(F32(k) * golden_angle) * (F32(k) * 0.6)
-    sum += develop(pixel.sample(specks, pixel.uv + offset / size).rgb())
+    weight = (1 - F32(k) / blur_samples).powi(2)
+    sum += develop(pixel.sample(specks, pixel.uv + offset / size).rgb()) * weight
   }
 
-  sum * (0.35 / blur_samples)
+  sum / blur_samples
 }

@@ -5,7 +5,7 @@ import ./card { Card }
 import ./envelope { Day }
 
 const wreck = rgb(0.014, 0.001, 0.003)
-const unhelped = rgb(0.12, 0.24, 0.9)
+const unhelped = rgb(0.13, 0.32, 1.2)
 const helped = rgb(0.55, 0.26, 1.3)
 
 // Far from Neptune the day means little, so a tile there shows whether a planet has had a hand.
