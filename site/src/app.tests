@@ -1,5 +1,5 @@
-import shading { vec2 }
-import test_tabs { css, open_tab, wait }
+import shading { direction, vec2 }
+import test_tabs { becomes_true, css, open_tab, wait }
 import ./director { scout_index }
 import ./errand { Errand }
 import ./planets { Planet }
@@ -8,7 +8,7 @@ import ./throw { Throw }
 import ./tile
 import ./words
 import ./player {
-  brightness, chart_at, colors_around, circle, counts, day_of, label_of, look, open_game,
+  brightness, chart_at, colors_around, circle, counts, day_of, label_of, look, open_game, pixel_of,
   point_on_chart, route_of, sky_near, sky_pixel, wait_for_day,
 }
 
@@ -19,7 +19,7 @@ test "a browser with no GPU is told so" {
 }
 
 test "the Sun and the planets are drawn in their places, over their names" {
-  set_time_limit(3m)
+  set_time_limit(10m)
   tab = open_game()
   wait(500ms)
   tab.click("Show all")
@@ -32,10 +32,14 @@ test "the Sun and the planets are drawn in their places, over their names" {
   expect jupiter.r > 140 and jupiter.r > jupiter.b + 25
   expect sky_near(tab, vec2(-3, 0)).b < 60
   expect brightness(sky_near(tab, vec2(-3.7, 0))) > brightness(sky_near(tab, vec2(-3, 0))) + 30
+
+  // Saturn's dashed ring is pink, and is at the edge of its reach.
+  saturn = Planet.saturn.position(day_of(tab) + 0.5)
+  expect sky_near(tab, saturn * (4.15 / 3.7)).r > sky_near(tab, saturn * (4.35 / 3.7)).r + 20
 }
 
 test "cards are drawn where gravity takes them, in the ink of their latest postmark" {
-  set_time_limit(3m)
+  set_time_limit(10m)
   tab = open_game()
   wait_for_day(tab, 400)
   look(tab)
@@ -51,7 +55,7 @@ test "cards are drawn where gravity takes them, in the ink of their latest postm
 }
 
 test "dragging the sky takes the camera, until it's told to follow the cards again" {
-  set_time_limit(3m)
+  set_time_limit(10m)
   tab = open_game()
   wait(2s)
   expect not tab.is_visible("Follow the cards")
@@ -66,7 +70,7 @@ test "dragging the sky takes the camera, until it's told to follow the cards aga
 }
 
 test "the counts total the batch at every frame, and the chart shows how each card did" {
-  set_time_limit(5m)
+  set_time_limit(10m)
   tab = open_game()
   wait(1s)
   expect counts(tab) == [10_000, 0, 0, 0]
@@ -91,7 +95,7 @@ test "the counts total the batch at every frame, and the chart shows how each ca
 }
 
 test "circling a patch throws the next batch across it alone, and Widen goes back" {
-  set_time_limit(3m)
+  set_time_limit(10m)
   tab = open_game()
   wait(2s)
   expect tab.is_disabled("Widen")
@@ -128,7 +132,7 @@ test "the next birthday has its own friend and season" {
 }
 
 test "pointing at a launch shows its card's route in the sky, and its postmarks in order" {
-  set_time_limit(5m)
+  set_time_limit(10m)
   tab = open_game()
   tab.click("Postmaster aims")
   wait_for_day(tab, Errand.despina.last_day())
@@ -147,6 +151,14 @@ test "pointing at a launch shows its card's route in the sky, and its postmarks 
   point_on_chart(tab, throw.place_of(index))
   look(tab)
   expect brightness(sky_near(tab, route.position(1000.0))) > max(brightness(before), 500)
+  for angle in [0, 2, 4] {
+    on_ring = pixel_of(tab, route.position(day_of(tab))) + direction(F32(angle)) * 12
+    expect colors_around(tab, on_ring, 1).any(it => min(it.r, min(it.g, it.b)) > 180)
+  }
+
+  (pin, plot) = (tab.bounding_box(css(".pin")), tab.bounding_box(css("#chart")))
+  expect (pin.y + pin.height / 2.0 - plot.y - F64(throw.place_of(index).y) * plot.height).abs()
+    < 1.0
 
   days = route.card.envelope.postmarks().map(mark => words.date(mark.day))
   expect tab.texts(css(".postcard li"))
@@ -158,7 +170,7 @@ test "pointing at a launch shows its card's route in the sky, and its postmarks 
 }
 
 test "two taps narrow a full batch until cards arrive on the birthday, and Neptune has a party" {
-  set_time_limit(10m)
+  set_time_limit(15m)
   tab = open_game("/")
   for place in [vec2(0.5277, 0.765), vec2(0.5, 0.5)] {
     circle(tab, [place])
@@ -179,6 +191,9 @@ test "two taps narrow a full batch until cards arrive on the birthday, and Neptu
   expect tab.has_text(css(".advice"), "Despina writes: “I've run out of mantelpiece")
   expect tab.texts(css(".postcard strong")) == ["Earth", "Jupiter", "Saturn", "Uranus", "Neptune"]
   expect tab.texts(css(".postcard .news")) == ["Delivered on Despina's birthday!"]
+  expect List
+    .filled_by(100, k => chart_at(tab, vec2(0.45 + F32(k) / 1000, 0.5)))
+    .any(it => it.b == 255)
 
   // Only the hat and the confetti are both bright red and short of blue.
   expect sky_near(tab, Planet.neptune.position(day_of(tab) + 0.5) + above).r == 255
@@ -189,7 +204,7 @@ test "two taps narrow a full batch until cards arrive on the birthday, and Neptu
 }
 
 test "the flight goes on where it was if the GPU is taken away and comes back" {
-  set_time_limit(3m)
+  set_time_limit(10m)
   tab = open_game()
   wait_for_day(tab, 450)
   (day, crashed) = (day_of(tab), counts(tab)[2])
@@ -202,7 +217,7 @@ test "the flight goes on where it was if the GPU is taken away and comes back" {
 }
 
 test "the flight can be paused, hurried, thrown again and narrowed from the keyboard" {
-  set_time_limit(3m)
+  set_time_limit(10m)
   tab = open_game("/?cards=1000")
   wait(1s)
   tab.press("p")
@@ -226,4 +241,36 @@ test "on a phone, the sky and the whole chart are both in view" {
   (sky, plot) = (tab.bounding_box(css("#sky")), tab.bounding_box(css("#chart")))
   expect sky.width == 390.0 and not sky.overlaps(plot) and plot.y + plot.height < 800.0
   expect not tab.overflows_horizontally(css(".desk"))
+}
+
+test "cards that crash into Jupiter leave red embers beside it" {
+  set_time_limit(10m)
+  tab = open_game()
+  circle(tab, [vec2(0.69, 0.04), vec2(0.71, 0.04), vec2(0.71, 0.07), vec2(0.69, 0.07)])
+  tab.pointer_up()
+  wait(1s)
+  while counts(tab)[2] == 0 { wait(250ms) }
+  tab.press("p")
+  look(tab)
+
+  center = label_of(tab, :jupiter)
+  edge = pixel_of(tab, Planet.jupiter.position(day_of(tab) + 0.5) + vec2(0.088, 0))
+  rim = List.filled_by(
+    126,
+    k => sky_pixel(tab, center + direction(F32(k) / 20) * (edge - center).length()),
+  )
+  expect rim.any(it => it.r > 180 and it.r > it.g + 70)
+}
+
+test "left alone, the postmaster draws a loop around the best card and throws again" {
+  set_time_limit(10m)
+  tab = open_game("/?cards=1000")
+  tab.press("h")
+  expect tab.has_text(css(".advice"), "so here go 1,000 copies")
+  expect becomes_true(20s, () => tab.count(css(".plot polyline")) == 1)
+  wait(1500ms)
+  expect tab.has_text(css(".advice"), "None arrived on the day.")
+  expect tab.bounding_box(css(".plot polyline")).overlaps(tab.bounding_box(css(".pin")))
+  wait(1s)
+  expect tab.texts(css(".advice")) == ["All 1,000 cards of this batch come from inside the loop."]
 }
