@@ -118,3 +118,13 @@ test "a card that crosses a planet or the Sun between two midnights strikes it" 
   expect Leg { from: stride * -5, to: stride * 5, start: 0 }.encounter(sky) == :struck_sun
   expect Leg { from: stride * 180, to: stride * 181, start: 0 }.encounter(sky) == :left_system
 }
+
+test "a card remembers how near it came to Neptune, and when" (date: u8, speed: u8) {
+  days = flight(launch_at(date, speed))
+  nearest = days[days.size - 1].nearest
+  gaps = days[1..].map(it => (it.at - Planet.neptune.position(F64(it.day + 1))).length() - 0.055)
+
+  // These are measured at midnight, and no card flies as far as 0.07 in a day.
+  expect gaps.all(gap => max(gap, 0) > nearest.distance - 0.0001)
+  expect gaps[nearest.day - days[0].day] < nearest.distance + 0.07
+}
