@@ -83,8 +83,6 @@ fn Patch.strips_at(self, time: Second) -> List<Strip> {
   crossings = @crossings(time)
   var strips = List<Strip>()
   for pair in 0..crossings.size / 2 {
-    invariant every strip in strips { @covers(strip) }
-
     (from, to) = (crossings[2 * pair], crossings[2 * pair + 1])
     if from == to { continue }
     strip = Strip { time, from, to }
@@ -131,14 +129,11 @@ fn deal(strips: [Strip], count: BatchSize) -> List<Launch> {
   step = strips.sum(Strip.length)
   var launches = List<Launch>(), ahead = step / 2
   for k, strip in strips {
+    // The next launch is `ahead` into this strip, and is one step on for each that has been dealt.
     invariant 0 <= ahead < step
     invariant strips[..k].sum(Strip.length) * count + ahead == launches.size * step + step / 2
-    invariant every launch in launches {
-      any one in strips { one.has(launch) }
-    }
 
     while ahead < strip.length() * count {
-      invariant 0 <= ahead < strip.length() * count + step
       invariant strips[..k].sum(Strip.length) * count + ahead == launches.size * step + step / 2
       invariant every launch in launches {
         any one in strips { one.has(launch) }

@@ -14,12 +14,7 @@ pub fn Tally.of(fates: [Fate]) -> Tally {
   claim every fate: Fate { result.count(fate) == fates.count(it => it == fate) }
 
   var tally = Tally {}
-  for k, next in fates {
-    invariant tally.total() == k
-    invariant every fate: Fate { tally.count(fate) == fates[..k].count(it => it == fate) }
-
-    tally = tally.plus(Tally.one(next))
-  }
+  for next in fates { tally = tally.plus(Tally.one(next)) }
 
   tally
 }
@@ -29,12 +24,7 @@ pub fn Tally.sum(parts: [Tally]) -> Tally {
   claim every fate: Fate { result.count(fate) == parts.sum(it => it.count(fate)) }
 
   var whole = Tally {}
-  for k, part in parts {
-    invariant whole.total() == parts[..k].sum(Tally.total)
-    invariant every fate: Fate { whole.count(fate) == parts[..k].sum(it => it.count(fate)) }
-
-    whole = whole.plus(part)
-  }
+  for part in parts { whole = whole.plus(part) }
 
   whole
 }
