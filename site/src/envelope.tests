@@ -38,3 +38,8 @@ test "the postmarks are the planets of the whole journey, in order" (encounters:
 
   expect after(encounters, birthday: 900_000).postmarks().map(mark => mark.planet) == expected
 }
+
+test "a card is given up for lost 120 days after the birthday" {
+  expect after(List.filled(129, Encounter.nothing), birthday: 10).fate == :flying
+  expect after(List.filled(130, Encounter.nothing), birthday: 10).fate == :lost
+}
