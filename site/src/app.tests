@@ -120,6 +120,31 @@ test "circling a patch throws the next batch across it alone, and Widen goes bac
   expect tab.texts(css(".axis span")) == ["4.80 km/s", "7.60 km/s", "9 Mar 2027", "7 Jul 2027"]
 }
 
+test "a round that's drawn back again is refused, and two rounds throw across the whole patch" {
+  set_time_limit(10m)
+  tab = open_game()
+  wait(2s)
+  (a, b, c, d) = (vec2(0.254, 0.75), vec2(0.754, 0.75), vec2(0.754, 0.25), vec2(0.254, 0.25))
+  day = day_of(tab)
+  circle(tab, [a, b, c, d, a, d, c, b, a])
+  tab.pointer_up()
+  expect tab.is_visible("The launcher can't be set so finely. Circle more.")
+  wait(500ms)
+  expect tab.has_text(css(".desk hgroup"), "Throw 1") and day_of(tab) > day
+
+  circle(tab, [a, b, c, d, a, b, c, d])
+  tab.set_gpu_drawing(true)  // The next chart begins with a picture of this one.
+  tab.pointer_up()
+  look(tab)
+  expect tab.texts(css(".axis span")) == ["5.50 km/s", "6.90 km/s", "8 Apr 2027", "7 Jun 2027"]
+  expect counts(tab) == [10_000, 0, 0, 0]
+  wait(1s)
+  look(tab)
+  for place in [vec2(0.1, 0.5), vec2(0.9, 0.5), vec2(0.5, 0.1), vec2(0.5, 0.9), vec2(0.5, 0.5)] {
+    expect chart_at(tab, place).b > 35
+  }
+}
+
 test "the next birthday has its own friend and season" {
   tab = open_tab("/?cards=1000")
   tab.click("Next birthday")

@@ -36,3 +36,109 @@ test "tapping narrows the spray until the launcher can be set no finer" {
   while throw.narrowed(lasso_through([(0.5, 0.5)])) is some(next) { throw = next }
   expect throw.number == 6 and throw.bounds.seconds() < 600
 }
+
+// ## Loops that go round more than once
+
+// A B C D is the middle of Despina's first chart, from 8 Apr to 7 Jun and from 5.50 to 6.90 km/s.
+// E F G H is the middle of that, and is half as wide and half as high.
+table corner(letter: Char) -> (F32, F32) {
+  'A'  => (0.25, 0.75)
+  'B'  => (0.75, 0.75)
+  'C'  => (0.75, 0.25)
+  'D'  => (0.25, 0.25)
+  'E'  => (0.375, 0.625)
+  'F'  => (0.625, 0.625)
+  'G'  => (0.625, 0.375)
+  'H'  => (0.375, 0.375)
+  else => panic("there's no such corner")
+}
+
+fn batch_inside(lasso: Lasso) -> List<Launch>? {
+  Throw.first(:despina, full_batch).narrowed(lasso)?.spread.launches
+}
+
+fn batch_through(letters: Str) -> List<Launch>? {
+  batch_inside(lasso_through(letters.bytes.map(letter => corner(Char(letter)))))
+}
+
+// Where each card is, from (-1, -1) at A to (1, 1) at C.
+fn places_through(letters: Str) -> List<(F64, F64)> {
+  launches = batch_through(letters) else panic("{letters} was refused")
+  expect launches.size == 100_000
+  launches.map(it => ((F64(it.time) / 86_400.0 - 127.0) / 30.0, F64(it.speed - 6_200_000) / 7e5))
+}
+
+// The cards in the left, right, top and bottom of the wedges that the diagonals cut.
+fn wedges_through(letters: Str) -> List<Int> {
+  wedges = places_through(letters).map(((x, y)) => {
+    if x.abs() > y.abs() {
+      if x < 0.0 { 0 } else { 1 }
+    } else if y > 0.0 {
+      2
+    } else {
+      3
+    }
+  })
+
+  List.filled_by(4, wedge => wedges.count(it => it == wedge))
+}
+
+fn are_about(counts: [Int], wanted: [Int]) -> Bool {
+  List.filled_by(wanted.size, k => (counts[k] - wanted[k]).abs() * 50 <= wanted[k]).all(it => it)
+}
+
+test "going round twice, either way, gives the same launches as going round once" {
+  letters = each("ABCDABCD", "ADCBADCB")
+  expect are_about(wedges_through(letters), [25_000, 25_000, 25_000, 25_000])
+  expect batch_through(letters) == batch_through("ABCD")
+}
+
+test "going round one and a half times fills the whole patch evenly" {
+  expect are_about(wedges_through("ABCDABC"), [25_000, 25_000, 25_000, 25_000])
+}
+
+test "a second round inside the first is spread as thickly as the frame around it" {
+  places = places_through("ABCDAEFGHE")
+  expect are_about([places.count(((x, y)) => max(x.abs(), y.abs()) < 0.5)], [25_000])
+  expect places.all(((x, y)) => max(x.abs(), y.abs()) <= 1.0)
+}
+
+test "going twice round a triangle puts nothing beyond its long side" {
+  expect are_about(wedges_through("ABDABD"), [50_000, 0, 0, 50_000])
+  expect places_through("ABDABD").all(((x, y)) => x + y <= 0.0)
+}
+
+test "a figure of eight fills both of its halves" {
+  expect are_about(wedges_through("ACBD"), [50_000, 50_000, 0, 0])
+}
+
+test "going round and coming all the way back circles nothing" {
+  expect batch_through("ABCDADCBA") is none
+}
+
+test "a round the other way cancels just one round" {
+  expect batch_through("ABCDABCDADCB") == batch_through("ABCD")
+  expect places_through("ABCDAEHGFE").all(((x, y)) => max(x.abs(), y.abs()) >= 0.5)
+}
+
+fn fingerprint(launches: [Launch]) -> Int {
+  var sum = 0
+  for it in launches {
+    sum = (sum * 31 + it.time * Int(7) + it.speed) % 1_000_000_007
+  }
+
+  sum
+}
+
+// A change of rounding would move the cards too little for any other test to see, but by enough to
+// change where they end up.
+test "a tap or a single round always gives the very same batch" {
+  tap = lasso_through([(0.5277, 0.765)])
+  clockwise: List<(F32, F32)> = [
+    (0.11, 0.52), (0.43, 0.13), (0.87, 0.31), (0.52, 0.47), (0.71, 0.93),
+  ]
+  lassos = [tap, lasso_through(clockwise), lasso_through(clockwise.reversed())]
+  expect lassos.map(lasso => fingerprint(batch_inside(lasso) else []))
+    == [712_093_161, 763_776_570, 452_975_270]
+  expect fingerprint(batch_through("ACBD") else []) == 267_564_597
+}
