@@ -11,6 +11,9 @@ pub data Patch { corners: List<Launch> }
 // millimeters a second high.
 pub data Spread { launches: List<Launch>, tile_width: F64, tile_height: F64 }
 
+// A straight piece of the loop, from one corner to the next.
+data Side { from: Launch, to: Launch }
+
 // The launches at one time whose speeds are at least `from`, and are less than `to`.
 data Strip { time: Second, from: Speed, to: Speed } where from < to
 
@@ -28,17 +31,22 @@ pub fn Patch.bounds(self) -> Bounds? {
   }
 }
 
-// A launch is inside the loop if a line straight down from it crosses the loop an odd number of
-// times.
-pub fn Patch.has(self, launch: Launch) -> Bool {
-  @crossings(launch.time).count(speed => speed <= launch.speed) % 2 == 1
+// A launch is inside if the loop goes round it, once or many times, in either direction. Rounds in
+// opposite directions cancel.
+pub spec fn Patch.has(self, launch: Launch) -> Bool {
+  @sides().sum(side => side.rounds(launch)) != 0
+}
+
+// Speeds are whole numbers, so a launch that's less than 1 from the line may be taken either way.
+pub spec fn Patch.grazes(self, launch: Launch) -> Bool {
+  any side in @sides() { side.grazes(launch) }
 }
 
 // Lays out launches evenly, in columns. Returns none if no column finds any room inside the loop.
 pub fn Patch.spread(self, count: BatchSize) -> Spread? {
   claim if result is some(spread) { spread.launches.size == count }
   claim if result is some(spread) {
-    every launch in spread.launches { @has(launch) }
+    every launch in spread.launches { @has(launch) or @grazes(launch) }
   }
 
   bounds = try @bounds()
@@ -78,36 +86,54 @@ fn Patch.crossings(self, time: Second) -> List<Speed> {
 }
 
 fn Patch.strips_at(self, time: Second) -> List<Strip> {
-  claim every strip in result { @covers(strip) }
+  claim every strip in result { strip.time == time }
+
+  // A launch that the loop goes round is in just one strip, and any other launch is in none.
+  claim every launch: Launch {
+    if launch.time == time and not @grazes(launch) {
+      result.count(strip => strip.has(launch)) == (if @has(launch) { 1 } else { 0 })
+    }
+  }
 
   crossings = @crossings(time)
   var strips = List<Strip>()
   for pair in 0..crossings.size / 2 {
     (from, to) = (crossings[2 * pair], crossings[2 * pair + 1])
     if from == to { continue }
-    strip = Strip { time, from, to }
-    prove every launch: Launch {
-      if strip.has(launch) { @has(launch) }
-    } by {
-      if strip.has(launch) { counts_those_below(crossings, 2 * pair + 1, launch) }
-    }
-
-    strips.push(strip)
+    strips.push(Strip { time, from, to })
   }
 
   strips
 }
 
-proof fn counts_those_below(speeds: [Speed], below: Size, launch: Launch) {
-  require every k in 0..speeds.size { (speeds[k] <= launch.speed) == (k < below) }
-  claim speeds.count(speed => speed <= launch.speed) == min(below, speeds.size)
+fn Patch.side(self, k: Size) -> Side {
+  Side { from: @corners[k], to: @corners[(k + 1) % @corners.size] }
+}
 
-  if speeds.size > 0 { counts_those_below(speeds[..speeds.size - 1], below, launch) }
+spec fn Patch.sides(self) -> [Side] { range_list(0, @corners.size).map(k => @side(k)) }
+
+// An anticlockwise round passes below a launch from left to right, and a clockwise one from right
+// to left.
+spec fn Side.rounds(self, launch: Launch) -> Int {
+  if @from.time <= launch.time < @to.time and @leftness(launch) >= 0 { return 1 }
+  if @to.time <= launch.time < @from.time and @leftness(launch) <= 0 { return -1 }
+  0
+}
+
+spec fn Side.grazes(self, launch: Launch) -> Bool {
+  min(@from.time, @to.time) <= launch.time < max(@from.time, @to.time)
+    and @leftness(launch).abs() < (@to.time - @from.time).abs()
+}
+
+// How far a launch is above the side's line, times how far the side goes to the right.
+spec fn Side.leftness(self, launch: Launch) -> Int {
+  Int(@to.time - @from.time) * (launch.speed - @from.speed)
+    - Int(@to.speed - @from.speed) * (launch.time - @from.time)
 }
 
 spec fn Patch.covers(self, strip: Strip) -> Bool {
   every launch: Launch {
-    if strip.has(launch) { @has(launch) }
+    if strip.has(launch) { @has(launch) or @grazes(launch) }
   }
 }
 

@@ -1,3 +1,5 @@
+import math { pi, tau }
+
 fn loop_through(points: [(u16, u16)]) -> Patch {
   Patch { corners: points.map(((time, speed)) => Launch { time: i32(time), speed: i32(speed) }) }
 }
@@ -48,6 +50,53 @@ test "every launch is inside a triangle, to the nearest whole speed" (points: [(
     sides = [0, 1, 2].map(k => left_of(corners[k], corners[(k + 1) % 3], launch))
     expect sides.all(side => side >= -1.0) or sides.all(side => side <= 1.0)
   }
+}
+
+// Scribbles go from peg to peg of a board of four by four, so that they often overlap themselves.
+// The pegs are spaced so that a sloping side needs rounding.
+type Peg = u8 where it < 16
+
+const peg_seconds = 10_007
+const peg_speeds = 9_973
+
+fn scribble(pegs: [Peg]) -> Patch {
+  loop_through(pegs.map(peg => (u16(peg % 4) * peg_seconds, u16(peg / 4) * peg_speeds)))
+}
+
+// How many times someone who stood at a launch would turn round, if she watched the pen.
+fn turns_about(patch: Patch, time: F64, speed: F64) -> Int {
+  bearings = patch.corners.map(it => (F64(it.speed) - speed).atan2(F64(it.time) - time))
+  var turned = 0.0
+  for k, bearing in bearings {
+    step = bearings[(k + 1) % bearings.size] - bearing
+    turned += if step > pi { step - tau } else if step < -pi { step + tau } else { step }
+  }
+
+  (turned / tau).round().to_int_clamped()
+}
+
+test "each square of the board gets cards by how much of it the pen went round" (pegs: List<Peg>) {
+  patch = scribble(pegs)
+  var circled = [0; 9]
+  for k in 0..120 * 120 {
+    (x, y) = ((F64(k % 120) + 0.37) / 40.0, (F64(k / 120) + 0.59) / 40.0)
+    if turns_about(patch, x * peg_seconds, y * peg_speeds) != 0 {
+      circled[k % 120 / 40 + k / 120 / 40 * 3] += 1
+    }
+  }
+
+  if circled.sum() == 0 { return }
+  launches = launches_in(patch, 20_000)
+  for square, samples in circled {
+    cards = launches.count(it => it.time / peg_seconds + it.speed / peg_speeds * 3 == square)
+
+    // Both measure the area in a square, which is 1,600 samples if it's all circled.
+    expect (cards * circled.sum() / 20_000 - samples).abs() < 50
+  }
+}
+
+test "going over a scribble again changes none of its launches" (pegs: List<Peg>) {
+  expect scribble(pegs + pegs).spread(500) == scribble(pegs).spread(500)
 }
 
 test "any scribble gives a whole batch or none" (corners: List<Launch>) {

@@ -39,7 +39,7 @@ pub fn Throw.narrowed(self, lasso: Lasso) -> Throw? {
 fn Throw.across(self, patch: Patch) -> Throw? {
   claim if result is some(next) { next.spread.launches.size == @spread.launches.size }
   claim if result is some(next) {
-    every choice in next.spread.launches { patch.has(choice) }
+    every choice in next.spread.launches { patch.has(choice) or patch.grazes(choice) }
   }
 
   bounds = try patch.bounds()
