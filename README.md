@@ -23,13 +23,20 @@ The solar system is a storybook one. Its planets are closer, larger and heavier 
    - Otherwise it's *flying*, which includes waiting on the launcher for its date.
 2. **No card changes course except by gravity,** which is the Sun's and all eight planets'.
 3. **A card's postmarks list exactly the planets that it passed closely, in order.** Closely means inside the planet's dashed ring. The first is always Earth's.
-4. **A loop spreads a whole new batch across only the launches inside it.**
+4. **A loop spreads a whole batch evenly across all the launches that it goes round, and across no others, however many times it goes round them.**
+   - It's closed by a straight line from where the pointer lifts to where it went down.
+   - A launch is inside if the loop goes round it, once or many times, clockwise or anticlockwise. A part that's circled twice is spread no more thickly than a part that's circled once.
+   - But rounds in opposite directions about the same launch cancel, one for one. So going round and coming all the way back circles nothing.
+   - A loop with almost nothing in it is refused, and the flight goes on.
 
 ## What's proved
 - Given what a card met on a day, its fate changes just as rule 1 says. Once it isn't flying, its fate and postmarks never change (envelope.stet).
 - Given the same, a flying card gets a postmark exactly when it's close to a planet that it wasn't close to the day before. That goes after the others, and none is ever removed (envelope.stet).
 - Counting a list of fates gives the true number of each, and those total the list. Adding up such counts loses nothing (tally.stet).
-- A loop that's accepted gives a batch of the same size as the last, and each launch has an odd number of the loop's crossings below it, which is what inside means (patch.stet, throw.stet).
+- A loop that's accepted gives a batch of the same size as the last, and goes round each of its launches (patch.stet, throw.stet).
+- A batch is dealt along strips of speeds, at launch times that are picked across the loop. At any time, each launch that the loop goes round is in exactly one strip, however often it's circled, and no other launch is in any (patch.stet).
+
+Speeds are whole millimeters a second, so those last two leave out a launch that's less than 1 mm/s from the loop's line.
 
 The proofs are about calls that return, and they trust the browser and its GPU.
 
@@ -37,7 +44,7 @@ The proofs are about calls that return, and they trust the browser and its GPU.
 - Rule 2, against Newton's law written out again. Gravity is applied once a day.
 - Finding what a card met on a day, against a plain search of its path, and how near it came to Neptune.
 - That the GPU's bundles cover the batch, and that the page shows their counts.
-- Turning the pointer's path into a loop, finding its crossings, spreading evenly, and refusing only a loop with almost nothing in it.
+- Turning the pointer's path into a loop, picking the times and dealing along the strips evenly, and refusing only a loop with almost nothing in it.
 - That the launcher is too weak by itself, and that narrowing reaches each of the five birthdays.
 - The picture and the page's text. Tests look for the Sun, orbits, planets, rings, specks, envelopes, embers, a route, the party and the chart's tiles.
 

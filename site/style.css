@@ -51,7 +51,7 @@ canvas { position: absolute; inset: 0; width: 100%; height: 100%; touch-action: 
 .chart figcaption { display: flex; flex-wrap: wrap; justify-content: space-between; gap: 0 0.4rem; margin: 0; font-size: inherit; }
 .key::before { content: ""; display: inline-block; width: 0.7em; height: 0.7em; margin-right: 0.3em; background: var(--tone); }
 .plot svg { position: absolute; inset: 0; width: 100%; height: 100%; pointer-events: none; }
-.plot polyline { fill: #fff2; stroke: #fff; stroke-width: 2px; stroke-linejoin: round; fill-rule: evenodd; vector-effect: non-scaling-stroke; }
+.plot polyline { fill: #fff2; stroke: #fff; stroke-width: 2px; stroke-linejoin: round; fill-rule: nonzero; vector-effect: non-scaling-stroke; }
 .pin { position: absolute; width: 13px; height: 13px; translate: -50% -50%; border: 1.5px solid #fff; border-radius: 50%; box-shadow: 0 0 0 1px #0009; pointer-events: none; }
 
 .postcard {

@@ -14,6 +14,9 @@ pub data Spread { launches: List<Launch>, tile_width: F64, tile_height: F64 }
 // A straight piece of the loop, from one corner to the next.
 data Side { from: Launch, to: Launch }
 
+// Where the loop crosses a time. `turn` is 1 if it's going to the right, and -1 if to the left.
+data Crossing { speed: Speed, turn: Int }
+
 // The launches at one time whose speeds are at least `from`, and are less than `to`.
 data Strip { time: Second, from: Speed, to: Speed } where from < to
 
@@ -33,9 +36,7 @@ pub fn Patch.bounds(self) -> Bounds? {
 
 // A launch is inside if the loop goes round it, once or many times, in either direction. Rounds in
 // opposite directions cancel.
-pub spec fn Patch.has(self, launch: Launch) -> Bool {
-  @sides().sum(side => side.rounds(launch)) != 0
-}
+pub spec fn Patch.has(self, launch: Launch) -> Bool { @rounds(launch) != 0 }
 
 // Speeds are whole numbers, so a launch that's less than 1 from the line may be taken either way.
 pub spec fn Patch.grazes(self, launch: Launch) -> Bool {
@@ -67,22 +68,52 @@ pub fn Patch.spread(self, count: BatchSize) -> Spread? {
   }
 }
 
-// The speeds at which the loop crosses this time, from the slowest.
-fn Patch.crossings(self, time: Second) -> List<Speed> {
+// Where the loop crosses this time, from the slowest.
+fn Patch.crossings(self, time: Second) -> List<Crossing> {
   claim every later in 0..result.size {
-    every earlier in 0..later { result[earlier] <= result[later] }
+    every earlier in 0..later { result[earlier].speed <= result[later].speed }
   }
 
-  var speeds = List<Speed>()
-  for k, from in @corners {
-    to = @corners[(k + 1) % @corners.size]
-    if (from.time <= time) == (to.time <= time) { continue }
-    rise = Int(to.speed - from.speed) * (time - from.time) / (to.time - from.time)
-    speeds.push(Speed(from.speed + rise))
+  claim result.sum(crossing => crossing.turn) == 0
+  claim every launch: Launch {
+    if launch.time == time and not @grazes(launch) {
+      result.sum(crossing => crossing.rounds(launch)) == @rounds(launch)
+    }
   }
 
-  speeds.sort()
-  speeds
+  var found = List<Crossing>()
+  for k in 0..@corners.size {
+    invariant @corners.size == 0
+      or found.sum(crossing => crossing.turn)
+        == Int(@corners[0].time <= time) - Int(@corners[k % @corners.size].time <= time)
+    invariant every launch: Launch {
+      if launch.time == time and not @grazes(launch) {
+        found.sum(crossing => crossing.rounds(launch))
+          == @sides()[..k].sum(side => side.rounds(launch))
+      }
+    }
+
+    if @side(k).crossing(time) is some(crossing) { found.push(crossing) }
+  }
+
+  found.sort_by(crossing => crossing.speed)
+  found
+}
+
+fn Side.crossing(self, time: Second) -> Crossing? {
+  claim every launch: Launch {
+    if launch.time == time and not @grazes(launch) {
+      (result?.rounds(launch) else 0) == @rounds(launch)
+    }
+  }
+
+  if (@from.time <= time) == (@to.time <= time) { return none }
+  rise = Int(@to.speed - @from.speed) * (time - @from.time) / (@to.time - @from.time)
+  Crossing { speed: Speed(@from.speed + rise), turn: if @from.time <= time { 1 } else { -1 } }
+}
+
+spec fn Crossing.rounds(self, launch: Launch) -> Int {
+  if @speed <= launch.speed { @turn } else { 0 }
 }
 
 fn Patch.strips_at(self, time: Second) -> List<Strip> {
@@ -96,21 +127,63 @@ fn Patch.strips_at(self, time: Second) -> List<Strip> {
   }
 
   crossings = @crossings(time)
-  var strips = List<Strip>()
-  for pair in 0..crossings.size / 2 {
-    (from, to) = (crossings[2 * pair], crossings[2 * pair + 1])
-    if from == to { continue }
-    strips.push(Strip { time, from, to })
+
+  // The loop goes `rounds` times round the launches between one crossing and the next.
+  var strips = List<Strip>(), rounds = 0
+  for k, crossing in crossings {
+    invariant rounds == crossings[..k].sum(it => it.turn)
+    invariant every launch: Launch {
+      is_passed = k > 0 and launch.time == time and launch.speed < crossings[k - 1].speed
+      strips.count(strip => strip.has(launch))
+        == Int(is_passed and crossings.sum(it => it.rounds(launch)) != 0)
+    }
+
+    prove every launch: Launch {
+      if (k == 0 or crossings[k - 1].speed <= launch.speed) and launch.speed < crossing.speed {
+        crossings.sum(it => it.rounds(launch)) == rounds
+      }
+    } by {
+      adds_those_below(crossings, k, launch)
+    }
+
+    if rounds != 0 and crossings[k - 1].speed < crossing.speed {
+      strips.push(Strip { time, from: crossings[k - 1].speed, to: crossing.speed })
+    }
+
+    rounds += crossing.turn
+  }
+
+  prove every launch: Launch {
+    if every it in crossings { it.speed <= launch.speed } {
+      crossings.sum(it => it.rounds(launch)) == 0
+    }
+  } by {
+    adds_those_below(crossings, crossings.size, launch)
   }
 
   strips
 }
 
+proof fn adds_those_below(crossings: [Crossing], below: Size, launch: Launch) {
+  claim if every k, it in crossings { (it.speed <= launch.speed) == (k < below) } {
+    crossings.sum(it => it.rounds(launch))
+      == crossings[..min(below, crossings.size)].sum(it => it.turn)
+  }
+
+  if crossings.size > 0 {
+    adds_those_below(crossings[..crossings.size - 1], below, launch)
+  }
+}
+
 fn Patch.side(self, k: Size) -> Side {
+  require k < @corners.size
+
   Side { from: @corners[k], to: @corners[(k + 1) % @corners.size] }
 }
 
 spec fn Patch.sides(self) -> [Side] { range_list(0, @corners.size).map(k => @side(k)) }
+
+spec fn Patch.rounds(self, launch: Launch) -> Int { @sides().sum(side => side.rounds(launch)) }
 
 // An anticlockwise round passes below a launch from left to right, and a clockwise one from right
 // to left.
