@@ -142,3 +142,21 @@ test "a tap or a single round always gives the very same batch" {
     == [712_093_161, 763_776_570, 452_975_270]
   expect fingerprint(batch_through("ACBD") else []) == 267_564_597
 }
+
+// The corners are uneven, so that the sloping sides need rounding.
+const triangle_and_back: List<(F32, F32)> = [
+  (0.11, 0.52), (0.43, 0.13), (0.87, 0.31), (0.11, 0.52), (0.87, 0.31), (0.43, 0.13), (0.11, 0.52),
+]
+
+test "a sloping stroke circles nothing, and nor does a triangle that's drawn back again" {
+  stroke = triangle_and_back[..2]
+  for places in [stroke + [], stroke + stroke, triangle_and_back] {
+    expect batch_inside(lasso_through(places))?.size is none
+  }
+}
+
+test "a round that was drawn back again gets no cards when something else is circled" {
+  square: List<(F32, F32)> = [(0.11, 0.55), (0.09, 0.55), (0.09, 0.52)]
+  launches = batch_inside(lasso_through(triangle_and_back + square)) else panic("refused")
+  expect launches.count(it => it.day() > 80) == 0
+}
