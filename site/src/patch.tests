@@ -85,7 +85,11 @@ test "each square of the board gets cards by how much of it the pen went round" 
     }
   }
 
-  if circled.sum() == 0 { return }
+  if circled.sum() == 0 {
+    expect patch.spread(20_000) is none
+    return
+  }
+
   launches = launches_in(patch, 20_000)
   for square, samples in circled {
     cards = launches.count(it => it.time / peg_seconds + it.speed / peg_speeds * 3 == square)
@@ -97,6 +101,20 @@ test "each square of the board gets cards by how much of it the pen went round" 
 
 test "going over a scribble again changes none of its launches" (pegs: List<Peg>) {
   expect scribble(pegs + pegs).spread(500) == scribble(pegs).spread(500)
+}
+
+test "a detour that's drawn back again changes no launch" (pegs: List<Peg>, detour: List<Peg>) {
+  // Peg 0 and peg 15 are opposite corners, so going to both keeps the bounds the same.
+  plain = [Peg(0), Peg(15)] + pegs + [Peg(0)]
+  expect scribble(plain + detour + detour.reversed()).spread(500) == scribble(plain).spread(500)
+}
+
+test "a straight stroke circles nothing, wherever the pen pauses" (
+  step: (u8, u8),
+  stops: List<u8>,
+) {
+  expect loop_through(stops.map(stop => (u16(stop) * step.0, u16(stop) * step.1))).spread(500)
+    is none
 }
 
 test "any scribble gives a whole batch or none" (corners: List<Launch>) {
