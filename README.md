@@ -44,7 +44,7 @@ The proofs are about calls that return, and they trust the browser and its GPU.
 - Rule 2, against Newton's law written out again. Gravity is applied once a day.
 - Finding what a card met on a day, against a plain search of its path, and how near it came to Neptune.
 - That the GPU's bundles cover the batch, and that the page shows their counts.
-- Turning the pointer's path into a loop, picking the times and dealing along the strips evenly, and refusing only a loop with almost nothing in it.
+- Turning the pointer's path into a loop, picking the times and dealing along the strips evenly, and refusing only a loop with almost nothing in it. That a line which is drawn back again gets no cards, and that a tap or a single round always gives the same batch.
 - That the launcher is too weak by itself, and that narrowing reaches each of the five birthdays.
 - The picture and the page's text. Tests look for the Sun, orbits, planets, rings, specks, envelopes, embers, a route, the party and the chart's tiles.
 

@@ -14,8 +14,8 @@ pub data Spread { launches: List<Launch>, tile_width: F64, tile_height: F64 }
 // A straight piece of the loop, from one corner to the next.
 data Side { from: Launch, to: Launch }
 
-// Where the loop crosses a time. `turn` is 1 if it's going to the right, and -1 if to the left.
-data Crossing { speed: Speed, turn: Int }
+// Where a side crosses a time. `turn` is 1 if it's going to the right, and -1 if to the left.
+data Crossing { side: Side, speed: Speed, turn: Int }
 
 // The launches at one time whose speeds are at least `from`, and are less than `to`.
 data Strip { time: Second, from: Speed, to: Speed } where from < to
@@ -93,7 +93,15 @@ fn Patch.crossings(self, time: Second) -> List<Crossing> {
       }
     }
 
-    if @side(k).crossing(time) is some(crossing) { found.push(crossing) }
+    invariant every it in found { @grazes(Launch { time, speed: it.speed }) }
+
+    // A crossing is rounded toward its side's start, so the way out and the way back would leave a
+    // sliver between them if both were kept.
+    crossing = @side(k).crossing(time) else continue
+    match found.find_where(earlier => crossing.retraces(earlier)) {
+      some(at) => _ = found.remove(at)
+      none => found.push(crossing)
+    }
   }
 
   found.sort_by(crossing => crossing.speed)
@@ -101,6 +109,7 @@ fn Patch.crossings(self, time: Second) -> List<Crossing> {
 }
 
 fn Side.crossing(self, time: Second) -> Crossing? {
+  claim if result is some(crossing) { @grazes(Launch { time, speed: crossing.speed }) }
   claim every launch: Launch {
     if launch.time == time and not @grazes(launch) {
       (result?.rounds(launch) else 0) == @rounds(launch)
@@ -109,7 +118,23 @@ fn Side.crossing(self, time: Second) -> Crossing? {
 
   if (@from.time <= time) == (@to.time <= time) { return none }
   rise = Int(@to.speed - @from.speed) * (time - @from.time) / (@to.time - @from.time)
-  Crossing { speed: Speed(@from.speed + rise), turn: if @from.time <= time { 1 } else { -1 } }
+  Crossing {
+    side: self,
+    speed: Speed(@from.speed + rise),
+    turn: if @from.time <= time { 1 } else { -1 },
+  }
+}
+
+fn Crossing.retraces(self, other: Crossing) -> Bool {
+  @turn == -other.turn
+    and (@speed - other.speed).abs() <= 1
+    and other.side.lines_up(@side.from)
+    and other.side.lines_up(@side.to)
+}
+
+fn Side.lines_up(self, launch: Launch) -> Bool {
+  Int(@to.time - @from.time) * (launch.speed - @from.speed)
+    == Int(@to.speed - @from.speed) * (launch.time - @from.time)
 }
 
 spec fn Crossing.rounds(self, launch: Launch) -> Int {
