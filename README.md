@@ -55,7 +55,7 @@ It's all in site/src.
 
 | Part | Files |
 |-|-|
-| The rules | planets, launch, card, envelope, tally, patch, bounds, errand, throw |
+| The rules | planets, launch, card, envelope, tally, patch, side, bounds, errand, throw |
 | The game | world, flight, lasso, postmaster, route, camera, and director, which aims the camera and paces the days |
 | On the GPU | stage, batch, dots, chart and tile, and scene with its backdrop, globe, spray, inks, paper, trail and party |
 | The page | app, game, controls, advice, words, and the files that end in _view |

@@ -1,6 +1,7 @@
 // A patch of launches that has been circled, and how a batch is spread across it.
 import ./bounds { Bounds }
 import ./launch { Launch, Second, Speed }
+import ./side { Crossing, Side }
 
 pub type BatchSize = Int where 1 <= it <= 1_000_000
 
@@ -10,12 +11,6 @@ pub data Patch { corners: List<Launch> }
 // Each launch stands for a tile of the patch, which is this many seconds wide and this many
 // millimeters a second high.
 pub data Spread { launches: List<Launch>, tile_width: F64, tile_height: F64 }
-
-// A straight piece of the loop, from one corner to the next.
-data Side { from: Launch, to: Launch }
-
-// Where a side crosses a time. `turn` is 1 if it's going to the right, and -1 if to the left.
-data Crossing { side: Side, speed: Speed, turn: Int }
 
 // The launches at one time whose speeds are at least `from`, and are less than `to`.
 data Strip { time: Second, from: Speed, to: Speed } where from < to
@@ -108,39 +103,6 @@ fn Patch.crossings(self, time: Second) -> List<Crossing> {
   found
 }
 
-fn Side.crossing(self, time: Second) -> Crossing? {
-  claim if result is some(crossing) { @grazes(Launch { time, speed: crossing.speed }) }
-  claim every launch: Launch {
-    if launch.time == time and not @grazes(launch) {
-      (result?.rounds(launch) else 0) == @rounds(launch)
-    }
-  }
-
-  if (@from.time <= time) == (@to.time <= time) { return none }
-  rise = Int(@to.speed - @from.speed) * (time - @from.time) / (@to.time - @from.time)
-  Crossing {
-    side: self,
-    speed: Speed(@from.speed + rise),
-    turn: if @from.time <= time { 1 } else { -1 },
-  }
-}
-
-fn Crossing.retraces(self, other: Crossing) -> Bool {
-  @turn == -other.turn
-    and (@speed - other.speed).abs() <= 1
-    and other.side.lines_up(@side.from)
-    and other.side.lines_up(@side.to)
-}
-
-fn Side.lines_up(self, launch: Launch) -> Bool {
-  Int(@to.time - @from.time) * (launch.speed - @from.speed)
-    == Int(@to.speed - @from.speed) * (launch.time - @from.time)
-}
-
-spec fn Crossing.rounds(self, launch: Launch) -> Int {
-  if @speed <= launch.speed { @turn } else { 0 }
-}
-
 fn Patch.strips_at(self, time: Second) -> List<Strip> {
   claim every strip in result { strip.time == time }
 
@@ -209,25 +171,6 @@ fn Patch.side(self, k: Size) -> Side {
 spec fn Patch.sides(self) -> [Side] { range_list(0, @corners.size).map(k => @side(k)) }
 
 spec fn Patch.rounds(self, launch: Launch) -> Int { @sides().sum(side => side.rounds(launch)) }
-
-// An anticlockwise round passes below a launch from left to right, and a clockwise one from right
-// to left.
-spec fn Side.rounds(self, launch: Launch) -> Int {
-  if @from.time <= launch.time < @to.time and @leftness(launch) >= 0 { return 1 }
-  if @to.time <= launch.time < @from.time and @leftness(launch) <= 0 { return -1 }
-  0
-}
-
-spec fn Side.grazes(self, launch: Launch) -> Bool {
-  min(@from.time, @to.time) <= launch.time < max(@from.time, @to.time)
-    and @leftness(launch).abs() < (@to.time - @from.time).abs()
-}
-
-// How far a launch is above the side's line, times how far the side goes to the right.
-spec fn Side.leftness(self, launch: Launch) -> Int {
-  Int(@to.time - @from.time) * (launch.speed - @from.speed)
-    - Int(@to.speed - @from.speed) * (launch.time - @from.time)
-}
 
 spec fn Patch.covers(self, strip: Strip) -> Bool {
   every launch: Launch {
