@@ -1,5 +1,6 @@
 import shading { direction, vec2 }
 import test_tabs { becomes_true, css, open_tab, wait }
+import time { Date }
 import ./director { scout_index }
 import ./errand { Errand }
 import ./planets { Planet }
@@ -8,8 +9,8 @@ import ./throw { Throw }
 import ./tile
 import ./words
 import ./player {
-  brightness, chart_at, colors_around, circle, counts, day_of, label_of, look, open_game, pixel_of,
-  point_on_chart, route_of, sky_near, sky_pixel, wait_for_day,
+  brightness, chart_at, colors_around, circle, counts, day_of, envelope_of, label_of, look,
+  open_game, pause_on, pixel_of, point_on_chart, route_of, sky_near, sky_pixel, wait_for_day,
 }
 
 with test_tabs
@@ -192,6 +193,22 @@ test "pointing at a launch shows its card's route in the sky, and its postmarks 
   point_on_chart(tab, vec2(0.7, 0.05))
   wait(500ms)
   expect tab.texts(css(".postcard .news")) == ["Crashed into Jupiter."]
+}
+
+test "an envelope waits with no postmark until its launch date, and again after Throw again" {
+  set_time_limit(10m)
+  tab = open_game("/")
+  waiting: List<Text> = ["To be thrown 22 May, 06:00, at 6.3064 km/s", "Waiting on the launcher."]
+  pause_on(tab, Date { year: 2027, month: 3, day: 9 })
+  expect envelope_of(tab) == waiting and counts(tab) == [100_000, 0, 0, 0]
+  pause_on(tab, Date { year: 2027, month: 5, day: 21 })
+  expect envelope_of(tab) == waiting
+  pause_on(tab, Date { year: 2027, month: 5, day: 22 })
+  expect envelope_of(tab)
+    == ["Thrown 22 May, 06:00, at 6.3064 km/s", "Earth 22 May 2027", "On its way to Despina."]
+  tab.click("Throw again")
+  pause_on(tab, Date { year: 2027, month: 3, day: 9 })
+  expect envelope_of(tab) == waiting
 }
 
 test "two taps narrow a full batch until cards arrive on the birthday, and Neptune has a party" {

@@ -35,6 +35,24 @@ pub fn wait_for_day(tab: BrowserTab, day: Int) {
   while day_of(tab) < F64(day) { wait(250ms) }
 }
 
+// Lets the flight go on to just this date, and pauses there until the GPU has answered.
+pub fn pause_on(tab: BrowserTab, date: Date) {
+  day = F64(time.days_between(words.day_zero, date))
+  if tab.attribute("Pause", "aria-pressed") == "true" { tab.press("p") }
+  while day_of(tab) < day - 45.0 { wait(250ms) }
+
+  // Now no frame takes as much as a day.
+  tab.set_frame_rate(100)
+  while day_of(tab) < day { wait(10ms) }
+  tab.press("p")
+  tab.set_frame_rate(4)
+  wait(1s)
+  expect day_of(tab) == day
+}
+
+// The followed card's envelope, from top to bottom.
+pub fn envelope_of(tab: BrowserTab) -> List<Text> { tab.texts(css(".postcard p, .postcard li")) }
+
 // The pixel that a planet's label hangs from.
 pub fn label_of(tab: BrowserTab, planet: Planet) -> Vec2 {
   box = tab.bounding_box(css(".label.{planet.name}"))
