@@ -211,6 +211,26 @@ test "an envelope waits with no postmark until its launch date, and again after 
   expect envelope_of(tab) == waiting
 }
 
+test "all across the chart, a card is shown as thrown just when its launch date has come" {
+  set_time_limit(10m)
+  tab = open_game("/?cards=1000")
+  pause_on(tab, Date { year: 2027, month: 5, day: 9 })
+
+  // The batch has 40 columns, three days apart from 10 Mar, so the 21st is thrown today at noon.
+  for column in 0..40 {
+    point_on_chart(tab, vec2((F32(column) + 0.5) / 40, 0.5))
+    wait(750ms)
+    (lines, launch_day) = (envelope_of(tab), 68 + column * 3)
+    if column <= 20 {
+      expect lines[0].starts_with("Thrown {words.day_and_month(launch_day)}, 12:00")
+      expect lines[1] == "Earth {words.date(launch_day)}"
+    } else {
+      expect lines[0].starts_with("To be thrown {words.day_and_month(launch_day)}, 12:00")
+      expect lines[1..] == ["Waiting on the launcher."]
+    }
+  }
+}
+
 test "two taps narrow a full batch until cards arrive on the birthday, and Neptune has a party" {
   set_time_limit(15m)
   tab = open_game("/")

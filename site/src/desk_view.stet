@@ -3,6 +3,7 @@ import ./advice
 import ./chart_view { ChartView }
 import ./controls { Help, ThrowButtons }
 import ./envelope { Fate }
+import ./face { Face }
 import ./game
 import ./postcard_view { Postcard }
 import ./words
@@ -30,7 +31,7 @@ pub view DeskView() {
       }
       <p>{advice.about(game.state.flight)}</p>
     </div>
-    if game.state.flight.postcard is some(card) { <Postcard card={card} errand={@errand}/> }
+    if game.state.flight.postcard is some(card) { <Postcard face={Face.of(card, @errand, game.state.flight.today())}/> }
   </aside>
 }
 

@@ -1,15 +1,12 @@
 // The envelope of the card that's being followed, with its postmarks in order.
-import ./card { Card }
-import ./errand { Errand }
+import ./face { Face }
 import ./words
 
-pub view Postcard(card: Card, errand: Errand) {
+pub view Postcard(face: Face) {
   <article class="postcard" aria-label="The card that's being followed">
-    <p class="posted">
-      "Thrown {words.moment(card.launch.time, 0)}, at {words.speed(card.launch.speed, 0)}"
-    </p>
+    <p class="posted">{face.posted}</p>
     <ol aria-label="Postmarks">
-      for k, mark in card.envelope.postmarks() key k {
+      for k, mark in face.postmarks key k {
         <li class="{mark.planet.name}">
           <strong>{mark.planet.label}</strong>
           <span>{words.day_and_month(mark.day)}</span>
@@ -17,6 +14,6 @@ pub view Postcard(card: Card, errand: Errand) {
         </li>
       }
     </ol>
-    <p class="news">{words.news_of(card, errand)}</p>
+    <p class="news">{face.news}</p>
   </article>
 }

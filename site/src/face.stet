@@ -1,0 +1,26 @@
+// What a card's envelope shows on a day.
+import ./card { Card }
+import ./envelope { Day, Postmark }
+import ./errand { Errand }
+import ./words
+
+pub type Face {
+  pub readonly posted: Text,
+  pub readonly postmarks: List<Postmark>,
+  pub readonly news: Text,
+}
+
+// `today` is the date that the page shows.
+pub fn Face.of(card: Card, errand: Errand, today: Day) -> Face {
+  // A card is never shown as thrown before its launch date, and always is from that date on.
+  claim if today < card.launch.day() {
+    result.posted.starts_with("To be thrown ")
+      and result.postmarks.is_empty()
+      and result.news == "Waiting on the launcher."
+  } else {
+    result.posted.starts_with("Thrown ") and result.postmarks == card.envelope.postmarks()
+  }
+
+  launch = "{words.moment(card.launch.time, 0)}, at {words.speed(card.launch.speed, 0)}"
+  Face { posted: "Thrown {launch}", postmarks: card.envelope.postmarks(), news: words.news_of(card, errand) }
+}
