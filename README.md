@@ -28,10 +28,12 @@ The solar system is a storybook one. Its planets are closer, larger and heavier 
    - A launch is inside if the loop goes round it, once or many times, clockwise or anticlockwise. A part that's circled twice is spread no more thickly than a part that's circled once.
    - But rounds in opposite directions about the same launch cancel, one for one. So going round and coming all the way back circles nothing.
    - A loop with almost nothing in it is refused, and the flight goes on.
+5. **An envelope never shows a card as thrown before its launch date.** Until the page shows that date, it begins "To be thrown", has no postmark, and says "Waiting on the launcher."
 
 ## What's proved
 - Given what a card met on a day, its fate changes just as rule 1 says. Once it isn't flying, its fate and postmarks never change (envelope.stet).
 - Given the same, a flying card gets a postmark exactly when it's close to a planet that it wasn't close to the day before. That goes after the others, and none is ever removed (envelope.stet).
+- Given a date before its card's launch date, an envelope is worded as rule 5 says. Given any other, it begins "Thrown" and has all of the card's postmarks (face.stet). That it's given the date on the page is only tested.
 - Counting a list of fates gives the true number of each, and those total the list. Adding up such counts loses nothing (tally.stet).
 - A loop that's accepted gives a batch of the same size as the last, and goes round each of its launches (patch.stet, throw.stet).
 - A batch is dealt along strips of speeds, at launch times that are picked across the loop. At any time, each launch that the loop goes round is in exactly one strip, however often it's circled, and no other launch is in any (patch.stet).
@@ -58,6 +60,6 @@ It's all in site/src.
 | The rules | planets, launch, card, envelope, tally, patch, side, bounds, errand, throw |
 | The game | world, flight, lasso, postmaster, route, camera, and director, which aims the camera and paces the days |
 | On the GPU | stage, batch, dots, chart and tile, and scene with its backdrop, globe, spray, inks, paper, trail and party |
-| The page | app, game, controls, advice, words, and the files that end in _view |
+| The page | app, game, controls, advice, face, words, and the files that end in _view |
 
 The page uses Stet's look, icons, dialog, toasts, tooltips and shortcuts, and extra/gestures, extra/undo and extra/zoomable's buttons. It leaves out `Zoomable` itself, which is for a picture with edges, and extra/panes, since the chart has a fixed shape and the window's size settles the desk's width.

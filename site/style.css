@@ -60,7 +60,8 @@ canvas { position: absolute; inset: 0; width: 100%; height: 100%; touch-action: 
 }
 .postcard .posted { font: 0.72rem ui-monospace, monospace; color: #655a66; }
 .postcard .news { font: italic 1.05rem var(--font-heading); }
-.postcard ol { display: flex; flex-wrap: wrap; gap: 0.2rem; margin: 0.4rem 0; padding: 0; list-style: none; }
+/* It keeps room for the first postmark, so that the envelope doesn't jump when that comes. */
+.postcard ol { display: flex; flex-wrap: wrap; gap: 0.2rem; min-height: 4.1rem; margin: 0.4rem 0; padding: 0; list-style: none; }
 .postcard li {
   display: grid; place-content: center; width: 4.1rem; height: 4.1rem; margin: 0; border: 3px double; border-radius: 50%;
   font: 0.64rem/1.15 ui-monospace, monospace; text-align: center; text-transform: uppercase; rotate: -9deg;

@@ -22,5 +22,13 @@ pub fn Face.of(card: Card, errand: Errand, today: Day) -> Face {
   }
 
   launch = "{words.moment(card.launch.time, 0)}, at {words.speed(card.launch.speed, 0)}"
-  Face { posted: "Thrown {launch}", postmarks: card.envelope.postmarks(), news: words.news_of(card, errand) }
+  if today < card.launch.day() {
+    return Face { posted: "To be thrown {launch}", postmarks: [], news: "Waiting on the launcher." }
+  }
+
+  Face {
+    posted: "Thrown {launch}",
+    postmarks: card.envelope.postmarks(),
+    news: words.news_of(card, errand),
+  }
 }
