@@ -1,6 +1,6 @@
 # Birthday Cards to Neptune
 
-You have a birthday card for a friend on Neptune, and a launcher that's too weak to get it there. So you throw a hundred thousand copies, each with its own date and speed, and watch the planets fold the fan into ribbons. A chart colors each launch by how near it came, and by whether it was early or late.
+You have a birthday card for a friend on Neptune, and a launcher that's too weak to get it there. So you throw a hundred thousand copies, each with its own date and speed, and watch the planets fold the fan into ribbons. A chart colors each launch by how near it came, and by whether it was early or late. Near ones are bright, and run from blue for very early, through green, gold on the day and red, to pink for very late. Far ones are dim blue, or dim violet if they passed a planet after leaving Earth. The key under the chart shows all of these.
 
 - **Draw a loop on the chart,** or tap it, to spread the next batch across just those launches. Keep narrowing until some arrive on the day.
 - **Point at the chart** to see any card's route in the sky, and the postmarks on its envelope.
@@ -48,7 +48,7 @@ The proofs are about calls that return, and they trust the browser and its GPU.
 - That the GPU's bundles cover the batch, and that the page shows their counts.
 - Turning the pointer's path into a loop, picking the times and dealing along the strips evenly, and refusing only a loop with almost nothing in it. That a line which is drawn back again gets no cards, and that a tap or a single round always gives the same batch.
 - That the launcher is too weak by itself, and that narrowing reaches each of the five birthdays.
-- The picture and the page's text. Tests look for the Sun, orbits, planets, rings, specks, envelopes, embers, a route, the party and the chart's tiles.
+- The picture and the page's text. Tests look for the Sun, orbits, planets, rings, specks, envelopes, embers, a route, the party, and the chart's tiles and key.
 
 It has only been run on a GPU in software, so its frame rate on a real one is unmeasured. The line of a followed card's route is worked out again on the CPU. A GPU that rounds differently could part from it after several close flybys, but the postmarks and counts are always read from the GPU's own cards.
 

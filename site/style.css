@@ -34,13 +34,11 @@ canvas { position: absolute; inset: 0; width: 100%; height: 100%; touch-action: 
 .counts div { display: flex; flex-direction: column-reverse; padding-left: 0.55rem; border-left: 2px solid var(--tone); }
 .counts dt { font-size: 0.7rem; letter-spacing: 0.08em; text-transform: uppercase; color: #aeb4d4; }
 .counts dd { margin: 0; font-size: 1.15rem; line-height: 1.2; font-variant-numeric: tabular-nums; }
-.flying, .early { --tone: #3c9cf5; }
+.flying { --tone: #3c9cf5; }
 .delivered { --tone: #fff; }
 .crashed { --tone: #d9483b; }
 .wrecked { --tone: #470a12; }
 .lost { --tone: #5d6288; }
-.punctual { --tone: #f5d750; }
-.late { --tone: #e446c8; }
 
 .chart { display: grid; grid-template-columns: auto minmax(0, 1fr); gap: 0.2rem; margin: 0; font-size: 0.75rem; color: #aeb4d4; }
 /* lasso.stet has this shape too, so that its circles are round. */
@@ -48,8 +46,14 @@ canvas { position: absolute; inset: 0; width: 100%; height: 100%; touch-action: 
 .axis { display: flex; justify-content: space-between; white-space: nowrap; font-variant-numeric: tabular-nums; }
 .speeds { writing-mode: vertical-rl; rotate: 180deg; }
 .dates, .chart figcaption { grid-column: 2; }
-.chart figcaption { display: flex; flex-wrap: wrap; justify-content: space-between; gap: 0 0.4rem; margin: 0; font-size: inherit; }
-.key::before { content: ""; display: inline-block; width: 0.7em; height: 0.7em; margin-right: 0.3em; background: var(--tone); }
+.chart figcaption { margin: 0; font-size: inherit; line-height: 1.35; }
+.chart figcaption p { display: flex; flex-wrap: wrap; gap: 0 0.7rem; }
+.chart figcaption p:not(.timings) > :first-child { margin-right: auto; }
+.key i { display: inline-block; width: 0.8em; height: 0.8em; margin-right: 0.3em; background: var(--tone); }
+.run { display: flex; height: 0.6em; margin: 1px 0; }
+.run i { flex: 1; }
+.chart figcaption .timings { gap: 0; margin-bottom: 0.15rem; font-size: 0.65rem; }
+.timings span { display: flex; justify-content: center; flex: 1; min-width: 0; white-space: nowrap; }
 .plot svg { position: absolute; inset: 0; width: 100%; height: 100%; pointer-events: none; }
 .plot polyline { fill: #fff2; stroke: #fff; stroke-width: 2px; stroke-linejoin: round; fill-rule: nonzero; vector-effect: non-scaling-stroke; }
 .pin { position: absolute; width: 13px; height: 13px; translate: -50% -50%; border: 1.5px solid #fff; border-radius: 50%; box-shadow: 0 0 0 1px #0009; pointer-events: none; }

@@ -9,8 +9,9 @@ import ./throw { Throw }
 import ./tile
 import ./words
 import ./player {
-  brightness, chart_at, colors_around, circle, counts, day_of, envelope_of, label_of, look,
-  open_game, pause_on, pixel_of, point_on_chart, route_of, sky_near, sky_pixel, wait_for_day,
+  brightness, chart_at, colors_around, circle, counts, day_of, envelope_of, is_shown_as, label_of,
+  look, open_game, pause_on, pixel_of, point_on_chart, route_of, sky_near, sky_pixel, swatch,
+  swatch_over, wait_for_day,
 }
 
 with test_tabs
@@ -92,6 +93,36 @@ test "the counts total the batch at every frame, and the chart shows how each ca
     x = (F32(card.launch.time) / 86_400 - 67) / 120
     seen = chart_at(tab, vec2(x, (7.6 - F32(card.launch.speed) / 1e6) / 2.8))
     expect (F32(seen.r) - expected.r).abs() < 3 and (F32(seen.b) - expected.b).abs() < 3
+  }
+}
+
+test "the key runs from very early to very late, with each hue over its words" {
+  tab = open_tab("/?cards=1000")
+  labels = tab.texts(css(".timings span"))
+  expect labels == ["very early", "3 weeks early", "on the day", "3 weeks late", "very late"]
+  [blue, green, gold, red, pink] =
+    labels.map(label => swatch_over(tab, label)) else panic("a label is missing")
+  expect blue.b > blue.g > blue.r and green.g > green.b > green.r and gold.r > gold.g > gold.b + 100
+  expect red.r > max(red.g, red.b) + 100 and pink.r > pink.b > pink.g + 100
+  for (seen, days_late) in [(green, -21), (gold, 0), (red, 21)] {
+    expect is_shown_as(tile.shade(0, F32(days_late), is_helped: true), seen, within: 1)
+  }
+}
+
+test "the key's dim blue and dim violet are those of far cards that passed no planet, or one" {
+  tab = open_tab("/?cards=1000")
+  expect tab.texts(css(".key")) == ["delivered", "crashed", "passed no planet", "passed a planet"]
+  throw = Throw.first(:despina, 1000)
+  far = List
+    .filled_by(1000, k => throw.route_of(k).card)
+    .filter(card => card.envelope.fate == :lost and card.nearest.distance > 2.4)
+  for postmarks in [1, 2] {
+    seen = swatch(tab, css("figcaption p:last-child .key:nth-child({postmarks + 1}) i"))
+    cards = far.filter(card => card.envelope.postmarks().size == postmarks)
+    expect cards.size > 50
+    expect cards.any(
+      card => is_shown_as(tile.color_of(card, Errand.despina.birthday), seen, within: 3)
+    )
   }
 }
 
@@ -303,6 +334,8 @@ test "on a phone, the sky and the whole chart are both in view" {
   (sky, plot) = (tab.bounding_box(css("#sky")), tab.bounding_box(css("#chart")))
   expect sky.width == 390.0 and not sky.overlaps(plot) and plot.y + plot.height < 800.0
   expect not tab.overflows_horizontally(css(".desk"))
+  key = tab.bounding_box(css("figcaption"))
+  expect key.y + key.height < 800.0 and not tab.overflows_horizontally(css("html"))
 }
 
 test "cards that crash into Jupiter leave red embers beside it" {

@@ -2,6 +2,7 @@
 import browser
 import shading { Vec2, vec2 }
 import ./game
+import ./key_view { Key }
 import ./words
 
 fn place_of(event: PointerEvent) -> Vec2 {
@@ -23,14 +24,7 @@ pub view ChartView() {
       <i>"launch date"</i>
       <span>{words.moment(@bounds.high.time, @bounds.seconds())}</span>
     </div>
-    <figcaption>
-      <span>"Bright is near:"</span>
-      <span class="key early">"early"</span>
-      <span class="key punctual">"on the day"</span>
-      <span class="key late">"late"</span>
-      <span class="key delivered">"delivered"</span>
-      <span class="key wrecked">"crashed"</span>
-    </figcaption>
+    <Key/>
   </figure>
 }
 

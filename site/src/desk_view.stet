@@ -31,7 +31,9 @@ pub view DeskView() {
       }
       <p>{advice.about(game.state.flight)}</p>
     </div>
-    if game.state.flight.postcard is some(card) { <Postcard face={Face.of(card, @errand, game.state.flight.today())}/> }
+    if game.state.flight.postcard is some(card) {
+      <Postcard face={Face.of(card, @errand, game.state.flight.today())}/>
+    }
   </aside>
 }
 

@@ -1,5 +1,6 @@
 // Steps and questions that the page's tests share.
-import shading { Vec2, vec2 }
+import colors
+import shading { Rgb, Vec2, vec2 }
 import test_tabs { BrowserTab, TestColor, css, open_blank_tab, wait }
 import time { Date }
 import ./errand { Errand }
@@ -109,4 +110,23 @@ pub fn circle(tab: BrowserTab, places: [Vec2]) {
   point_on_chart(tab, places[0])
   tab.pointer_down()
   for place in places[1..] { point_on_chart(tab, place) }
+}
+
+// The color of a swatch in the chart's key.
+pub fn swatch(tab: BrowserTab, target: Str) -> TestColor {
+  style = tab.attribute(target, "style") else panic("the swatch has no style")
+  color = colors.parse(style.replace("background-color:", "").replace(";", "").trim()) else panic("the swatch has no color")
+  TestColor { r: color.red(), g: color.green(), b: color.blue(), a: color.alpha() }
+}
+
+// The color that the key's run has over the middle of one of its labels.
+pub fn swatch_over(tab: BrowserTab, label: Str) -> TestColor {
+  box = tab.bounding_box(css(".timings span", text: label))
+  before = tab.bounding_boxes(css(".run i")).count(it => it.x <= box.x + box.width / 2.0)
+  swatch(tab, css(".run i:nth-child({before})"))
+}
+
+pub fn is_shown_as(color: Rgb, seen: TestColor, within: F32) -> Bool {
+  levels = color.to_srgb() * 255
+  [levels.r - F32(seen.r), levels.g - F32(seen.g), levels.b - F32(seen.b)].all(gap => gap.abs() < within)
 }

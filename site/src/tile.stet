@@ -8,15 +8,19 @@ const wreck = rgb(0.014, 0.001, 0.003)
 const unhelped = rgb(0.13, 0.32, 1.2)
 const helped = rgb(0.55, 0.26, 1.3)
 
-// Far from Neptune the day means little, so a tile there shows whether a planet has had a hand.
 pub fn color_of(card: Card, birthday: Day) -> Rgb {
-  (envelope, distance) = (card.envelope, card.nearest.distance)
+  envelope = card.envelope
   if envelope.fate == :delivered { return white }
   if envelope.fate == :crashed and envelope.beside != some(:neptune) { return wreck }
 
-  timing = timing_color(F32(card.nearest.day - birthday))
-  distant = if envelope.postmarks().size == 1 { unhelped } else { helped }
-  hue = timing.mix(distant, smoothstep(1.1, 2.4, distance))
+  days_late = F32(card.nearest.day - birthday)
+  shade(card.nearest.distance, days_late, is_helped: envelope.postmarks().size > 1)
+}
+
+// Far from Neptune the day means little, so a tile there shows whether a planet has had a hand.
+pub fn shade(distance: F32, days_late: F32, is_helped: Bool) -> Rgb {
+  distant = if is_helped { helped } else { unhelped }
+  hue = timing_color(days_late).mix(distant, smoothstep(1.1, 2.4, distance))
   hue * (brightness(distance) * terrace(distance))
 }
 
