@@ -36,7 +36,7 @@ The solar system is a storybook one. Its planets are closer, larger and heavier 
 - Given a date before its card's launch date, an envelope is worded as rule 5 says. Given any other, it begins "Thrown" and has all of the card's postmarks (face.stet). That it's given the date on the page is only tested.
 - Counting a list of fates gives the true number of each, and those total the list. Adding up such counts loses nothing (tally.stet).
 - A loop that's accepted gives a batch of the same size as the last, and goes round each of its launches (patch.stet, throw.stet).
-- A batch is dealt along strips of speeds, at launch times that are picked across the loop. At any time, each launch that the loop goes round is in exactly one strip, however often it's circled, and no other launch is in any (patch.stet).
+- The loop is cut into upright strips, along which the batch is dealt. At whatever launch time it's cut, each launch that the loop goes round is in exactly one strip, however often it's circled, and no other launch is in any (patch.stet).
 
 Speeds are whole millimeters a second, so those last two leave out a launch that's less than 1 mm/s from the loop's line.
 
@@ -46,7 +46,8 @@ The proofs are about calls that return, and they trust the browser and its GPU.
 - Rule 2, against Newton's law written out again. Gravity is applied once a day.
 - Finding what a card met on a day, against a plain search of its path, and how near it came to Neptune.
 - That the GPU's bundles cover the batch, and that the page shows their counts.
-- Turning the pointer's path into a loop, picking the times and dealing along the strips evenly, and refusing only a loop with almost nothing in it. That a line which is drawn back again gets no cards, and that a tap or a single round always gives the same batch.
+- Turning the pointer's path into a loop, picking the times and dealing along the strips evenly, and refusing only a loop with almost nothing in it.
+- That a line which is drawn back again gets no cards, and the exact batches of a tap and a few single rounds.
 - That the launcher is too weak by itself, and that narrowing reaches each of the five birthdays.
 - The picture and the page's text. Tests look for the Sun, orbits, planets, rings, specks, envelopes, embers, a route, the party, and the chart's tiles and key.
 

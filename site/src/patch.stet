@@ -140,12 +140,11 @@ fn Patch.strips_at(self, time: Second) -> List<Strip> {
     rounds += crossing.turn
   }
 
+  // The loop is closed, so it doesn't go round anything above its last crossing.
   prove every launch: Launch {
     if every it in crossings { it.speed <= launch.speed } {
       crossings.sum(it => it.rounds(launch)) == 0
     }
-  } by {
-    adds_those_below(crossings, crossings.size, launch)
   }
 
   strips

@@ -115,7 +115,8 @@ pub fn circle(tab: BrowserTab, places: [Vec2]) {
 // The color of a swatch in the chart's key.
 pub fn swatch(tab: BrowserTab, target: Str) -> TestColor {
   style = tab.attribute(target, "style") else panic("the swatch has no style")
-  color = colors.parse(style.replace("background-color:", "").replace(";", "").trim()) else panic("the swatch has no color")
+  color = colors.parse(style.replace("background-color:", "").replace(";", "").trim())
+    else panic("the swatch has no color")
   TestColor { r: color.red(), g: color.green(), b: color.blue(), a: color.alpha() }
 }
 
@@ -128,5 +129,7 @@ pub fn swatch_over(tab: BrowserTab, label: Str) -> TestColor {
 
 pub fn is_shown_as(color: Rgb, seen: TestColor, within: F32) -> Bool {
   levels = color.to_srgb() * 255
-  [levels.r - F32(seen.r), levels.g - F32(seen.g), levels.b - F32(seen.b)].all(gap => gap.abs() < within)
+  [levels.r - F32(seen.r), levels.g - F32(seen.g), levels.b - F32(seen.b)].all(
+    gap => gap.abs() < within
+  )
 }
