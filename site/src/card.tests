@@ -1,27 +1,41 @@
 import vectors
-import ./errand { Errand }
+import ./errand { Errand, season_days }
+import ./launch { Second }
 
-const trip = Errand.despina
-
-// Two bytes choose a launch from anywhere in the first season.
-fn launch_at(date: u8, speed: u8) -> Launch {
+// Two bytes choose a launch from anywhere in an errand's season.
+fn launch_at(errand: Errand, date: u8, speed: u8) -> Launch {
   Launch {
-    time: trip.opens * seconds_per_day + i32(date) * 40_501,
+    time: errand.opens * seconds_per_day + i32(date) * 40_501,
     speed: launch.slowest + i32(speed) * 10_980,
   }
 }
 
 // The card as it's thrown, and then at the end of each day of its flight.
-fn flight(choice: Launch) -> List<Card> {
+fn flight(errand: Errand, choice: Launch) -> List<Card> {
   var card = Card.thrown(choice, Sky.on(choice.day()))
   var days: List<Card> = [card]
-  for day in choice.day()..=trip.last_day() {
-    card.fly(day, Sky.on(day), trip.birthday)
+  for day in choice.day()..=errand.last_day() {
+    card.fly(day, Sky.on(day), errand.birthday)
     days.push(card)
     if card.envelope.fate != :flying { break }
   }
 
   days
+}
+
+// The time of `days[k]`, in days. The first is that of the launch, and the rest are midnights.
+fn time_of(days: [Card], k: Size) -> F64 {
+  thrown = F64(days[0].launch.time) / 86_400.0
+  if k == 0 { thrown } else { thrown.floor() + F64(k) }
+}
+
+// For each errand, a launch that's delivered on the birthday.
+table winner(errand: Errand) -> Launch {
+  :despina  => Launch { time: 11_260_036, speed: 5_457_035 }
+  :galatea  => Launch { time: 184_917_526, speed: 7_302_796 }
+  :proteus  => Launch { time: 313_022_876, speed: 5_060_916 }
+  :larissa  => Launch { time: 487_308_577, speed: 7_286_828 }
+  :thalassa => Launch { time: 785_775_685, speed: 6_847_366 }
 }
 
 // Newton's law, written out again in F64s and with the planets on their true circles.
@@ -36,7 +50,7 @@ fn newton(at: vectors.Vec2<F64>, time: F64) -> vectors.Vec2<F64> {
 }
 
 test "a card leaves from Earth, with the launcher's speed added to Earth's" (date: u8, speed: u8) {
-  choice = launch_at(date, speed)
+  choice = launch_at(each(Errand.all), date, speed)
   (card, time) = (Card.thrown(choice, Sky.on(choice.day())), F64(choice.time) / 86_400.0)
   forward = Planet.earth.velocity(time).normalize_or_zero()
   km_per_second = (card.velocity - Planet.earth.velocity(time)) * 1731.457
@@ -44,15 +58,36 @@ test "a card leaves from Earth, with the launcher's speed added to Earth's" (dat
   expect (km_per_second - forward * (F32(choice.speed) / 1e6)).length() < 0.001
 }
 
-test "nothing but gravity changes a card's course" (date: u8, speed: u8) {
-  days = flight(launch_at(date, speed))
-  for k in 2..days.size {
+fn expect_only_gravity(days: [Card]) {
+  for k in 1..days.size {
     (before, after) = (days[k - 1], days[k])
-    pull = newton((before.at + before.velocity / 2).to_f64(), F64(after.day) + 0.5)
+    (began, span) = (time_of(days, k - 1), time_of(days, k) - time_of(days, k - 1))
+    midpoint = before.at.to_f64() + before.velocity.to_f64() * (span / 2.0)
+    pull = newton(midpoint, began + span / 2.0) * span
     change = (after.velocity - before.velocity).to_f64()
     expect (change - pull).length() < pull.length() * 0.002 + 0.00000001
-    expect (after.at - before.at - (before.velocity + after.velocity) / 2).length() < 0.000002
+    stride = (before.velocity + after.velocity) * F32(span / 2.0)
+    expect (after.at - before.at - stride).length() < 0.000002
   }
+}
+
+test "nothing but gravity changes a card's course" (date: u8, speed: u8) {
+  errand = each(Errand.all)
+  expect_only_gravity(flight(errand, launch_at(errand, date, speed)))
+}
+
+test "only gravity acts on a card that's thrown in the first or the last second of a day" {
+  errand = each(Errand.all)
+  second = each(0, 86_399, season_days * 86_400 - 1)
+  time = Second(errand.opens * seconds_per_day + second)
+  expect_only_gravity(flight(errand, Launch { time, speed: each(launch.slowest, launch.fastest) }))
+}
+
+test "gravity alone delivers a card on each birthday" {
+  errand = each(Errand.all)
+  days = flight(errand, winner(errand))
+  expect_only_gravity(days)
+  expect days.last()?.envelope.fate == some(:delivered) and days.last()?.day == errand.birthday
 }
 
 // Looks at every planet eight times a day, with each one's reach scaled by `margin`.
@@ -74,7 +109,7 @@ fn planets_passed(days: [Card], margin: F32) -> List<Planet> {
 test "the postmarks are the planets that a plain search of the path finds" {
   var routes = Set<List<Planet>>()
   for k in 0..256 {
-    days = flight(launch_at(u8(k), u8.wrap(k * 97)))
+    days = flight(:despina, launch_at(:despina, u8(k), u8.wrap(k * 97)))
     postmarks = days[days.size - 1].envelope.postmarks().map(mark => mark.planet)
 
     // A card that grazes the very edge of a planet's reach may go either way.
@@ -86,23 +121,27 @@ test "the postmarks are the planets that a plain search of the path finds" {
 }
 
 test "the launcher alone can't lift a card even to Uranus" (date: u8) {
-  days = flight(Launch { ..launch_at(date, 0), speed: launch.fastest })
+  errand = each(Errand.all)
+  days = flight(errand, Launch { ..launch_at(errand, date, 0), speed: launch.fastest })
   energy = days[0].velocity.length_squared() / 2 - planets.sun_pull / days[0].at.length()
   farthest = -planets.sun_pull / energy - 1
   expect 3 < farthest < Planet.uranus.orbit
 }
 
 test "Jupiter flings some cards past Neptune's orbit, and swallows others" {
-  ends = List.filled_by(60, k => flight(launch_at(u8(100 + k), 70)).last() else panic("no flight"))
+  ends = List.filled_by(
+    60,
+    k => flight(:despina, launch_at(:despina, u8(100 + k), 70)).last() else panic("no flight"),
+  )
   expect ends.any(card => card.at.length() > 6.4 and card.envelope.fate == :lost)
   expect ends.any(card => card.envelope.fate == :crashed and card.envelope.beside == Planet.jupiter)
   expect ends.all(card => card.envelope.fate != :flying)
 }
 
 test "two cards thrown a second apart, on either side of midnight, stay together" {
-  midnight = (trip.opens + 5) * seconds_per_day
-  earlier = flight(Launch { time: midnight - 1, speed: 6_000_000 })
-  later = flight(Launch { time: midnight, speed: 6_000_000 })
+  midnight = (Errand.despina.opens + 5) * seconds_per_day
+  earlier = flight(:despina, Launch { time: midnight - 1, speed: 6_000_000 })
+  later = flight(:despina, Launch { time: midnight, speed: 6_000_000 })
   expect (earlier[301].at - later[300].at).length() < 0.0001
 }
 
@@ -120,7 +159,8 @@ test "a card that crosses a planet or the Sun between two midnights strikes it" 
 }
 
 test "a card remembers how near it came to Neptune, and when" (date: u8, speed: u8) {
-  days = flight(launch_at(date, speed))
+  errand = each(Errand.all)
+  days = flight(errand, launch_at(errand, date, speed))
   nearest = days[days.size - 1].nearest
   gaps = days[1..].map(it => (it.at - Planet.neptune.position(F64(it.day + 1))).length() - 0.055)
 
