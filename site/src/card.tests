@@ -1,6 +1,8 @@
+import shading { direction, vec2 }
 import vectors
+import ./envelope { Fate, Postmark }
 import ./errand { Errand, season_days }
-import ./launch { Second }
+import ./launch { Second, Speed }
 
 // Two bytes choose a launch from anywhere in an errand's season.
 fn launch_at(errand: Errand, date: u8, speed: u8) -> Launch {
@@ -90,34 +92,115 @@ test "gravity alone delivers a card on each birthday" {
   expect days.last()?.envelope.fate == some(:delivered) and days.last()?.day == errand.birthday
 }
 
-// Looks at every planet eight times a day, with each one's reach scaled by `margin`.
-fn planets_passed(days: [Card], margin: F32) -> List<Planet> {
-  var passed: List<Planet> = [:earth], beside: Planet? = Planet.earth
-  for k in 2..days.size {
-    for eighth in 1..=8 {
-      at = days[k - 1].at.mix(days[k].at, F32(eighth) / 8)
-      time = F64(days[k].day) + F64(eighth) / 8.0
-      near = Planet.all.first_where(it => (it.position(time) - at).length() < it.reach * margin)
-      if near is some(planet) and near != beside { passed.push(planet) }
-      beside = near
-    }
+// What's at a place, with every planet on its true circle, and every size scaled by `margin`.
+fn found_at(at: Vec2, time: F64, margin: F32) -> Encounter {
+  for planet in Planet.all {
+    if (at.length() - planet.orbit).abs() > 0.5 { continue }  // This only saves time.
+    gap = (planet.position(time) - at).length()
+    if gap < planet.radius * margin { return :struck(planet) }
+    if gap < planet.reach * margin { return :passed(planet) }
   }
 
-  passed
+  if at.length() < 0.2 * margin { return :struck_sun }
+  if at.length() * margin > 9 { :left_system } else { :nothing }
 }
 
-test "the postmarks are the planets that a plain search of the path finds" {
-  var routes = Set<List<Planet>>()
-  for k in 0..256 {
-    days = flight(:despina, launch_at(:despina, u8(k), u8.wrap(k * 97)))
-    postmarks = days[days.size - 1].envelope.postmarks().map(mark => mark.planet)
+// A card's postmarks, its fate, and the day on which it met that.
+data Story { postmarks: List<Postmark>, fate: Fate, day: Int }
 
-    // A card that grazes the very edge of a planet's reach may go either way.
-    expect postmarks == planets_passed(days, 1.001) or postmarks == planets_passed(days, 0.999)
-    routes.add(postmarks)
+// Rules 1 and 3, worked out from a card's path alone by looking around eight times a day.
+fn plain_story(days: [Card], birthday: Day, margin: F32) -> Story {
+  var postmarks = List<Postmark>(), beside: Planet? = none
+  for k in 1..days.size {
+    (began, ended) = (time_of(days, k - 1), time_of(days, k))
+    day = Day(began.to_int_clamped())
+    for eighth in 0..=8 {
+      at = days[k - 1].at.mix(days[k].at, F32(eighth) / 8)
+      found = found_at(at, began + (ended - began) * F64(eighth) / 8.0, margin)
+      if found.planet() is some(planet) and beside != planet {
+        postmarks.push(Postmark { planet, day })
+      }
+
+      beside = found.planet()
+      if found is :struck(_) | :struck_sun {
+        is_caught = beside == Planet.neptune and day == birthday
+        return Story { postmarks, fate: if is_caught { :delivered } else { :crashed }, day }
+      }
+
+      if found == :left_system { return Story { postmarks, fate: :lost, day } }
+    }
+
+    if postmarks.size == 8 or day == birthday + 120 { return Story { postmarks, fate: :lost, day } }
+  }
+
+  Story { postmarks, fate: :flying, day: days[days.size - 1].day }
+}
+
+// Flies a card, and expects a plain search of its path to tell the story that its envelope does.
+fn checked_story(errand: Errand, choice: Launch) -> Story {
+  days = flight(errand, choice)
+  card = days[days.size - 1]
+  story = Story { postmarks: card.envelope.postmarks(), fate: card.envelope.fate, day: card.day }
+
+  // A card that grazes the very edge of a planet, or of its reach, may go either way.
+  margins: [F32; 3] = [1, 1.001, 0.999]
+  expect margins.any(margin => story == plain_story(days, errand.birthday, margin))
+  story
+}
+
+test "the postmarks and the fate are those that a plain search of the path finds" {
+  errand = each(Errand.all)
+  var routes = Set<List<Planet>>(), fates = Set<Fate>()
+  for k in 0..512 {
+    story = checked_story(errand, launch_at(errand, u8.wrap(k), u8.wrap(k * 97 + k / 256 * 128)))
+    routes.add(story.postmarks.map(mark => mark.planet))
+    fates.add(story.fate)
   }
 
   expect routes.has([:earth]) and routes.has([:earth, :jupiter]) and routes.size > 5
+  expect fates.has(:crashed) and fates.has(:lost)
+}
+
+test "a plain search agrees on which cards reach Neptune early, on the day and late" {
+  errand = each(Errand.all)
+  var days_late = Set<Int>()
+  for k in 0..121 {
+    (time, speed) =
+      (winner(errand).time + (k / 11 - 5) * 1500, winner(errand).speed + (k % 11 - 5) * 1500)
+    story = checked_story(errand, Launch { time: Second(time), speed: Speed(speed) })
+    if story.fate != :lost and story.postmarks.last()?.planet == some(:neptune) {
+      days_late.add(story.day - errand.birthday)
+    }
+  }
+
+  expect days_late.has(-1) and days_late.has(0) and days_late.has(1)
+}
+
+// Few real flights come near the inner planets, so these legs are put there. Each is as fast as the
+// lanes allow for, and the day may be a card's first.
+test "a day's flight beside any planet meets what a plain search finds" (
+  day: u16,
+  start: u8,
+  offset: (i8, i8),
+  heading: u8,
+) {
+  planet = each(Planet.all)
+  (began, span) = (F64(day) + F64(start) / 256.0, 1 - F32(start) / 256)
+  from = planet.position(began) + vec2(F32(offset.0), F32(offset.1)) * (planet.reach / 100)
+  speed = (3 * planets.sun_pull / from.length()).sqrt()
+  leg = Leg { from, to: from + direction(F32(heading) / 40) * (speed * span), start: 1 - span }
+
+  // A day's move is taken as straight, and Mercury's true path bows from that by 1% of its radius.
+  [wide, narrow] = [F32(1.02), F32(0.98)].map(margin => {
+    found = List.filled_by(65, k => {
+      found_at(leg.from.mix(leg.to, F32(k) / 64), began + F64(span) * F64(k) / 64.0, margin)
+    })
+
+    found.first_where(it => it is :struck(_))
+      else (found.first_where(it => it != :nothing) else :nothing)
+  }) else panic("there are two margins")
+
+  expect leg.encounter(Sky.on(day)) == wide or leg.encounter(Sky.on(day)) == narrow
 }
 
 test "the launcher alone can't lift a card even to Uranus" (date: u8) {
@@ -146,7 +229,7 @@ test "two cards thrown a second apart, on either side of midnight, stay together
 }
 
 test "a card that crosses a planet or the Sun between two midnights strikes it" {
-  (sky, stride) = (Sky.on(0), shading.vec2(0.05, 0))
+  (sky, stride) = (Sky.on(0), vec2(0.05, 0))
   through_mars = Leg {
     from: sky.position(:mars, 0) - stride,
     to: sky.position(:mars, 1) + stride,
