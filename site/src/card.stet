@@ -1,6 +1,6 @@
 // One card's flight. The same code moves a whole batch on the GPU, and a few cards on the CPU.
 import shading { Vec2, saturate }
-import ./envelope { Day, Encounter, Envelope }
+import ./envelope { Day, Encounter, Envelope, Postmark, days_of_grace }
 import ./launch { Launch, seconds_per_day }
 import ./planets { Planet, Sky }
 
@@ -28,6 +28,9 @@ pub type Card {
 
 // `sky` is that of the launch's day.
 pub fn Card.thrown(launch: Launch, sky: Sky) -> Card {
+  claim result.launch == launch and result.envelope.fate == :flying
+  claim result.envelope.postmarks() == [Postmark { planet: :earth, day: launch.day() }]
+
   earth = sky.position(:earth, launch.time_of_day())
   forward = earth.perpendicular() / earth.length()
   earth_speed = planets.sun_pull.sqrt()
@@ -43,6 +46,31 @@ pub fn Card.thrown(launch: Launch, sky: Sky) -> Card {
 
 // Takes the card through one day. A card that hasn't been thrown yet waits on the launcher.
 pub fn Card.fly(edit self, day: Day, sky: Sky, birthday: Day) {
+  spec is_aloft = old @envelope.fate == :flying and day >= old @launch.day()
+
+  // A card that's waiting, or has met its fate, is left alone. Any other flies to the day's end.
+  claim if not is_aloft { identical(self, old self) }
+  claim if is_aloft { @day == day and @launch == old @launch }
+
+  // Gravity is all that changes its velocity, and its velocity is all that moves it.
+  spec began = if day == old @launch.day() { old @launch.time_of_day() } else { F32(0) }
+  spec half = (1 - began) / 2
+  spec halfway = old @at + old @velocity * half
+  claim if is_aloft {
+    identical(@velocity, old @velocity + sky.gravity(halfway, began + half) * (1 - began))
+      and identical(@at, halfway + @velocity * half)
+  }
+
+  // Its envelope is told just what it met on the way.
+  claim if is_aloft {
+    met = Leg { from: old @at, to: @at, start: began }.encounter(sky)
+    identical(@envelope, recorded(old @envelope, met, day, birthday))
+  }
+
+  // Whatever the sky is like, no card arrives on the wrong day, or is waited for forever.
+  claim if is_aloft and @envelope.fate == :delivered { day == birthday }
+  claim if is_aloft and day >= birthday + days_of_grace { @envelope.fate != :flying }
+
   if @envelope.fate != :flying or day < @launch.day() { return }
 
   // On its first day, a card only has the hours that are left after its launch.
@@ -59,6 +87,12 @@ pub fn Card.fly(edit self, day: Day, sky: Sky, birthday: Day) {
   @envelope.record(leg.encounter(sky), day, birthday)
   distance = max(leg.distance_to(:neptune, sky) - Planet.neptune.radius, 0)
   if distance < @nearest.distance { @nearest = Approach { distance, day } }
+}
+
+// `Envelope.record`, in a form that a claim can call.
+fn recorded(take envelope: Envelope, encounter: Encounter, day: Day, birthday: Day) -> Envelope {
+  envelope.record(encounter, day, birthday)
+  envelope
 }
 
 // A day's flight, which began when `start` of the day had gone by.
