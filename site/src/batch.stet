@@ -19,6 +19,10 @@ pub type Batch {
 }
 
 pub fn Batch.new(errand: Errand, launches: [Launch]) -> Batch {
+  claim result.errand == errand and result.today == errand.opens
+  claim result.cards.size == launches.size
+  claim every k, sky in result.skies.items() { identical(sky, Sky.on(errand.opens + k)) }
+
   (skies, choices, opens) = (gpu.Buffer.of(errand.skies()), gpu.Buffer.of(launches), errand.opens)
   cards = gpu.Buffer.filled_by(launches.size, k => {
     launch = choices.items()[k]
@@ -30,15 +34,49 @@ pub fn Batch.new(errand: Errand, launches: [Launch]) -> Batch {
 
 // Flies every card to the end of this day, unless it has got there already.
 pub fn Batch.fly_through(edit self, last_day: Day) {
+  spec end = min(last_day, old @errand.last_day())
+
+  // It flies just the days that are still owed, so none is skipped or flown twice.
+  claim @today == max(old @today, end + 1)
+  claim fly_cards.calls.size == Int(@today != old @today)
+  claim before fly_cards(_, _, _, first, last) { first == old @today and last == end }
+
+  // It's always the same errand, under the same skies.
+  claim before fly_cards(_, errand, skies, _, _) {
+    errand == old @errand and identical(skies.items(), old @skies.items())
+  }
+
+  claim @errand == old @errand and identical(@skies.items(), old @skies.items())
+  claim @cards.size == old @cards.size
+
   (first, last) = (@today, min(last_day, @errand.last_day()))
   if first > last { return }
-
-  (opens, birthday) = (@errand.opens, @errand.birthday)
-  @cards.each((_, edit card) => {
-    for day in first..=last { card.fly(day, @skies.items()[day - opens], birthday) }
-  })
-
+  fly_cards(edit @cards, @errand, @skies, first, last)
   @today = last + 1
+}
+
+fn fly_cards(
+  edit cards: gpu.Buffer<Card>,
+  errand: Errand,
+  skies: gpu.Buffer<Sky>,
+  first: Day,
+  last: Day,
+) {
+  cards.each((_, edit card) => fly_card(edit card, errand, skies.items(), first, last))
+}
+
+// `skies` are the errand's.
+fn fly_card(edit card: Card, errand: Errand, skies: [Sky], first: Day, last: Day) {
+  // Each day is flown once, in order, and under its own sky.
+  claim Card.fly.calls.size == max(last - first + 1, 0)
+  claim before Card.fly(day: day, sky: sky, birthday: birthday) {
+    day == first + Card.fly.calls.size
+      and identical(sky, skies[day - errand.opens])
+      and birthday == errand.birthday
+  }
+
+  (opens, birthday) = (errand.opens, errand.birthday)
+  for day in first..=last { card.fly(day, skies[day - opens], birthday) }
 }
 
 // What has become of some cards. The one at index `best` of the batch has come nearest to being

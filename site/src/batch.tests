@@ -1,6 +1,7 @@
 import ./envelope { Fate }
 import ./launch { seconds_per_day }
 import ./patch { Patch }
+import ./throw { Throw }
 
 const trip = Errand.despina
 
@@ -43,4 +44,59 @@ test "cards end up in the same places however fast the days go by" {
   fast.fly_through(500)
   expect slow.cards.items() == fast.cards.items()
   expect slow.today == 501
+}
+
+// One card, flown by itself through each day from its launch to this one.
+fn flown_alone(launch: Launch, errand: Errand, last_day: Int) -> Card {
+  var card = Card.thrown(launch, Sky.on(launch.day()))
+  for day in launch.day()..=last_day { card.fly(Day(day), Sky.on(day), errand.birthday) }
+  card
+}
+
+// Days from an errand's opening. They may repeat, go backward, or be before it or past its end.
+type Stop = Int where -10 <= it <= 1700
+type Stops = List<Stop> where it.size <= 4
+
+test "wherever a batch stops, each card is as it would be if it flew alone" (
+  errand: Errand,
+  stops: Stops,
+) {
+  choices = Throw.first(errand, 6).spread.launches
+  var batch = Batch.new(errand, choices), reached = errand.opens - 1
+  for stop in stops {
+    batch.fly_through(Day(errand.opens + stop))
+    reached = max(reached, Day(errand.opens + stop))
+    expect batch.cards.items() == choices.map(launch => flown_alone(launch, errand, reached))
+  }
+}
+
+test "a card stays as it was thrown until its date, and as it ended after that" {
+  var batch = Batch.new(trip, launches())
+  thrown = batch.cards.items().map(card => card)
+  batch.fly_through(126)
+  for k, card in batch.cards.items() { expect (card == thrown[k]) == (card.launch.day() > 126) }
+
+  batch.fly_through(600)
+  earlier = batch.cards.items().map(card => card)
+  batch.fly_through(601)
+  for k, card in batch.cards.items() {
+    expect (card == earlier[k]) == (earlier[k].envelope.fate != :flying)
+  }
+
+  expect earlier.any(card => card.envelope.fate == :crashed)
+}
+
+test "the route that's drawn for a card is the one that it takes in its batch" {
+  throw = Throw.first(each(Errand.all), 40)
+  routes = List.filled_by(40, k => throw.route_of(k))
+  var batch = Batch.new(throw.errand, throw.spread.launches)
+  for day in throw.errand.opens..=throw.errand.last_day() {
+    batch.fly_through(day)
+    for k, card in batch.cards.items() {
+      if card.launch.day() <= day { expect routes[k].position(F64(day + 1)) == card.at }
+    }
+  }
+
+  expect batch.cards.items() == routes.map(route => route.card)
+  expect batch.cards.items().all(card => card.envelope.fate != :flying)
 }

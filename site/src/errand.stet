@@ -21,5 +21,8 @@ pub fn Errand.next(self) -> Errand { Errand.all[(Int(self) + 1) % Errand.all.siz
 
 // The sky on each day from the errand's first to its last.
 pub fn Errand.skies(self) -> List<Sky> {
+  claim result.size == @last_day() - @opens + 1
+  claim every k, sky in result { identical(sky, Sky.on(@opens + k)) }
+
   List.filled_by(@last_day() - @opens + 1, k => Sky.on(@opens + k))
 }
