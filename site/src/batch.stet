@@ -1,14 +1,12 @@
 // A batch of cards, which is flown and counted on the GPU.
 import gpu
+import ./bundles
 import ./card { Card }
 import ./envelope { Day, Fate }
 import ./errand { Errand }
 import ./launch { Launch }
 import ./planets { Sky }
 import ./tally { Tally }
-
-// Each of the GPU's threads counts this many cards, and the page adds up their answers.
-const bundle_size = 400
 
 // `today` is the first day that the cards haven't flown yet.
 pub type Batch {
@@ -84,13 +82,13 @@ fn fly_card(edit card: Card, errand: Errand, skies: [Sky], first: Day, last: Day
 pub data Survey { tally: Tally, best: Size, miss: F32 }
 
 // `first` is the index in the batch of the first of these cards.
-fn Survey.of(cards: [Card], fates: [Fate], first: Size, birthday: Day) -> Survey {
+fn Survey.of(cards: [Card], tally: Tally, first: Size, birthday: Day) -> Survey {
   var best = 0, miss = cards[0].nearest.miss(birthday)
   for k, card in cards {
     if card.nearest.miss(birthday) < miss { (best, miss) = (k, card.nearest.miss(birthday)) }
   }
 
-  Survey { tally: Tally.of(fates), best: first + best, miss }
+  Survey { tally, best: first + best, miss }
 }
 
 // A copy of one card, which is quicker to read back than the whole batch.
@@ -102,15 +100,20 @@ pub fn Batch.copy_card(self, index: Size) -> gpu.Buffer<Card> {
 pub fn Batch.start_survey(self) -> gpu.Buffer<Survey> {
   (size, birthday) = (@cards.size, @errand.birthday)
 
-  // The fates are counted apart from the cards, since proofs don't hold for a GPU's floats.
-  fates = gpu.Buffer.filled_by(size, k => @cards.items()[k].envelope.fate)
-  gpu.Buffer.filled_by(size.ceil_div(bundle_size), k => {
-    (first, end) = (k * bundle_size, min((k + 1) * bundle_size, size))
-    Survey.of(@cards.items()[first..end], fates.items()[first..end], first, birthday)
+  tallies = bundles.count(gpu.Buffer.filled_by(size, k => @cards.items()[k].envelope.fate))
+  gpu.Buffer.filled_by(tallies.size, k => {
+    (first, end) = (bundles.start_of(k, size), bundles.start_of(k + 1, size))
+    Survey.of(@cards.items()[first..end], tallies.items()[k], first, birthday)
   })
 }
 
-pub fn gather(bundles: [Survey]) -> Survey {
-  nearest = bundles.min_by(bundle => bundle.miss) else panic("the batch is empty")
-  Survey { ..nearest, tally: Tally.sum(bundles.map(bundle => bundle.tally)) }
+// Joins the surveys of a batch's bundles.
+pub fn gather(parts: [Survey]) -> Survey {
+  claim result.tally.total() == parts.sum(it => it.tally.total())
+  claim every fate: Fate {
+    result.tally.count(fate) == parts.sum(it => it.tally.count(fate))
+  }
+
+  nearest = parts.min_by(part => part.miss) else panic("the batch is empty")
+  Survey { ..nearest, tally: Tally.sum(parts.map(part => part.tally)) }
 }

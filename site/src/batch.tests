@@ -1,4 +1,3 @@
-import ./envelope { Fate }
 import ./launch { seconds_per_day }
 import ./patch { Patch }
 import ./throw { Throw }
@@ -28,6 +27,18 @@ test "the counts total the batch all through a flight, and none is flying at the
 
   end = gather(batch.start_survey().items()).tally
   expect end.flying == 0 and end.crashed > 50 and end.lost > 50
+}
+
+test "the last card is counted, whether or not it fills or begins a bundle" {
+  size = each(1, 399, 400, 401, 800, 801)
+
+  // Only the last card is thrown in time to crash into Jupiter.
+  late = Launch { time: 186 * seconds_per_day, speed: 4_800_000 }
+  doomed = Launch { time: 151 * seconds_per_day, speed: 7_460_000 }
+  var batch = Batch.new(trip, List.filled(size - 1, late) + [doomed])
+  batch.fly_through(450)
+  counts = gather(batch.start_survey().items()).tally
+  expect Fate.all.map(fate => counts.count(fate)) == [size - 1, 0, 1, 0]
 }
 
 test "a survey finds the card that missed by least" {

@@ -10,11 +10,19 @@ pub type Tally {
 }
 
 pub fn Tally.of(fates: [Fate]) -> Tally {
+  require fates.size <= i32.max_value()
+
+  // A proof can only follow a GPU's loop if it can't panic.
+  claim never panics
   claim result.total() == fates.size
   claim every fate: Fate { result.count(fate) == fates.count(it => it == fate) }
 
   var tally = Tally {}
-  for next in fates { tally = tally.plus(Tally.one(next)) }
+  for k, next in fates {
+    invariant every fate: Fate { 0 <= tally.count(fate) <= k }
+
+    tally = tally.plus(Tally.one(next))
+  }
 
   tally
 }
