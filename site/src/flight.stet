@@ -34,8 +34,13 @@ pub type Flight {
   pointed_at: Size? = none,
   director: Frozen<Director>,
 }
+  // The counts that the page shows total the batch.
+  claim if @survey is some(survey) { survey.tally.total() == @throw.spread.launches.size }
 
 pub fn Flight.new(id: Int, take throw: Throw) -> Flight {
+  claim result.id == id and identical(result.throw, old throw)
+  claim result.survey is none and result.postcard is none
+
   day = F64(max(throw.bounds.low.day() - lead_days, throw.errand.opens))
   director = Director.new(throw)
   followed = Followed.new(throw, director.star)
@@ -52,6 +57,14 @@ pub fn Flight.step(edit self, seconds: F32, rate: F32) {
 
 // The GPU takes a moment to answer, so its news may be of a flight that has since been replaced.
 pub fn Flight.receive(edit self, flight_id: Int, survey: Survey, postcard: Card) {
+  // No proof covers what's read back from a GPU, so this is checked each time.
+  require flight_id != @id or survey.tally.total() == @throw.spread.launches.size
+  claim if flight_id == old @id {
+    identical(self, Flight { ..old self, survey, postcard })
+  } else {
+    identical(self, old self)
+  }
+
   if flight_id == @id { (@survey, @postcard) = (survey, postcard) }
 }
 
