@@ -21,6 +21,20 @@ pub fn Face.of(card: Card, errand: Errand, today: Day) -> Face {
     result.posted.starts_with("Thrown ") and result.postmarks == card.envelope.postmarks()
   }
 
+  // From then on, its last line tells the card's fate.
+  claim if today >= card.launch.day() {
+    match (card.envelope.fate, card.envelope.beside) {
+      (:flying, _) => result.news == "On its way to {errand.friend}."
+      (:delivered, _) => result.news == "Delivered on {errand.friend}'s birthday!"
+      (:crashed, some(planet)) => result.news.starts_with("Crashed into {planet.label}")
+      (:crashed, none) => result.news == "Crashed into the Sun."
+      (:lost, _) => result.news.starts_with("Lost. ")
+    }
+  }
+
+  // The player is never told of a delivery that hasn't happened.
+  claim if result.news.starts_with("Delivered") { card.envelope.fate == :delivered }
+
   launch = "{words.moment(card.launch.time, 0)}, at {words.speed(card.launch.speed, 0)}"
   if today < card.launch.day() {
     return Face { posted: "To be thrown {launch}", postmarks: [], news: "Waiting on the launcher." }
