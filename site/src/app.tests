@@ -177,6 +177,22 @@ test "a round that's drawn back again is refused, and two rounds throw across th
   }
 }
 
+test "a straight diagonal stroke is refused, and the flight goes on" {
+  set_time_limit(10m)
+  tab = open_game("/?cards=1000")
+  wait(1s)
+  day = day_of(tab)
+  for k in 0..=20 {
+    tab.point_at(css("#chart"), F64(60 + k * 7), F64(40 + k * 7))
+    if k == 0 { tab.pointer_down() }
+  }
+
+  tab.pointer_up()
+  expect tab.is_visible("The launcher can't be set so finely. Circle more.")
+  wait(500ms)
+  expect tab.has_text(css(".desk hgroup"), "Throw 1") and day_of(tab) > day
+}
+
 test "the next birthday has its own friend and season" {
   tab = open_tab("/?cards=1000")
   tab.click("Next birthday")

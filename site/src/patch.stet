@@ -9,8 +9,8 @@ pub type BatchSize = Int where 1 <= it <= 1_000_000
 pub data Patch { corners: List<Launch> }
 
 // Each launch stands for a tile of the patch, which is this many seconds wide and this many
-// millimeters a second high.
-pub data Spread { launches: List<Launch>, tile_width: F64, tile_height: F64 }
+// millimeters a second high. Between them, the `columns` had `room` launches to choose from.
+pub data Spread { launches: List<Launch>, tile_width: F64, tile_height: F64, columns: Int, room: Int }
 
 // The launches at one time whose speeds are at least `from`, and are less than `to`.
 data Strip { time: Second, from: Speed, to: Speed } where from < to
@@ -56,10 +56,13 @@ pub fn Patch.spread(self, count: BatchSize) -> Spread? {
   }
 
   if strips.is_empty() { return none }
+  room = strips.sum(Strip.length)
   Spread {
     launches: deal(strips, count),
     tile_width: F64(width) / F64(columns),
-    tile_height: F64(strips.sum(Strip.length)) / F64(count),
+    tile_height: F64(room) / F64(count),
+    columns,
+    room,
   }
 }
 

@@ -14,6 +14,10 @@ pub const full_batch = 100_000
 const least_seconds = 120
 const least_speeds = 200
 
+// Corners are rounded to whole seconds and speeds, so even a straight stroke encloses a sliver.
+// It's always thinner than this many of them.
+const least_thickness = 4
+
 // `number` counts the throws that have narrowed the spray this far, starting from 1.
 pub type Throw {
   pub readonly errand: Errand,
@@ -45,7 +49,14 @@ fn Throw.across(self, patch: Patch) -> Throw? {
   bounds = try patch.bounds()
   if bounds.seconds() < least_seconds or bounds.speeds() < least_speeds { return none }
   spread = try patch.spread(@spread.launches.size)
+  if is_sliver(bounds, spread) { return none }
   Throw { ..self, number: @number + 1, bounds, spread: Frozen.of(spread) }
+}
+
+// Compares the loop's area with that of a thin band across its bounds, from corner to corner.
+fn is_sliver(bounds: Bounds, spread: Spread) -> Bool {
+  band = least_thickness * (Int(bounds.seconds()) + bounds.speeds())
+  spread.room * bounds.seconds() < band * spread.columns
 }
 
 // Where on the chart the card with this index is.

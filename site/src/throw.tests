@@ -160,3 +160,44 @@ test "a round that was drawn back again gets no cards when something else is cir
   launches = batch_inside(lasso_through(triangle_and_back + square)) else panic("refused")
   expect launches.count(it => it.day() > 80) == 0
 }
+
+// ## Loops with almost nothing in them
+
+// Despina's throw after this many taps in the middle of the chart. A sixth would be refused.
+fn after_taps(taps: Int, size: BatchSize) -> Throw {
+  var throw = Throw.first(:despina, size)
+  for _ in 0..taps {
+    throw = throw.narrowed(lasso_through([(0.5, 0.5)])) else panic("refused")
+  }
+
+  throw
+}
+
+// The pixels are those of a chart that's 420 by 300.
+fn lasso_through_pixels(pixels: [(Int, Int)]) -> Lasso {
+  lasso_through(pixels.map(((x, y)) => (F32(x) / 420, F32(y) / 300)))
+}
+
+test "a diagonal stroke that the pointer reports at every pixel circles nothing" {
+  stroke = lasso_through_pixels(List.filled_by(150, k => (100 + k, 50 + k)))
+  expect after_taps(each(0..=5), full_batch).narrowed(stroke)?.number is none
+}
+
+type Stride = Int where -14 <= it <= 14
+type Strides = Int where -10 <= it <= 10
+
+test "no straight stroke circles anything, at any slope or zoom" (
+  stride: (Stride, Stride),
+  stops: List<Strides>,
+) {
+  if stride == (0, 0) { return }  // That's a tap.
+  pixels = ([-10, 10] + stops.map(stop => Int(stop))).map(
+    stop => (211 + stop * stride.0, 149 + stop * stride.1)
+  )
+  expect after_taps(each(0..=5), 1000).narrowed(lasso_through_pixels(pixels))?.number is none
+}
+
+test "a sloping loop that's only one pixel wide is accepted" {
+  thread = lasso_through_pixels([(100, 50), (250, 200), (251, 200), (101, 50)])
+  expect after_taps(each(0..=3), full_batch).narrowed(thread) is not none
+}
