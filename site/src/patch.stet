@@ -2,6 +2,7 @@
 import ./bounds { Bounds }
 import ./launch { Launch, Second, Speed }
 import ./side { Crossing, Side }
+import ./strip { Strip, deal }
 
 pub type BatchSize = Int where 1 <= it <= 1_000_000
 
@@ -10,10 +11,13 @@ pub data Patch { corners: List<Launch> }
 
 // Each launch stands for a tile of the patch, which is this many seconds wide and this many
 // millimeters a second high. Between them, the `columns` had `room` launches to choose from.
-pub data Spread { launches: List<Launch>, tile_width: F64, tile_height: F64, columns: Int, room: Int }
-
-// The launches at one time whose speeds are at least `from`, and are less than `to`.
-data Strip { time: Second, from: Speed, to: Speed } where from < to
+pub data Spread {
+  launches: List<Launch>,
+  tile_width: F64,
+  tile_height: F64,
+  columns: Int,
+  room: Int,
+}
 
 pub fn Patch.rectangle(low: Launch, high: Launch) -> Patch {
   Patch {
@@ -178,42 +182,4 @@ spec fn Patch.covers(self, strip: Strip) -> Bool {
   every launch: Launch {
     if strip.has(launch) { @has(launch) or @grazes(launch) }
   }
-}
-
-spec fn Strip.has(self, launch: Launch) -> Bool {
-  launch.time == @time and @from <= launch.speed < @to
-}
-
-fn Strip.length(self) -> Int { @to - @from }
-
-// Lays the strips end to end, and puts launches along them at equal steps.
-fn deal(strips: [Strip], count: BatchSize) -> List<Launch> {
-  require not strips.is_empty()
-  claim result.size == count
-  claim every launch in result {
-    any strip in strips { strip.has(launch) }
-  }
-
-  // Lengths are multiplied by `count`, so that the step is a whole number.
-  step = strips.sum(Strip.length)
-  var launches = List<Launch>(), ahead = step / 2
-  for k, strip in strips {
-    // The next launch is `ahead` into this strip, and is one step on for each that has been dealt.
-    invariant 0 <= ahead < step
-    invariant strips[..k].sum(Strip.length) * count + ahead == launches.size * step + step / 2
-
-    while ahead < strip.length() * count {
-      invariant strips[..k].sum(Strip.length) * count + ahead == launches.size * step + step / 2
-      invariant every launch in launches {
-        any one in strips { one.has(launch) }
-      }
-
-      launches.push(Launch { time: strip.time, speed: Speed(strip.from + ahead / count) })
-      ahead += step
-    }
-
-    ahead -= strip.length() * count
-  }
-
-  launches
 }
