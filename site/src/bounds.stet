@@ -8,6 +8,10 @@ pub data Bounds { low: Launch, high: Launch }
 pub fn Bounds.seconds(self) -> i32 { @high.time - @low.time }
 pub fn Bounds.speeds(self) -> i32 { @high.speed - @low.speed }
 
+pub spec fn Bounds.has(self, launch: Launch) -> Bool {
+  @low.time <= launch.time <= @high.time and @low.speed <= launch.speed <= @high.speed
+}
+
 pub fn Bounds.place_of(self, launch: Launch) -> Vec2 {
   vec2(
     F32(launch.time - @low.time) / F32(@seconds()),
@@ -17,6 +21,8 @@ pub fn Bounds.place_of(self, launch: Launch) -> Vec2 {
 
 // A place outside the chart gives the nearest launch on its edge.
 pub fn Bounds.launch_at(self, place: Vec2) -> Launch {
+  claim @has(result)
+
   later = (F64(place.x) * F64(@seconds())).to_int_clamped(0, @seconds())
   slower = (F64(place.y) * F64(@speeds())).to_int_clamped(0, @speeds())
   Launch { time: Second(@low.time + later), speed: Speed(@high.speed - slower) }

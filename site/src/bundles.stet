@@ -25,12 +25,15 @@ pub fn count(fates: gpu.Buffer<Fate>) -> gpu.Buffer<Tally> {
 fn count_into(edit tallies: [Tally], fates: [Fate]) {
   require tallies.size == fates.size.ceil_div(bundle_size)
   claim tallies.sum(Tally.total) == fates.size
-  claim every fate: Fate { tallies.sum(it => it.count(fate)) == fates.count(it => it == fate) }
+  claim every fate: Fate {
+    tallies.sum(it => it.count(fate)) == fates.count(it => it == fate)
+  }
 
   gpu.each_index(tallies.size, k => {
     invariant tallies[..k].sum(Tally.total) == start_of(k, fates.size)
     invariant every fate: Fate {
-      tallies[..k].sum(it => it.count(fate)) == fates[..start_of(k, fates.size)].count(it => it == fate)
+      tallies[..k].sum(it => it.count(fate))
+        == fates[..start_of(k, fates.size)].count(it => it == fate)
     }
 
     tallies[k] = Tally.of(fates[start_of(k, fates.size)..start_of(k + 1, fates.size)])

@@ -26,11 +26,25 @@ pub fn Patch.rectangle(low: Launch, high: Launch) -> Patch {
 }
 
 pub fn Patch.bounds(self) -> Bounds? {
+  // It's the least rectangle that holds the whole loop.
+  claim (result is none) == @corners.is_empty()
+  claim if result is some(bounds) { @fits(bounds) }
+  claim if result is some(Bounds { low, high }) {
+    (any it in @corners { it.time == low.time })
+      and (any it in @corners { it.time == high.time })
+      and (any it in @corners { it.speed == low.speed })
+      and (any it in @corners { it.speed == high.speed })
+  }
+
   (times, speeds) = (@corners.map(corner => corner.time), @corners.map(corner => corner.speed))
   Bounds {
     low: Launch { time: try times.min(), speed: try speeds.min() },
     high: Launch { time: try times.max(), speed: try speeds.max() },
   }
+}
+
+pub spec fn Patch.fits(self, bounds: Bounds) -> Bool {
+  every corner in @corners { bounds.has(corner) }
 }
 
 // A launch is inside if the loop goes round it, once or many times, in either direction. Rounds in
@@ -49,12 +63,17 @@ pub fn Patch.spread(self, count: BatchSize) -> Spread? {
     every launch in spread.launches { @has(launch) or @grazes(launch) }
   }
 
+  claim if result is some(spread) {
+    @bounds() is some(bounds) and every launch in spread.launches { bounds.has(launch) }
+  }
+
   bounds = try @bounds()
   width = Int(bounds.high.time - bounds.low.time)
   columns = (count * 8 / 5).isqrt()
   var strips = List<Strip>()
   for column in 0..columns {
     invariant every strip in strips { @covers(strip) }
+    invariant every strip in strips { strip.fits(bounds) }
 
     strips.append(@strips_at(Second(bounds.low.time + width * (2 * column + 1) / (2 * columns))))
   }
@@ -74,6 +93,12 @@ pub fn Patch.spread(self, count: BatchSize) -> Spread? {
 fn Patch.crossings(self, time: Second) -> List<Crossing> {
   claim every later in 0..result.size {
     every earlier in 0..later { result[earlier].speed <= result[later].speed }
+  }
+
+  claim every bounds: Bounds {
+    if @fits(bounds) {
+      every it in result { bounds.low.speed <= it.speed <= bounds.high.speed }
+    }
   }
 
   claim result.sum(crossing => crossing.turn) == 0
@@ -112,6 +137,11 @@ fn Patch.crossings(self, time: Second) -> List<Crossing> {
 
 fn Patch.strips_at(self, time: Second) -> List<Strip> {
   claim every strip in result { strip.time == time }
+  claim every bounds: Bounds {
+    if @fits(bounds) {
+      every it in result { bounds.low.speed <= it.from and it.to <= bounds.high.speed }
+    }
+  }
 
   // A launch that the loop goes round is in just one strip, and any other launch is in none.
   claim every launch: Launch {

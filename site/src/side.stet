@@ -8,6 +8,10 @@ pub data Crossing { side: Side, speed: Speed, turn: Int }
 
 pub fn Side.crossing(self, time: Second) -> Crossing? {
   claim if result is some(crossing) { @grazes(Launch { time, speed: crossing.speed }) }
+  claim if result is some(crossing) {
+    min(@from.speed, @to.speed) <= crossing.speed <= max(@from.speed, @to.speed)
+  }
+
   claim every launch: Launch {
     if launch.time == time and not @grazes(launch) {
       (result?.rounds(launch) else 0) == @rounds(launch)

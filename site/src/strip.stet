@@ -1,4 +1,5 @@
 // The upright strips that a loop is cut into, and how a batch is dealt along them.
+import ./bounds { Bounds }
 import ./launch { Launch, Second, Speed }
 import ./patch { BatchSize }
 
@@ -7,6 +8,11 @@ pub data Strip { time: Second, from: Speed, to: Speed } where from < to
 
 pub spec fn Strip.has(self, launch: Launch) -> Bool {
   launch.time == @time and @from <= launch.speed < @to
+}
+
+pub spec fn Strip.fits(self, bounds: Bounds) -> Bool {
+  bounds.has(Launch { time: @time, speed: @from })
+    and bounds.has(Launch { time: @time, speed: @to })
 }
 
 pub fn Strip.length(self) -> Int { @to - @from }

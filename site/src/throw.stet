@@ -26,9 +26,16 @@ pub type Throw {
   pub readonly spread: Frozen<Spread>,
   skies: Frozen<List<Sky>>,
 }
+  // Every card is on the chart, and none is thrown out of season or harder than the launcher can.
+  claim every choice in @spread.launches { @bounds.has(choice) }
+  claim launch.slowest <= @bounds.low.speed and @bounds.high.speed <= launch.fastest
+  claim @errand.opens * seconds_per_day <= @bounds.low.time
+  claim @bounds.high.time <= (@errand.opens + season_days) * seconds_per_day
 
 // The first throw tries everything that the launcher can do in the errand's season.
 pub fn Throw.first(errand: Errand, size: BatchSize) -> Throw {
+  claim result.errand == errand and result.number == 1 and result.spread.launches.size == size
+
   bounds = limits(errand)
   spread = Patch.rectangle(bounds.low, bounds.high).spread(size) else panic("the season is empty")
   Throw { errand, number: 1, bounds, spread: Frozen.of(spread), skies: Frozen.of(errand.skies()) }
@@ -37,20 +44,35 @@ pub fn Throw.first(errand: Errand, size: BatchSize) -> Throw {
 // The next throw, whose batch is spread inside a loop on this one's chart. Returns none if the loop
 // has too little in it.
 pub fn Throw.narrowed(self, lasso: Lasso) -> Throw? {
-  @across(Patch { corners: lasso.places.map(place => @bounds.launch_at(place)) })
-}
-
-fn Throw.across(self, patch: Patch) -> Throw? {
-  claim if result is some(next) { next.spread.launches.size == @spread.launches.size }
+  spec drawn = @patch_of(lasso)
   claim if result is some(next) {
-    every choice in next.spread.launches { patch.has(choice) or patch.grazes(choice) }
+    next.errand == @errand
+      and next.number == @number + 1
+      and next.spread.launches.size == @spread.launches.size
   }
 
+  claim if result is some(next) {
+    every choice in next.spread.launches { drawn.has(choice) or drawn.grazes(choice) }
+  }
+
+  // The next chart just holds the loop, and no card leaves this one, wherever the pointer went.
+  claim if result is some(next) { next.bounds == drawn.bounds() }
+  claim if result is some(next) {
+    every choice in next.spread.launches { @bounds.has(choice) }
+  }
+
+  patch = @patch_of(lasso)
   bounds = try patch.bounds()
   if bounds.seconds() < least_seconds or bounds.speeds() < least_speeds { return none }
   spread = try patch.spread(@spread.launches.size)
   if is_sliver(bounds, spread) { return none }
   Throw { ..self, number: @number + 1, bounds, spread: Frozen.of(spread) }
+}
+
+fn Throw.patch_of(self, lasso: Lasso) -> Patch {
+  claim result.fits(@bounds)
+
+  Patch { corners: lasso.places.map(place => @bounds.launch_at(place)) }
 }
 
 // Compares the loop's area with that of a thin band across its bounds, from corner to corner.
