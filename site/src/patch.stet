@@ -2,7 +2,7 @@
 import ./bounds { Bounds }
 import ./launch { Launch, Second, Speed }
 import ./side { Crossing, Side }
-import ./strip { Strip, deal }
+import ./strip { Strip, deal, has_share }
 
 pub type BatchSize = Int where 1 <= it <= 1_000_000
 
@@ -56,9 +56,28 @@ pub spec fn Patch.grazes(self, launch: Launch) -> Bool {
   any side in @sides() { side.grazes(launch) }
 }
 
+// Whether the loop goes round all of a stretch, and its line keeps clear of it.
+pub spec fn Patch.surrounds(self, stretch: Strip) -> Bool {
+  every launch: Launch {
+    if stretch.has(launch) { @has(launch) and not @grazes(launch) }
+  }
+}
+
+// Each column gives any stretch that's inside the loop the same number of cards for its length, to
+// within one. It gives no launch more than that, even one that's on the line.
+pub spec fn Patch.is_even(self, spread: Spread, columns: [Second]) -> Bool {
+  (count, room) = (spread.launches.size, spread.room)
+  every stretch: Strip {
+    (cards, through) = (stretch.cards(spread.launches), columns.count(it => it == stretch.time))
+    excess = cards * room - through * stretch.length() * count
+    (if @surrounds(stretch) { excess.abs() <= through * room })
+      and (if stretch.length() == 1 { excess <= through * room })
+  }
+}
+
 // Lays out launches evenly, in columns. Returns none if no column finds any room inside the loop.
 pub fn Patch.spread(self, count: BatchSize) -> Spread? {
-  claim if result is some(spread) { spread.launches.size == count }
+  claim if result is some(spread) { spread.launches.size == count and spread.room > 0 }
   claim if result is some(spread) {
     every launch in spread.launches { @has(launch) or @grazes(launch) }
   }
@@ -67,26 +86,42 @@ pub fn Patch.spread(self, count: BatchSize) -> Spread? {
     @bounds() is some(bounds) and every launch in spread.launches { bounds.has(launch) }
   }
 
-  bounds = try @bounds()
-  width = Int(bounds.high.time - bounds.low.time)
-  columns = (count * 8 / 5).isqrt()
-  var strips = List<Strip>()
-  for column in 0..columns {
-    invariant every strip in strips { @covers(strip) }
-    invariant every strip in strips { strip.fits(bounds) }
-
-    strips.append(@strips_at(Second(bounds.low.time + width * (2 * column + 1) / (2 * columns))))
+  claim if result is some(spread) {
+    @bounds() is some(bounds) and @is_even(spread, bounds.columns(count))
   }
 
+  bounds = try @bounds()
+  columns = bounds.columns(count)
+  strips = @strips(columns)
   if strips.is_empty() { return none }
+
   room = strips.sum(Strip.length)
-  Spread {
+  spread = Spread {
     launches: deal(strips, count),
-    tile_width: F64(width) / F64(columns),
+    tile_width: F64(bounds.seconds()) / F64(columns.size),
     tile_height: F64(room) / F64(count),
-    columns,
+    columns: columns.size,
     room,
   }
+
+  prove every strip in strips { strip.fits(bounds) }
+  proof shares_are_even(self, strips, spread, columns)
+  spread
+}
+
+fn Patch.strips(self, columns: [Second]) -> List<Strip> {
+  claim every strip in result { columns.has(strip.time) and @is_cut_from(strip) }
+  claim every launch: Launch { @is_cut_once(launch, result, columns) }
+
+  var strips = List<Strip>()
+  for k, time in columns {
+    invariant every strip in strips { columns.has(strip.time) and @is_cut_from(strip) }
+    invariant every launch: Launch { @is_cut_once(launch, strips, columns[..k]) }
+
+    strips.append(@strips_at(time))
+  }
+
+  strips
 }
 
 // Where the loop crosses this time, from the slowest.
@@ -101,6 +136,7 @@ fn Patch.crossings(self, time: Second) -> List<Crossing> {
     }
   }
 
+  claim every it in result { @grazes(Launch { time, speed: it.speed }) }
   claim result.sum(crossing => crossing.turn) == 0
   claim every launch: Launch {
     if launch.time == time and not @grazes(launch) {
@@ -136,12 +172,8 @@ fn Patch.crossings(self, time: Second) -> List<Crossing> {
 }
 
 fn Patch.strips_at(self, time: Second) -> List<Strip> {
-  claim every strip in result { strip.time == time }
-  claim every bounds: Bounds {
-    if @fits(bounds) {
-      every it in result { bounds.low.speed <= it.from and it.to <= bounds.high.speed }
-    }
-  }
+  claim every strip in result { strip.time == time and @is_cut_from(strip) }
+  claim every launch: Launch { result.count(strip => strip.has(launch)) <= 1 }
 
   // A launch that the loop goes round is in just one strip, and any other launch is in none.
   claim every launch: Launch {
@@ -208,8 +240,60 @@ spec fn Patch.sides(self) -> [Side] { range_list(0, @corners.size).map(k => @sid
 
 spec fn Patch.rounds(self, launch: Launch) -> Int { @sides().sum(side => side.rounds(launch)) }
 
-spec fn Patch.covers(self, strip: Strip) -> Bool {
-  every launch: Launch {
+// A strip is inside the loop, and runs from one place on its line to another.
+spec fn Patch.is_cut_from(self, strip: Strip) -> Bool {
+  (every launch: Launch {
     if strip.has(launch) { @has(launch) or @grazes(launch) }
+  })
+    and @grazes(Launch { time: strip.time, speed: strip.from })
+    and @grazes(Launch { time: strip.time, speed: strip.to })
+    and every bounds: Bounds {
+      if @fits(bounds) {
+        bounds.low.speed <= strip.from and strip.to <= bounds.high.speed
+      }
+    }
+}
+
+// No column has a launch in two of its strips, or leaves out one that's inside the loop.
+spec fn Patch.is_cut_once(self, launch: Launch, strips: [Strip], columns: [Second]) -> Bool {
+  (cuts, through) = (strips.count(it => it.has(launch)), columns.count(it => it == launch.time))
+  if @has(launch) and not @grazes(launch) { cuts == through } else { cuts <= through }
+}
+
+proof fn shares_are_even(patch: Patch, strips: [Strip], spread: Spread, columns: [Second]) {
+  require spread.room > 0
+  require every strip in strips { patch.is_cut_from(strip) }
+  require every launch: Launch { patch.is_cut_once(launch, strips, columns) }
+  require every stretch: Strip {
+    has_share(stretch, spread.launches, strips, spread.launches.size, spread.room)
   }
+
+  claim patch.is_even(spread, columns)
+
+  prove every stretch: Strip {
+    if patch.surrounds(stretch) or stretch.length() == 1 {
+      first = Launch { time: stretch.time, speed: stretch.from }
+      strips.sum(it => it.overlap(stretch)) == strips.count(it => it.has(first)) * stretch.length()
+        and strips.count(it => it.overlap(stretch) > 0) == strips.count(it => it.has(first))
+        and patch.is_cut_once(first, strips, columns)
+        and stretch.has(first)
+    }
+  } by {
+    all_or_nothing(strips, stretch)
+  }
+}
+
+// If no strip begins or ends partway along a stretch, each has all of it or none.
+proof fn all_or_nothing(strips: [Strip], stretch: Strip) {
+  require every it in strips {
+    it.time != stretch.time
+      or not (stretch.from < it.from < stretch.to or stretch.from < it.to < stretch.to)
+  }
+
+  spec first = Launch { time: stretch.time, speed: stretch.from }
+  claim strips.sum(it => it.overlap(stretch))
+    == strips.count(it => it.has(first)) * stretch.length()
+  claim strips.count(it => it.overlap(stretch) > 0) == strips.count(it => it.has(first))
+
+  if strips.size > 0 { all_or_nothing(strips[..strips.size - 1], stretch) }
 }

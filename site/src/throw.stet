@@ -55,6 +55,10 @@ pub fn Throw.narrowed(self, lasso: Lasso) -> Throw? {
     every choice in next.spread.launches { drawn.has(choice) or drawn.grazes(choice) }
   }
 
+  claim if result is some(next) {
+    drawn.is_even(next.spread, next.bounds.columns(@spread.launches.size))
+  }
+
   // The next chart just holds the loop, and no card leaves this one, wherever the pointer went.
   claim if result is some(next) { next.bounds == drawn.bounds() }
   claim if result is some(next) {
