@@ -8,7 +8,8 @@ pub const seconds_per_day = 86_400
 pub type Second = i32 where 0 <= it <= 2_000_000_000
 
 // Millimeters a second, added to Earth's own motion.
-pub type Speed = i32 where 0 <= it <= 20_000_000
+pub type Speed = i32 where 0 <= it <= speed_limit
+pub const speed_limit = 20_000_000
 
 // The launcher's limits. A card would need about 9.4 km/s to climb to Neptune without help.
 pub const slowest: Speed = 4_800_000

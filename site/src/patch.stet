@@ -1,6 +1,6 @@
 // A patch of launches that has been circled, and how a batch is spread across it.
 import ./bounds { Bounds }
-import ./launch { Launch, Second, Speed }
+import ./launch { Launch, Second, Speed, speed_limit }
 import ./side { Crossing, Side }
 import ./strip { Strip, deal, has_share }
 
@@ -63,6 +63,16 @@ pub spec fn Patch.surrounds(self, stretch: Strip) -> Bool {
   }
 }
 
+// How many launches in these columns are inside the loop, if none that graze its line are counted,
+// and if all of those are.
+pub spec fn Patch.least_room(self, columns: [Second]) -> Int {
+  columns.sum(time => column_at(time, speed_limit).count(it => @has(it) and not @grazes(it)))
+}
+
+pub spec fn Patch.most_room(self, columns: [Second]) -> Int {
+  columns.sum(time => column_at(time, speed_limit).count(it => @has(it) or @grazes(it)))
+}
+
 // Each column gives any stretch that's inside the loop the same number of cards for its length, to
 // within one. It gives no launch more than that, even one that's on the line.
 pub spec fn Patch.is_even(self, spread: Spread, columns: [Second]) -> Bool {
@@ -90,6 +100,13 @@ pub fn Patch.spread(self, count: BatchSize) -> Spread? {
     @bounds() is some(bounds) and @is_even(spread, bounds.columns(count))
   }
 
+  // The room that it finds is what the loop has, so it gives up only if there's none.
+  claim if @bounds() is some(bounds) {
+    columns = bounds.columns(count)
+    @least_room(columns) <= (result?.room else 0) <= @most_room(columns)
+      and (result is none or result?.columns == columns.size)
+  }
+
   bounds = try @bounds()
   columns = bounds.columns(count)
   strips = @strips(columns)
@@ -112,13 +129,17 @@ pub fn Patch.spread(self, count: BatchSize) -> Spread? {
 fn Patch.strips(self, columns: [Second]) -> List<Strip> {
   claim every strip in result { columns.has(strip.time) and @is_cut_from(strip) }
   claim every launch: Launch { @is_cut_once(launch, result, columns) }
+  claim @least_room(columns) <= result.sum(Strip.length) <= @most_room(columns)
 
   var strips = List<Strip>()
   for k, time in columns {
     invariant every strip in strips { columns.has(strip.time) and @is_cut_from(strip) }
     invariant every launch: Launch { @is_cut_once(launch, strips, columns[..k]) }
+    invariant @least_room(columns[..k]) <= strips.sum(Strip.length) <= @most_room(columns[..k])
 
-    strips.append(@strips_at(time))
+    found = @strips_at(time)
+    proof lengths_are_room(self, found, time, speed_limit)
+    strips.append(found)
   }
 
   strips
@@ -296,4 +317,30 @@ proof fn all_or_nothing(strips: [Strip], stretch: Strip) {
   claim strips.count(it => it.overlap(stretch) > 0) == strips.count(it => it.has(first))
 
   if strips.size > 0 { all_or_nothing(strips[..strips.size - 1], stretch) }
+}
+
+// The launches at one time that are slower than a speed.
+spec fn column_at(time: Second, below: Speed) -> [Launch] {
+  decreases below
+
+  if below == 0 { return [] }
+  column_at(time, Speed(below - 1)) + [Launch { time, speed: Speed(below - 1) }]
+}
+
+proof fn lengths_are_room(patch: Patch, strips: [Strip], time: Second, below: Speed) {
+  require every strip in strips { strip.time == time and patch.is_cut_from(strip) }
+  require every launch: Launch { patch.is_cut_once(launch, strips, [time]) }
+  decreases below
+  claim column_at(time, below).count(it => patch.has(it) and not patch.grazes(it))
+    <= strips.sum(it => min(it.to, below) - min(it.from, below))
+    <= column_at(time, below).count(it => patch.has(it) or patch.grazes(it))
+
+  if below > 0 {
+    launch = Launch { time, speed: Speed(below - 1) }
+    lengths_are_room(patch, strips, time, launch.speed)
+    prove patch.is_cut_once(launch, strips, [time])
+    prove strips.sum(it => min(it.to, below) - min(it.from, below))
+      == strips.sum(it => min(it.to, launch.speed) - min(it.from, launch.speed))
+        + strips.count(it => it.has(launch))
+  }
 }

@@ -26,6 +26,8 @@ pub type Throw {
   pub readonly spread: Frozen<Spread>,
   skies: Frozen<List<Sky>>,
 }
+  claim BatchSize.of(@spread.launches.size) is not none
+
   // Every card is on the chart, and none is thrown out of season or harder than the launcher can.
   claim every choice in @spread.launches { @bounds.has(choice) }
   claim launch.slowest <= @bounds.low.speed and @bounds.high.speed <= launch.fastest
@@ -65,12 +67,39 @@ pub fn Throw.narrowed(self, lasso: Lasso) -> Throw? {
     every choice in next.spread.launches { @bounds.has(choice) }
   }
 
+  // A loop is refused just when it's too narrow or too thin. Launches on its line may go either
+  // way.
+  claim match drawn.bounds() {
+    none => result is none
+    some(bounds) => {
+      columns = bounds.columns(@spread.launches.size)
+      if result is none {
+        not has_enough(bounds, drawn.least_room(columns), columns.size)
+      } else {
+        has_enough(bounds, drawn.most_room(columns), columns.size)
+      }
+    }
+  }
+
   patch = @patch_of(lasso)
   bounds = try patch.bounds()
   if bounds.seconds() < least_seconds or bounds.speeds() < least_speeds { return none }
   spread = try patch.spread(@spread.launches.size)
+  spec columns = bounds.columns(@spread.launches.size)
+  proof more_is_enough(bounds, patch.least_room(columns), spread.room, spread.columns)
+  proof more_is_enough(bounds, spread.room, patch.most_room(columns), spread.columns)
   if is_sliver(bounds, spread) { return none }
   Throw { ..self, number: @number + 1, bounds, spread: Frozen.of(spread) }
+}
+
+// `room` is how many launches a loop holds in so many columns, which gives its area.
+spec fn has_enough(bounds: Bounds, room: Int, columns: Int) -> Bool {
+  (width, height) = (bounds.high.time - bounds.low.time, bounds.high.speed - bounds.low.speed)
+  width >= 120 and height >= 200 and room * width >= 4 * (width + height) * columns
+}
+
+proof fn more_is_enough(bounds: Bounds, less: Int, more: Int, columns: Int) {
+  claim if less <= more and has_enough(bounds, less, columns) { has_enough(bounds, more, columns) }
 }
 
 fn Throw.patch_of(self, lasso: Lasso) -> Patch {

@@ -201,3 +201,18 @@ test "a sloping loop that's only one pixel wide is accepted" {
   thread = lasso_through_pixels([(100, 50), (250, 200), (251, 200), (101, 50)])
   expect after_taps(each(0..=3), full_batch).narrowed(thread) is not none
 }
+
+type Pixel = Int where 0 <= it <= 300
+
+test "a triangle that covers a hundredth of the chart is accepted, and its cards aren't heaped" (
+  pixels: [(Pixel, Pixel); 3],
+) {
+  [(ax, ay), (bx, by), (cx, cy)] =
+    pixels.map(((x, y)) => (Int(x), Int(y))) else panic("not a triangle")
+  area = ((bx - ax) * (cy - ay) - (cx - ax) * (by - ay)).abs() / 2
+  if area < 420 * 300 / 100 { return }
+
+  lasso = lasso_through_pixels([(ax, ay), (bx, by), (cx, cy)])
+  next = after_taps(each(0..=3), 1000).narrowed(lasso) else panic("refused")
+  expect Set.of(next.spread.launches).size == 1000
+}
