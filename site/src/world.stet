@@ -54,6 +54,10 @@ pub fn World.point_at(edit self, place: Vec2?) { @flight.point_at(place) }
 // ## Throwing
 
 fn World.start(edit self, take throw: Throw) {
+  // It has a new id and no counts, so nothing of the last batch can be shown as this one's.
+  claim identical(@flight.throw, old throw) and @flight.id == old @flight.id + 1
+  claim @flight.survey is none and @flight.postcard is none
+
   @flight = Flight.new(@flight.id + 1, throw)
   (@lasso, @is_tracking, @postmaster_seconds) = (none, true, 0)
   if @tempo == :paused { @tempo = :steady }
@@ -75,6 +79,14 @@ pub fn World.drop_lasso(edit self) { @lasso = none }
 
 // Returns false if the loop had too little in it for a batch.
 pub fn World.close_lasso(edit self) -> Bool {
+  // What's thrown is the batch for the loop that was drawn. If that's refused, the flight goes on.
+  claim if old @lasso is some(drawn)
+      and (old @flight).throw.narrowed(drawn.finished()) is some(next) {
+    result and identical(@flight.throw, next) and @flight.id == old @flight.id + 1
+  } else {
+    not result and identical(self, World { ..old self, lasso: none })
+  }
+
   lasso = @lasso.take() else return false
   next = @flight.throw.narrowed(lasso.finished()) else return false
   @wider.record(@flight.throw)

@@ -74,3 +74,49 @@ test "the postmaster waits while the game is paused" {
     expect world.flight.throw.number == number
   }
 }
+
+type Act = tap(x: u8, y: u8) | stroke | widen | replay | next_errand
+type Acts = List<Act> where it.size <= 8
+
+test "the throws follow a plain stack of the loops that were accepted" (acts: Acts) {
+  set_time_limit(2m)
+  var world = World.new(:despina, 200), stack: List<Throw> = [Throw.first(:despina, 200)]
+  for act in acts {
+    for _ in 0..2 { world.step(1) }  // The chart has to finish zooming.
+    (latest, id, day) = (stack[stack.size - 1], world.flight.id, world.flight.day)
+    var is_thrown = true
+    match act {
+      :tap(x, y) => {
+        place = vec2(F32(x), F32(y)) / 255
+        world.begin_lasso(place)
+        is_thrown = world.close_lasso()
+        if latest.narrowed(Lasso.around(place)) is some(next) { stack.push(next) }
+      }
+      :stroke => {
+        world.begin_lasso(vec2(0.1, 0.1))
+        for place in [vec2(0.3, 0.3), vec2(0.9, 0.9)] { world.draw_to(place) }
+        is_thrown = world.close_lasso()
+      }
+      :widen => {
+        world.widen()
+        is_thrown = stack.size > 1
+        if is_thrown { stack.truncate(stack.size - 1) }
+      }
+      :replay => world.replay()
+      :next_errand => {
+        world.next_errand()
+        stack = [Throw.first(latest.errand.next(), 200)]
+      }
+    }
+
+    expect world.flight.throw == stack[stack.size - 1] and world.flight.throw.number == stack.size
+    expect world.flight.id == id + Int(is_thrown)
+
+    // A new flight begins no later than its first launch, and an old one goes on from where it was.
+    if is_thrown {
+      expect world.flight.throw.spread.launches.all(it => it.day() >= world.flight.today())
+    } else {
+      expect world.flight.day == day
+    }
+  }
+}
