@@ -2,6 +2,7 @@ import shading { direction, vec2 }
 import test_tabs { becomes_true, css, open_tab, wait }
 import time { Date }
 import ./director { scout_index }
+import ./envelope { Fate }
 import ./errand { Errand }
 import ./planets { Planet }
 import ./route { Route }
@@ -93,6 +94,25 @@ test "the counts total the batch at every frame, and the chart shows how each ca
     x = (F32(card.launch.time) / 86_400 - 67) / 120
     seen = chart_at(tab, vec2(x, (7.6 - F32(card.launch.speed) / 1e6) / 2.8))
     expect (F32(seen.r) - expected.r).abs() < 3 and (F32(seen.b) - expected.b).abs() < 3
+  }
+}
+
+test "in the last season too, the GPU's cards meet the fates that the CPU's do" {
+  set_time_limit(10m)
+  tab = open_game("/?cards=1000")
+  tab.click("Postmaster aims")
+  for _ in 0..4 { tab.click("Next birthday") }
+  tab.press("h")
+  wait_for_day(tab, Errand.thalassa.last_day())
+  wait(1s)
+
+  throw = Throw.first(:thalassa, 1000)
+  fates = List.filled_by(1000, k => throw.route_of(k).card.envelope.fate)
+  expect counts(tab).sum() == 1000 and fates.count(it => it == :crashed) > 10
+
+  // A GPU may round differently, which matters to a card that grazes a planet.
+  for k, fate in Fate.all {
+    expect (counts(tab)[k] - fates.count(it => it == fate)).abs() <= 1
   }
 }
 
