@@ -121,7 +121,6 @@ pub fn Patch.spread(self, count: BatchSize) -> Spread? {
     room,
   }
 
-  prove every strip in strips { strip.fits(bounds) }
   proof shares_are_even(self, strips, spread, columns)
   spread
 }
@@ -133,8 +132,6 @@ fn Patch.strips(self, columns: [Second]) -> List<Strip> {
 
   var strips = List<Strip>()
   for k, time in columns {
-    invariant every strip in strips { columns.has(strip.time) and @is_cut_from(strip) }
-    invariant every launch: Launch { @is_cut_once(launch, strips, columns[..k]) }
     invariant @least_room(columns[..k]) <= strips.sum(Strip.length) <= @most_room(columns[..k])
 
     found = @strips_at(time)

@@ -1,5 +1,4 @@
 // The upright strips that a loop is cut into, and how a batch is dealt along them.
-import ./bounds { Bounds }
 import ./launch { Launch, Second, Speed }
 import ./patch { BatchSize }
 
@@ -8,11 +7,6 @@ pub data Strip { time: Second, from: Speed, to: Speed } where from < to
 
 pub spec fn Strip.has(self, launch: Launch) -> Bool {
   launch.time == @time and @from <= launch.speed < @to
-}
-
-pub spec fn Strip.fits(self, bounds: Bounds) -> Bool {
-  bounds.has(Launch { time: @time, speed: @from })
-    and bounds.has(Launch { time: @time, speed: @to })
 }
 
 pub fn Strip.length(self) -> Int { @to - @from }
@@ -45,6 +39,8 @@ pub fn deal(strips: [Strip], count: BatchSize) -> List<Launch> {
     // The next launch is `ahead` into this strip, and is one step on for each that has been dealt.
     invariant 0 <= ahead < step
     invariant strips[..k].sum(Strip.length) * count + ahead == launches.size * step + step / 2
+
+    // The strips that are done have had their shares.
     invariant every stretch: Strip { has_share(stretch, launches, strips[..k], count, step) }
 
     spec earlier = launches

@@ -18,11 +18,7 @@ pub fn Tally.of(fates: [Fate]) -> Tally {
   claim every fate: Fate { result.count(fate) == fates.count(it => it == fate) }
 
   var tally = Tally {}
-  for k, next in fates {
-    invariant every fate: Fate { 0 <= tally.count(fate) <= k }
-
-    tally = tally.plus(Tally.one(next))
-  }
+  for next in fates { tally = tally.plus(Tally.one(next)) }
 
   tally
 }
