@@ -4,6 +4,8 @@ import ./launch { Launch, Second, Speed, speed_limit }
 import ./side { Crossing, Side }
 import ./strip { Strip, deal, has_share }
 
+part proofs/patch
+
 pub type BatchSize = Int where 1 <= it <= 1_000_000
 
 // The loop goes through the corners in order, and back to the first. It may cross itself.
@@ -237,17 +239,6 @@ fn Patch.strips_at(self, time: Second) -> List<Strip> {
   strips
 }
 
-proof fn adds_those_below(crossings: [Crossing], below: Size, launch: Launch) {
-  claim if every k, it in crossings { (it.speed <= launch.speed) == (k < below) } {
-    crossings.sum(it => it.rounds(launch))
-      == crossings[..min(below, crossings.size)].sum(it => it.turn)
-  }
-
-  if crossings.size > 0 {
-    adds_those_below(crossings[..crossings.size - 1], below, launch)
-  }
-}
-
 fn Patch.side(self, k: Size) -> Side {
   require k < @corners.size
 
@@ -278,66 +269,10 @@ spec fn Patch.is_cut_once(self, launch: Launch, strips: [Strip], columns: [Secon
   if @has(launch) and not @grazes(launch) { cuts == through } else { cuts <= through }
 }
 
-proof fn shares_are_even(patch: Patch, strips: [Strip], spread: Spread, columns: [Second]) {
-  require spread.room > 0
-  require every strip in strips { patch.is_cut_from(strip) }
-  require every launch: Launch { patch.is_cut_once(launch, strips, columns) }
-  require every stretch: Strip {
-    has_share(stretch, spread.launches, strips, spread.launches.size, spread.room)
-  }
-
-  claim patch.is_even(spread, columns)
-
-  prove every stretch: Strip {
-    if patch.surrounds(stretch) or stretch.length() == 1 {
-      first = Launch { time: stretch.time, speed: stretch.from }
-      strips.sum(it => it.overlap(stretch)) == strips.count(it => it.has(first)) * stretch.length()
-        and strips.count(it => it.overlap(stretch) > 0) == strips.count(it => it.has(first))
-        and patch.is_cut_once(first, strips, columns)
-        and stretch.has(first)
-    }
-  } by {
-    all_or_nothing(strips, stretch)
-  }
-}
-
-// If no strip begins or ends partway along a stretch, each has all of it or none.
-proof fn all_or_nothing(strips: [Strip], stretch: Strip) {
-  require every it in strips {
-    it.time != stretch.time
-      or not (stretch.from < it.from < stretch.to or stretch.from < it.to < stretch.to)
-  }
-
-  spec first = Launch { time: stretch.time, speed: stretch.from }
-  claim strips.sum(it => it.overlap(stretch))
-    == strips.count(it => it.has(first)) * stretch.length()
-  claim strips.count(it => it.overlap(stretch) > 0) == strips.count(it => it.has(first))
-
-  if strips.size > 0 { all_or_nothing(strips[..strips.size - 1], stretch) }
-}
-
 // The launches at one time that are slower than a speed.
 spec fn column_at(time: Second, below: Speed) -> [Launch] {
   decreases below
 
   if below == 0 { return [] }
   column_at(time, Speed(below - 1)) + [Launch { time, speed: Speed(below - 1) }]
-}
-
-proof fn lengths_are_room(patch: Patch, strips: [Strip], time: Second, below: Speed) {
-  require every strip in strips { strip.time == time and patch.is_cut_from(strip) }
-  require every launch: Launch { patch.is_cut_once(launch, strips, [time]) }
-  decreases below
-  claim column_at(time, below).count(it => patch.has(it) and not patch.grazes(it))
-    <= strips.sum(it => min(it.to, below) - min(it.from, below))
-    <= column_at(time, below).count(it => patch.has(it) or patch.grazes(it))
-
-  if below > 0 {
-    launch = Launch { time, speed: Speed(below - 1) }
-    lengths_are_room(patch, strips, time, launch.speed)
-    prove patch.is_cut_once(launch, strips, [time])
-    prove strips.sum(it => min(it.to, below) - min(it.from, below))
-      == strips.sum(it => min(it.to, launch.speed) - min(it.from, launch.speed))
-        + strips.count(it => it.has(launch))
-  }
 }
