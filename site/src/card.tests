@@ -241,6 +241,12 @@ test "a card that crosses a planet or the Sun between two midnights strikes it" 
   expect Leg { from: stride * 180, to: stride * 181, start: 0 }.encounter(sky) == :left_system
 }
 
+test "a card strikes the Sun just when its path comes within the Sun's radius" {
+  (gap, found) = each((F32(0.199), Encounter.struck_sun), (F32(0.201), Encounter.nothing))
+  leg = Leg { from: vec2(-0.03, gap), to: vec2(0.03, gap), start: 0 }
+  expect leg.encounter(Sky.on(0)) == found
+}
+
 test "a card remembers how near it came to Neptune, and when" (date: u8, speed: u8) {
   errand = each(Errand.all)
   days = flight(errand, launch_at(errand, date, speed))

@@ -25,7 +25,12 @@ pub fn Lasso.around(center: Vec2) -> Lasso {
 }
 
 // A pen that leaves the chart runs along its edge.
-pub fn Lasso.extend(edit self, place: Vec2) { @places.push(place.map(saturate)) }
+pub fn Lasso.extend(edit self, place: Vec2) {
+  // However long a loop gets, none of it is dropped.
+  claim identical(@places, old @places + [place.map(saturate)])
+
+  @places.push(place.map(saturate))
+}
 
 // A tap stands for a small circle around it.
 pub fn Lasso.finished(self) -> Lasso {

@@ -103,6 +103,7 @@ proof fn more_is_enough(bounds: Bounds, less: Int, more: Int, columns: Int) {
 }
 
 fn Throw.patch_of(self, lasso: Lasso) -> Patch {
+  claim result.corners == lasso.places.map(place => @bounds.launch_at(place))
   claim result.fits(@bounds)
 
   Patch { corners: lasso.places.map(place => @bounds.launch_at(place)) }

@@ -121,6 +121,19 @@ test "a round the other way cancels just one round" {
   expect places_through("ABCDAEHGFE").all(((x, y)) => max(x.abs(), y.abs()) >= 0.5)
 }
 
+test "a loop that's drawn slowly, through 4,096 places, is the same loop" {
+  var places = List<(F32, F32)>()
+  for k, letter in "ABCD".bytes {
+    (from, to) = (corner(Char(letter)), corner(Char("BCDA"[k])))
+    for step in 0..1024 {
+      share = F32(step) / 1024
+      places.push((from.0 + (to.0 - from.0) * share, from.1 + (to.1 - from.1) * share))
+    }
+  }
+
+  expect batch_inside(lasso_through(places)) == batch_through("ABCD")
+}
+
 fn fingerprint(launches: [Launch]) -> Int {
   var sum = 0
   for it in launches {
