@@ -27,27 +27,49 @@ The solar system is a storybook one. Its planets are closer, larger and heavier 
    - It's closed by a straight line from where the pointer lifts to where it went down.
    - A launch is inside if the loop goes round it, once or many times, clockwise or anticlockwise. A part that's circled twice is spread no more thickly than a part that's circled once.
    - But rounds in opposite directions about the same launch cancel, one for one. So going round and coming all the way back circles nothing.
-   - A loop with almost nothing in it is refused, and the flight goes on.
+   - The batch is thrown at evenly spaced times, called columns, and a full one has 400. So a spike that fits between two of them gets no cards. Times are whole seconds, so in a loop that's only minutes wide, some seconds get a column more than others.
+   - A loop with almost nothing in it is refused, and the flight goes on. That's one that's under 120 seconds wide or 200 mm/s high, or a sliver such as a straight stroke leaves: one that holds fewer launches than four times the sum of its width and its height, in those units.
 5. **An envelope never shows a card as thrown before its launch date.** Until the page shows that date, it begins "To be thrown", has no postmark, and says "Waiting on the launcher."
 
 ## What's proved
-- Given what a card met on a day, its fate changes just as rule 1 says. Once it isn't flying, its fate and postmarks never change (envelope.stet).
-- Given the same, a flying card gets a postmark exactly when it's close to a planet that it wasn't close to the day before. That goes after the others, and none is ever removed (envelope.stet).
-- Given a date before its card's launch date, an envelope is worded as rule 5 says. Given any other, it begins "Thrown" and has all of the card's postmarks (face.stet). That it's given the date on the page is only tested.
-- Counting a list of fates gives the true number of each, and those total the list. Adding up such counts loses nothing (tally.stet).
-- A loop that's accepted gives a batch of the same size as the last, and goes round each of its launches (patch.stet, throw.stet).
-- The loop is cut into upright strips, along which the batch is dealt. At whatever launch time it's cut, each launch that the loop goes round is in exactly one strip, however often it's circled, and no other launch is in any (patch.stet).
-
-Speeds are whole millimeters a second, so those last two leave out a launch that's less than 1 mm/s from the loop's line.
-
 The proofs are about calls that return, and they trust the browser and its GPU.
 
+**Fates, postmarks and counts** (rules 1 and 3)
+- Given what a card met on a day, its fate changes just as rule 1 says. Once it isn't flying, its fate and postmarks never change (envelope.stet).
+- Given the same, a flying card gets a postmark exactly when it's close to a planet that it wasn't close to the day before. That goes after the others, and none is ever removed (envelope.stet).
+- Given the cards' fates, the GPU's bundles count each of them once, so their counts are the true number of each and total the batch. Adding them up loses nothing (bundles.stet, tally.stet, batch.stet).
+- A batch sends the GPU just the days that it hasn't flown yet, from the errand's first to its last, along with that errand's skies (batch.stet, errand.stet).
+- A new flight has no counts or envelope, and ignores any that come back for another flight (flight.stet, world.stet).
+
+**Loops** (rule 4)
+- A loop that's accepted gives a batch of the same size as the last, for the same birthday, and goes round each of its launches (throw.stet, patch.stet).
+- The columns are evenly spaced across the loop. Each gives any run of circled speeds the same number of cards for its length, to within one card, however often it's circled. None gives a launch more than one card over its share, even on the loop's line (bounds.stet, patch.stet, strip.stet).
+- A loop is refused just when rule 4 says, with its area measured along the columns (throw.stet).
+- Its batch stays on the chart that it was drawn on. No batch has a card that's thrown out of season, or outside the launcher's speeds (throw.stet).
+- Closing a loop throws that loop's batch. If it's refused, the loop is rubbed out and nothing else changes (world.stet).
+
+Speeds are whole millimeters a second, so these let a launch that's less than 1 mm/s from the loop's line count as either inside or outside.
+
+**Envelopes** (rule 5)
+- Given a date before its card's launch date, an envelope is worded as rule 5 says. Given any other, it begins "Thrown", has all of the card's postmarks, and ends with the card's fate, and with what it hit if it crashed. It never says "Delivered" of a card that wasn't (face.stet).
+
+### Proved of the source, but not promised in a browser
+This code has floats and runs on the GPU, which may regroup its formulas. So these proofs catch a slip in the code, but aren't a promise about what a GPU does with it.
+- A card begins as flying, with Earth's postmark alone. A day's flight leaves it untouched if it's waiting or has met its fate (card.stet).
+- Otherwise its velocity changes by one step of `Sky.gravity` and nothing else, and its envelope records what `Leg.encounter` finds on the way. Those two are only tested. No card is delivered on another day, or flies on past its last day of grace (card.stet).
+- Given some days, a card is flown through each of them once, in order, under that day's sky (batch.stet).
+
+## What's checked as it runs
+No proof covers what's read back from a GPU. So each time that counts arrive, the page checks that they total the batch, and panics if they don't. It's proved that it holds no counts which haven't passed that check (flight.stet).
+
 ## What's only tested
-- Rule 2, against Newton's law written out again. Gravity is applied once a day.
-- Finding what a card met on a day, against a plain search of its path, and how near it came to Neptune.
-- That the GPU's bundles cover the batch, and that the page shows their counts.
-- Turning the pointer's path into a loop, picking the times and dealing along the strips evenly, and refusing only a loop with almost nothing in it.
-- That a line which is drawn back again gets no cards, and the exact batches of a tap and a few single rounds.
+- That the gravity of rule 2 is right, against Newton's law written out again, in all five seasons and from the moment of the launch. Gravity is applied once a day.
+- Finding what a card met on a day, against a plain search of its path for its postmarks, their dates and its fate. Also how near it came to Neptune.
+- The GPU's loops that have floats, since a proof can't follow them. They throw each card, hand it its days, read off its fate, and copy each bundle's counts beside its best card.
+- That the page flies the batch to the date that it shows, gives an envelope that date, and shows the counts under the right names.
+- The dates, speeds, distances and days early or late on an envelope.
+- Turning the pointer's places into launches, a tap into a circle, and going back by Widen.
+- That a straight stroke is refused, that a line which is drawn back again gets no cards, and the exact batches of a tap and a few single rounds.
 - That the launcher is too weak by itself, and that narrowing reaches each of the five birthdays.
 - The picture and the page's text. Tests look for the Sun, orbits, planets, rings, specks, envelopes, embers, a route, the party, and the chart's tiles and key.
 
@@ -58,9 +80,9 @@ It's all in site/src.
 
 | Part | Files |
 |-|-|
-| The rules | planets, launch, card, envelope, tally, patch, side, bounds, errand, throw |
+| The rules | planets, launch, card, envelope, tally, patch, side, strip, bounds, errand, throw, and the lemmas in proofs/ |
 | The game | world, flight, lasso, postmaster, route, camera, and director, which aims the camera and paces the days |
-| On the GPU | stage, batch, dots, chart and tile, and scene with its backdrop, globe, spray, inks, paper, trail and party |
+| On the GPU | stage, batch, bundles, dots, chart and tile, and scene with its backdrop, globe, spray, inks, paper, trail and party |
 | The page | app, game, controls, advice, face, words, and the files that end in _view |
 
 The page uses Stet's look, icons, dialog, toasts, tooltips and shortcuts, and extra/gestures, extra/undo and extra/zoomable's buttons. It leaves out `Zoomable` itself, which is for a picture with edges, and extra/panes, since the chart has a fixed shape and the window's size settles the desk's width.
