@@ -229,3 +229,20 @@ test "a triangle that covers a hundredth of the chart is accepted, and its cards
   next = after_taps(each(0..=3), 1000).narrowed(lasso) else panic("refused")
   expect Set.of(next.spread.launches).size == 1000
 }
+
+// ## Loops that leave the chart
+
+test "a straight stroke that runs off the chart circles nothing" {
+  (x, y, slope) = each((320, 50, 1), (415, 50, 0))
+  stroke = lasso_through_pixels(List.filled_by(150, k => (x + k, y + k * slope)))
+  expect Throw.first(:despina, 1000).narrowed(stroke)?.number is none
+}
+
+test "a loop that's let go beside the chart is closed by a straight line from there" {
+  first = Throw.first(:despina, 1000)
+  next = first.narrowed(lasso_through([(0.5, 0.5), (1, 0.5), (1.5, 0.1)])) else panic("refused")
+
+  // The line from (1.5, 0.1) to (0.5, 0.5) comes onto the chart at (1, 0.3).
+  places = next.spread.launches.map(it => first.bounds.place_of(it))
+  expect places.count(it => it.y < 0.6999 - it.x * 0.4) == 0
+}
