@@ -64,7 +64,7 @@ fn scribble(pegs: [Peg]) -> Patch {
 }
 
 // How many times someone who stood at a launch would turn round, if she watched the pen.
-fn turns_about(patch: Patch, time: F64, speed: F64) -> Int {
+pub fn turns_about(patch: Patch, time: F64, speed: F64) -> Int {
   bearings = patch.corners.map(it => (F64(it.speed) - speed).atan2(F64(it.time) - time))
   var turned = 0.0
   for k, bearing in bearings {

@@ -1,4 +1,6 @@
 import shading { vec2 }
+import ./launch { Second, Speed }
+import ./patch { turns_about }
 
 fn lasso_through(places: [(F32, F32)]) -> Lasso {
   var lasso = Lasso.new(vec2(places[0].0, places[0].1))
@@ -245,4 +247,46 @@ test "a loop that's let go beside the chart is closed by a straight line from th
   // The line from (1.5, 0.1) to (0.5, 0.5) comes onto the chart at (1, 0.3).
   places = next.spread.launches.map(it => first.bounds.place_of(it))
   expect places.count(it => it.y < 0.6999 - it.x * 0.4) == 0
+}
+
+// A board of five pegs by five, whose middle nine are on the chart.
+type Peg = u8 where it < 25
+
+const peg_places: [F32; _] = [-0.5, 0.125, 0.5, 0.875, 1.5]
+
+test "wherever the pointer goes, each part of the chart gets cards by how much of it was circled" (
+  pegs: List<Peg>,
+) {
+  places = ([Peg(12)] + pegs).map(peg => (peg_places[peg % 5], peg_places[peg / 5]))
+  if places.all(place => place == places[0]) { return }  // That's a tap.
+
+  // The pointer's own path, on a grid where the chart runs from 1,000 to 2,000 each way.
+  path = Patch {
+    corners: places.map(((x, y)) => Launch {
+      time: Second((x * 1000 + 1000).to_int_clamped()),
+      speed: Speed((y * 1000 + 1000).to_int_clamped()),
+    }),
+  }
+
+  var circled = [0; 9]
+  for k in 0..120 * 120 {
+    (x, y) = ((F64(k % 120) + 0.37) / 120.0, (F64(k / 120) + 0.59) / 120.0)
+    if turns_about(path, x * 1000.0 + 1000.0, y * 1000.0 + 1000.0) != 0 {
+      circled[k % 120 / 40 + k / 120 / 40 * 3] += 1
+    }
+  }
+
+  first = Throw.first(:despina, 20_000)
+  found = first.narrowed(lasso_through(places))
+  expect (found is none) == (circled.sum() == 0)
+  next = found else return
+  squares = next.spread.launches.map(it => {
+    place = first.bounds.place_of(it) * 3
+    place.x.to_int_clamped(0, 2) + place.y.to_int_clamped(0, 2) * 3
+  })
+
+  // Both measure the area in a square, which is 1,600 samples if it's all circled.
+  for square, samples in circled {
+    expect (squares.count(it => it == square) * circled.sum() / 20_000 - samples).abs() < 50
+  }
 }
