@@ -24,7 +24,7 @@ The solar system is a storybook one. Its planets are closer, larger and heavier 
 2. **No card changes course except by gravity,** which is the Sun's and all eight planets'.
 3. **A card's postmarks list exactly the planets that it passed closely, in order.** Closely means inside the planet's dashed ring. The first is always Earth's.
 4. **A loop spreads a whole batch evenly across all the launches that it goes round, and across no others, however many times it goes round them.**
-   - It's closed by a straight line from where the pointer lifts to where it went down.
+   - It's closed by a straight line from where the pointer lifts to where it went down. The pointer may leave the chart, and then only what it goes round on the chart counts.
    - A launch is inside if the loop goes round it, once or many times, clockwise or anticlockwise. A part that's circled twice is spread no more thickly than a part that's circled once.
    - But rounds in opposite directions about the same launch cancel, one for one. So going round and coming all the way back circles nothing.
    - The batch is thrown at evenly spaced times, called columns, and a full one has 400. So a spike that fits between two of them gets no cards. Times are whole seconds, so in a loop that's only minutes wide, some seconds get a column more than others.
@@ -68,7 +68,7 @@ No proof covers what's read back from a GPU. So each time that counts arrive, th
 - The GPU's loops that have floats, since a proof can't follow them. They throw each card, hand it its days, read off its fate, and copy each bundle's counts beside its best card.
 - That the page flies the batch to the date that it shows, gives an envelope that date, and shows the counts under the right names.
 - The dates, speeds, distances and days early or late on an envelope.
-- Turning the pointer's places into launches, a tap into a circle, and going back by Widen.
+- Cutting a loop off at the chart's edge, turning the pointer's places into launches, a tap into a circle, and going back by Widen.
 - That a straight stroke is refused, that a line which is drawn back again gets no cards, and the exact batches of a tap and a few single rounds.
 - That the launcher is too weak by itself, and that narrowing reaches each of the five birthdays.
 - The picture and the page's text. Tests look for the Sun, orbits, planets, rings, specks, envelopes, embers, a route, the party, and the chart's tiles and key.

@@ -24,12 +24,42 @@ pub fn Lasso.around(center: Vec2) -> Lasso {
   }
 }
 
-// A pen that leaves the chart runs along its edge.
+// The place may be off the chart.
 pub fn Lasso.extend(edit self, place: Vec2) {
-  // However long a loop gets, none of it is dropped.
-  claim identical(@places, old @places + [place.map(saturate)])
+  // However long a loop gets, none of it is dropped or moved.
+  claim identical(@places, old @places + [place])
 
-  @places.push(place.map(saturate))
+  @places.push(place)
+}
+
+// A loop that stays on the chart, and goes round each place there as often as this one does.
+pub fn Lasso.on_chart(self) -> List<Vec2> {
+  var kept = @places
+  for (corner, outward) in chart_edges { kept = cut_off(kept, corner, outward) }
+  kept
+}
+
+// Each has one of its corners, and the way that it faces.
+const chart_edges: [(Vec2, Vec2); _] = [
+  (vec2(0, 0), vec2(-1, 0)),
+  (vec2(0, 0), vec2(0, -1)),
+  (vec2(1, 1), vec2(1, 0)),
+  (vec2(1, 1), vec2(0, 1)),
+]
+
+// Where a loop goes past an edge, it's taken along the edge to where it comes back.
+fn cut_off(places: [Vec2], corner: Vec2, outward: Vec2) -> List<Vec2> {
+  var kept = List<Vec2>()
+  for k, from in places {
+    to = places[(k + 1) % places.size]
+    (from_past, to_past) = ((from - corner).dot(outward), (to - corner).dot(outward))
+    if from_past <= 0 { kept.push(from) }
+    if (from_past <= 0) != (to_past <= 0) {
+      kept.push(from.mix(to, from_past / (from_past - to_past)))
+    }
+  }
+
+  kept
 }
 
 // A tap stands for a small circle around it.

@@ -103,10 +103,10 @@ proof fn more_is_enough(bounds: Bounds, less: Int, more: Int, columns: Int) {
 }
 
 fn Throw.patch_of(self, lasso: Lasso) -> Patch {
-  claim result.corners == lasso.places.map(place => @bounds.launch_at(place))
+  claim result.corners == lasso.on_chart().map(place => @bounds.launch_at(place))
   claim result.fits(@bounds)
 
-  Patch { corners: lasso.places.map(place => @bounds.launch_at(place)) }
+  Patch { corners: lasso.on_chart().map(place => @bounds.launch_at(place)) }
 }
 
 // Compares the loop's area with that of a thin band across its bounds, from corner to corner.
