@@ -172,6 +172,24 @@ test "circling a patch throws the next batch across it alone, and Widen goes bac
   expect tab.texts(css(".axis span")) == ["4.80 km/s", "7.60 km/s", "9 Mar 2027", "7 Jul 2027"]
 }
 
+test "the chart takes a tap at once after Widen or Throw again, since it doesn't zoom then" {
+  set_time_limit(10m)
+  tab = open_game("/?cards=1000")
+  for _ in 0..2 {
+    tab.press("c")
+    wait(2s)
+  }
+
+  for (button, afterward) in [("Widen", "Throw 3"), ("Throw again", "Throw 4")] {
+    tab.click(button)
+    wait(500ms)
+    circle(tab, [vec2(0.5, 0.5)])
+    tab.pointer_up()
+    expect tab.has_text(css(".desk hgroup"), afterward)
+    wait(2s)
+  }
+}
+
 test "a round that's drawn back again is refused, and two rounds throw across the whole patch" {
   set_time_limit(10m)
   tab = open_game()
