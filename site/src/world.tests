@@ -120,3 +120,37 @@ test "the throws follow a plain stack of the loops that were accepted" (acts: Ac
     }
   }
 }
+
+// Each act follows a wait of this many half seconds.
+type Halves = Int where 0 <= it <= 4
+type TimedActs = List<(Halves, Act)> where it.size <= 8
+
+test "a press begins a loop, unless the chart is zooming in on one that was just closed" (
+  acts: TimedActs,
+) {
+  set_time_limit(2m)
+  var world = World.new(:despina, 200), halves_to_zoom = 0
+  for (halves, act) in acts {
+    for _ in 0..halves { world.step(0.5) }
+    halves_to_zoom = max(halves_to_zoom - halves, 0)
+    id = world.flight.id
+    match act {
+      :tap(x, y) => {
+        world.begin_lasso(vec2(F32(x), F32(y)) / 255)
+        _ = world.close_lasso()
+      }
+      :stroke => {}  // It throws nothing.
+      :widen => world.widen()
+      :replay => world.replay()
+      :next_errand => world.next_errand()
+    }
+
+    if world.flight.id != id {
+      halves_to_zoom = if act is :tap(_, _) { 3 } else { 0 }
+    }
+
+    world.begin_lasso(vec2(0.5, 0.5))
+    expect (world.lasso is none) == (halves_to_zoom > 0)
+    world.drop_lasso()
+  }
+}
