@@ -2,7 +2,7 @@
 
 You have a birthday card for a friend on Neptune, and a launcher that's too weak to get it there. So you throw a hundred thousand copies, each with its own date and speed, and watch the planets fold the fan into ribbons. A chart colors each launch by how near it came, and by whether it was early or late. Near ones are bright, and run from blue for very early, through green, gold on the day and red, to pink for very late. Far ones are dim blue, or dim violet if they passed a planet after leaving Earth. The key under the chart shows all of these.
 
-- **Draw a loop on the chart,** or tap it, to spread the next batch across just those launches. Keep narrowing until some arrive on the day.
+- **Draw a loop on the chart,** or tap it, to spread the next batch across just those launches. Keep narrowing until some arrive on the day. The chart takes a second and a half to zoom in, and no new loop begins meanwhile.
 - **Point at the chart** to see any card's route in the sky, and the postmarks on its envelope.
 - Drag or zoom the sky, pause, hurry, widen again, or go on to the next of five birthdays. `?` lists the keys.
 - Or only watch. A postmaster does the circling until you draw on the chart.
@@ -68,7 +68,7 @@ No proof covers what's read back from a GPU. So each time that counts arrive, th
 - The GPU's loops that have floats, since a proof can't follow them. They throw each card, hand it its days, read off its fate, and copy each bundle's counts beside its best card.
 - That the page flies the batch to the date that it shows, gives an envelope that date, and shows the counts under the right names.
 - The dates, speeds, distances and days early or late on an envelope.
-- Cutting a loop off at the chart's edge, turning the pointer's places into launches, a tap into a circle, and going back by Widen.
+- Cutting a loop off at the chart's edge, turning the pointer's places into launches, a tap into a circle, going back by Widen, and when the chart is ready for a loop.
 - That a straight stroke is refused, that a line which is drawn back again gets no cards, and the exact batches of a tap and a few single rounds.
 - That the launcher is too weak by itself, and that narrowing reaches each of the five birthdays.
 - The picture and the page's text. Tests look for the Sun, orbits, planets, rings, specks, envelopes, embers, a route, the party, and the chart's tiles and key.

@@ -160,7 +160,8 @@ test "circling a patch throws the next batch across it alone, and Widen goes bac
   expect tab.texts(css(".desk header p")) == ["Throw 2, to arrive on 14 Sep 2029"]
   expect tab.texts(css(".axis span")) == ["5.50 km/s", "6.90 km/s", "8 Apr 2027", "7 Jun 2027"]
   expect counts(tab) == [10_000, 0, 0, 0] and day_of(tab) < 100.0
-  wait(1s)  // The chart takes this long to finish zooming in.
+  expect chart_at(tab, vec2(0.7, 0.7)).b > 25  // This is outside the loop, on the earlier chart.
+  wait(1s)                                     // The chart takes this long to finish zooming in.
   look(tab)
   expect chart_at(tab, vec2(0.3, 0.3)).b > 35 and chart_at(tab, vec2(0.7, 0.7)).b < 25
 

@@ -6,7 +6,7 @@ import shading { Camera2d, Rgb, Vec2, rgb, smoothstep, vec2 }
 import ./batch { Batch }
 import ./card { Card }
 import ./dots { Dot }
-import ./flight { zoom_seconds }
+import ./flight { Flight, zoom_seconds }
 import ./throw { Throw }
 import ./tile
 
@@ -22,9 +22,10 @@ pub fn Chart.new(throw: Throw) -> Chart {
   Chart { throw, earlier: graphics.create_texture([0], 1), earlier_area: whole }
 }
 
-// The chart for the next throw. `batch` is this chart's own.
-pub fn Chart.next(self, batch: Batch, throw: Throw) -> Chart {
-  if throw.errand != @throw.errand or throw.number <= @throw.number { return Chart.new(throw) }
+// The chart for the next flight. `batch` is this chart's own.
+pub fn Chart.next(self, batch: Batch, flight: Flight) -> Chart {
+  throw = flight.throw
+  if flight.zooms_from != @throw.bounds { return Chart.new(throw) }
 
   earlier = create_texture_by_drawing(800, 560, untried.opaque(), sampler: sampler, (edit pass) => {
     pass.camera = whole

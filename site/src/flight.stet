@@ -1,6 +1,7 @@
 // One batch's flight as the page sees it: the date, the latest counts, and the card it's following.
 import shading { Vec2 }
 import ./batch { Survey }
+import ./bounds { Bounds }
 import ./card { Card }
 import ./director { Director, Shot }
 import ./envelope { Day }
@@ -21,10 +22,12 @@ fn Followed.new(throw: Throw, index: Size) -> Followed {
 }
 
 // No two flights of a world have the same `id`. `day` is the time in the solar system, and
-// `seconds` is how long the viewer has been watching this flight.
+// `seconds` is how long the viewer has been watching this flight. If it began as a loop was closed,
+// `zooms_from` is the chart that the loop was drawn on.
 pub type Flight {
   pub readonly id: Int,
   pub readonly throw: Throw,
+  pub readonly zooms_from: Bounds?,
   pub readonly day: F64,
   pub readonly seconds: F32 = 0,
   pub readonly party_seconds: F32 = 0,
@@ -37,14 +40,14 @@ pub type Flight {
   // The counts that the page shows total the batch.
   claim if @survey is some(survey) { survey.tally.total() == @throw.spread.launches.size }
 
-pub fn Flight.new(id: Int, take throw: Throw) -> Flight {
+pub fn Flight.new(id: Int, take throw: Throw, zooms_from: Bounds? = none) -> Flight {
   claim result.id == id and identical(result.throw, old throw)
   claim result.survey is none and result.postcard is none
 
   day = F64(max(throw.bounds.low.day() - lead_days, throw.errand.opens))
   director = Director.new(throw)
   followed = Followed.new(throw, director.star)
-  Flight { id, throw, day, followed, director: Frozen.of(director) }
+  Flight { id, throw, zooms_from, day, followed, director: Frozen.of(director) }
 }
 
 // `rate` multiplies the director's pace.
@@ -85,7 +88,7 @@ pub fn Flight.today(self) -> Day { Day(@day.to_int_clamped()) }
 // How much of today has gone by, from 0.0 to 1.0.
 pub fn Flight.time_of_day(self) -> F32 { F32(@day - @day.floor()) }
 
-pub fn Flight.is_zooming(self) -> Bool { @throw.number > 1 and @seconds < zoom_seconds }
+pub fn Flight.is_zooming(self) -> Bool { @zooms_from is not none and @seconds < zoom_seconds }
 
 pub fn Flight.shot(self) -> Shot { @director.shot(@day) }
 

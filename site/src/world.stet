@@ -2,6 +2,7 @@
 import shading { Vec2, exp, vec2 }
 import extra/undo { History }
 import ./batch { Survey }
+import ./bounds { Bounds }
 import ./camera { Camera }
 import ./card { Card }
 import ./director { Shot }
@@ -53,12 +54,12 @@ pub fn World.point_at(edit self, place: Vec2?) { @flight.point_at(place) }
 
 // ## Throwing
 
-fn World.start(edit self, take throw: Throw) {
+fn World.start(edit self, take throw: Throw, zooms_from: Bounds? = none) {
   // It has a new id and no counts, so nothing of the last batch can be shown as this one's.
   claim identical(@flight.throw, old throw) and @flight.id == old @flight.id + 1
   claim @flight.survey is none and @flight.postcard is none
 
-  @flight = Flight.new(@flight.id + 1, throw)
+  @flight = Flight.new(@flight.id + 1, throw, zooms_from)
   (@lasso, @is_tracking, @postmaster_seconds) = (none, true, 0)
   if @tempo == :paused { @tempo = :steady }
 }
@@ -90,7 +91,7 @@ pub fn World.close_lasso(edit self) -> Bool {
   lasso = @lasso.take() else return false
   next = @flight.throw.narrowed(lasso.finished()) else return false
   @wider.record(@flight.throw)
-  @start(next)
+  @start(next, zooms_from: @flight.throw.bounds)
   true
 }
 
