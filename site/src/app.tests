@@ -232,6 +232,21 @@ test "a straight diagonal stroke is refused, and the flight goes on" {
   expect tab.has_text(css(".desk hgroup"), "Throw 1") and day_of(tab) > day
 }
 
+test "the chart has no cracks in it, even when it's only minutes wide" {
+  set_time_limit(10m)
+  tab = open_game()
+  for _ in 0..5 {
+    circle(tab, [vec2(0.5, 0.5)])
+    tab.pointer_up()
+    wait(1750ms)
+  }
+
+  look(tab)
+  expect tab.texts(css(".dates span")) == ["7 May, 23:57", "8 May, 00:02"]
+  row = List.filled_by(60, k => chart_at(tab, vec2(0.4 + F32(k) / 300, 0.5)))
+  expect row.count(it => it.b < 35) == 0
+}
+
 test "the next birthday has its own friend and season" {
   tab = open_tab("/?cards=1000")
   tab.click("Next birthday")
