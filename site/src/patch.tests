@@ -17,6 +17,20 @@ test "a rectangle gets 400 dates, with 250 speeds on each" {
   }
 }
 
+type Extent = u16 where 1 <= it <= 3000
+type SmallBatch = Int where 1 <= it <= 5000
+
+test "each tile reaches the next, across and upward" (size: (Extent, Extent), count: SmallBatch) {
+  patch = loop_through([(0, 0), (size.0, 0), size, (0, size.1)])
+  spread = patch.spread(count) else panic("the patch is empty")
+  launches = spread.launches.sorted_by(it => (it.time, it.speed))
+  for k in 1..launches.size {
+    (before, after) = (launches[k - 1], launches[k])
+    expect F64(after.time - before.time) <= spread.tile_width
+    if after.time == before.time { expect F64(after.speed - before.speed) <= spread.tile_height }
+  }
+}
+
 test "a horseshoe is filled evenly, and its gap is left empty" {
   horseshoe = loop_through([
     (0, 0), (3000, 0), (3000, 1000), (1000, 1000), (1000, 2000), (3000, 2000), (3000, 3000),
