@@ -12,11 +12,12 @@ pub type BatchSize = Int where 1 <= it <= 1_000_000
 pub data Patch { corners: List<Launch> }
 
 // Each launch stands for a tile of the patch, which is this many seconds wide and this many
-// millimeters a second high. Between them, the `columns` had `room` launches to choose from.
+// millimeters a second high. Launches are whole numbers apart, so both are rounded up. Between
+// them, the `columns` had `room` launches to choose from.
 pub data Spread {
   launches: List<Launch>,
-  tile_width: F64,
-  tile_height: F64,
+  tile_width: Int,
+  tile_height: Int,
   columns: Int,
   room: Int,
 }
@@ -117,8 +118,8 @@ pub fn Patch.spread(self, count: BatchSize) -> Spread? {
   room = strips.sum(Strip.length)
   spread = Spread {
     launches: deal(strips, count),
-    tile_width: F64(bounds.seconds()) / F64(columns.size),
-    tile_height: F64(room) / F64(count),
+    tile_width: Int(bounds.seconds()).ceil_div(columns.size),
+    tile_height: room.ceil_div(count),
     columns: columns.size,
     room,
   }

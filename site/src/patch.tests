@@ -11,7 +11,7 @@ fn launches_in(patch: Patch, count: BatchSize) -> List<Launch> {
 test "a rectangle gets 400 dates, with 250 speeds on each" {
   patch = Patch.rectangle(Launch { time: 0, speed: 1000 }, Launch { time: 4000, speed: 6000 })
   spread = patch.spread(100_000) else panic("the patch is empty")
-  expect (spread.tile_width, spread.tile_height) == (10.0, 20.0)
+  expect (spread.tile_width, spread.tile_height) == (10, 20)
   for k, launch in spread.launches {
     expect launch.time == k / 250 * 10 + 5 and launch.speed == k % 250 * 20 + 1010
   }
@@ -26,8 +26,8 @@ test "each tile reaches the next, across and upward" (size: (Extent, Extent), co
   launches = spread.launches.sorted_by(it => (it.time, it.speed))
   for k in 1..launches.size {
     (before, after) = (launches[k - 1], launches[k])
-    expect F64(after.time - before.time) <= spread.tile_width
-    if after.time == before.time { expect F64(after.speed - before.speed) <= spread.tile_height }
+    expect after.time - before.time <= spread.tile_width
+    if after.time == before.time { expect after.speed - before.speed <= spread.tile_height }
   }
 }
 
