@@ -11,8 +11,8 @@ import ./tile
 import ./words
 import ./player {
   brightness, chart_at, colors_around, circle, counts, day_of, envelope_of, is_shown_as, label_of,
-  look, open_game, pause_on, pixel_of, point_on_chart, route_of, sky_near, sky_pixel, swatch,
-  swatch_over, wait_for_day,
+  look, open_game, pause_on, pixel_of, point_on_chart, ring_of, route_of, sky_near, sky_pixel,
+  swatch, swatch_over, tab_to, wait_for_day,
 }
 
 with test_tabs
@@ -396,6 +396,43 @@ test "the flight can be paused, hurried, thrown again and narrowed from the keyb
   expect tab.has_text(css(".desk hgroup"), "Throw 2") and not tab.is_checked("Postmaster aims")
   tab.press("?")
   expect tab.has_text(css("dialog"), "borrows some of its speed")
+}
+
+test "the keyboard can point at a launch on the chart, let it go, and circle it" {
+  set_time_limit(10m)
+  tab = open_game("/?cards=1000")
+  wait(500ms)
+  star = ring_of(tab)
+  expect tab_to(tab, css("#chart"))
+  for (key, moved) in [("left", vec2(-0.025, 0)), ("escape", vec2(0, 0))] {
+    tab.press(key)
+    wait(250ms)
+    expect (ring_of(tab) - star - moved).length() < 0.005
+  }
+
+  // These go past the top left corner, and then to the third card of the second column.
+  for (key, times) in [("left", 40), ("up", 40), ("right", 1), ("shift+right", 5), ("down", 4)] {
+    for _ in 0..times { tab.press(key) }
+  }
+
+  wait(750ms)
+  expect envelope_of(tab)[0] == "Thrown 13 Mar, 12:00, at 7.3200 km/s"
+  expect tab_to(tab, "Circle the ringed card")
+  wait(250ms)
+  tab.press("enter")
+  expect tab.texts(css(".axis span")) == ["7.082 km/s", "7.558 km/s", "9 Mar 2027", "20 Mar 2027"]
+}
+
+test "the keyboard can move the sky" {
+  set_time_limit(10m)
+  tab = open_game("/?cards=1000")
+  wait(500ms)
+  expect tab_to(tab, css("#sky"))
+  (before, sky) = (label_of(tab, :earth), tab.bounding_box(css("#sky")))
+  for key in ["left", "down"] { tab.press(key) }
+  moved = vec2(F32(sky.width), F32(-sky.height)) / 10
+  expect (label_of(tab, :earth) - before - moved).length() < 1
+  expect tab.is_visible("Follow the cards")
 }
 
 test "on a phone, the sky and the whole chart are both in view" {

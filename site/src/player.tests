@@ -105,6 +105,25 @@ pub fn point_on_chart(tab: BrowserTab, place: Vec2) {
   tab.point_at(css("#chart"), F64(place.x) * box.width, F64(place.y) * box.height)
 }
 
+// The place on the chart that the small ring marks.
+pub fn ring_of(tab: BrowserTab) -> Vec2 {
+  (ring, plot) = (tab.bounding_box(css(".pin")), tab.bounding_box(css("#chart")))
+  vec2(
+    F32((ring.x + ring.width / 2.0 - plot.x) / plot.width),
+    F32((ring.y + ring.height / 2.0 - plot.y) / plot.height),
+  )
+}
+
+// Returns false if the Tab key never gets there.
+pub fn tab_to(tab: BrowserTab, target: Str) -> Bool {
+  for _ in 0..20 {
+    tab.press("tab")
+    if tab.is_focused(target) { return true }
+  }
+
+  false
+}
+
 // Draws through these places on the chart, and leaves the pointer down.
 pub fn circle(tab: BrowserTab, places: [Vec2]) {
   point_on_chart(tab, places[0])
