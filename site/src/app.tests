@@ -1,4 +1,5 @@
-import shading { direction, vec2 }
+import random
+import shading { direction, saturate, vec2 }
 import test_tabs { becomes_true, css, open_tab, wait }
 import time { Date }
 import ./director { scout_index }
@@ -421,6 +422,33 @@ test "the keyboard can point at a launch on the chart, let it go, and circle it"
   wait(250ms)
   tab.press("enter")
   expect tab.texts(css(".axis span")) == ["7.082 km/s", "7.558 km/s", "9 Mar 2027", "20 Mar 2027"]
+}
+
+test "any run of arrows rings the card that's nearest to where they lead" {
+  set_time_limit(10m)
+  tab = open_game("/?cards=1000")
+  tab.press("p")
+  wait(500ms)
+  tab.focus(css("#chart"))
+  throw = Throw.first(:despina, 1000)
+  ways = [("left", vec2(-1, 0)), ("right", vec2(1, 0)), ("up", vec2(0, -1)), ("down", vec2(0, 1))]
+  var place = throw.place_of(throw.card_at(ring_of(tab))), rng = random.new(1)
+  for _ in 0..24 {
+    (key, way) = ways[rng.below(4)]
+    (chord, step) = if rng.below(2) == 0 {
+      (key + "", way / 40)
+    } else {
+      ("shift+{key}", way / 400)
+    }
+
+    for _ in 0..=rng.below(16) {
+      tab.press(chord)
+      place = (place + step).map(saturate)
+    }
+
+    wait(250ms)
+    expect throw.card_at(ring_of(tab)) == throw.card_at(place)
+  }
 }
 
 test "the keyboard can move the sky" {
