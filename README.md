@@ -4,6 +4,7 @@ You have a birthday card for a friend on Neptune, and a launcher that's too weak
 
 - **Draw a loop on the chart,** or tap it, to spread the next batch across just those launches. Keep narrowing until some arrive on the day. The chart takes a second and a half to zoom in, and no new loop begins meanwhile.
 - **Point at the chart** to see any card's route in the sky, and the postmarks on its envelope.
+- With a keyboard, Tab to the chart. The arrows move its ring, in smaller steps with Shift, `C` circles the ringed card, and Escape lets go of it. The arrows move the sky too, once you Tab to that.
 - Drag or zoom the sky, pause, hurry, widen again, or go on to the next of five birthdays. `?` lists the keys.
 - Or only watch. A postmaster does the circling until you draw on the chart.
 

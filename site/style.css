@@ -8,6 +8,7 @@ button:not(.primary, :hover, [aria-pressed="true"]) { background: #1f2344; }
 canvas { position: absolute; inset: 0; width: 100%; height: 100%; touch-action: none; }
 
 .sky { position: relative; height: 100%; overflow: hidden; }
+.sky canvas:focus-visible { outline-offset: -3px; }
 .sky .alert { position: absolute; inset: 45% 1rem auto; }
 .sky > header { position: absolute; inset: 0 0 auto; padding: 1.1rem 1.4rem 2.5rem; background: linear-gradient(#05060fcc, #05060f88 45%, transparent); pointer-events: none; text-shadow: 0 0 8px #05060f; }
 .sky h1 { margin: 0; font: italic 1.7rem/1.2 var(--font-heading); color: #f6ecd6; }

@@ -9,6 +9,23 @@ fn place_of(event: PointerEvent) -> Vec2 {
   vec2(F32(event.x / max(event.width, 1.0)), F32(event.y / max(event.height, 1.0)))
 }
 
+table arrow(key: Str) -> Vec2? {
+  "ArrowLeft"  => vec2(-1, 0)
+  "ArrowRight" => vec2(1, 0)
+  "ArrowUp"    => vec2(0, -1)
+  "ArrowDown"  => vec2(0, 1)
+  else         => none
+}
+
+// With Shift, a step is one column of a full batch.
+fn point_by_key(event: KeyEvent) {
+  if event.ctrl or event.alt or event.meta { return }
+  if event.key == "Escape" { game.point_at(none) }
+  way = arrow(event.key) else return
+  event.prevent_default()
+  game.move_pointer(if event.shift { way / 400 } else { way / 40 })
+}
+
 pub view ChartView() {
   live bounds = game.state.flight.throw.bounds
 
@@ -47,9 +64,11 @@ view Plot() {
   <div class="plot">
     <canvas
       id="chart"
-      role="img"
+      role="application"
+      tabindex="0"
       aria-label="A chart of every launch by date and speed, colored by how near it came"
       on.mount={game.show_chart_on(element)}
+      on.keydown={point_by_key(event)}
       on.pointerdown={press(event)}
       on.pointermove={
         if @pen == event.id {

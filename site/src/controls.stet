@@ -108,6 +108,9 @@ pub view Help() {
       <p>
         "Point at the chart to follow any card. Draw a loop on it, or tap it, to spread a new batch across just those launches. Look for where a bright thread turns gold."
       </p>
+      <p>
+        "Or Tab to the chart, and move its ring with the arrows. Shift takes smaller steps, and Escape lets go. The arrows move the sky too."
+      </p>
       <shortcuts.Sheet commands={@commands}/>
       <button on.click={@shows_help = false}>"Close"</button>
     </dialog.Dialog>

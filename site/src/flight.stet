@@ -1,5 +1,5 @@
 // One batch's flight as the page sees it: the date, the latest counts, and the card it's following.
-import shading { Vec2 }
+import shading { Vec2, saturate }
 import ./batch { Survey }
 import ./bounds { Bounds }
 import ./card { Card }
@@ -21,6 +21,9 @@ fn Followed.new(throw: Throw, index: Size) -> Followed {
   Followed { index, route: Frozen.of(throw.route_of(index)) }
 }
 
+// The place on the chart that the player points at, and the index of the card that's nearest to it.
+data Pointer { place: Vec2, index: Size }
+
 // No two flights of a world have the same `id`. `day` is the time in the solar system, and
 // `seconds` is how long the viewer has been watching this flight. If it began as a loop was closed,
 // `zooms_from` is the chart that the loop was drawn on.
@@ -34,7 +37,7 @@ pub type Flight {
   pub readonly survey: Survey? = none,
   pub readonly followed: Followed,
   pub readonly postcard: Card? = none,
-  pointed_at: Size? = none,
+  pointer: Pointer? = none,
   director: Frozen<Director>,
 }
   // The counts that the page shows total the batch.
@@ -72,14 +75,20 @@ pub fn Flight.receive(edit self, flight_id: Int, survey: Survey, postcard: Card)
 }
 
 pub fn Flight.point_at(edit self, place: Vec2?) {
-  @pointed_at = place.map(it => @throw.card_at(it))
+  @pointer = place.map(it => Pointer { place: it, index: @throw.card_at(it) })
+}
+
+// If she isn't pointing yet, this starts from the card that's being followed.
+pub fn Flight.move_pointer(edit self, step: Vec2) {
+  from = @pointer?.place else @throw.place_of(@followed.index)
+  @point_at((from + step).map(saturate))
 }
 
 // Unless the player points at a card, this is the director's star until the birthday, and then the
 // best of the batch.
 fn Flight.choose_followed(edit self) {
   best = if @today() >= @throw.errand.birthday { @survey?.best } else { none }
-  index = @pointed_at else (best else @director.star)
+  index = @pointer?.index else (best else @director.star)
   if index != @followed.index { @followed = Followed.new(@throw, index) }
 }
 

@@ -39,6 +39,7 @@ pub fn next_errand() { @state.next_errand() }
 pub fn set_postmaster(is_on_duty: Bool) { @state.set_postmaster(is_on_duty) }
 pub fn begin_lasso(place: Vec2) { @state.begin_lasso(place) }
 pub fn point_at(place: Vec2?) { @state.point_at(place) }
+pub fn move_pointer(step: Vec2) { @state.move_pointer(step) }
 pub fn draw_to(place: Vec2) { @state.draw_to(place) }
 pub fn drop_lasso() { @state.drop_lasso() }
 pub fn widen() { @state.widen() }

@@ -8,6 +8,13 @@ import ./game
 import ./globe
 import ./words
 
+fn move_by_key(event: KeyEvent) {
+  size = game.state.camera.size
+  motion = gestures.key(event, F64(size.x), F64(size.y)) else return
+  event.prevent_default()
+  game.move_camera(motion)
+}
+
 pub view SkyView() {
   var pointers = gestures.Pointers.new()
   live today = game.state.flight.today()
@@ -16,9 +23,11 @@ pub view SkyView() {
   <section class="sky">
     <canvas
       id="sky"
-      role="img"
+      role="application"
+      tabindex="0"
       aria-label="The solar system, with the cards flying through it"
       on.mount={game.show_sky_on(element)}
+      on.keydown={move_by_key(event)}
       on.pointerdown={@pointers.press(event)}
       on.pointermove={if @pointers.move(event) is some(motion) { game.move_camera(motion) }}
       on.pointerup={@pointers.lift(event)}

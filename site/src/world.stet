@@ -51,6 +51,7 @@ pub fn World.receive(edit self, flight_id: Int, survey: Survey, postcard: Card) 
 }
 
 pub fn World.point_at(edit self, place: Vec2?) { @flight.point_at(place) }
+pub fn World.move_pointer(edit self, step: Vec2) { @flight.move_pointer(step) }
 
 // ## Throwing
 
