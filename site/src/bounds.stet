@@ -38,6 +38,9 @@ pub fn Bounds.columns(self, count: BatchSize) -> List<Second> {
   }
 
   claim every time in result { @low.time <= time <= @high.time }
+  claim if @low.time < @high.time {
+    every time in result { time < @high.time }
+  }
 
   size = (count * 8 / 5).isqrt()
   List.filled_by(size, k => Second(@low.time + Int(@seconds()) * (2 * k + 1) / (2 * size)))

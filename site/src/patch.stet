@@ -99,6 +99,12 @@ pub fn Patch.spread(self, count: BatchSize) -> Spread? {
     @bounds() is some(bounds) and every launch in spread.launches { bounds.has(launch) }
   }
 
+  claim if result is some(spread)
+      and @bounds() is some(bounds)
+      and bounds.low.time < bounds.high.time {
+    every launch in spread.launches { launch.time < bounds.high.time }
+  }
+
   claim if result is some(spread) {
     @bounds() is some(bounds) and @is_even(spread, bounds.columns(count))
   }

@@ -34,6 +34,9 @@ pub type Throw {
   claim @errand.opens * seconds_per_day <= @bounds.low.time
   claim @bounds.high.time <= (@errand.opens + season_days) * seconds_per_day
 
+  // The first chart's right edge is the midnight that ends the season, so no card may be on it.
+  claim every choice in @spread.launches { choice.day() < @errand.opens + season_days }
+
 // The first throw tries everything that the launcher can do in the errand's season.
 pub fn Throw.first(errand: Errand, size: BatchSize) -> Throw {
   claim result.errand == errand and result.number == 1 and result.spread.launches.size == size
