@@ -14,6 +14,12 @@ It's written in Stet, and needs a browser that has WebGPU. For a slow GPU, `/?ca
     stet prove    # proves the claims
     stet test     # takes some minutes, since the page's tests use a GPU in software
 
+## Questions for the owner
+1. **Should a loop that's only minutes wide be made even?** At the fifth tap, 400 columns fall on 273 seconds, so nearly half of those get twice the cards, and a quarter of the batch repeats another card's launch. One column to a second would mend that, but taps and single rounds were to keep their batches, so it's unchanged.
+2. **Should a stroke that only looks straight be refused?** A pointer moves by whole pixels, so at most slopes even a ruled stroke encloses some specks, and the whole batch goes there. A least area in pixels would refuse it, along with very thin loops that are accepted now. Widen undoes it.
+3. **Should the player's loops be kept?** A reload or Next birthday forgets them, Widen can't be undone, and a loop that's begun during the zoom is ignored.
+4. **Should a finger be able to point, and a keyboard to draw?** Any touch on the chart begins a loop, so a phone shows only the envelope that the game chooses. A keyboard can circle any card, but only with a tap's circle.
+
 ## The rules
 The solar system is a storybook one. Its planets are closer, larger and heavier than ours, and go round in circles.
 
@@ -23,13 +29,14 @@ The solar system is a storybook one. Its planets are closer, larger and heavier 
    - It's *lost* if it leaves the solar system, is still out 120 days after the birthday, or gets an eighth postmark, which covers the address.
    - Otherwise it's *flying*, which includes waiting on the launcher for its date.
 2. **No card changes course except by gravity,** which is the Sun's and all eight planets'.
-3. **A card's postmarks list exactly the planets that it passed closely, in order.** Closely means inside the planet's dashed ring. The first is always Earth's.
+3. **A card's postmarks list exactly the planets that it passed closely, in order.** Closely means inside the planet's dashed ring. A planet's move in a day is taken as straight, so a card that grazes the very edge of a ring or a planet may go either way. The first is always Earth's.
 4. **A loop spreads a whole batch evenly across all the launches that it goes round, and across no others, however many times it goes round them.**
    - It's closed by a straight line from where the pointer lifts to where it went down. The pointer may leave the chart, and then only what it goes round on the chart counts.
    - A launch is inside if the loop goes round it, once or many times, clockwise or anticlockwise. A part that's circled twice is spread no more thickly than a part that's circled once.
    - But rounds in opposite directions about the same launch cancel, one for one. So going round and coming all the way back circles nothing.
    - The batch is thrown at evenly spaced times, called columns, and a full one has 400. So a spike that fits between two of them gets no cards. Times are whole seconds, so in a loop that's only minutes wide, some seconds get a column more than others.
-   - A loop with almost nothing in it is refused, and the flight goes on. That's one that's under 120 seconds wide or 200 mm/s high, or a sliver such as a straight stroke leaves: one that holds fewer launches than four times the sum of its width and its height, in those units.
+   - A stroke that stays within a fiftieth of the chart of where it began is a tap, and stands for a small circle.
+   - A loop with almost nothing in it is refused, and the flight goes on. That's one that's under 120 seconds wide or 200 mm/s high, or a sliver such as an exactly straight stroke leaves: one that holds fewer launches than four times the sum of its width and its height, in those units.
 5. **An envelope never shows a card as thrown before its launch date.** Until the page shows that date, it begins "To be thrown", has no postmark, and says "Waiting on the launcher."
 
 ## What's proved
@@ -49,7 +56,7 @@ The proofs are about calls that return, and they trust the browser and its GPU.
 - Its batch stays on the chart that it was drawn on. No batch has a card that's thrown out of season, or outside the launcher's speeds (throw.stet).
 - Closing a loop throws that loop's batch. If it's refused, the loop is rubbed out and nothing else changes (world.stet).
 
-Speeds are whole millimeters a second, so these let a launch that's less than 1 mm/s from the loop's line count as either inside or outside.
+These are about the loop once its corners are launches on the chart. Getting those from the pointer is only tested. Speeds are whole millimeters a second, so the proofs let a launch that's less than 1 mm/s from the loop's line count as either inside or outside.
 
 **Envelopes** (rule 5)
 - Given a date before its card's launch date, an envelope is worded as rule 5 says. Given any other, it begins "Thrown", has all of the card's postmarks, and ends with the card's fate, and with what it hit if it crashed. It never says "Delivered" of a card that wasn't (face.stet).
@@ -70,9 +77,10 @@ No proof covers what's read back from a GPU. So each time that counts arrive, th
 - That the page flies the batch to the date that it shows, gives an envelope that date, and shows the counts under the right names.
 - The dates, speeds, distances and days early or late on an envelope.
 - Cutting a loop off at the chart's edge, turning the pointer's places into launches, a tap into a circle, going back by Widen, and when the chart is ready for a loop.
-- That a straight stroke is refused, that a line which is drawn back again gets no cards, and the exact batches of a tap and a few single rounds.
+- Pointing at the chart, and moving the sky, by pointer or by keyboard.
+- That an exactly straight stroke is refused, that a line which is drawn back again gets no cards, and the exact batches of a tap and a few single rounds.
 - That the launcher is too weak by itself, and that narrowing reaches each of the five birthdays.
-- The picture and the page's text. Tests look for the Sun, orbits, planets, rings, specks, envelopes, embers, a route, the party, and the chart's tiles and key.
+- The picture and the page's text. Tests look for the Sun, orbits, planets, rings, specks, envelopes, embers, a route, the party, and the chart's tiles and key. They also check that its tiles leave no cracks.
 
 It has only been run on a GPU in software, so its frame rate on a real one is unmeasured. The line of a followed card's route is worked out again on the CPU. A GPU that rounds differently could part from it after several close flybys, but the postmarks and counts are always read from the GPU's own cards.
 
