@@ -14,12 +14,6 @@ It's written in Stet, and needs a browser that has WebGPU. For a slow GPU, `/?ca
     stet prove    # proves the claims
     stet test     # takes some minutes, since the page's tests use a GPU in software
 
-## Questions for the owner
-1. **Should a loop that's only minutes wide be made even?** At the fifth tap, 400 columns fall on 273 seconds, so nearly half of those get twice the cards, and a quarter of the batch repeats another card's launch. One column to a second would mend that, but taps and single rounds were to keep their batches, so it's unchanged.
-2. **Should a stroke that only looks straight be refused?** A pointer moves by whole pixels, so at most slopes even a ruled stroke encloses some specks, and the whole batch goes there. A least area in pixels would refuse it, along with very thin loops that are accepted now. Widen undoes it.
-3. **Should the player's loops be kept?** A reload or Next birthday forgets them, Widen can't be undone, and a loop that's begun during the zoom is ignored.
-4. **Should a finger be able to point, and a keyboard to draw?** Any touch on the chart begins a loop, so a phone shows only the envelope that the game chooses. A keyboard can circle any card, but only with a tap's circle.
-
 ## The rules
 The solar system is a storybook one. Its planets are closer, larger and heavier than ours, and go round in circles.
 
@@ -38,6 +32,25 @@ The solar system is a storybook one. Its planets are closer, larger and heavier 
    - A stroke that stays within a fiftieth of the chart of where it began is a tap, and stands for a small circle.
    - A loop with almost nothing in it is refused, and the flight goes on. That's one that's under 120 seconds wide or 200 mm/s high, or a sliver such as an exactly straight stroke leaves: one that holds fewer launches than four times the sum of its width and its height, in those units.
 5. **An envelope never shows a card as thrown before its launch date.** Until the page shows that date, it begins "To be thrown", has no postmark, and says "Waiting on the launcher."
+6. **Every card is in exactly one row of the list, the one that its envelope gives. The rows total the batch, and their deliveries total the delivered count.**
+   - A card's *itinerary* is the planets of its postmarks so far, in order, with repeats. The list is for the same date as the counts.
+   - Cards that aren't yet thrown have the first row, "Waiting on the launcher", which can't be chosen. The rest go by most delivered, then those that include Neptune, then most cards, then the planets' names.
+7. **Choosing an itinerary changes no card's launch, flight or fate, and no count.**
+   - Its cards stay lit, in the sky and on the chart. So do flying cards whose postmarks so far are its beginning, including those that wait. All others are dimmed. A loop still spreads over everything that it goes round, lit or dim.
+   - From the birthday on, unless you point at a card, the ring and envelope follow its best card. If it has none, they follow the batch's best.
+   - The choice lasts through loops, Widen and Throw again, and its row stays listed, even with 0 cards. Choosing it again lets go, and so does starting a birthday, by Next birthday or by any friend's name.
+   - Choosing turns the postmaster off, and turning him on clears the choice.
+8. **The album gains only real deliveries, never holds a friend's itinerary twice, and loses nothing until you empty it.**
+   - When the page shows a delivery and the postmaster is off, each delivering itinerary that's new for that friend gets an entry, with the envelope of a card that was delivered that way. Later deliveries never replace it.
+   - A flight's deliveries are taken once. So an album that you empty stays empty while they're still on show, and Throw again brings them back.
+   - Opening an entry throws its batch again from the same loops, at the page's present batch size, with its itinerary chosen. Widen goes back through those loops. If rule 4 refuses one of them at this size, you get the throw before it, and are told.
+   - The album survives a reload, and tabs share it. If what was saved is damaged, or the browser won't save, the game goes on and says so once.
+
+## Limits
+- A loop that's only minutes wide keeps its uneven seconds. At the fifth tap, 400 columns fall on 273 seconds, so nearly half of those get twice the cards, and a quarter of the batch repeats another card's launch.
+- A stroke that only looks straight is accepted, since Widen undoes it. A pointer moves by whole pixels, so at most slopes even a ruled stroke encloses some specks, and the whole batch goes there.
+- Loops are kept only in the album, Widen has no redo, and a loop that's begun during the zoom is ignored.
+- A finger can't point at a card, since any touch on the chart begins a loop. A keyboard can circle any card, but only with a tap's circle.
 
 ## What's proved
 The proofs are about calls that return, and they trust the browser and its GPU.
