@@ -4,6 +4,7 @@ import ./bundles
 import ./card { Card }
 import ./envelope { Day, Fate }
 import ./errand { Errand }
+import ./itinerary { Code, Itinerary }
 import ./launch { Launch }
 import ./planets { Sky }
 import ./tally { Tally }
@@ -100,11 +101,30 @@ pub fn Batch.copy_card(self, index: Size) -> gpu.Buffer<Card> {
 pub fn Batch.start_survey(self) -> gpu.Buffer<Survey> {
   (size, birthday) = (@cards.size, @errand.birthday)
 
-  tallies = bundles.count(gpu.Buffer.filled_by(size, k => @cards.items()[k].envelope.fate))
+  tallies = bundles.count(@fates())
   gpu.Buffer.filled_by(tallies.size, k => {
     (first, end) = (bundles.start_of(k, size), bundles.start_of(k + 1, size))
     Survey.of(@cards.items()[first..end], tallies.items()[k], first, birthday)
   })
+}
+
+// Each card's itinerary, fate and miss. The page reads plain numbers several times as quickly as
+// it would a record for each card.
+pub data Sightings { codes: gpu.Buffer<Code>, fates: gpu.Buffer<Fate>, misses: gpu.Buffer<F32> }
+
+// Starts noting which way each card has gone, for the same day as `start_survey`.
+pub fn Batch.start_census(self) -> Sightings {
+  (size, flown, birthday) = (@cards.size, Day(@today - 1), @errand.birthday)
+
+  Sightings {
+    codes: gpu.Buffer.filled_by(size, k => Itinerary.on(flown, @cards.items()[k]).code),
+    fates: @fates(),
+    misses: gpu.Buffer.filled_by(size, k => @cards.items()[k].nearest.miss(birthday)),
+  }
+}
+
+fn Batch.fates(self) -> gpu.Buffer<Fate> {
+  gpu.Buffer.filled_by(@cards.size, k => @cards.items()[k].envelope.fate)
 }
 
 // Joins the surveys of a batch's bundles.

@@ -3,6 +3,7 @@ import shading { Vec2, saturate }
 import ./batch { Survey }
 import ./bounds { Bounds }
 import ./card { Card }
+import ./census { Census }
 import ./director { Director, Shot }
 import ./envelope { Day }
 import ./route { Route }
@@ -24,6 +25,9 @@ fn Followed.new(throw: Throw, index: Size) -> Followed {
 // The place on the chart that the player points at, and the index of the card that's nearest to it.
 data Pointer { place: Vec2, index: Size }
 
+// What the GPU says of a batch, all for one day. `postcard` is the card that's being followed.
+pub data Report { survey: Survey, census: Census, postcard: Card }
+
 // No two flights of a world have the same `id`. `day` is the time in the solar system, and
 // `seconds` is how long the viewer has been watching this flight. If it began as a loop was closed,
 // `zooms_from` is the chart that the loop was drawn on.
@@ -35,6 +39,7 @@ pub type Flight {
   pub readonly seconds: F32 = 0,
   pub readonly party_seconds: F32 = 0,
   pub readonly survey: Survey? = none,
+  pub readonly census: Census? = none,
   pub readonly followed: Followed,
   pub readonly postcard: Card? = none,
   pointer: Pointer? = none,
@@ -42,6 +47,13 @@ pub type Flight {
 }
   // The counts that the page shows total the batch.
   claim if @survey is some(survey) { survey.tally.total() == @throw.spread.launches.size }
+
+  // The list comes with the counts, and its rows add up to them.
+  claim match (@survey, @census) {
+    (some(survey), some(census)) => census.agrees_with(survey.tally)
+    (none, none) => true
+    else => false
+  }
 
 pub fn Flight.new(id: Int, take throw: Throw, zooms_from: Bounds? = none) -> Flight {
   claim result.id == id and identical(result.throw, old throw)
@@ -62,16 +74,24 @@ pub fn Flight.step(edit self, seconds: F32, rate: F32) {
 }
 
 // The GPU takes a moment to answer, so its news may be of a flight that has since been replaced.
-pub fn Flight.receive(edit self, flight_id: Int, survey: Survey, postcard: Card) {
-  // No proof covers what's read back from a GPU, so this is checked each time.
-  require flight_id != @id or survey.tally.total() == @throw.spread.launches.size
+pub fn Flight.receive(edit self, flight_id: Int, report: Report) {
+  // No proof covers what's read back from a GPU, so these are checked each time.
+  require flight_id != @id or report.survey.tally.total() == @throw.spread.launches.size
+  require report.census.agrees_with(report.survey.tally)
   claim if flight_id == old @id {
-    identical(self, Flight { ..old self, survey, postcard })
+    identical(self, Flight {
+      ..old self,
+      survey: report.survey,
+      census: report.census,
+      postcard: report.postcard,
+    })
   } else {
     identical(self, old self)
   }
 
-  if flight_id == @id { (@survey, @postcard) = (survey, postcard) }
+  if flight_id == @id {
+    (@survey, @census, @postcard) = (report.survey, report.census, report.postcard)
+  }
 }
 
 pub fn Flight.point_at(edit self, place: Vec2?) {

@@ -6,8 +6,10 @@ import router
 import shading { Vec2, vec2 }
 import extra/gestures { Motion }
 import widgets/toasts
-import ./batch { Survey, gather }
+import ./batch { Sightings, Survey, gather }
 import ./card { Card }
+import ./census { Census }
+import ./flight { Report }
 import ./patch { BatchSize }
 import ./stage { Stage }
 import ./throw { full_batch }
@@ -89,6 +91,7 @@ task play {
       take_survey(
         shown.flight_id,
         shown.batch.start_survey(),
+        shown.batch.start_census(),
         shown.batch.copy_card(@state.flight.followed.index),
       )
     }
@@ -99,12 +102,24 @@ task play {
 }
 
 // The GPU takes a moment to answer, and the frames don't wait for it.
-action take_survey(flight_id: Int, bundles: gpu.Buffer<Survey>, followed: gpu.Buffer<Card>) {
+action take_survey(
+  flight_id: Int,
+  bundles: gpu.Buffer<Survey>,
+  sightings: Sightings,
+  followed: gpu.Buffer<Card>,
+) {
   skip if running
 
-  surveys = await bundles.read()
-  cards = await followed.read()
-  @state.receive(flight_id, gather(surveys), cards[0])
+  (surveys, cards, codes, fates, misses) = await all(
+    () => await bundles.read(),
+    () => await followed.read(),
+    () => await sightings.codes.read(),
+    () => await sightings.fates.read(),
+    () => await sightings.misses.read(),
+  )
+
+  census = Census.of(codes, fates, misses)
+  @state.receive(flight_id, Report { survey: gather(surveys), census, postcard: cards[0] })
 }
 
 // Gives a canvas as many pixels as it covers, and returns its size on the page.

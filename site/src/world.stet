@@ -1,13 +1,11 @@
 // Everything about the game that doesn't need a GPU.
 import shading { Vec2, exp, vec2 }
 import extra/undo { History }
-import ./batch { Survey }
 import ./bounds { Bounds }
 import ./camera { Camera }
-import ./card { Card }
 import ./director { Shot }
 import ./errand { Errand }
-import ./flight { Flight }
+import ./flight { Flight, Report }
 import ./lasso { Lasso }
 import ./patch { BatchSize }
 import ./postmaster
@@ -46,8 +44,8 @@ pub fn World.toggle_tempo(edit self, tempo: Tempo) {
   @tempo = if @tempo == tempo { :steady } else { tempo }
 }
 
-pub fn World.receive(edit self, flight_id: Int, survey: Survey, postcard: Card) {
-  @flight.receive(flight_id, survey, postcard)
+pub fn World.receive(edit self, flight_id: Int, report: Report) {
+  @flight.receive(flight_id, report)
 }
 
 pub fn World.point_at(edit self, place: Vec2?) { @flight.point_at(place) }

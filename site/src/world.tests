@@ -1,22 +1,22 @@
-import ./batch { Batch, gather }
+import ./batch { Batch }
+import ./reports { report_on }
 
 // Does what the page does, until the next batch is thrown or a minute has gone by. Returns the
-// flight's last survey, and its best card.
-fn play_one_batch(edit world: World) -> (Survey, Card) {
+// flight's last report, which is of its best card.
+fn play_one_batch(edit world: World) -> Report {
   var batch = Batch.new(world.flight.throw.errand, world.flight.throw.spread.launches)
   batch.fly_through(world.flight.throw.errand.last_day())
-  (survey, number) = (gather(batch.start_survey().items()), world.flight.id)
-  best = batch.cards.items()[survey.best]
+  (report, number) = (report_on(batch), world.flight.id)
   for _ in 0..240 {
     if world.flight.today() == world.flight.throw.errand.last_day() {
-      world.receive(number, survey, best)
+      world.receive(number, report)
     }
 
     world.step(0.25)
     if world.flight.id != number { break }
   }
 
-  (survey, best)
+  report
 }
 
 test "every birthday can be reached by narrowing, and only with a giant planet's help" {
@@ -24,12 +24,12 @@ test "every birthday can be reached by narrowing, and only with a giant planet's
   errand = each(Errand.all)
   var world = World.new(errand, 10_000)
   var latest = play_one_batch(edit world)
-  expect latest.0.tally.delivered < 3
+  expect latest.survey.tally.delivered < 3
   for _ in 0..4 {
     if world.flight.throw.errand == errand { latest = play_one_batch(edit world) }
   }
 
-  (survey, best) = latest
+  (survey, best) = (latest.survey, latest.postcard)
   expect survey.tally.delivered >= 50 and world.flight.throw.errand == errand.next()
   postmarks = best.envelope.postmarks()
   expect best.envelope.fate == :delivered and best.day == errand.birthday
@@ -46,10 +46,11 @@ test "once the player draws, the postmaster leaves the chart to her" {
 
 test "a survey that comes back after the next throw is ignored" {
   var world = World.new(:despina, 1000)
-  (survey, best) = play_one_batch(edit world)
+  report = play_one_batch(edit world)
   expect world.flight.id == 2
-  world.receive(1, survey, best)
+  world.receive(1, report)
   expect world.flight.survey is none and world.flight.postcard is none
+  expect world.flight.census is none
 }
 
 test "the second half of a double click doesn't narrow the spray again" {

@@ -1,0 +1,61 @@
+import ./batch { Batch }
+import ./envelope { Day }
+import ./errand { Errand }
+import ./face { Face }
+import ./reports { by_way_of, report_on, way }
+import ./throw { Throw }
+
+// Days from an errand's opening. The first 120 have launches.
+type Stop = Int where 0 <= it <= 1700
+
+test "on any day, each row has just the cards whose envelopes give its planets" (
+  errand: Errand,
+  stop: Stop,
+) {
+  set_time_limit(2m)
+  today = Day(min(errand.opens + stop, errand.last_day()))
+  var batch = Batch.new(errand, Throw.first(errand, 150).spread.launches)
+  batch.fly_through(today)
+  (cards, rows) = (batch.cards.items(), report_on(batch).census.listed())
+  shown = cards.map(card => Face.of(card, errand, today).postmarks.map(mark => mark.planet))
+  expect rows.size == Set.of(shown).size and rows.sum(row => row.cards) == 150
+  for row in rows {
+    members = List.filled_by(150, k => k).filter(k => shown[k] == row.itinerary.planets())
+    expect row.cards == members.size
+    expect row.best == members.min_by(k => cards[k].nearest.miss(errand.birthday))
+  }
+}
+
+type Few = Int where 0 <= it <= 3
+
+test "a row has its own cards' deliveries, and the first of its best" (
+  cards: List<(Few, Fate, Few)>,
+) {
+  rows =
+    Census.of(cards.map(it => Code(it.0)), cards.map(it => it.1), cards.map(it => F32(it.2))).rows
+  expect rows.size == Set.of(cards.map(it => it.0)).size
+  for row in rows {
+    members = List.filled_by(cards.size, k => k).filter(k => cards[k].0 == row.itinerary.code)
+    arrivals = members.filter(k => cards[k].1 == :delivered)
+    expect row.cards == members.size and row.delivered == arrivals.size
+    expect row.arrival == arrivals.first() and row.best == members.min_by(k => cards[k].2)
+  }
+}
+
+test "waiting cards come first, and the rest go by deliveries, Neptune, cards and then names" {
+  in_order = [
+    Row { itinerary: waiting, cards: 1 },
+    Row { itinerary: way("ESN"), cards: 2, delivered: 2 },
+    Row { itinerary: way("EJN"), cards: 9, delivered: 1 },
+    Row { itinerary: way("ENU"), cards: 4 },
+    Row { itinerary: way("EUN"), cards: 3 },
+    Row { itinerary: way("EV"), cards: 90 },
+    Row { itinerary: way("E"), cards: 7 },
+    Row { itinerary: way("EJ"), cards: 7 },
+    Row { itinerary: way("EJV"), cards: 7 },
+    Row { itinerary: way("EM"), cards: 7 },
+    Row { itinerary: by_way_of([:earth, :mercury]), cards: 7 },
+  ]
+
+  expect Census { rows: in_order.reversed() }.listed() == in_order
+}
