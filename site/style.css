@@ -3,7 +3,7 @@
 
 :root { color-scheme: dark; --font-heading: "Iowan Old Style", Palatino, Georgia, serif; }
 html, body { margin: 0; height: 100%; background: #05060f; }
-main { display: grid; grid-template-columns: minmax(0, 1fr) clamp(24rem, min(36vw, 64vh), 44rem); height: 100dvh; color: #e9e6f2; }
+main { --desk-width: clamp(24rem, min(36vw, 64vh), 44rem); display: grid; grid-template-columns: minmax(0, 1fr) var(--desk-width); height: 100dvh; color: #e9e6f2; }
 button:not(.primary, :hover, [aria-pressed="true"]) { background: #1f2344; }
 canvas { position: absolute; inset: 0; width: 100%; height: 100%; touch-action: none; }
 
@@ -59,8 +59,15 @@ canvas { position: absolute; inset: 0; width: 100%; height: 100%; touch-action: 
 .plot polyline { fill: #fff2; stroke: #fff; stroke-width: 2px; stroke-linejoin: round; fill-rule: nonzero; vector-effect: non-scaling-stroke; }
 .pin { position: absolute; width: 13px; height: 13px; translate: -50% -50%; border: 1.5px solid #fff; border-radius: 50%; box-shadow: 0 0 0 1px #0009; pointer-events: none; }
 
+.ways { flex: none; height: 10.5rem; font-size: 0.78rem; scrollbar-width: thin; }
+.ways table { min-width: 0; font-size: inherit; }
+.ways tr { --row-background: #0d0f1f; height: auto; }
+.ways :is(th, td) { height: auto; padding: 0.25rem 0.3rem; border-color: #23274a; font-size: inherit; }
+.ways th { color: #aeb4d4; background: #0d0f1f; }
+
+.tray { display: grid; gap: 0.75rem; }
 .postcard {
-  margin-top: auto; padding: 0.5rem 0.8rem; rotate: -0.8deg; color: #33293a; background: #f3ead6;
+  padding: 0.5rem 0.8rem; rotate: -0.8deg; color: #33293a; background: #f3ead6;
   border: 5px solid; border-image: repeating-linear-gradient(-45deg, #c8453a 0 9px, #f3ead6 0 16px, #34579f 0 25px, #f3ead6 0 32px) 5;
 }
 .postcard .posted { font: 0.72rem ui-monospace, monospace; color: #655a66; }
@@ -95,6 +102,21 @@ canvas { position: absolute; inset: 0; width: 100%; height: 100%; touch-action: 
 
 .help { background: #14172e; }
 .desk .help p, .help dl { margin: 0.8rem 0; color: inherit; }
+
+/* Where there's room, the advice and the envelope lie under the sky, and leave the desk to the list. */
+@media (min-width: 66rem) and (min-height: 36rem) {
+  main { --tray-height: 9.75rem; }
+  .sky { height: calc(100% - var(--tray-height)); }
+  .tray {
+    position: fixed; inset: auto var(--desk-width) 0 0; grid-template: minmax(0, 1fr) / minmax(0, 1fr) auto; align-items: center;
+    height: var(--tray-height); padding: 0.45rem 1rem; background: #0d0f1f; border-top: 1px solid #23274a;
+  }
+  .tray .advice { max-height: 100%; overflow-y: auto; }
+  .tray .postcard { min-width: 24rem; }
+  .tray ol { align-items: center; }
+  .tray ol:has(li:nth-child(6)) li { zoom: 0.78; }
+  .ways { flex: 1 0 6rem; }
+}
 
 @media (max-width: 46rem) and (orientation: portrait) {
   main { grid-template: 42% minmax(0, 1fr) / minmax(0, 1fr); }

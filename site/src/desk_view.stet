@@ -5,6 +5,7 @@ import ./controls { Help, ThrowButtons }
 import ./envelope { Fate }
 import ./face { Face }
 import ./game
+import ./list_view { ListView }
 import ./postcard_view { Postcard }
 import ./words
 
@@ -25,15 +26,18 @@ pub view DeskView() {
     <Counts/>
     <ChartView/>
     <ThrowButtons/>
-    <div class="advice" role="status">
-      if advice.reply(game.state.flight.delivered()) is some(reply) {
-        <p class="reply">"{@errand.friend} writes: “{reply}”"</p>
+    <ListView/>
+    <div class="tray">
+      <div class="advice" role="status">
+        if advice.reply(game.state.flight.delivered()) is some(reply) {
+          <p class="reply">"{@errand.friend} writes: “{reply}”"</p>
+        }
+        <p>{advice.about(game.state.flight)}</p>
+      </div>
+      if game.state.flight.postcard is some(card) {
+        <Postcard face={Face.of(card, @errand, game.state.flight.today())}/>
       }
-      <p>{advice.about(game.state.flight)}</p>
     </div>
-    if game.state.flight.postcard is some(card) {
-      <Postcard face={Face.of(card, @errand, game.state.flight.today())}/>
-    }
   </aside>
 }
 

@@ -152,3 +152,42 @@ pub fn is_shown_as(color: Rgb, seen: TestColor, within: F32) -> Bool {
     gap => gap.abs() < within
   )
 }
+
+// A row of the list. `way` has its planets' initials, as in "E J Me", or else is "waiting".
+pub data Listed { way: Text, cards: Int, delivered: Int }
+
+pub fn list_of(tab: BrowserTab) -> List<Listed> {
+  cells = tab.texts(css(".ways tbody td"))
+  List.filled_by(cells.size / 3, k => Listed {
+    way: initials_of(cells[3 * k]),
+    cards: number_in(cells[3 * k + 1]),
+    delivered: number_in(cells[3 * k + 2]),
+  })
+}
+
+fn initials_of(label: Str) -> Text {
+  if label == "Waiting on the launcher" { return "waiting" }
+  label.split_text(", ")
+    .map(name => Text(name.first_bytes(if name[0] == 'M' { 2 } else { 1 })))
+    .join(" ")
+}
+
+fn number_in(text: Str) -> Int {
+  text.replace(",", "").to_int() else panic("{text} isn't a number")
+}
+
+// A GPU may round differently, which moves a few cards from one row to another.
+pub fn Listed.is_about(self, way: Str, cards: Int, delivered: Int = 0, within: Int = 3) -> Bool {
+  @way == way
+    and (@cards - cards).abs() <= within
+    and (@delivered == 0) == (delivered == 0)
+    and (@delivered - delivered).abs() <= within
+}
+
+// Hurries to the end of the flight, and waits for its last counts.
+pub fn finish_flight(tab: BrowserTab, errand: Errand = :despina) {
+  tab.press("h")
+  wait_for_day(tab, errand.last_day())
+  tab.press("h")
+  wait(500ms)
+}

@@ -1,0 +1,47 @@
+// The list of the ways that the batch's cards have gone.
+import fields
+import extra/data_table
+import ./game
+import ./itinerary { Code, Itinerary }
+
+data Line { code: Code, cards: Int, delivered: Int }
+Line is fields.Fields
+
+pub view ListView() {
+  live lines = (game.state.flight.census?.listed() else []).map(row => {
+    Line { code: row.itinerary.code, cards: row.cards, delivered: row.delivered }
+  })
+
+  live columns = [
+    data_table.column("itinerary", "Itinerary", cell_class: "wrap", has_data: false),
+    data_table.column("cards", "Cards", sortable: false, width: 58),
+    data_table.column("delivered", "Delivered", sortable: false, width: 66),
+  ]
+
+  live table = data_table.table(@lines, line => "{line.code}", @columns, is_paged: false)
+
+  <data_table.Table
+    table={@table}
+    label="Itineraries"
+    empty="Counting the cards…"
+    cards={false}
+    class="ways"
+  >
+    // Every row is drawn, so that one which moves out of sight keeps the focus.
+    view body() {
+      for index, row in @table.page key row.id {
+        <data_table.TableRow table={@table} index={index} row={row} cell={Cell}/>
+      }
+    }
+  </data_table.Table>
+}
+
+view Cell(line: Line, field: Text) {
+  itinerary = Itinerary { code: line.code }
+
+  match field {
+    "cards" => "{line.cards.with_commas()}"
+    "delivered" => "{line.delivered.with_commas()}"
+    else => "{itinerary.label()}"
+  }
+}
