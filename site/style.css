@@ -63,6 +63,10 @@ canvas { position: absolute; inset: 0; width: 100%; height: 100%; touch-action: 
 .ways table { min-width: 0; font-size: inherit; }
 .ways tr { --row-background: #0d0f1f; height: auto; }
 .ways :is(th, td) { height: auto; padding: 0.25rem 0.3rem; border-color: #23274a; font-size: inherit; }
+.ways button.plain { font: inherit; text-align: left; background: none; }
+.ways tr:has(button:hover) { --row-background: #1f2344; }
+.ways tr:has([aria-pressed="true"]) { --row-background: #3d3113; }
+.ways tr:has([aria-pressed="true"]) :is(td, button) { color: #f8cf6d; }
 .ways th { color: #aeb4d4; background: #0d0f1f; }
 
 .tray { display: grid; gap: 0.75rem; }

@@ -1,14 +1,16 @@
-// The lines under the chart, which say what has happened and what to do next.
+// The lines beside the envelope, which say what has happened and what to do next.
 import ./flight { Flight }
+import ./itinerary { Itinerary }
 
-pub fn about(flight: Flight) -> Text {
+pub fn about(flight: Flight, chosen: Itinerary?) -> Text {
   if flight.delivered() > 0 {
     return "Circle the white tiles to send even more, or go on to the next birthday."
   }
 
   if flight.outcome() is not none {
-    return "None arrived on the day. The small ring marks the nearest. Draw a loop around a bright "
-      + "gold patch, and the next batch will try only those launches."
+    ringed = if flight.best_of(chosen) is none { "nearest" } else { "nearest that went your way" }
+    return "None arrived on the day. The small ring marks the {ringed}. Draw a loop around a "
+      + "bright gold patch, and the next batch will try only those launches."
   }
 
   size = flight.throw.spread.launches.size.with_commas()

@@ -51,9 +51,18 @@ pub fn Census.agrees_with(self, tally: Tally) -> Bool {
     and @rows.sum(row => row.delivered) == tally.delivered
 }
 
-// The rows as the page lists them.
-pub fn Census.listed(self) -> List<Row> {
-  @rows.sorted_by(
+pub fn Census.row_of(self, itinerary: Itinerary) -> Row {
+  @rows.first_where(row => row.itinerary == itinerary) else Row { itinerary }
+}
+
+// The rows as the page lists them. The chosen itinerary has one, even if no card has gone its way.
+pub fn Census.listed(self, chosen: Itinerary?) -> List<Row> {
+  var rows = @rows
+  if chosen is some(itinerary) and not rows.any(row => row.itinerary == itinerary) {
+    rows.push(Row { itinerary })
+  }
+
+  rows.sort_by(
     row => (
       row.itinerary != waiting,
       -row.delivered,
@@ -62,4 +71,6 @@ pub fn Census.listed(self) -> List<Row> {
       row.itinerary.names(),
     )
   )
+
+  rows
 }

@@ -16,7 +16,7 @@ test "on any day, each row has just the cards whose envelopes give its planets" 
   today = Day(min(errand.opens + stop, errand.last_day()))
   var batch = Batch.new(errand, Throw.first(errand, 150).spread.launches)
   batch.fly_through(today)
-  (cards, rows) = (batch.cards.items(), report_on(batch).census.listed())
+  (cards, rows) = (batch.cards.items(), report_on(batch).census.listed(none))
   shown = cards.map(card => Face.of(card, errand, today).postmarks.map(mark => mark.planet))
   expect rows.size == Set.of(shown).size and rows.sum(row => row.cards) == 150
   for row in rows {
@@ -57,5 +57,13 @@ test "waiting cards come first, and the rest go by deliveries, Neptune, cards an
     Row { itinerary: by_way_of([:earth, :mercury]), cards: 7 },
   ]
 
-  expect Census { rows: in_order.reversed() }.listed() == in_order
+  expect Census { rows: in_order.reversed() }.listed(none) == in_order
+}
+
+test "the chosen itinerary is listed once, and in its place, even with no cards" {
+  (neptune, earth) =
+    (Row { itinerary: way("EJN"), cards: 1 }, Row { itinerary: way("E"), cards: 9 })
+  census = Census { rows: [earth, neptune] }
+  expect census.listed(way("E")) == [neptune, earth]
+  expect census.listed(way("EJSN")) == [neptune, Row { itinerary: way("EJSN") }, earth]
 }

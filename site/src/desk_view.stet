@@ -32,7 +32,7 @@ pub view DeskView() {
         if advice.reply(game.state.flight.delivered()) is some(reply) {
           <p class="reply">"{@errand.friend} writes: “{reply}”"</p>
         }
-        <p>{advice.about(game.state.flight)}</p>
+        <p>{advice.about(game.state.flight, game.state.chosen)}</p>
       </div>
       if game.state.flight.postcard is some(card) {
         <Postcard face={Face.of(card, @errand, game.state.flight.today())}/>

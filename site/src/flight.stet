@@ -6,6 +6,7 @@ import ./card { Card }
 import ./census { Census }
 import ./director { Director, Shot }
 import ./envelope { Day }
+import ./itinerary { Itinerary }
 import ./route { Route }
 import ./throw { Throw }
 
@@ -66,11 +67,11 @@ pub fn Flight.new(id: Int, take throw: Throw, zooms_from: Bounds? = none) -> Fli
 }
 
 // `rate` multiplies the director's pace.
-pub fn Flight.step(edit self, seconds: F32, rate: F32) {
+pub fn Flight.step(edit self, seconds: F32, rate: F32, chosen: Itinerary?) {
   @seconds += seconds
   if @delivered() > 0 { @party_seconds += seconds }
   @day = min(@day + F64(seconds * rate * @director.pace(@day)), F64(@throw.errand.last_day()))
-  @choose_followed()
+  @choose_followed(chosen)
 }
 
 // The GPU takes a moment to answer, so its news may be of a flight that has since been replaced.
@@ -105,12 +106,15 @@ pub fn Flight.move_pointer(edit self, step: Vec2) {
 }
 
 // Unless the player points at a card, this is the director's star until the birthday, and then the
-// best of the batch.
-fn Flight.choose_followed(edit self) {
-  best = if @today() >= @throw.errand.birthday { @survey?.best } else { none }
+// best of the chosen itinerary, or else of the batch.
+fn Flight.choose_followed(edit self, chosen: Itinerary?) {
+  best = if @today() >= @throw.errand.birthday { @best_of(chosen) else @survey?.best } else { none }
   index = @pointer?.index else (best else @director.star)
   if index != @followed.index { @followed = Followed.new(@throw, index) }
 }
+
+// The index of the best card that has gone this way, if any has.
+pub fn Flight.best_of(self, chosen: Itinerary?) -> Size? { (try @census).row_of(try chosen).best }
 
 pub fn Flight.today(self) -> Day { Day(@day.to_int_clamped()) }
 

@@ -10,6 +10,7 @@ import ./batch { Sightings, Survey, gather }
 import ./card { Card }
 import ./census { Census }
 import ./flight { Report }
+import ./itinerary { Itinerary }
 import ./patch { BatchSize }
 import ./stage { Stage }
 import ./throw { full_batch }
@@ -44,6 +45,7 @@ pub fn point_at(place: Vec2?) { @state.point_at(place) }
 pub fn move_pointer(step: Vec2) { @state.move_pointer(step) }
 pub fn draw_to(place: Vec2) { @state.draw_to(place) }
 pub fn drop_lasso() { @state.drop_lasso() }
+pub fn choose(itinerary: Itinerary) { @state.choose(itinerary) }
 pub fn widen() { @state.widen() }
 
 pub fn replay() { @state.replay() }

@@ -1,14 +1,17 @@
-// The list of the ways that the batch's cards have gone.
+// The list of the ways that the batch's cards have gone, from which the player can choose one.
 import fields
 import extra/data_table
+import ./census { Census }
 import ./game
-import ./itinerary { Code, Itinerary }
+import ./itinerary { Code, Itinerary, waiting }
 
 data Line { code: Code, cards: Int, delivered: Int }
 Line is fields.Fields
 
 pub view ListView() {
-  live lines = (game.state.flight.census?.listed() else []).map(row => {
+  // Until a new flight's counts come, the chosen row is the only one.
+  live census = game.state.flight.census else Census.of([], [], [])
+  live lines = @census.listed(game.state.chosen).map(row => {
     Line { code: row.itinerary.code, cards: row.cards, delivered: row.delivered }
   })
 
@@ -42,6 +45,15 @@ view Cell(line: Line, field: Text) {
   match field {
     "cards" => "{line.cards.with_commas()}"
     "delivered" => "{line.delivered.with_commas()}"
-    else => "{itinerary.label()}"
+    _ if itinerary == waiting => "{itinerary.label()}"
+    else => {
+      <button
+        class="plain row-link"
+        aria-pressed={game.state.chosen == itinerary}
+        on.click={game.choose(itinerary)}
+      >
+        {itinerary.label()}
+      </button>
+    }
   }
 }

@@ -1,6 +1,8 @@
-import test_tabs { BrowserTab, css, wait }
+import test_tabs { BrowserTab, css, role, wait }
 import time { Date }
-import ./player { counts, finish_flight, list_of, open_game, pause_on }
+import ./player {
+  Listed, counts, finish_flight, list_of, open_game, pause_on, tab_to, wait_for_day,
+}
 
 with test_tabs
 
@@ -72,4 +74,63 @@ test "the chart, the first rows and the whole envelope are in view together" {
   for part in ["html", ".desk", ".ways"] { expect not tab.overflows_horizontally(css(part)) }
   tab.scroll_by(css(".counts"), 0.0, 2000.0)
   expect is_in_view(tab, css(".ways"), 390, 800) and is_in_view(tab, css(".postcard"), 390, 800)
+}
+
+fn chosen_in(tab: BrowserTab) -> List<Text> { tab.texts(css(".ways [aria-pressed=true]")) }
+
+test "a row is chosen by pointer, finger or keyboard, until she lets go or calls the postmaster" {
+  set_time_limit(10m)
+  tab = open_game("/?cards=1000")
+  wait(1s)
+  expect tab.is_visible("Waiting on the launcher") and tab.texts(css(".ways button")) == ["Earth"]
+  finish_flight(tab)
+  before = (counts(tab), list_of(tab))
+
+  // Anywhere in a row will do, such as on its last number.
+  first = tab.texts(css(".ways button"))[0]
+  tab.point_at(css(".ways tbody tr:first-child"), 340.0, 12.0)
+  tab.pointer_down()
+  tab.pointer_up()
+  expect chosen_in(tab) == [first] and not tab.is_checked("Postmaster aims")
+  tab.tap(role(:button, "Earth, Jupiter"))
+  wait(750ms)
+  expect chosen_in(tab) == ["Earth, Jupiter"] and (counts(tab), list_of(tab)) == before
+  expect tab.texts(css(".postcard strong")) == ["Earth", "Jupiter"]
+  expect tab.has_text(css(".advice"), "marks the nearest that went your way.")
+  tab.press("space")
+  expect chosen_in(tab).is_empty() and not tab.is_checked("Postmaster aims")
+
+  for ender in ["Postmaster aims", "Next birthday"] {
+    tab.focus("Next birthday")
+    expect tab_to(tab, role(:button, "Earth"))
+    tab.press("enter")
+    expect chosen_in(tab) == ["Earth"]
+    tab.click(ender)
+    expect chosen_in(tab).is_empty()
+  }
+}
+
+test "a row keeps the focus as it moves up or down, and a chosen one through a new throw" {
+  set_time_limit(10m)
+  tab = open_game()
+  tab.click("Postmaster aims")
+  for (label, day) in [("Earth", 150), ("Earth, Jupiter, Saturn", 520)] {
+    tab.click("Throw again")
+    wait_for_day(tab, day)
+    tab.focus(role(:button, label))
+    var places = Set<Int?>()
+    while counts(tab)[0] > 0 {
+      wait(500ms)
+      expect tab.is_focused(role(:button, label))
+      places.add(tab.texts(css(".ways button")).find(label))
+    }
+
+    expect places.size > 2
+  }
+
+  tab.press("enter")
+  tab.press("r")
+  wait(1s)
+  expect tab.is_focused(role(:button, "Earth, Jupiter, Saturn"))
+  expect list_of(tab).last() == Listed { way: "E J S", cards: 0, delivered: 0 }
 }

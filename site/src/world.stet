@@ -6,6 +6,7 @@ import ./camera { Camera }
 import ./director { Shot }
 import ./errand { Errand }
 import ./flight { Flight, Report }
+import ./itinerary { Itinerary }
 import ./lasso { Lasso }
 import ./patch { BatchSize }
 import ./postmaster
@@ -25,9 +26,12 @@ pub type World {
   pub readonly is_tracking: Bool = true,
   pub readonly lasso: Lasso? = none,
   pub readonly has_postmaster: Bool = true,
+  pub readonly chosen: Itinerary? = none,
   postmaster_seconds: F32 = 0,
   wider: History<Throw> = History<Throw>.new(),
 }
+  // The postmaster never works while the player is pursuing an itinerary.
+  claim not @has_postmaster or @chosen is none
 
 pub fn World.new(errand: Errand, size: BatchSize) -> World {
   World { flight: Flight.new(1, Throw.first(errand, size)) }
@@ -35,7 +39,7 @@ pub fn World.new(errand: Errand, size: BatchSize) -> World {
 
 pub fn World.step(edit self, seconds: F32) {
   before = @flight.shot()
-  @flight.step(seconds, @tempo.rate)
+  @flight.step(seconds, @tempo.rate, @chosen)
   if @is_tracking { @follow_shot(before, seconds) }
   if @has_postmaster and @tempo != :paused { @step_postmaster(seconds) }
 }
@@ -102,12 +106,28 @@ pub fn World.widen(edit self) {
 
 pub fn World.next_errand(edit self) {
   @wider.clear()
+  @chosen = none
   @start(Throw.first(@flight.throw.errand.next(), @flight.throw.spread.launches.size))
+}
+
+// ## Choosing
+
+// Choosing the same itinerary again lets go of it.
+pub fn World.choose(edit self, itinerary: Itinerary) {
+  claim @chosen == (if old @chosen == itinerary { none } else { some(itinerary) })
+  claim not @has_postmaster
+
+  // It changes no card's launch and no count, and neither the date nor its pace.
+  claim identical(@flight, old @flight) and @tempo == old @tempo
+
+  @set_postmaster(false)
+  @chosen = if @chosen == itinerary { none } else { itinerary }
 }
 
 // ## The postmaster
 
 pub fn World.set_postmaster(edit self, is_on_duty: Bool) {
+  if is_on_duty { @chosen = none }
   (@has_postmaster, @postmaster_seconds, @lasso) = (is_on_duty, 0, none)
 }
 

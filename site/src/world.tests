@@ -1,5 +1,5 @@
 import ./batch { Batch }
-import ./reports { report_on }
+import ./reports { report_on, way }
 
 // Does what the page does, until the next batch is thrown or a minute has gone by. Returns the
 // flight's last report, which is of its best card.
@@ -154,4 +154,79 @@ test "a press begins a loop, unless the chart is zooming in on one that was just
     expect (world.lasso is none) == (halves_to_zoom > 0)
     world.drop_lasso()
   }
+}
+
+// ## Choosing
+
+type Way = ejn | ejsn
+type Step = act(Act) | choose(Way) | postmaster(Bool)
+type Steps = List<Step> where it.size <= 8
+
+fn World.take_step(edit self, step: Step) {
+  match step {
+    :act(:tap(x, y)) => {
+      @begin_lasso(vec2(F32(x), F32(y)) / 255)
+      _ = @close_lasso()
+    }
+    :act(:stroke) => @begin_lasso(vec2(0.1, 0.1))
+    :act(:widen) => @widen()
+    :act(:replay) => @replay()
+    :act(:next_errand) => @next_errand()
+    :choose(it) => @choose(way(it.name.upper_ascii()))
+    :postmaster(is_on_duty) => @set_postmaster(is_on_duty)
+  }
+
+  @step(1.5)
+}
+
+test "a choice lasts until she lets go, starts a birthday or calls the postmaster" (steps: Steps) {
+  set_time_limit(2m)
+  var world = World.new(:despina, 200), chosen: Way? = none, has_postmaster = true
+  var unchosen = World.new(:despina, 200)
+  for step in steps {
+    world.take_step(step)
+    match step {
+      :choose(it) => (chosen, has_postmaster) = (if chosen == it { none } else { some(it) }, false)
+      :postmaster(true) => (chosen, has_postmaster) = (none, true)
+      :postmaster(false) | :act(:tap(_, _) | :stroke) => has_postmaster = false
+      :act(:next_errand) => chosen = none
+      :act(:widen | :replay) => {}
+    }
+
+    expect world.chosen == chosen.map(it => way(it.name.upper_ascii()))
+    expect world.has_postmaster == has_postmaster
+
+    // A player who never chooses gets the very same flights, and her loops the same batches.
+    unchosen.take_step(if step is :choose(_) { Step.postmaster(false) } else { step })
+    expect world.flight == unchosen.flight
+  }
+}
+
+test "from the birthday on, the ring follows the chosen way's best card, if it has one" {
+  var world = World.new(:despina, 1000)
+  star = world.flight.followed.index
+  world.choose(way("EJ"))
+  var batch = Batch.new(:despina, world.flight.throw.spread.launches)
+  while world.flight.today() < Errand.despina.birthday {
+    expect world.flight.followed.index == star
+    batch.fly_through(world.flight.today())
+    world.receive(1, report_on(batch))
+    world.step(0.25)
+  }
+
+  cards = batch.cards.items()
+  nearest_first = List.filled_by(1000, k => k).sorted_by(k => cards[k].nearest.miss(987))
+  best = nearest_first.first_where(k => {
+    cards[k].envelope.postmarks().map(mark => mark.planet) == [:earth, :jupiter]
+  })
+
+  expect world.flight.followed.index == best and best != nearest_first[0]
+  world.point_at(vec2(0, 1))
+  world.step(0)
+  expect world.flight.followed.index == 0
+
+  world.point_at(none)
+  world.choose(way("ENN"))
+  world.step(0)
+  expect world.flight.followed.index == nearest_first[0]
 }
