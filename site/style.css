@@ -50,6 +50,8 @@ canvas { position: absolute; inset: 0; width: 100%; height: 100%; touch-action: 
 .chart figcaption { margin: 0; font-size: inherit; line-height: 1.35; }
 .chart figcaption p { display: flex; flex-wrap: wrap; gap: 0 0.7rem; }
 .chart figcaption p:not(.timings) > :first-child { margin-right: auto; }
+/* It keeps its room, so that the list doesn't move under the pointer that chooses a row. */
+.choice.idle { visibility: hidden; }
 .key i { display: inline-block; width: 0.8em; height: 0.8em; margin-right: 0.3em; background: var(--tone); }
 .run { display: flex; height: 0.6em; margin: 1px 0; }
 .run i { flex: 1; }
@@ -64,7 +66,7 @@ canvas { position: absolute; inset: 0; width: 100%; height: 100%; touch-action: 
 .ways tr { --row-background: #0d0f1f; height: auto; }
 .ways :is(th, td) { height: auto; padding: 0.25rem 0.3rem; border-color: #23274a; font-size: inherit; }
 .ways button.plain { font: inherit; text-align: left; background: none; }
-.ways tr:has(button:hover) { --row-background: #1f2344; }
+.ways tr:has(:hover) { --row-background: #1f2344; }
 .ways tr:has([aria-pressed="true"]) { --row-background: #3d3113; }
 .ways tr:has([aria-pressed="true"]) :is(td, button) { color: #f8cf6d; }
 .ways th { color: #aeb4d4; background: #0d0f1f; }

@@ -138,7 +138,7 @@ test "the key's dim blue and dim violet are those of far cards that passed no pl
     .filled_by(1000, k => throw.route_of(k).card)
     .filter(card => card.envelope.fate == :lost and card.nearest.distance > 2.4)
   for postmarks in [1, 2] {
-    seen = swatch(tab, css("figcaption p:last-child .key:nth-child({postmarks + 1}) i"))
+    seen = swatch(tab, css("figcaption p:nth-last-child(2) .key:nth-child({postmarks + 1}) i"))
     cards = far.filter(card => card.envelope.postmarks().size == postmarks)
     expect cards.size > 50
     expect cards.any(

@@ -7,6 +7,7 @@ import ./batch { Batch }
 import ./card { Card }
 import ./dots { Dot }
 import ./flight { Flight, zoom_seconds }
+import ./itinerary { Itinerary, is_lit }
 import ./throw { Throw }
 import ./tile
 
@@ -29,7 +30,9 @@ pub fn Chart.next(self, batch: Batch, flight: Flight) -> Chart {
 
   earlier = create_texture_by_drawing(800, 560, untried.opaque(), sampler: sampler, (edit pass) => {
     pass.camera = whole
-    @paint(edit pass, batch, 1)
+
+    // The picture outlasts any choice, so nothing in it is dimmed.
+    @paint(edit pass, batch, 1, is_dimmed: false)
   })
 
   (low, high) =
@@ -42,32 +45,62 @@ pub fn Chart.next(self, batch: Batch, flight: Flight) -> Chart {
 }
 
 // The batch was thrown `seconds` ago.
-pub fn Chart.draw(self, canvas: HTMLCanvasElement, batch: Batch, seconds: F32) {
+pub fn Chart.draw(self, canvas: HTMLCanvasElement, batch: Batch, seconds: F32, chosen: Itinerary?) {
   from = @earlier_area
   zoomed = 1 - smoothstep(zoom_seconds, 0, seconds).powi(2)
-  Frame.new(canvas).render_to_screen(untried, (edit pass) => {
+  frame = Frame.new(canvas)
+  pixel = vec2(1 / F32(frame.width), 1 / F32(frame.height))
+  frame.render_to_screen(untried, (edit pass) => {
     pass.camera = Camera2d {
       top_left: from.top_left.mix(whole.top_left, zoomed),
       size: from.size.mix(whole.size, zoomed),
     }
 
-    @paint(edit pass, batch, zoomed)
+    @paint(edit pass, batch, zoomed, is_dimmed: chosen is not none)
+
+    // A tile can be smaller than a pixel, so lit ones go on top, and are made large enough to show.
+    if chosen is not none {
+      @paint_tiles(
+        edit pass,
+        batch,
+        zoomed,
+        @tile_reach().max(pixel * 0.55),
+        is_dimmed: false,
+        chosen,
+      )
+    }
   })
 }
 
 // The earlier picture fades as `zoomed` goes from 0.0 to 1.0, and most of all outside the loop.
-fn Chart.paint(self, edit pass: RenderPass, batch: Batch, zoomed: F32) {
-  (bounds, birthday, earlier) = (@throw.bounds, @throw.errand.birthday, @earlier)
-  (area, reach) = (@earlier_area, @tile_reach())
+fn Chart.paint(self, edit pass: RenderPass, batch: Batch, zoomed: F32, is_dimmed: Bool) {
+  (earlier, area) = (@earlier, @earlier_area)
   pass.fill(pixel => untried + color_at(earlier, area, pixel.position_2d()) * (1 - zoomed * 0.94))
+  @paint_tiles(edit pass, batch, zoomed, @tile_reach(), is_dimmed, none)
+}
+
+// Paints the tiles that are lit by a choice, which is all of them if there's none.
+fn Chart.paint_tiles(
+  self,
+  edit pass: RenderPass,
+  batch: Batch,
+  zoomed: F32,
+  reach: Vec2,
+  is_dimmed: Bool,
+  chosen: Itinerary?,
+) {
+  (bounds, birthday) = (@throw.bounds, @throw.errand.birthday)
+  (earlier, area) = (@earlier, @earlier_area)
   dots.draw(
     edit pass,
     batch.cards,
     :replace,
     card => {
+      if not is_lit(card.envelope, chosen) { return none }
       center = bounds.place_of(card.launch)
       guess = color_at(earlier, area, center) * (1 - zoomed * 0.55)
-      Dot { center, reach, color: tile.color_of(card, birthday).max(guess * doubt_about(card)) }
+      color = tile.color_of(card, birthday).max(guess * doubt_about(card))
+      Dot { center, reach, color: if is_dimmed { tile.dimmed(color) } else { color } }
     },
     _ => 1,
   )

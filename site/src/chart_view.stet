@@ -41,7 +41,7 @@ pub view ChartView() {
       <i>"launch date"</i>
       <span>{words.moment(@bounds.high.time, @bounds.seconds())}</span>
     </div>
-    <Key/>
+    <Key has_choice={game.state.chosen is not none}/>
   </figure>
 }
 

@@ -1,6 +1,6 @@
 // The planets of a card's postmarks so far, in order, with repeats.
 import ./card { Card }
-import ./envelope { Day, Postmark, postmark_spaces }
+import ./envelope { Day, Envelope, Postmark, postmark_spaces }
 import ./planets { Planet, planet_count }
 
 // It's one number, so that a whole batch's are quick to read back from the GPU. Each planet is a
@@ -36,6 +36,20 @@ pub fn Itinerary.planets(self) -> List<Planet> {
 
   if self == waiting { return [] }
   @without_latest().planets() + [Planet.all[(@code - 1) % planet_count]]
+}
+
+// Whether the other is this one, or goes on from it.
+fn Itinerary.begins(self, other: Itinerary) -> Bool {
+  var part = other
+  while part.code > @code { part = part.without_latest() }
+  part == self
+}
+
+// Whether a card has gone the chosen way, or still could. With no choice, every card is lit.
+pub fn is_lit(envelope: Envelope, chosen: Itinerary?) -> Bool {
+  wanted = chosen else return true
+  so_far = Itinerary.of(envelope.postmarks())
+  if envelope.fate == :flying { so_far.begins(wanted) } else { so_far == wanted }
 }
 
 pub fn Itinerary.names(self) -> List<Text> { @planets().map(planet => Text(planet.label)) }

@@ -1,6 +1,6 @@
 // The chart's key. Its hues come from the code that colors the tiles.
 import colors { Color }
-import shading { Rgb }
+import shading { Rgb, white }
 import ./tile
 
 // The run of colors is cut into equal parts, and each label is under the middle of its part.
@@ -10,7 +10,7 @@ const shades_per_label = 9
 // A card that came no nearer to Neptune than this has a tile of the usual dimness.
 const far_off: F32 = 3
 
-pub view Key() {
+pub view Key(has_choice: Bool) {
   <figcaption>
     <p>
       <span>"Bright is near Neptune."</span>
@@ -33,6 +33,10 @@ pub view Key() {
       <span class="key">
         <Swatch color={tile.shade(far_off, 0, is_helped: true)}/>"passed a planet"
       </span>
+    </p>
+    <p class="choice" class.idle={not has_choice}>
+      <span>"Lit has gone your way, or still could."</span>
+      <span class="key"><Swatch color={tile.dimmed(white)}/>"the rest are dimmed"</span>
     </p>
   </figcaption>
 }

@@ -5,11 +5,12 @@ import shading { Quad, Rgb, Rgba, Vec2, cos, random, rgb, smoothstep, vec2 }
 import ./card { Card }
 import ./director { scout_index }
 import ./inks { ink }
+import ./itinerary { is_lit }
 import ./spray { Spray }
 
 const sheet_count = 60
 
-// `width` is in pixels, and `light` is how squarely the paper faces the viewer.
+// `width` is in pixels, and `light` is how squarely the paper faces the viewer, unless it's dimmed.
 data Sheet { quad: Quad, width: F32, light: F32, seal: Rgb }
 
 // The followed card is the largest, and is drawn last.
@@ -28,7 +29,8 @@ fn sheet_for(card: Card, luck: F32, width: F32, spray: Spray) -> Sheet {
   light = 0.7 + 0.3 * cos(spin * 1.7)
   size = if spray.is_aloft(card) { vec2(1, 0.72 * light) * width * spray.pixel } else { vec2(0, 0) }
   seal = ink(card.envelope.latest_postmark().planet) * 0.7
-  Sheet { quad: Quad.rectangle(spray.position(card), size, spin), width, light, seal }
+  shown = if is_lit(card.envelope, spray.chosen) { light } else { light * 0.06 }
+  Sheet { quad: Quad.rectangle(spray.position(card), size, spin), width, light: shown, seal }
 }
 
 fn Sheet.color_at(self, uv: Vec2) -> Rgba {

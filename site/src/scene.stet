@@ -8,26 +8,47 @@ import ./batch { Batch }
 import ./camera { Camera }
 import ./flight { Flight }
 import ./globe { Globe }
+import ./itinerary { Itinerary }
 import ./paper
 import ./party
-import ./spray { Spray, develop, glow }
+import ./spray { Spray, develop, dimmed, glow }
 import ./trail
 
 // The haze and the glow are soft, so they're drawn this small and then stretched.
 const haze_size = 320
 
-pub fn draw(canvas: HTMLCanvasElement, camera: Camera, flight: Flight, batch: Batch) {
+pub fn draw(
+  canvas: HTMLCanvasElement,
+  camera: Camera,
+  flight: Flight,
+  batch: Batch,
+  chosen: Itinerary?,
+) {
   var frame = Frame.new(canvas)
   spray = Spray {
     bounds: flight.throw.bounds,
     today: flight.today(),
     time: flight.time_of_day(),
     pixel: camera.pixel(),
+    chosen,
+  }
+
+  unlit = if chosen is none {
+    none
+  } else {
+    some(frame.render_to_texture(frame.width, frame.height, transparent, (edit pass) => {
+      pass.camera = camera.rectangle()
+      spray.draw_specks(edit pass, batch.cards, are_lit: false)
+    }))
   }
 
   specks = frame.render_to_texture(frame.width, frame.height, transparent, (edit pass) => {
     pass.camera = camera.rectangle()
-    spray.draw_specks(edit pass, batch.cards)
+    if unlit is some(light) {
+      pass.fill(pixel => dimmed(pixel.sample(light, pixel.uv).rgb()))
+    }
+
+    spray.draw_specks(edit pass, batch.cards, are_lit: true)
   })
 
   haze = frame.render_to_texture(haze_size, haze_size, transparent, (edit pass) => {

@@ -8,15 +8,23 @@ import ./card { Card }
 import ./dots { Dot }
 import ./envelope { Day }
 import ./inks { ink }
+import ./itinerary { Itinerary, is_lit }
 import ./planets { sun_pull }
 
 const ember_days: F32 = 14
 
 // `time` is how much of `today` has gone by, and `pixel` is the width of one on the screen.
-pub data Spray { bounds: Bounds, today: Day, time: F32, pixel: F32 }
+pub data Spray { bounds: Bounds, today: Day, time: F32, pixel: F32, chosen: Itinerary? }
 
-pub fn Spray.draw_specks(self, edit pass: RenderPass, cards: gpu.Buffer<Card>) {
-  dots.draw(edit pass, cards, :add, card => @speck(card), point => smoothstep(1, 0, point.length()))
+// Draws either the cards that are lit, or the others.
+pub fn Spray.draw_specks(self, edit pass: RenderPass, cards: gpu.Buffer<Card>, are_lit: Bool) {
+  dots.draw(
+    edit pass,
+    cards,
+    :add,
+    card => if is_lit(card.envelope, @chosen) == are_lit { @speck(card) } else { none },
+    point => smoothstep(1, 0, point.length()),
+  )
 }
 
 fn Spray.speck(self, card: Card) -> Dot? {
@@ -67,6 +75,13 @@ pub fn develop(light: Rgb) -> Rgb {
   cards = max(max(light.r, light.g), max(light.b, 0.0001))
   level = ln(1 + cards * 1.5) * 0.25
   (light / cards).mix(white, smoothstep(0.5, 2.2, level)) * min(level, 1)
+}
+
+// Dimming each card wouldn't do, since a fold of thousands would still outshine a lit one. So all
+// the dimmed cards in a pixel give this much light between them, which is gray and less than one's.
+pub fn dimmed(light: Rgb) -> Rgb {
+  seen = develop(light)
+  white * (max(seen.r, max(seen.g, seen.b)) * 0.1)
 }
 
 const blur_samples = 24

@@ -21,6 +21,6 @@ pub fn Stage.catch_up(edit self, world: World) {
 }
 
 pub fn Stage.draw(self, world: World, sky: HTMLCanvasElement, plot: HTMLCanvasElement) {
-  scene.draw(sky, world.camera, world.flight, @batch)
-  @chart.draw(plot, @batch, world.flight.seconds)
+  scene.draw(sky, world.camera, world.flight, @batch, world.chosen)
+  @chart.draw(plot, @batch, world.flight.seconds, world.chosen)
 }

@@ -17,6 +17,13 @@ pub fn color_of(card: Card, birthday: Day) -> Rgb {
   shade(card.nearest.distance, days_late, is_helped: envelope.postmarks().size > 1)
 }
 
+// A tile that's off the chosen way turns gray, so that it can't be taken for a lit one that's only
+// far off. Even a white one is then darker than those.
+pub fn dimmed(color: Rgb) -> Rgb {
+  level = max(color.r, max(color.g, color.b))
+  white * (level / (5 + 55 * level))
+}
+
 // Far from Neptune the day means little, so a tile there shows whether a planet has had a hand.
 pub fn shade(distance: F32, days_late: F32, is_helped: Bool) -> Rgb {
   distant = if is_helped { helped } else { unhelped }

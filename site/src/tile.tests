@@ -29,3 +29,10 @@ test "the tiles of a real batch have the colors that the key gives" {
 
   expect early > 0 and late > 0 and crashed > 0
 }
+
+test "a dimmed tile is darker than it was, and than any lit one but a wreck" (level: u8, far: u16) {
+  color = rgb(0.3, 1, 0.5) * ((F32(level) + 1) / 200)
+  expect 0 < dimmed(color).g < color.g / 4
+  lit = shade(F32(far) / 7000, F32(level) - 128, is_helped: level % 2 == 0)
+  expect dimmed(white).b < max(lit.r, max(lit.g, lit.b))
+}
