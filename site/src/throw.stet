@@ -18,10 +18,12 @@ const least_speeds = 200
 // It's always thinner than this many of them.
 const least_thickness = 4
 
-// `number` counts the throws that have narrowed the spray this far, starting from 1.
+// `number` counts the throws that have narrowed the spray this far, starting from 1, and `loops`
+// has what was drawn on each one's chart.
 pub type Throw {
   pub readonly errand: Errand,
   pub readonly number: Int,
+  pub readonly loops: List<Lasso> = [],
   pub readonly bounds: Bounds,
   pub readonly spread: Frozen<Spread>,
   skies: Frozen<List<Sky>>,
@@ -40,6 +42,7 @@ pub type Throw {
 // The first throw tries everything that the launcher can do in the errand's season.
 pub fn Throw.first(errand: Errand, size: BatchSize) -> Throw {
   claim result.errand == errand and result.number == 1 and result.spread.launches.size == size
+  claim result.loops.is_empty()
 
   bounds = limits(errand)
   spread = Patch.rectangle(bounds.low, bounds.high).spread(size) else panic("the season is empty")
@@ -54,6 +57,7 @@ pub fn Throw.narrowed(self, lasso: Lasso) -> Throw? {
     next.errand == @errand
       and next.number == @number + 1
       and next.spread.launches.size == @spread.launches.size
+      and identical(next.loops, @loops + [lasso])
   }
 
   claim if result is some(next) {
@@ -92,7 +96,7 @@ pub fn Throw.narrowed(self, lasso: Lasso) -> Throw? {
   proof more_is_enough(bounds, patch.least_room(columns), spread.room, spread.columns)
   proof more_is_enough(bounds, spread.room, patch.most_room(columns), spread.columns)
   if is_sliver(bounds, spread) { return none }
-  Throw { ..self, number: @number + 1, bounds, spread: Frozen.of(spread) }
+  Throw { ..self, number: @number + 1, loops: @loops + [lasso], bounds, spread: Frozen.of(spread) }
 }
 
 // `room` is how many launches a loop holds in so many columns, which gives its area.

@@ -104,10 +104,33 @@ pub fn World.widen(edit self) {
   if @wider.undo(edit throw) { @start(throw) }
 }
 
-pub fn World.next_errand(edit self) {
+pub fn World.begin_errand(edit self, errand: Errand) {
   @wider.clear()
   @chosen = none
-  @start(Throw.first(@flight.throw.errand.next(), @flight.throw.spread.launches.size))
+  @start(Throw.first(errand, @flight.throw.spread.launches.size))
+}
+
+pub fn World.next_errand(edit self) { @begin_errand(@flight.throw.errand.next()) }
+
+// Throws an earlier batch again, at the present size. A thin loop may hold too little for a batch
+// of another size. Then this stops short of that loop, and returns false.
+pub fn World.revisit(edit self, errand: Errand, loops: [Lasso], itinerary: Itinerary) -> Bool {
+  claim @chosen == itinerary and @flight.throw.errand == errand
+  claim @flight.throw.spread.launches.size == (old @flight).throw.spread.launches.size
+  claim if result { identical(@flight.throw.loops, loops) }
+
+  var throw = Throw.first(errand, @flight.throw.spread.launches.size)
+  @wider.clear()
+  for lasso in loops {
+    next = throw.narrowed(lasso) else break
+    @wider.record(throw)
+    throw = next
+  }
+
+  @set_postmaster(false)
+  @chosen = itinerary
+  @start(throw)
+  @flight.throw.loops.size == loops.size
 }
 
 // ## Choosing

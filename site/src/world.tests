@@ -230,3 +230,37 @@ test "from the birthday on, the ring follows the chosen way's best card, if it h
   world.step(0)
   expect world.flight.followed.index == nearest_first[0]
 }
+
+// ## Going back to a throw
+
+test "a throw's loops lead back to it from anywhere, and Widen goes back through them" (
+  steps: Steps,
+  elsewhere: Steps,
+) {
+  set_time_limit(2m)
+  var world = World.new(:despina, 200), later = World.new(:galatea, 200)
+  for step in steps { world.take_step(step) }
+  for step in elsewhere { later.take_step(step) }
+  throw = world.flight.throw
+  expect later.revisit(throw.errand, throw.loops, way("EJN"))
+  for _ in 0..=throw.number {
+    expect later.flight.throw == world.flight.throw
+    expect later.chosen == way("EJN") and not later.has_postmaster
+    world.widen()
+    later.widen()
+  }
+}
+
+test "going back stops short of a loop that's too thin for a smaller batch" {
+  // Its two spikes fit between the columns of a batch of 1,000.
+  var thin = Lasso.new(vec2(0, 0.5))
+  for (x, y) in [(0, 0.1), (0.01, 0.5), (0.99, 0.5), (1, 0.1), (1, 0.5)] {
+    thin.extend(vec2(F32(x), F32(y)))
+  }
+
+  loops = [Lasso.around(vec2(0.5, 0.5)), thin, Lasso.around(vec2(0.5, 0.5))]
+  (size, number) = each((100_000, 4), (1000, 2))
+  var world = World.new(:despina, size)
+  expect world.revisit(:proteus, loops, way("EJN")) == (number == 4)
+  expect world.flight.throw.number == number and world.flight.throw.spread.launches.size == size
+}
