@@ -97,6 +97,12 @@ pub fn Batch.copy_card(self, index: Size) -> gpu.Buffer<Card> {
   gpu.Buffer.filled_by(1, _ => @cards.items()[index])
 }
 
+// A copy of just these cards.
+pub fn pick(cards: gpu.Buffer<Card>, indexes: [Size]) -> gpu.Buffer<Card> {
+  wanted = gpu.Buffer.of(indexes)
+  gpu.Buffer.filled_by(wanted.size, k => cards.items()[wanted.items()[k]])
+}
+
 // Starts counting the cards as they are now. The batch can fly on while the answers are read.
 pub fn Batch.start_survey(self) -> gpu.Buffer<Survey> {
   (size, birthday) = (@cards.size, @errand.birthday)

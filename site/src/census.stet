@@ -51,6 +51,9 @@ pub fn Census.agrees_with(self, tally: Tally) -> Bool {
     and @rows.sum(row => row.delivered) == tally.delivered
 }
 
+// The index of a delivered card for each itinerary that has any.
+pub fn Census.arrivals(self) -> List<Size> { @rows.filter_map(row => row.arrival) }
+
 pub fn Census.row_of(self, itinerary: Itinerary) -> Row {
   @rows.first_where(row => row.itinerary == itinerary) else Row { itinerary }
 }

@@ -1,5 +1,6 @@
 // What has happened to a card: its fate and its postmarks. Other modules can only change an
 // Envelope by telling it what the card met on a day, so the rules here hold whatever they do.
+import json { Json }
 import ./planets { Planet }
 
 // The last postmark that fits covers the address, and the card is lost. So none is ever left out.
@@ -13,6 +14,7 @@ pub type Day = i32 where 0 <= it <= 1_000_000
 
 pub type Fate = flying | delivered | crashed | lost
 pub data Postmark { planet: Planet, day: Day }
+pub Postmark is Json
 
 // What a card met during one day.
 pub type Encounter = nothing | passed(Planet) | struck(Planet) | struck_sun | left_system

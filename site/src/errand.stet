@@ -1,4 +1,5 @@
 // The birthdays that need a card. Each was chosen for a season when the planets can help.
+import json { Json }
 import ./envelope { Day }
 import ./planets { Sky }
 
@@ -12,6 +13,8 @@ pub table Errand | friend: Str | opens: Day | birthday: Day {
   larissa        | "Larissa"   | 5562       | 6362
   thalassa       | "Thalassa"  | 9059       | 10519
 }
+
+pub Errand is Json
 
 // No card is still flying once this day is over.
 pub fn Errand.last_day(self) -> Day { @birthday + envelope.days_of_grace }

@@ -1,5 +1,6 @@
 // What a card's envelope shows on a day.
 import ./card { Card }
+import ./entry { Entry }
 import ./envelope { Day, Postmark }
 import ./errand { Errand }
 import ./words
@@ -35,7 +36,7 @@ pub fn Face.of(card: Card, errand: Errand, today: Day) -> Face {
   // The player is never told of a delivery that hasn't happened.
   claim if result.news.starts_with("Delivered") { card.envelope.fate == :delivered }
 
-  launch = "{words.moment(card.launch.time, 0)}, at {words.speed(card.launch.speed, 0)}"
+  launch = words.launch_of(card.launch)
   if today < card.launch.day() {
     return Face { posted: "To be thrown {launch}", postmarks: [], news: "Waiting on the launcher." }
   }
@@ -44,5 +45,14 @@ pub fn Face.of(card: Card, errand: Errand, today: Day) -> Face {
     posted: "Thrown {launch}",
     postmarks: card.envelope.postmarks(),
     news: words.news_of(card, errand),
+  }
+}
+
+// The envelope of a card in the album.
+pub fn Face.kept(entry: Entry) -> Face {
+  Face {
+    posted: "Thrown {words.launch_of(entry.launch)}",
+    postmarks: entry.postmarks,
+    news: words.delivery_to(entry.errand),
   }
 }

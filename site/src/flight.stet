@@ -27,7 +27,8 @@ fn Followed.new(throw: Throw, index: Size) -> Followed {
 data Pointer { place: Vec2, index: Size }
 
 // What the GPU says of a batch, all for one day. `postcard` is the card that's being followed.
-pub data Report { survey: Survey, census: Census, postcard: Card }
+// `arrivals` has a delivered card for each itinerary that has any, if the flight asked for those.
+pub data Report { survey: Survey, census: Census, postcard: Card, arrivals: List<Card>? }
 
 // No two flights of a world have the same `id`. `day` is the time in the solar system, and
 // `seconds` is how long the viewer has been watching this flight. If it began as a loop was closed,
@@ -43,6 +44,7 @@ pub type Flight {
   pub readonly census: Census? = none,
   pub readonly followed: Followed,
   pub readonly postcard: Card? = none,
+  pub readonly arrivals: List<Card>? = none,
   pointer: Pointer? = none,
   director: Frozen<Director>,
 }
@@ -58,7 +60,7 @@ pub type Flight {
 
 pub fn Flight.new(id: Int, take throw: Throw, zooms_from: Bounds? = none) -> Flight {
   claim result.id == id and identical(result.throw, old throw)
-  claim result.survey is none and result.postcard is none
+  claim result.survey is none and result.postcard is none and result.arrivals is none
 
   day = F64(max(throw.bounds.low.day() - lead_days, throw.errand.opens))
   director = Director.new(throw)
@@ -85,6 +87,7 @@ pub fn Flight.receive(edit self, flight_id: Int, report: Report) {
       survey: report.survey,
       census: report.census,
       postcard: report.postcard,
+      arrivals: if report.arrivals is none { old @arrivals } else { report.arrivals },
     })
   } else {
     identical(self, old self)
@@ -92,7 +95,13 @@ pub fn Flight.receive(edit self, flight_id: Int, report: Report) {
 
   if flight_id == @id {
     (@survey, @census, @postcard) = (report.survey, report.census, report.postcard)
+    if report.arrivals is not none { @arrivals = report.arrivals }
   }
+}
+
+// Cards are only delivered on the birthday, so one report from then on has them all.
+pub fn Flight.wants_arrivals(self) -> Bool {
+  @today() >= @throw.errand.birthday and @arrivals is none
 }
 
 pub fn Flight.point_at(edit self, place: Vec2?) {

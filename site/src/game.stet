@@ -6,7 +6,7 @@ import router
 import shading { Vec2, vec2 }
 import extra/gestures { Motion }
 import widgets/toasts
-import ./batch { Sightings, Survey, gather }
+import ./batch { Sightings, Survey, gather, pick }
 import ./card { Card }
 import ./census { Census }
 import ./flight { Report }
@@ -95,6 +95,7 @@ task play {
         shown.batch.start_survey(),
         shown.batch.start_census(),
         shown.batch.copy_card(@state.flight.followed.index),
+        if @state.flight.wants_arrivals() { shown.batch.cards } else { none },
       )
     }
 
@@ -103,12 +104,14 @@ task play {
   }
 }
 
-// The GPU takes a moment to answer, and the frames don't wait for it.
+// The GPU takes a moment to answer, and the frames don't wait for it. Which cards have
+// arrived isn't known until it has, so when those are wanted, `all_cards` is a copy of the batch's.
 action take_survey(
   flight_id: Int,
   bundles: gpu.Buffer<Survey>,
   sightings: Sightings,
   followed: gpu.Buffer<Card>,
+  all_cards: gpu.Buffer<Card>?,
 ) {
   skip if running
 
@@ -121,7 +124,18 @@ action take_survey(
   )
 
   census = Census.of(codes, fates, misses)
-  @state.receive(flight_id, Report { survey: gather(surveys), census, postcard: cards[0] })
+  arrivals = if all_cards is some(flown) {
+    some(await pick(flown, census.arrivals()).read())
+  } else {
+    none
+  }
+
+  @state.receive(flight_id, Report {
+    survey: gather(surveys),
+    census,
+    postcard: cards[0],
+    arrivals,
+  })
 }
 
 // Gives a canvas as many pixels as it covers, and returns its size on the page.

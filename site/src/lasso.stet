@@ -1,4 +1,5 @@
 // A loop that's being drawn on the chart.
+import json { Json }
 import math { tau }
 import shading { Vec2, direction, saturate, vec2 }
 
@@ -12,6 +13,7 @@ const circle_radius: F32 = 0.085
 const circle_corners = 40
 
 pub type Lasso { pub readonly places: List<Vec2> }
+pub Lasso is Json
 
 pub fn Lasso.new(start: Vec2) -> Lasso { Lasso { places: [start.map(saturate)] } }
 

@@ -1,5 +1,6 @@
 // When a card is thrown, and how hard. These are the player's only two choices. Both are whole
 // numbers, so that the GPU and the page agree on them exactly.
+import json { Json }
 import ./envelope { Day }
 
 pub const seconds_per_day = 86_400
@@ -16,6 +17,7 @@ pub const slowest: Speed = 4_800_000
 pub const fastest: Speed = 7_600_000
 
 pub data Launch { time: Second, speed: Speed }
+pub Launch is Json
 
 pub fn Launch.day(self) -> Day { @time / seconds_per_day }
 

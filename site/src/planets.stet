@@ -1,6 +1,7 @@
 // A storybook solar system. Its planets are closer, larger and heavier than the real ones, so that
 // a flyby can be seen, but they keep Kepler's periods. Lengths are in Earth orbits (AU), masses are
 // in Suns, and times are in days.
+import json { Json }
 import math { tau }
 import shading { Vec2, vec2 }
 
@@ -16,6 +17,8 @@ pub table Planet | label: Str | orbit: F32 | radius: F32 | reach: F32 | mass: F3
   uranus         | "Uranus"   | 5.00       | 0.055       | 0.40       | 0.004     | 0.08
   neptune        | "Neptune"  | 6.40       | 0.055       | 0.40       | 0.002     | 0.17
 }
+
+pub Planet is Json
 
 pub const planet_count = 8
 pub const sun_radius: F32 = 0.2

@@ -1,5 +1,5 @@
 // What the tests of the rules share, in place of the page and its GPU.
-import ./batch { Batch, gather }
+import ./batch { Batch, gather, pick }
 import ./census { Census }
 import ./envelope { Postmark }
 import ./flight { Report }
@@ -7,10 +7,15 @@ import ./itinerary { Itinerary }
 import ./planets { Planet }
 
 // The postcard is the batch's best card.
-pub fn report_on(batch: Batch) -> Report {
+pub fn report_on(batch: Batch, has_arrivals: Bool = false) -> Report {
   (survey, seen) = (gather(batch.start_survey().items()), batch.start_census())
   census = Census.of(seen.codes.items(), seen.fates.items(), seen.misses.items())
-  Report { survey, census, postcard: batch.cards.items()[survey.best] }
+  var report = Report { survey, census, postcard: batch.cards.items()[survey.best], arrivals: none }
+  if has_arrivals {
+    report.arrivals = pick(batch.cards, census.arrivals()).items().map(card => card)
+  }
+
+  report
 }
 
 pub fn by_way_of(planets: [Planet]) -> Itinerary {

@@ -2,7 +2,7 @@
 import time { Date }
 import ./card { Card }
 import ./errand { Errand }
-import ./launch { Second, Speed, seconds_per_day }
+import ./launch { Launch, Second, Speed, seconds_per_day }
 import ./planets
 
 pub const day_zero = Date { year: 2027, month: 1, day: 1 }
@@ -34,12 +34,16 @@ pub fn speed(value: Speed, span: Int) -> Text {
 expect moment(90_300, 9_000_000) == "2 Jan 2027" and moment(90_300, 9000) == "2 Jan, 01:05"
 expect speed(5_432_100, 900_000) == "5.43 km/s" and speed(5_432_100, 900) == "5.4321 km/s"
 
+pub fn launch_of(launch: Launch) -> Text { "{moment(launch.time, 0)}, at {speed(launch.speed, 0)}" }
+
+pub fn delivery_to(errand: Errand) -> Text { "Delivered on {errand.friend}'s birthday!" }
+
 pub fn news_of(card: Card, errand: Errand) -> Text {
   (nearest, envelope) = (card.nearest, card.envelope)
   timing = lateness(nearest.day - errand.birthday)
   match (envelope.fate, envelope.beside) {
     (:flying, _) => "On its way to {errand.friend}."
-    (:delivered, _) => "Delivered on {errand.friend}'s birthday!"
+    (:delivered, _) => delivery_to(errand)
     (:crashed, some(:neptune)) => "Crashed into Neptune, {timing}."
     (:crashed, some(planet)) => "Crashed into {planet.label}."
     (:crashed, none) => "Crashed into the Sun."

@@ -4,6 +4,7 @@ import extra/undo { History }
 import ./bounds { Bounds }
 import ./camera { Camera }
 import ./director { Shot }
+import ./entry { Entry }
 import ./errand { Errand }
 import ./flight { Flight, Report }
 import ./itinerary { Itinerary }
@@ -18,7 +19,8 @@ pub table Tempo | rate: F32 {
   hurried       | 5
 }
 
-// `wider` has the throws that led to this flight's.
+// `wider` has the throws that led to this flight's. `taken_id` is the latest flight whose
+// deliveries have been taken for the album.
 pub type World {
   pub readonly flight: Flight,
   pub readonly tempo: Tempo = :steady,
@@ -28,6 +30,7 @@ pub type World {
   pub readonly has_postmaster: Bool = true,
   pub readonly chosen: Itinerary? = none,
   postmaster_seconds: F32 = 0,
+  taken_id: Int? = none,
   wider: History<Throw> = History<Throw>.new(),
 }
   // The postmaster never works while the player is pursuing an itinerary.
@@ -60,7 +63,7 @@ pub fn World.move_pointer(edit self, step: Vec2) { @flight.move_pointer(step) }
 fn World.start(edit self, take throw: Throw, zooms_from: Bounds? = none) {
   // It has a new id and no counts, so nothing of the last batch can be shown as this one's.
   claim identical(@flight.throw, old throw) and @flight.id == old @flight.id + 1
-  claim @flight.survey is none and @flight.postcard is none
+  claim @flight.survey is none and @flight.postcard is none and @flight.arrivals is none
 
   @flight = Flight.new(@flight.id + 1, throw, zooms_from)
   (@lasso, @is_tracking, @postmaster_seconds) = (none, true, 0)
@@ -145,6 +148,40 @@ pub fn World.choose(edit self, itinerary: Itinerary) {
 
   @set_postmaster(false)
   @chosen = if @chosen == itinerary { none } else { itinerary }
+}
+
+// ## The album
+
+// An entry for each way by which this flight has delivered. They're given just once, or an album
+// that was emptied would fill again from the flight that's still on show.
+pub fn World.take_deliveries(edit self) -> List<Entry> {
+  spec is_due = not old @has_postmaster and old @taken_id != (old @flight).id
+  claim identical(self, World { ..old self, taken_id: @taken_id })
+
+  // Each entry is of a card that this flight really delivered, and never while the postmaster's on.
+  claim every entry in result {
+    is_due and @flight.arrivals is some(cards) and any card in cards {
+      card.envelope.fate == :delivered
+        and entry.launch == card.launch
+        and entry.postmarks == card.envelope.postmarks()
+    }
+  }
+
+  claim every entry in result {
+    entry.errand == @flight.throw.errand and identical(entry.loops, @flight.throw.loops)
+  }
+
+  // None is left out, and they stay due until they've been given.
+  claim if is_due and @flight.arrivals is some(cards) {
+    result.size == cards.count(card => card.envelope.fate == :delivered) and @taken_id == @flight.id
+  } else {
+    @taken_id == old @taken_id
+  }
+
+  if @has_postmaster or @taken_id == @flight.id { return [] }
+  cards = @flight.arrivals else return []
+  @taken_id = @flight.id
+  cards.filter_map(card => Entry.of(card, @flight.throw))
 }
 
 // ## The postmaster
