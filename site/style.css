@@ -4,7 +4,7 @@
 :root { color-scheme: dark; --font-heading: "Iowan Old Style", Palatino, Georgia, serif; }
 html, body { margin: 0; height: 100%; background: #05060f; }
 main { --desk-width: clamp(24rem, min(36vw, 64vh), 44rem); display: grid; grid-template-columns: minmax(0, 1fr) var(--desk-width); height: 100dvh; color: #e9e6f2; }
-button:not(.primary, :hover, [aria-pressed="true"]) { background: #1f2344; }
+button:not(.primary, .danger, :hover, [aria-pressed="true"]) { background: #1f2344; }
 canvas { position: absolute; inset: 0; width: 100%; height: 100%; touch-action: none; }
 
 .sky { position: relative; height: 100%; overflow: hidden; }
@@ -27,7 +27,8 @@ canvas { position: absolute; inset: 0; width: 100%; height: 100%; touch-action: 
 }
 .desk h2 { margin: 0; font: italic 1.35rem/1.3 var(--font-heading); color: #f6ecd6; }
 .desk p { margin: 0; }
-.desk > header { display: flex; justify-content: space-between; align-items: start; }
+.desk > header { display: flex; gap: 0.4rem; align-items: start; }
+.desk hgroup { flex: 1; }
 .desk hgroup p { color: #aeb4d4; }
 .desk b { color: #f8cf6d; font-weight: 600; }
 
@@ -69,6 +70,7 @@ canvas { position: absolute; inset: 0; width: 100%; height: 100%; touch-action: 
 .ways tr:has(:hover) { --row-background: #1f2344; }
 .ways tr:has([aria-pressed="true"]) { --row-background: #3d3113; }
 .ways tr:has([aria-pressed="true"]) :is(td, button) { color: #f8cf6d; }
+.kept { float: left; color: #f8cf6d; }
 .ways th { color: #aeb4d4; background: #0d0f1f; }
 
 .tray { display: grid; gap: 0.75rem; }
@@ -106,6 +108,16 @@ canvas { position: absolute; inset: 0; width: 100%; height: 100%; touch-action: 
 .bar div { height: 100%; background: #e9e6f2; }
 .bar span { position: absolute; bottom: 3px; translate: -50%; font-size: 1.15rem; line-height: 1; color: #f8cf6d; }
 
+.album { width: min(54rem, 100vw - 1.5rem); max-width: none; background: #14172e; }
+.album section { margin: 0.8rem 0; padding-top: 0.6rem; border-top: 1px solid #23274a; }
+.album section header { display: flex; gap: 0.8rem; align-items: baseline; color: #aeb4d4; }
+.album h3 { margin: 0; font: italic 1.2rem var(--font-heading); }
+.album h3 button.link { font: inherit; background: none; }
+.album ul { display: grid; grid-template-columns: repeat(auto-fill, minmax(min(24rem, 100%), 1fr)); gap: 0 1rem; margin: 0; padding: 0; list-style: none; }
+.album ul > li { position: relative; margin: 0.7rem 0 0; }
+.album ul > li:hover .postcard { rotate: 0deg; }
+.album li > button.plain { position: absolute; inset: 0; width: 100%; background: none; outline-offset: 4px; }
+
 .help { background: #14172e; }
 .desk .help p, .help dl { margin: 0.8rem 0; color: inherit; }
 
@@ -122,6 +134,7 @@ canvas { position: absolute; inset: 0; width: 100%; height: 100%; touch-action: 
   .tray ol { align-items: center; }
   .tray ol:has(li:nth-child(6)) li { zoom: 0.78; }
   .ways { flex: 1 0 6rem; }
+  .toasts { --toasts-inset: 3.8rem calc(var(--desk-width) + 1rem) auto auto; }
 }
 
 @media (max-width: 46rem) and (orientation: portrait) {

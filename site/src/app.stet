@@ -1,4 +1,5 @@
 // The page: the sky, and the sorting desk beside it.
+import widgets/dialog
 import widgets/toasts
 import widgets/tooltips
 import ./controls
@@ -9,6 +10,7 @@ view Page() {
   <main class="dark" on.keydown={controls.press(event)}>
     <SkyView/>
     <DeskView/>
+    <dialog.ConfirmDialog/>
     <toasts.ToastList/>
     <tooltips.Tooltips/>
   </main>

@@ -2,6 +2,7 @@
 import icons { Icon }
 import widgets/dialog
 import widgets/shortcuts
+import ./album_view { AlbumView }
 import ./game
 
 table Command | label: Str               | keys: Str {
@@ -11,10 +12,12 @@ table Command | label: Str               | keys: Str {
   narrow      | "Circle the ringed card" | "c"
   widen       | "Widen"                  | "w"
   next_errand | "Next birthday"          | "n"
+  album       | "Album"                  | "a"
   help        | "How to play"            | "?"
 }
 
 var listener = shortcuts.Listener()
+var shows_album = false
 var shows_help = false
 
 live commands = Command.all.map(it => shortcuts.Command { id: it, label: it.label, keys: it.keys })
@@ -27,6 +30,7 @@ fn run(command: Command) {
     :narrow => game.circle_followed()
     :widen => game.widen()
     :next_errand => game.next_errand()
+    :album => @shows_album = true
     :help => @shows_help = true
   }
 }
@@ -94,6 +98,11 @@ view IconButton(command: Command, children: view(), ...button) {
   </button>
 }
 
+pub view AlbumButton() {
+  <IconButton command={:album}><Icon name={icons.book_heart}/></IconButton>
+  if @shows_album { <AlbumView on.close={@shows_album = false}/> }
+}
+
 pub view Help() {
   <IconButton command={:help}><Icon name={icons.info}/></IconButton>
   if @shows_help {
@@ -110,6 +119,12 @@ pub view Help() {
       </p>
       <p>
         "Or Tab to the chart, and move its ring with the arrows. Shift takes smaller steps, and Escape lets go. The arrows move the sky too."
+      </p>
+      <p>
+        "The list counts the cards by itinerary, which is the planets of their postmarks so far. Choose a row to dim every card that can't go that way. From the birthday on, the ring follows that row's best card, for you to circle. Choose the row again to let go."
+      </p>
+      <p>
+        "When cards arrive while the postmaster is off, the album keeps an envelope for each new itinerary, and a book marks its row. Open an envelope there to throw its batch again, or a friend's name to start that birthday."
       </p>
       <shortcuts.Sheet commands={@commands}/>
       <button on.click={@shows_help = false}>"Close"</button>

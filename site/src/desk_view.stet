@@ -1,7 +1,7 @@
 // The sorting desk beside the sky, where the batch is counted and charted.
 import ./advice
 import ./chart_view { ChartView }
-import ./controls { Help, ThrowButtons }
+import ./controls { AlbumButton, Help, ThrowButtons }
 import ./envelope { Fate }
 import ./face { Face }
 import ./game
@@ -21,6 +21,7 @@ pub view DeskView() {
           <b>{words.date(@errand.birthday)}</b>
         </p>
       </hgroup>
+      <AlbumButton/>
       <Help/>
     </header>
     <Counts/>
@@ -35,7 +36,10 @@ pub view DeskView() {
         <p>{advice.about(game.state.flight, game.state.chosen)}</p>
       </div>
       if game.state.flight.postcard is some(card) {
-        <Postcard face={Face.of(card, @errand, game.state.flight.today())}/>
+        <Postcard
+          face={Face.of(card, @errand, game.state.flight.today())}
+          aria-label="The card that's being followed"
+        />
       }
     </div>
   </aside>

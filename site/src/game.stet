@@ -9,9 +9,12 @@ import widgets/toasts
 import ./batch { Sightings, Survey, gather, pick }
 import ./card { Card }
 import ./census { Census }
+import ./entry { Entry }
+import ./errand { Errand }
 import ./flight { Report }
 import ./itinerary { Itinerary }
 import ./patch { BatchSize }
+import ./shelf
 import ./stage { Stage }
 import ./throw { full_batch }
 import ./world { Tempo, World }
@@ -39,17 +42,42 @@ pub fn zoom(scale: F64) { @state.zoom(F32(scale)) }
 pub fn track() { @state.track() }
 
 pub fn next_errand() { @state.next_errand() }
-pub fn set_postmaster(is_on_duty: Bool) { @state.set_postmaster(is_on_duty) }
-pub fn begin_lasso(place: Vec2) { @state.begin_lasso(place) }
+pub fn begin_errand(errand: Errand) { @state.begin_errand(errand) }
 pub fn point_at(place: Vec2?) { @state.point_at(place) }
 pub fn move_pointer(step: Vec2) { @state.move_pointer(step) }
 pub fn draw_to(place: Vec2) { @state.draw_to(place) }
 pub fn drop_lasso() { @state.drop_lasso() }
-pub fn choose(itinerary: Itinerary) { @state.choose(itinerary) }
 pub fn widen() { @state.widen() }
 
 pub fn replay() { @state.replay() }
 pub fn toggle_tempo(tempo: Tempo) { @state.toggle_tempo(tempo) }
+
+// These three can turn the postmaster off, and a new throw may follow before the next frame.
+pub fn set_postmaster(is_on_duty: Bool) {
+  @state.set_postmaster(is_on_duty)
+  keep_deliveries()
+}
+
+pub fn begin_lasso(place: Vec2) {
+  @state.begin_lasso(place)
+  keep_deliveries()
+}
+
+pub fn choose(itinerary: Itinerary) {
+  @state.choose(itinerary)
+  keep_deliveries()
+}
+
+// Until the saved album has been read, there's no telling which are new.
+fn keep_deliveries() {
+  if not shelf.is_loading { shelf.keep(@state.take_deliveries()) }
+}
+
+pub fn revisit(entry: Entry) {
+  if not @state.revisit(entry.errand, entry.loops, entry.itinerary()) {
+    toasts.show("The next loop is too thin for a batch of this size.")
+  }
+}
 
 pub fn close_lasso() {
   if @state.lasso is not none and not @state.close_lasso() {
@@ -95,7 +123,7 @@ task play {
         shown.batch.start_survey(),
         shown.batch.start_census(),
         shown.batch.copy_card(@state.flight.followed.index),
-        if @state.flight.wants_arrivals() { shown.batch.cards } else { none },
+        if @state.flight.wants_arrivals() { copy shown.batch.cards } else { none },
       )
     }
 
@@ -136,6 +164,8 @@ action take_survey(
     postcard: cards[0],
     arrivals,
   })
+
+  keep_deliveries()
 }
 
 // Gives a canvas as many pixels as it covers, and returns its size on the page.

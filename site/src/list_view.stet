@@ -1,9 +1,11 @@
 // The list of the ways that the batch's cards have gone, from which the player can choose one.
 import fields
+import icons { Icon }
 import extra/data_table
 import ./census { Census }
 import ./game
 import ./itinerary { Code, Itinerary, waiting }
+import ./shelf
 
 data Line { code: Code, cards: Int, delivered: Int }
 Line is fields.Fields
@@ -17,8 +19,8 @@ pub view ListView() {
 
   live columns = [
     data_table.column("itinerary", "Itinerary", cell_class: "wrap", has_data: false),
-    data_table.column("cards", "Cards", sortable: false, width: 58),
-    data_table.column("delivered", "Delivered", sortable: false, width: 66),
+    data_table.column("cards", "Cards", sortable: false, width: 56),
+    data_table.column("delivered", "Delivered", sortable: false, width: 72),
   ]
 
   live table = data_table.table(@lines, line => "{line.code}", @columns, is_paged: false)
@@ -44,7 +46,14 @@ view Cell(line: Line, field: Text) {
 
   match field {
     "cards" => "{line.cards.with_commas()}"
-    "delivered" => "{line.delivered.with_commas()}"
+    "delivered" => {
+      if shelf.album.has(game.state.flight.throw.errand, itinerary) {
+        <span class="kept" role="img" aria-label="In the album">
+          <Icon name={icons.book_heart}/>
+        </span>
+      }
+      "{line.delivered.with_commas()}"
+    }
     _ if itinerary == waiting => "{itinerary.label()}"
     else => {
       <button

@@ -10,8 +10,9 @@ import ./planets { Sky }
 import ./reports { way }
 import ./throw { Throw }
 import ./player {
-  Listed, brightness, chart_at, counts, envelope_of, finish_flight, list_of, look, open_game,
-  pause_on, point_on_chart, route_of, sky_near, day_of, tab_to, wait_for_day,
+  Listed, album_of, chosen_in, kept_rows, brightness, chart_at, counts, envelope_of, finish_flight,
+  list_of, look, open_game, pause_on, point_on_chart, route_of, sky_near, day_of, tab_to,
+  wait_for_day,
 }
 
 with test_tabs
@@ -122,6 +123,7 @@ fn circle_the_chosen_card(tab: BrowserTab) {
   expect rows[1].is_about("E J S N", 1805, within: 10)
     and rows[2].is_about("E J N", 1115, within: 10)
   expect rows.sum(row => row.delivered) == counts(tab)[1] and chosen_in(tab) == [by_saturn]
+  expect album_of(tab) == ["Despina's E J S U N"] and kept_rows(tab) == ["E J S U N"]
 }
 
 test "in the sky, cards that can't join the chosen way are dimmed until she lets go" {
@@ -196,8 +198,6 @@ test "the chart, the first rows and the whole envelope are in view together" {
   tab.scroll_by(css(".counts"), 0.0, 2000.0)
   expect is_in_view(tab, css(".ways"), 390, 800) and is_in_view(tab, css(".postcard"), 390, 800)
 }
-
-fn chosen_in(tab: BrowserTab) -> List<Text> { tab.texts(css(".ways [aria-pressed=true]")) }
 
 test "a row is chosen by pointer, finger or keyboard, until she lets go or calls the postmaster" {
   set_time_limit(10m)

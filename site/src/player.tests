@@ -191,3 +191,25 @@ pub fn finish_flight(tab: BrowserTab, errand: Errand = :despina) {
   tab.press("h")
   wait(500ms)
 }
+
+// The album's entries, as in "Despina's E J N". It's left closed.
+pub fn album_of(tab: BrowserTab) -> List<Text> {
+  tab.press("a")
+  found = Errand.all.flat_map(errand => {
+    page = ".album section:nth-of-type({Int(errand) + 1})"
+    List.filled_by(tab.count(css("{page} article")), k => {
+      planets = tab.texts(css("{page} ul > :nth-child({k + 1}) strong"))
+      "{tab.texts(css("{page} h3"))[0]}'s {initials_of(planets.join(", "))}"
+    })
+  })
+
+  tab.press("escape")
+  found
+}
+
+// The rows that are marked as being in the album.
+pub fn kept_rows(tab: BrowserTab) -> List<Text> {
+  tab.texts(css(".ways tr:has(.kept) button")).map(label => initials_of(label))
+}
+
+pub fn chosen_in(tab: BrowserTab) -> List<Text> { tab.texts(css(".ways [aria-pressed=true]")) }

@@ -1,9 +1,9 @@
-// The envelope of the card that's being followed, with its postmarks in order.
+// A card's envelope, with its postmarks in order.
 import ./face { Face }
 import ./words
 
-pub view Postcard(face: Face) {
-  <article class="postcard" aria-label="The card that's being followed">
+pub view Postcard(face: Face, ...article) {
+  <article class="postcard" ...>
     <p class="posted">{face.posted}</p>
     <ol aria-label="Postmarks">
       for k, mark in face.postmarks key k {

@@ -1,0 +1,200 @@
+import shading { vec2 }
+import test_tabs { BrowserTab, css, open_tab, role, wait }
+import ./player {
+  album_of, chosen_in, circle, counts, finish_flight, kept_rows, list_of, open_game,
+}
+
+with test_tabs
+
+const both_ways: List<Text> = ["Despina's E J S N", "Despina's E J S U N"]
+
+// After these, Despina's third throw delivers by two ways.
+fn tap_twice(tab: BrowserTab) {
+  for place in [vec2(0.5277, 0.765), vec2(0.5, 0.5)] {
+    circle(tab, [place])
+    tab.pointer_up()
+    wait(2s)
+  }
+}
+
+fn notices(tab: BrowserTab, words: Str) -> Int { tab.count(css(".toast"), showing: words) }
+
+fn heading(tab: BrowserTab) -> Text { tab.texts(css(".desk hgroup"))[0] }
+
+// As in `open_game`, nothing is drawn.
+fn reload(tab: BrowserTab) {
+  tab.reload()
+  tab.set_gpu_drawing(false)
+  wait(500ms)
+}
+
+test "the album opens by a button or a key, and a friend's name starts that birthday" {
+  tab = open_tab("/?cards=1000")
+  tab.click("Album")
+  expect tab.texts(css(".album h3")) == ["Despina", "Galatea", "Proteus", "Larissa", "Thalassa"]
+  expect tab.is_disabled("Empty the album")
+  tab.click("Close")
+  tab.press("c")
+  tab.press("a")
+  tab.click("Proteus")
+  expect heading(tab) == "For Proteus, on Neptune Throw 1, to arrive on 19 Sep 2039"
+  expect tab.count(css("dialog")) == 0 and tab.is_disabled("Widen")
+  tab.press("?")
+  expect tab.has_text(css("dialog"), "Choose a row")
+    and tab.has_text(css("dialog"), "the album keeps")
+}
+
+test "a delivery is kept through a reload, and its entry throws the same batch again" {
+  set_time_limit(25m)
+  tab = open_game("/")
+  tap_twice(tab)
+  finish_flight(tab)
+  (rows, delivered) = (list_of(tab), counts(tab)[1])
+  expect (delivered - 155).abs() <= 10 and rows.sum(row => row.delivered) == delivered
+  expect rows[0].is_about("E J S U N", 17_106, delivered: 108, within: 10)
+  expect rows[1].is_about("E J S N", 12_530, delivered: 47, within: 10)
+  expect notices(tab, "New in the album for Despina: Earth, Jupiter, Saturn") == 1
+  expect album_of(tab) == both_ways and kept_rows(tab) == ["E J S U N", "E J S N"]
+
+  tab.click("Dismiss")
+  tab.click("Throw again")
+  finish_flight(tab)
+  expect counts(tab)[1] == delivered and album_of(tab) == both_ways and notices(tab, "") == 0
+
+  reload(tab)
+  tab.click("Next birthday")
+  tab.click("Album")
+  tab.click("Open Despina's Earth, Jupiter, Saturn, Neptune")
+  expect heading(tab) == "For Despina, on Neptune Throw 3, to arrive on 14 Sep 2029"
+  expect chosen_in(tab) == ["Earth, Jupiter, Saturn, Neptune"]
+  expect not tab.is_checked("Postmaster aims")
+  finish_flight(tab)
+  expect counts(tab)[1] == delivered and list_of(tab) == rows
+
+  for _ in 0..2 { tab.click("Widen") }
+  expect tab.texts(css(".axis span")) == ["4.80 km/s", "7.60 km/s", "9 Mar 2027", "7 Jul 2027"]
+  expect tab.is_disabled("Widen")
+}
+
+test "the postmaster's delivery is kept once he's turned off, and two tabs share the album" {
+  set_time_limit(25m)
+  (first, second) = (open_game(), open_game("/"))
+  second.press("p")
+  tap_twice(first)
+  finish_flight(first)
+
+  second.click("Album")
+  second.click("Larissa")
+  finish_flight(second, :larissa)
+  expect counts(second)[1] == 1 and list_of(second)[0].is_about("E J N", 606, delivered: 1)
+  expect album_of(second) == both_ways and kept_rows(second).is_empty()
+  second.click("Postmaster aims")
+  expect heading(second).contains("Throw 1") and kept_rows(second) == ["E J N"]
+  second.click("Album")
+  expect second.texts(css(".album .news")).last() == "Delivered on Larissa's birthday!"
+
+  for tab in [first, second] {
+    reload(tab)
+    expect album_of(tab) == both_ways + ["Larissa's E J N"]
+    tab.close()
+  }
+}
+
+test "a delivery is kept even if the key that turns the postmaster off throws the next batch" {
+  set_time_limit(10m)
+  tab = open_game()
+  tap_twice(tab)
+  tab.click("Postmaster aims")
+  finish_flight(tab)
+  expect counts(tab)[1] > 0 and album_of(tab).is_empty()
+  tab.press("c")
+  expect heading(tab).contains("Throw 4") and album_of(tab) == both_ways
+
+  // This batch delivers other cards by the same ways, and they replace nothing.
+  tab.press("a")
+  envelopes = tab.texts(css(".album .postcard"))
+  tab.press("escape")
+  finish_flight(tab)
+  tab.press("a")
+  expect counts(tab)[1] > 50 and tab.texts(css(".album .postcard")) == envelopes
+
+  // It fits a phone, and opens at the page's present size.
+  tab.visit("/?cards=2000")
+  tab.set_gpu_drawing(false)
+  tab.resize(390, 800)
+  tab.click("Album")
+  expect not tab.overflows_horizontally(css("html"))
+    and not tab.overflows_horizontally(css(".album"))
+  tab.tap("Open Despina's Earth, Jupiter, Saturn, Uranus, Neptune")
+  wait(500ms)
+  expect heading(tab).contains("Throw 3") and counts(tab).sum() == 2000
+}
+
+test "the album is emptied only once she confirms, and stays so until the next flight delivers" {
+  set_time_limit(10m)
+  tab = open_game()
+  tap_twice(tab)
+  finish_flight(tab)
+  for (answer, left) in [("Cancel", 2), ("Empty it", 0)] {
+    tab.click("Album")
+    tab.click("Empty the album")
+    tab.click(answer)
+    tab.click("Close")
+    wait(1s)
+    expect album_of(tab).size == left and kept_rows(tab).size == left
+  }
+
+  other = open_tab("/?cards=1000")
+  expect album_of(other).is_empty()
+  tab.click("Throw again")
+  finish_flight(tab)
+  expect album_of(tab) == both_ways and album_of(other) == both_ways
+}
+
+const saved_keys = [
+  "album/despina-earth-jupiter-saturn-neptune", "album/despina-earth-jupiter-saturn-uranus-neptune",
+]
+
+test "damage is told of once, spares the other entries, and doesn't stop the next delivery" {
+  set_time_limit(10m)
+  tab = open_game()
+  tap_twice(tab)
+  finish_flight(tab)
+  whole = (tab.stored_file(saved_keys[0]) else panic("it wasn't saved")).text()
+
+  // This one is still JSON, but no longer ends at Neptune.
+  tab.store_file(saved_keys[0], whole.replace("neptune", "mars").bytes)
+  wait(1s)
+  expect album_of(tab) == ["Despina's E J S U N"]
+  expect notices(tab, "Part of the album couldn't be read.") == 1
+
+  for key in saved_keys { tab.store_file(key, "nonsense".bytes) }
+  wait(1s)
+  tab.store(:local, "album-damage", "nonsense", is_heard: false)
+  reload(tab)
+  expect notices(tab, "") == 1 and notices(tab, "The album couldn't be read.") == 1
+  expect album_of(tab).is_empty() and counts(tab).sum() == 10_000
+
+  reload(tab)
+  tap_twice(tab)
+  expect notices(tab, "") == 0
+  finish_flight(tab)
+  reload(tab)
+  expect album_of(tab) == both_ways and notices(tab, "") == 0
+}
+
+test "if the browser won't save, the game says so once, and has the album until a reload" {
+  set_time_limit(10m)
+  tab = open_game()
+  tab.set_storage_full(true)
+  tap_twice(tab)
+  for _ in 0..2 {
+    finish_flight(tab)
+    expect album_of(tab) == both_ways and notices(tab, "won't save the album") == 1
+    tab.click("Album")
+    tab.click("Empty the album")
+    tab.click("Empty it")
+    tab.click("Close")
+    tab.click("Throw again")
+  }
+}
