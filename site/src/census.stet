@@ -15,13 +15,33 @@ pub data Row {
 
 // Other modules can't write the rows, so they can only come from counting cards.
 pub type Census { pub readonly rows: List<Row> }
+  // No itinerary has two rows.
+  claim every itinerary: Itinerary { @rows.count(row => row.itinerary == itinerary) <= 1 }
 
 // Each list has an item for each card.
 pub fn Census.of(codes: [Code], fates: [Fate], misses: [F32]) -> Census {
   require fates.size == codes.size and misses.size == codes.size
 
+  // Every card is in the row of its own itinerary, and there are no other rows.
+  claim every code: Code { cards_by(code, result.rows) == codes.count(it => it == code) }
+  claim every row in result.rows { row.cards > 0 }
+
+  // The rows total the batch, and their deliveries total the delivered cards.
+  claim result.rows.sum(row => row.cards) == codes.size
+  claim result.rows.sum(row => row.delivered) == fates.count(it => it == :delivered)
+
+  // A row has an arrival just when it has deliveries. That and its best are cards of its own.
+  claim every row in result.rows { row.is_from(codes, fates) }
+
   var rows = List<Row>(), at: Size = 0
   for index, code in codes {
+    invariant rows.sum(row => row.cards) == index
+    invariant rows.sum(row => row.delivered) == fates[..index].count(it => it == :delivered)
+    invariant every row in rows { row.cards > 0 }
+    invariant every other: Code {
+      cards_by(other, rows) == codes[..index].count(it => it == other)
+    }
+
     // Most cards go the same way as the one before.
     if at == rows.size or rows[at].itinerary.code != code {
       at = rows.find_where(row => row.itinerary.code == code) else rows.size
@@ -32,6 +52,18 @@ pub fn Census.of(codes: [Code], fates: [Fate], misses: [F32]) -> Census {
   }
 
   Census { rows }
+}
+
+spec fn cards_by(code: Code, rows: [Row]) -> Int {
+  rows.sum(row => if row.itinerary.code == code { row.cards } else { 0 })
+}
+
+spec fn Row.is_from(self, codes: [Code], fates: [Fate]) -> Bool {
+  is_own = @best is some(best) and codes.get(best) == @itinerary.code
+  is_own and match @arrival {
+    some(k) => @delivered > 0 and codes.get(k) == @itinerary.code and fates.get(k) == Fate.delivered
+    none => @delivered == 0
+  }
 }
 
 fn Row.add(edit self, index: Size, fate: Fate, misses: [F32]) {
@@ -60,6 +92,12 @@ pub fn Census.row_of(self, itinerary: Itinerary) -> Row {
 
 // The rows as the page lists them. The chosen itinerary has one, even if no card has gone its way.
 pub fn Census.listed(self, chosen: Itinerary?) -> List<Row> {
+  claim match chosen {
+    some(itinerary) if not @rows.any(row => row.itinerary == itinerary) =>
+      is_permutation(result, @rows + [Row { itinerary }])
+    else => is_permutation(result, @rows)
+  }
+
   var rows = @rows
   if chosen is some(itinerary) and not rows.any(row => row.itinerary == itinerary) {
     rows.push(Row { itinerary })
