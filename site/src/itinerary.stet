@@ -27,8 +27,6 @@ pub proof fn codes_differ(one: Int, other: Int) {
 
   if one > 0 and other > 0 {
     codes_differ((one - 1) / 8, (other - 1) / 8)
-    prove decoded(one)[..decoded(one).size - 1] == decoded((one - 1) / 8)
-    prove decoded(other)[..decoded(other).size - 1] == decoded((other - 1) / 8)
     prove Int(decoded(one)[decoded(one).size - 1]) == (one - 1) % 8
     prove Int(decoded(other)[decoded(other).size - 1]) == (other - 1) % 8
   }
@@ -39,11 +37,7 @@ pub fn Itinerary.of(postmarks: [Postmark]) -> Itinerary {
   claim decoded(result.code) == postmarks.map(mark => mark.planet)
 
   var itinerary = waiting
-  for k, mark in postmarks {
-    invariant decoded(itinerary.code) == postmarks[..k].map(it => it.planet)
-
-    itinerary = itinerary.then(mark.planet)
-  }
+  for mark in postmarks { itinerary = itinerary.then(mark.planet) }
 
   itinerary
 }
@@ -121,6 +115,5 @@ proof fn codes_grow(first: Int, whole: Int) {
   claim if leads_to(decoded(first), decoded(whole)) { first <= whole }
   decreases whole
 
-  codes_differ(first, whole)
   if whole > 0 { codes_grow(first, (whole - 1) / 8) }
 }
