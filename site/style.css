@@ -70,6 +70,9 @@ canvas { position: absolute; inset: 0; width: 100%; height: 100%; touch-action: 
 .ways tr:has(:hover) { --row-background: #1f2344; }
 .ways tr:has([aria-pressed="true"]) { --row-background: #3d3113; }
 .ways tr:has([aria-pressed="true"]) :is(td, button) { color: #f8cf6d; }
+.ways .table-message { min-height: 0; padding: 0.6rem; color: #aeb4d4; }
+.ways .table-message svg { display: none; }
+.ways .table-message * { font: inherit; color: inherit; }
 .kept { float: left; color: #f8cf6d; }
 .ways th { color: #aeb4d4; background: #0d0f1f; }
 
@@ -118,7 +121,8 @@ canvas { position: absolute; inset: 0; width: 100%; height: 100%; touch-action: 
 .album ul > li:hover .postcard { rotate: 0deg; }
 .album li > button.plain { position: absolute; inset: 0; width: 100%; background: none; outline-offset: 4px; }
 
-.help { background: #14172e; }
+.help { width: min(40rem, 100vw - 1.5rem); max-width: none; background: #14172e; }
+.help h2 { outline: none; }
 .desk .help p, .help dl { margin: 0.8rem 0; color: inherit; }
 
 /* Where there's room, the advice and the envelope lie under the sky, and leave the desk to the list. */
@@ -126,11 +130,10 @@ canvas { position: absolute; inset: 0; width: 100%; height: 100%; touch-action: 
   main { --tray-height: 9.75rem; }
   .sky { height: calc(100% - var(--tray-height)); }
   .tray {
-    position: fixed; inset: auto var(--desk-width) 0 0; grid-template: minmax(0, 1fr) / minmax(0, 1fr) auto; align-items: center;
+    position: fixed; inset: auto var(--desk-width) 0 0; grid-template: minmax(0, 1fr) / minmax(0, 1fr) minmax(24rem, max-content); align-items: center;
     height: var(--tray-height); padding: 0.45rem 1rem; background: #0d0f1f; border-top: 1px solid #23274a;
   }
   .tray .advice { max-height: 100%; overflow-y: auto; }
-  .tray .postcard { min-width: 24rem; }
   .tray ol { align-items: center; }
   .tray ol:has(li:nth-child(6)) li { zoom: 0.78; }
   .ways { flex: 1 0 6rem; }

@@ -42,6 +42,11 @@ test "the album opens by a button or a key, and a friend's name starts that birt
   tab.press("?")
   expect tab.has_text(css("dialog"), "Choose a row")
     and tab.has_text(css("dialog"), "the album keeps")
+  tab.press("escape")
+  tab.resize(390, 800)
+  tab.press("?")
+  expect tab.bounding_box(css("dialog h2")).y > 0.0
+    and not tab.overflows_horizontally(css("dialog"))
 }
 
 test "a delivery is kept through a reload, and its entry throws the same batch again" {

@@ -107,7 +107,8 @@ pub view Help() {
   <IconButton command={:help}><Icon name={icons.info}/></IconButton>
   if @shows_help {
     <dialog.Dialog class="help" aria-label="How to play" on.close={@shows_help = false}>
-      <h2>"How to play"</h2>
+      // The focus would otherwise start at Close, and scroll past the beginning.
+      <h2 tabindex="-1" autofocus>"How to play"</h2>
       <p>
         "A card that passes just behind a moving planet borrows some of its speed. Inside the planet's dashed ring it gets a postmark, and takes on that planet's color."
       </p>

@@ -10,9 +10,9 @@ import ./planets { Sky }
 import ./reports { way }
 import ./throw { Throw }
 import ./player {
-  Listed, album_of, chosen_in, kept_rows, brightness, chart_at, counts, envelope_of, finish_flight,
-  list_of, look, open_game, pause_on, point_on_chart, route_of, sky_near, day_of, tab_to,
-  wait_for_day,
+  Listed, circle, album_of, chosen_in, kept_rows, brightness, chart_at, counts, envelope_of,
+  finish_flight, list_of, look, open_game, pause_on, point_on_chart, route_of, sky_near, day_of,
+  tab_to, wait_for_day,
 }
 
 with test_tabs
@@ -123,6 +123,7 @@ fn circle_the_chosen_card(tab: BrowserTab) {
   expect rows[1].is_about("E J S N", 1805, within: 10)
     and rows[2].is_about("E J N", 1115, within: 10)
   expect rows.sum(row => row.delivered) == counts(tab)[1] and chosen_in(tab) == [by_saturn]
+  expect tab.has_text(css(".advice"), "Those came by another way")
   expect album_of(tab) == ["Despina's E J S U N"] and kept_rows(tab) == ["E J S U N"]
 }
 
@@ -180,6 +181,29 @@ test "the chart, the first rows and the whole envelope are in view together" {
   tab = open_game()
   finish_flight(tab)
   expect tab.count(css(".postcard li")) == 5
+  expect_room(tab)
+}
+
+test "there's room for an envelope with six postmarks too" {
+  set_time_limit(10m)
+  tab = open_game("/?cards=5000")
+  for _ in 0..4 { tab.click("Next birthday") }
+  for place in [vec2(0.77875, 0.042), vec2(0.5, 0.33)] {
+    circle(tab, [place])
+    tab.pointer_up()
+    wait(2s)
+  }
+
+  finish_flight(tab, :thalassa)
+  longest = tab.texts(css(".ways button")).max_by(label => label.split(',').list().size)
+  tab.click(longest else panic("the list is empty"))
+  tab.scroll_by(css(".ways"), 0.0, -2000.0)
+  wait(750ms)
+  expect tab.count(css(".postcard li")) == 6
+  expect_room(tab)
+}
+
+fn expect_room(tab: BrowserTab) {
   parts = [css("#sky"), css(".chart"), css(".ways"), css(".advice"), css(".postcard")]
   for (width, height) in [(1280, 760), (1100, 720)] {
     tab.resize(width, height)

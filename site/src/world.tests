@@ -264,3 +264,13 @@ test "going back stops short of a loop that's too thin for a smaller batch" {
   expect world.revisit(:proteus, loops, way("EJN")) == (number == 4)
   expect world.flight.throw.number == number and world.flight.throw.spread.launches.size == size
 }
+
+test "whatever a saved loop has become, going back by it throws a whole batch" (
+  places: List<(F32, F32)>,
+) {
+  var lasso = Lasso.new(vec2(0.5, 0.5)), world = World.new(:despina, 200)
+  for (x, y) in places { lasso.extend(vec2(x, y)) }
+  is_whole = world.revisit(:galatea, [lasso], way("EJN"))
+  expect world.flight.throw.number == 1 + Int(is_whole)
+  expect world.flight.throw.spread.launches.size == 200
+}
