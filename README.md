@@ -4,15 +4,17 @@ You have a birthday card for a friend on Neptune, and a launcher that's too weak
 
 - **Draw a loop on the chart,** or tap it, to spread the next batch across just those launches. Keep narrowing until some arrive on the day. The chart takes a second and a half to zoom in, and no new loop begins meanwhile.
 - **Point at the chart** to see any card's route in the sky, and the postmarks on its envelope.
+- **Choose a row of the list** to pursue one way of getting there. Cards that can't go that way turn gray, and from the birthday on, the ring marks the best that did.
+- **Open the album,** by its button or `A`, for the envelopes that have arrived. Each throws its batch again, and a friend's name starts that birthday. A book marks the rows that are in it.
 - With a keyboard, Tab to the chart. The arrows move its ring, in smaller steps with Shift, `C` circles the ringed card, and Escape lets go of it. The arrows move the sky too, once you Tab to that.
 - Drag or zoom the sky, pause, hurry, widen again, or go on to the next of five birthdays. `?` lists the keys.
-- Or only watch. A postmaster does the circling until you draw on the chart.
+- Or only watch. A postmaster does the circling until you draw on the chart or choose a row.
 
 It's written in Stet, and needs a browser that has WebGPU. For a slow GPU, `/?cards=10000` throws smaller batches.
 
     stet run      # serves it at http://127.0.0.1:8080
     stet prove    # proves the claims
-    stet test     # takes some minutes, since the page's tests use a GPU in software
+    stet test     # takes a quarter of an hour, since the page's tests use a GPU in software
 
 ## The rules
 The solar system is a storybook one. Its planets are closer, larger and heavier than ours, and go round in circles.
@@ -51,6 +53,7 @@ The solar system is a storybook one. Its planets are closer, larger and heavier 
 - A stroke that only looks straight is accepted, since Widen undoes it. A pointer moves by whole pixels, so at most slopes even a ruled stroke encloses some specks, and the whole batch goes there.
 - Loops are kept only in the album, Widen has no redo, and a loop that's begun during the zoom is ignored.
 - A finger can't point at a card, since any touch on the chart begins a loop. A keyboard can circle any card, but only with a tap's circle.
+- If two tabs first deliver by the same itinerary for the same friend at the very same moment, the album keeps the later one's envelope.
 
 ## What's proved
 The proofs are about calls that return, and they trust the browser and its GPU.
@@ -74,26 +77,46 @@ These are about the loop once its corners are launches on the chart. Getting tho
 **Envelopes** (rule 5)
 - Given a date before its card's launch date, an envelope is worded as rule 5 says. Given any other, it begins "Thrown", has all of the card's postmarks, and ends with the card's fate, and with what it hit if it crashed. It never says "Delivered" of a card that wasn't (face.stet).
 
+**The list and choosing** (rules 6 and 7)
+- An itinerary stands for just the planets of the postmarks that it was made from, and no two stand for the same planets (itinerary.stet).
+- Given each card's itinerary and fate, each itinerary in the batch has one row, with the true number of its cards, and there are no others. The rows total the batch, and their deliveries total the delivered cards (census.stet).
+- Putting them in order drops and repeats none, and adds only an empty row for a chosen itinerary that has no cards (census.stet).
+- A card counts as lit just when rule 7 says (itinerary.stet).
+- The act of choosing leaves the flight and its pace just as they were. Nothing is ever chosen while the postmaster is on (world.stet).
+
+**The album** (rule 8)
+- Given the cards that were read back as a flight's arrivals, it gives an entry for each one that was delivered and no other, with that card's launch and postmarks, and the flight's friend and loops. It gives them once, and never while the postmaster is on (entry.stet, world.stet).
+- Whatever records it's read from, an album never holds a friend's itinerary twice, and leaves none out. Adding to it takes just what's new, and removes and replaces nothing (album.stet).
+- Opening an entry chooses its itinerary, and throws a batch of the present size for its friend. Unless it reports a loop as too thin, that throw has just the entry's loops (world.stet, throw.stet).
+- The function that empties it is only called once you've confirmed (app.stet).
+
+These are about the album in the page's memory. Saving it is only tested.
+
 ### Proved of the source, but not promised in a browser
 This code has floats and runs on the GPU, which may regroup its formulas. So these proofs catch a slip in the code, but aren't a promise about what a GPU does with it.
 - A card begins as flying, with Earth's postmark alone. A day's flight leaves it untouched if it's waiting or has met its fate (card.stet).
 - Otherwise its velocity changes by one step of `Sky.gravity` and nothing else, and its envelope records what `Leg.encounter` finds on the way. Those two are only tested. No card is delivered on another day, or flies on past its last day of grace (card.stet).
 - Given some days, a card is flown through each of them once, in order, under that day's sky (batch.stet).
+- Given a day, a card's itinerary is the planets of its postmarks, or is the waiting one before its launch date (itinerary.stet).
 
 ## What's checked as it runs
-No proof covers what's read back from a GPU. So each time that counts arrive, the page checks that they total the batch, and panics if they don't. It's proved that it holds no counts which haven't passed that check (flight.stet).
+No proof covers what's read back from a GPU. So each time that counts arrive, the page checks that they total the batch, and that the list's rows and their deliveries add up to them. It panics if they don't. It's proved that it holds no counts or rows which haven't passed that check (flight.stet).
 
 ## What's only tested
 - That the gravity of rule 2 is right, against Newton's law written out again, in all five seasons and from the moment of the launch. Gravity is applied once a day.
 - Finding what a card met on a day, against a plain search of its path for its postmarks, their dates and its fate. Also how near it came to Neptune.
-- The GPU's loops that have floats, since a proof can't follow them. They throw each card, hand it its days, read off its fate, and copy each bundle's counts beside its best card.
+- The GPU's loops that have floats, since a proof can't follow them. They throw each card, hand it its days, read off its fate, copy each bundle's counts beside its best card, note its itinerary, and pick out the arrivals.
 - That the page flies the batch to the date that it shows, gives an envelope that date, and shows the counts under the right names.
+- The order of the list, each row's own number of deliveries, its best card, and that the ring follows that. That a row keeps the focus, how long a choice lasts, and that later flights and loops take no notice of it.
+- That each delivering itinerary has a card among the arrivals, that the page adds them to the album and says so, and the words on a kept envelope.
+- Saving the album, through a reload, with two tabs, with damaged records and with full storage. That an opened entry delivers as before, and that Widen goes back through its loops.
+- That the chart, five rows and an envelope with up to six postmarks fit together at 1280 by 760 and 1100 by 720, and that nothing scrolls sideways at 390 by 800.
 - The dates, speeds, distances and days early or late on an envelope.
 - Cutting a loop off at the chart's edge, turning the pointer's places into launches, a tap into a circle, going back by Widen, and when the chart is ready for a loop.
 - Pointing at the chart, and moving the sky, by pointer or by keyboard.
 - That an exactly straight stroke is refused, that a line which is drawn back again gets no cards, and the exact batches of a tap and a few single rounds.
 - That the launcher is too weak by itself, and that narrowing reaches each of the five birthdays.
-- The picture and the page's text. Tests look for the Sun, orbits, planets, rings, specks, envelopes, embers, a route, the party, and the chart's tiles and key. They also check that its tiles leave no cracks.
+- The picture and the page's text. Tests look for the Sun, orbits, planets, rings, specks, envelopes, embers, a route, the party, and the chart's tiles and key. They also check that its tiles leave no cracks, and which tiles, specks and envelopes are dimmed.
 
 It has only been run on a GPU in software, so its frame rate on a real one is unmeasured. The line of a followed card's route is worked out again on the CPU. A GPU that rounds differently could part from it after several close flybys, but the postmarks and counts are always read from the GPU's own cards.
 
@@ -102,9 +125,9 @@ It's all in site/src.
 
 | Part | Files |
 |-|-|
-| The rules | planets, launch, card, envelope, tally, patch, side, strip, bounds, errand, throw, and the lemmas in proofs/ |
+| The rules | planets, launch, card, envelope, tally, patch, side, strip, bounds, errand, throw, itinerary, census, entry, album, and the lemmas in proofs/ |
 | The game | world, flight, lasso, postmaster, route, camera, and director, which aims the camera and paces the days |
 | On the GPU | stage, batch, bundles, dots, chart and tile, and scene with its backdrop, globe, spray, inks, paper, trail and party |
-| The page | app, game, controls, advice, face, words, and the files that end in _view |
+| The page | app, game, shelf, which saves the album, controls, advice, face, words, and the files that end in _view |
 
-The page uses Stet's look, icons, dialog, toasts, tooltips and shortcuts, and extra/gestures, extra/undo and extra/zoomable's buttons. It leaves out `Zoomable` itself, which is for a picture with edges, and extra/panes, since the chart has a fixed shape and the window's size settles the desk's width.
+The page uses Stet's look, icons, dialog, toasts, tooltips, shortcuts and storage, and extra/data_table, extra/gestures, extra/undo and extra/zoomable's buttons. It leaves out `Zoomable` itself, which is for a picture with edges, and extra/panes, since the chart has a fixed shape and the window's size settles the desk's width. The list draws all of its rows, and not just those in view as the table would, so that one which moves out of sight keeps the focus.
