@@ -24,6 +24,8 @@ pub fn Album.of(entries: [Entry]) -> Album {
 }
 
 pub fn Album.has(self, errand: Errand, itinerary: Itinerary) -> Bool {
+  claim result == any it in @entries { it.errand == errand and it.itinerary() == itinerary }
+
   @entries.any(entry => entry.errand == errand and entry.itinerary() == itinerary)
 }
 

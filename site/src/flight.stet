@@ -53,7 +53,8 @@ pub type Flight {
 
   // The list comes with the counts, and its rows add up to them.
   claim match (@survey, @census) {
-    (some(survey), some(census)) => census.agrees_with(survey.tally)
+    (some(survey), some(census)) => census.rows.sum(row => row.cards) == survey.tally.total()
+      and census.rows.sum(row => row.delivered) == survey.tally.delivered
     (none, none) => true
     else => false
   }

@@ -173,6 +173,14 @@ pub fn World.take_deliveries(edit self) -> List<Entry> {
 
   // None is left out, and they stay due until they've been given.
   claim if is_due and @flight.arrivals is some(cards) {
+    every card in cards {
+      if card.envelope.fate == :delivered {
+        any entry in result { entry.postmarks == card.envelope.postmarks() }
+      }
+    }
+  }
+
+  claim if is_due and @flight.arrivals is some(cards) {
     result.size == cards.count(card => card.envelope.fate == :delivered) and @taken_id == @flight.id
   } else {
     @taken_id == old @taken_id
