@@ -149,7 +149,7 @@ test "the album is emptied only once she confirms, and stays so until the next f
     expect album_of(tab).size == left and kept_rows(tab).size == left
   }
 
-  other = open_tab("/?cards=1000")
+  other = open_game("/?cards=1000")
   expect album_of(other).is_empty()
   tab.click("Throw again")
   finish_flight(tab)
