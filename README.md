@@ -14,7 +14,7 @@ It's written in Stet, and needs a browser that has WebGPU. For a slow GPU, `/?ca
 
     stet run      # serves it at http://127.0.0.1:8080
     stet prove    # proves the claims
-    stet test     # takes a quarter of an hour, since the page's tests use a GPU in software
+    stet test     # takes some twenty minutes, since the page's tests use a GPU in software
 
 ## The rules
 The solar system is a storybook one. Its planets are closer, larger and heavier than ours, and go round in circles.

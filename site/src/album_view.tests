@@ -50,7 +50,7 @@ test "the album opens by a button or a key, and a friend's name starts that birt
 }
 
 test "a delivery is kept through a reload, and its entry throws the same batch again" {
-  set_time_limit(25m)
+  set_time_limit(100m)
   tab = open_game("/")
   tap_twice(tab)
   finish_flight(tab)
@@ -82,7 +82,7 @@ test "a delivery is kept through a reload, and its entry throws the same batch a
 }
 
 test "the postmaster's delivery is kept once he's turned off, and two tabs share the album" {
-  set_time_limit(25m)
+  set_time_limit(100m)
   (first, second) = (open_game(), open_game("/"))
   second.press("p")
   tap_twice(first)
@@ -106,7 +106,7 @@ test "the postmaster's delivery is kept once he's turned off, and two tabs share
 }
 
 test "a delivery is kept even if the key that turns the postmaster off throws the next batch" {
-  set_time_limit(10m)
+  set_time_limit(30m)
   tab = open_game()
   tap_twice(tab)
   tab.click("Postmaster aims")
@@ -136,7 +136,7 @@ test "a delivery is kept even if the key that turns the postmaster off throws th
 }
 
 test "the album is emptied only once she confirms, and stays so until the next flight delivers" {
-  set_time_limit(10m)
+  set_time_limit(30m)
   tab = open_game()
   tap_twice(tab)
   finish_flight(tab)
@@ -161,7 +161,7 @@ const saved_keys = [
 ]
 
 test "damage is told of once, spares the other entries, and doesn't stop the next delivery" {
-  set_time_limit(10m)
+  set_time_limit(30m)
   tab = open_game()
   tap_twice(tab)
   finish_flight(tab)
@@ -189,7 +189,7 @@ test "damage is told of once, spares the other entries, and doesn't stop the nex
 }
 
 test "if the browser won't save, the game says so once, and has the album until a reload" {
-  set_time_limit(10m)
+  set_time_limit(30m)
   tab = open_game()
   tab.set_storage_full(true)
   tap_twice(tab)

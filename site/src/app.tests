@@ -334,7 +334,7 @@ test "all across the chart, a card is shown as thrown just when its launch date 
 }
 
 test "two taps narrow a full batch until cards arrive on the birthday, and Neptune has a party" {
-  set_time_limit(15m)
+  set_time_limit(60m)
   tab = open_game("/")
   for place in [vec2(0.5277, 0.765), vec2(0.5, 0.5)] {
     circle(tab, [place])

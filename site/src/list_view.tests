@@ -19,7 +19,7 @@ with test_tabs
 
 // These follow one another, since a full batch takes so long to fly.
 test "Despina's first batch is listed by the ways that its cards went, and one of them is pursued" {
-  set_time_limit(25m)
+  set_time_limit(100m)
   tab = open_game("/")
   tab.click("Postmaster aims")
   pause_on(tab, Date { year: 2027, month: 5, day: 7 })
@@ -128,7 +128,7 @@ fn circle_the_chosen_card(tab: BrowserTab) {
 }
 
 test "in the sky, cards that can't join the chosen way are dimmed until she lets go" {
-  set_time_limit(10m)
+  set_time_limit(30m)
   tab = open_game()
   wait_for_day(tab, 400)
   tab.press("p")
@@ -154,7 +154,7 @@ test "in the sky, cards that can't join the chosen way are dimmed until she lets
 }
 
 test "the rows total the batch at every frame, and none is left over from the last throw" {
-  set_time_limit(10m)
+  set_time_limit(30m)
   tab = open_game("/?cards=1000")
   wait(500ms)
   while counts(tab)[0] > 0 {
@@ -177,7 +177,7 @@ fn is_in_view(tab: BrowserTab, target: Str, width: Int, height: Int) -> Bool {
 }
 
 test "the chart, the first rows and the whole envelope are in view together" {
-  set_time_limit(10m)
+  set_time_limit(30m)
   tab = open_game()
   finish_flight(tab)
   expect tab.count(css(".postcard li")) == 5
@@ -185,7 +185,7 @@ test "the chart, the first rows and the whole envelope are in view together" {
 }
 
 test "there's room for an envelope with six postmarks too" {
-  set_time_limit(10m)
+  set_time_limit(30m)
   tab = open_game("/?cards=5000")
   for _ in 0..4 { tab.click("Next birthday") }
   for place in [vec2(0.77875, 0.042), vec2(0.5, 0.33)] {
@@ -224,7 +224,7 @@ fn expect_room(tab: BrowserTab) {
 }
 
 test "a row is chosen by pointer, finger or keyboard, until she lets go or calls the postmaster" {
-  set_time_limit(10m)
+  set_time_limit(30m)
   tab = open_game("/?cards=1000")
   wait(1s)
   expect tab.is_visible("Waiting on the launcher") and tab.texts(css(".ways button")) == ["Earth"]
@@ -256,7 +256,7 @@ test "a row is chosen by pointer, finger or keyboard, until she lets go or calls
 }
 
 test "a row keeps the focus as it moves up or down, and a chosen one through a new throw" {
-  set_time_limit(10m)
+  set_time_limit(30m)
   tab = open_game()
   tab.click("Postmaster aims")
   for (label, day) in [("Earth", 150), ("Earth, Jupiter, Saturn", 520)] {
