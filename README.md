@@ -6,6 +6,7 @@ You have a birthday card for a friend on Neptune, and a launcher that's too weak
 - **Point at the chart** to see any card's route in the sky, and the postmarks on its envelope.
 - **Choose a row of the list** to pursue one way of getting there. Cards that can't go that way turn gray, and from the birthday on, the ring marks the best that did.
 - **Open the album,** by its button or `A`, for the envelopes that have arrived. Each throws its batch again, and a friend's name starts that birthday. A book marks the rows that are in it.
+- **Press or drag the bar under the sky** to go to a date, or press its cake for the birthday. Once you Tab to the bar, the right and left arrows move the date by a day, Page Up and Page Down by 30, and Home and End go to its ends.
 - With a keyboard, Tab to the chart. The arrows move its ring, in smaller steps with Shift, `C` circles the ringed card, and Escape lets go of it. The arrows move the sky too, once you Tab to that.
 - Drag or zoom the sky, pause, hurry, widen again, or go on to the next of five birthdays. `?` lists the keys.
 - Or only watch. A postmaster does the circling until you draw on the chart or choose a row.
@@ -44,9 +45,15 @@ The solar system is a storybook one. Its planets are closer, larger and heavier 
    - Choosing turns the postmaster off, and turning him on clears the choice.
 8. **The album gains only real deliveries, never holds a friend's itinerary twice, and loses nothing until you empty it.**
    - When the page shows a delivery and the postmaster is off, each delivering itinerary that's new for that friend gets an entry, with the envelope of a card that was delivered that way. Later deliveries never replace it.
-   - A flight's deliveries are taken once. So an album that you empty stays empty while they're still on show, and Throw again brings them back.
+   - A flight's deliveries are taken once. So an album that you empty stays empty for the rest of that flight, wherever the bar takes it, and Throw again brings them back.
    - Opening an entry throws its batch again from the same loops, at the page's present batch size, with its itinerary chosen. Widen goes back through those loops. If rule 4 refuses one of them at this size, you get the throw before it, and are told.
    - The album survives a reload, and tabs share it. If what was saved is damaged, or the browser won't save, the game goes on and says so once.
+9. **The date never goes outside the bar's ends, and using the bar leaves the friend, the throw's number, the chart's launches and the chosen itinerary as they were.**
+   - The bar runs from the season's first day to 120 days after the birthday. A press goes to the nearest whole day, and a drag follows the pointer even off the bar, as far as either end.
+   - The cake goes to the birthday itself. A press on it only becomes a drag once it has moved 6 pixels to one side, so that an unsteady finger doesn't miss the day.
+   - The days don't run on while you hold the bar. Afterward they go on at the pace that they had, or stay paused.
+   - Forward or back, the sky, chart, counts, list and envelope become those of that date. The last three lag until the GPU has answered, but no delivery is ever shown, or added to the album, before the birthday.
+   - The postmaster stays on or off. He does nothing while you hold the bar, and any use of it rubs out a loop that he has begun, and starts his wait again.
 
 ## Limits
 - A loop that's only minutes wide keeps its uneven seconds. At the fifth tap, 400 columns fall on 273 seconds, so nearly half of those get twice the cards, and a quarter of the batch repeats another card's launch.
