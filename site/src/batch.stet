@@ -31,6 +31,21 @@ pub fn Batch.new(errand: Errand, launches: [Launch]) -> Batch {
   Batch { cards, today: opens, errand, skies }
 }
 
+// Brings every card to the end of this day. Cards can't fly backward, so if they're past it
+// already, they start again from the launcher.
+pub fn Batch.go_to(edit self, day: Day) {
+  (opens, skies) = (@errand.opens, @skies)
+  if @today > day + 1 {
+    @cards.each((_, edit card) => {
+      card = Card.thrown(card.launch, skies.items()[card.launch.day() - opens])
+    })
+
+    @today = opens
+  }
+
+  @fly_through(day)
+}
+
 // Flies every card to the end of this day, unless it has got there already.
 pub fn Batch.fly_through(edit self, last_day: Day) {
   spec end = min(last_day, old @errand.last_day())

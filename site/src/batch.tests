@@ -81,6 +81,21 @@ test "wherever a batch stops, each card is as it would be if it flew alone" (
   }
 }
 
+test "forward or back, a batch that goes to a day has its cards as they'd be on that day" (
+  errand: Errand,
+  stops: Stops,
+) {
+  choices = Throw.first(errand, 6).spread.launches
+  var batch = Batch.new(errand, choices)
+  for stop in stops {
+    // The second of these goes back by a single day.
+    for day in [errand.opens + stop, errand.opens + stop - 1] {
+      batch.go_to(Day(day))
+      expect batch.cards.items() == choices.map(launch => flown_alone(launch, errand, day))
+    }
+  }
+}
+
 test "a card stays as it was thrown until its date, and as it ended after that" {
   var batch = Batch.new(trip, launches())
   thrown = batch.cards.items().map(card => card)

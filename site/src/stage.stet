@@ -17,7 +17,7 @@ fn stage_for(world: World, take chart: Chart) -> Stage {
 pub fn Stage.catch_up(edit self, world: World) {
   if @flight_id != world.flight.id { self = stage_for(world, @chart.next(@batch, world.flight)) }
 
-  @batch.fly_through(world.flight.today())
+  @batch.go_to(world.flight.today())
 }
 
 pub fn Stage.draw(self, world: World, sky: HTMLCanvasElement, plot: HTMLCanvasElement) {
