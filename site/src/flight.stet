@@ -77,12 +77,29 @@ pub fn Flight.step(edit self, seconds: F32, rate: F32, chosen: Itinerary?) {
   @choose_followed(chosen)
 }
 
-// The GPU takes a moment to answer, so its news may be of a flight that has since been replaced.
+// Goes to the start of a day, or as near to it as the errand allows.
+pub fn Flight.go_to(edit self, day: Int) {
+  errand = @throw.errand
+  reached = day.clamp(errand.opens, errand.last_day())
+
+  // Other counts stay until the next ones come, so that they don't blink all through a drag.
+  if reached < errand.birthday {
+    if @delivered() > 0 { (@survey, @census, @postcard) = (none, none, none) }
+    (@arrivals, @party_seconds) = (none, 0)
+  }
+
+  @day = F64(reached)
+}
+
+// The GPU takes a moment to answer, so its news may be of a flight that has since been replaced, or
+// of a birthday that the player has since gone back from.
 pub fn Flight.receive(edit self, flight_id: Int, report: Report) {
   // No proof covers what's read back from a GPU, so these are checked each time.
   require flight_id != @id or report.survey.tally.total() == @throw.spread.launches.size
   require report.census.agrees_with(report.survey.tally)
-  claim if flight_id == old @id {
+  spec is_too_soon = old @today() < old @throw.errand.birthday
+    and (report.survey.tally.delivered > 0 or report.arrivals is not none)
+  claim if flight_id == old @id and not is_too_soon {
     identical(self, Flight {
       ..old self,
       survey: report.survey,
@@ -94,10 +111,10 @@ pub fn Flight.receive(edit self, flight_id: Int, report: Report) {
     identical(self, old self)
   }
 
-  if flight_id == @id {
-    (@survey, @census, @postcard) = (report.survey, report.census, report.postcard)
-    if report.arrivals is not none { @arrivals = report.arrivals }
-  }
+  tells_of_birthday = report.survey.tally.delivered > 0 or report.arrivals is not none
+  if flight_id != @id or (tells_of_birthday and @today() < @throw.errand.birthday) { return }
+  (@survey, @census, @postcard) = (report.survey, report.census, report.postcard)
+  if report.arrivals is not none { @arrivals = report.arrivals }
 }
 
 // Cards are only delivered on the birthday, so one report from then on has them all.

@@ -29,6 +29,7 @@ pub type World {
   pub readonly lasso: Lasso? = none,
   pub readonly has_postmaster: Bool = true,
   pub readonly chosen: Itinerary? = none,
+  is_bar_held: Bool = false,
   postmaster_seconds: F32 = 0,
   taken_id: Int? = none,
   wider: History<Throw> = History<Throw>.new(),
@@ -41,10 +42,10 @@ pub fn World.new(errand: Errand, size: BatchSize) -> World {
 }
 
 pub fn World.step(edit self, seconds: F32) {
-  before = @flight.shot()
-  @flight.step(seconds, @tempo.rate, @chosen)
+  (before, tempo) = (@flight.shot(), if @is_bar_held { Tempo.paused } else { @tempo })
+  @flight.step(seconds, tempo.rate, @chosen)
   if @is_tracking { @follow_shot(before, seconds) }
-  if @has_postmaster and @tempo != :paused { @step_postmaster(seconds) }
+  if @has_postmaster and tempo != :paused { @step_postmaster(seconds) }
 }
 
 pub fn World.toggle_tempo(edit self, tempo: Tempo) {
@@ -57,6 +58,17 @@ pub fn World.receive(edit self, flight_id: Int, report: Report) {
 
 pub fn World.point_at(edit self, place: Vec2?) { @flight.point_at(place) }
 pub fn World.move_pointer(edit self, step: Vec2) { @flight.move_pointer(step) }
+
+// ## The bar
+
+pub fn World.go_to(edit self, day: Int) {
+  @flight.go_to(day)
+
+  // The postmaster starts over, or his loop would hang on the chart of an earlier date.
+  if @has_postmaster { @set_postmaster(true) }
+}
+
+pub fn World.hold_bar(edit self, is_held: Bool) { @is_bar_held = is_held }
 
 // ## Throwing
 

@@ -274,3 +274,121 @@ test "whatever a saved loop has become, going back by it throws a whole batch" (
   expect world.flight.throw.number == 1 + Int(is_whole)
   expect world.flight.throw.spread.launches.size == 200
 }
+
+// ## The bar
+
+// Despina's bar runs from day 67 to day 1107.
+type Wanted = Int where -100 <= it <= 1300
+type Use = go_to(Wanted) | hold(Bool) | toggle(Tempo) | wait
+type Uses = List<Use> where it.size <= 12
+
+test "the bar moves the date between its ends, and changes nothing that she has set" (
+  steps: Steps,
+  uses: Uses,
+) {
+  set_time_limit(2m)
+  var world = World.new(:despina, 200), is_held = false
+  for step in steps { world.take_step(step) }
+  (before, errand) = (copy world, world.flight.throw.errand)
+  var tempo = world.tempo
+  for use in uses {
+    day = world.flight.day
+    match use {
+      :go_to(wanted) => {
+        world.go_to(errand.opens - 67 + wanted)
+        expect world.flight.day
+          == F64(min(errand.opens + max(wanted - 67, 0), errand.birthday + 120))
+      }
+      :hold(it) => {
+        world.hold_bar(it)
+        is_held = it
+      }
+      :toggle(it) => {
+        world.toggle_tempo(it)
+        tempo = world.tempo
+      }
+      :wait => {
+        world.step(0.25)
+        is_still = is_held or tempo == :paused or day == F64(errand.birthday + 120)
+        expect if is_still { world.flight.day == day } else { world.flight.day > day }
+      }
+    }
+
+    expect errand.opens <= world.flight.today() <= errand.birthday + 120
+    expect world.flight.throw == before.flight.throw and world.chosen == before.chosen
+    expect world.tempo == tempo and world.has_postmaster == before.has_postmaster
+    expect world.lasso == before.lasso
+  }
+}
+
+fn last_report(world: World) -> Report {
+  var batch = Batch.new(world.flight.throw.errand, world.flight.throw.spread.launches)
+  batch.fly_through(world.flight.throw.errand.last_day())
+  report_on(batch, has_arrivals: true)
+}
+
+test "the postmaster waits while the bar is held, and starts over once it has been used" {
+  var world = World.new(:despina, 1000)
+  report = last_report(world)
+
+  // Each time, he has all but closed his loop when she goes back, or to the end again.
+  for day in [500, 1107, 1107] {
+    world.go_to(1107)
+    world.receive(1, report)
+    for quarter in 1..=27 {
+      world.step(0.25)
+      expect (world.lasso is none) == (quarter < 20)
+    }
+
+    world.go_to(day)
+    expect world.lasso is none and world.has_postmaster
+  }
+
+  world.hold_bar(true)
+  for _ in 0..60 { world.step(0.25) }
+  world.hold_bar(false)
+  for _ in 0..27 { world.step(0.25) }
+  expect world.flight.throw.number == 1
+  world.step(0.25)
+  expect world.flight.throw.number == 2
+}
+
+// Its batch delivers some cards.
+fn third_throw() -> World {
+  var world = World.new(:despina, 10_000)
+  for place in [vec2(0.5277, 0.765), vec2(0.5, 0.5)] {
+    world.begin_lasso(place)
+    _ = world.close_lasso()
+    world.step(2)
+  }
+
+  world
+}
+
+test "going back before the birthday takes back its deliveries, even those still on their way" {
+  var world = third_throw()
+  (report, id) = (last_report(world), world.flight.id)
+  world.set_postmaster(true)
+  world.go_to(1000)
+  world.receive(id, report)
+  world.step(1)
+  world.go_to(987)
+  expect world.flight.delivered() > 0 and world.flight.party_seconds == 1
+
+  world.go_to(986)
+  world.set_postmaster(false)
+  for late in [report, Report { ..report, arrivals: none }, report] {
+    expect world.flight.delivered() == 0 and world.flight.party_seconds == 0
+    expect world.flight.postcard is none and world.take_deliveries().is_empty()
+    world.receive(id, late)
+  }
+
+  // However often she comes back to them, a flight's deliveries are taken once.
+  for entries in [2, 0] {
+    world.go_to(987)
+    expect world.flight.wants_arrivals()
+    world.receive(id, report)
+    expect world.flight.delivered() > 0 and world.take_deliveries().size == entries
+    world.go_to(986)
+  }
+}
