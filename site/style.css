@@ -107,9 +107,14 @@ canvas { position: absolute; inset: 0; width: 100%; height: 100%; touch-action: 
 
 .timeline { position: absolute; inset: auto 8.5rem 0.5rem 1rem; display: flex; align-items: center; gap: 0.25rem; }
 .timeline [aria-pressed="true"] { color: #201600; background: #f2b84b; }
-.bar { position: relative; flex: 1; height: 3px; margin: 0.6rem 0 0 0.6rem; background: #ffffff26; }
-.bar div { height: 100%; background: #e9e6f2; }
-.bar span { position: absolute; bottom: 3px; translate: -50%; font-size: 1.15rem; line-height: 1; color: #f8cf6d; }
+.bar { position: relative; flex: 1; height: 32px; margin: 0 0.4rem 0 0.8rem; cursor: pointer; touch-action: none; user-select: none; }
+/* A press that just misses an end still goes to it. */
+.bar::before { content: ""; position: absolute; inset: 0 -6px; }
+.bar .line { position: absolute; inset: calc(50% - 1.5px) 0; background: #ffffff26; }
+.bar .line div { height: 100%; background: #e9e6f2; }
+.bar .handle { position: absolute; top: 50%; width: 12px; height: 12px; translate: -50% -50%; border-radius: 50%; background: #e9e6f2; box-shadow: 0 0 0 1px #0009; }
+/* It takes presses from its sides and above, and leaves those on the line to the line. */
+.bar .cake { position: absolute; bottom: calc(50% + 6px); display: flex; padding: 6px 3px 0; translate: -50%; font-size: 1.15rem; color: #f8cf6d; }
 
 .album { width: min(54rem, 100vw - 1.5rem); max-width: none; background: #14172e; }
 .album section { margin: 0.8rem 0; padding-top: 0.6rem; border-top: 1px solid #23274a; }

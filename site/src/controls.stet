@@ -3,6 +3,7 @@ import icons { Icon }
 import widgets/dialog
 import widgets/shortcuts
 import ./album_view { AlbumView }
+import ./bar_view { BarView }
 import ./game
 
 table Command | label: Str               | keys: Str {
@@ -39,11 +40,7 @@ pub fn press(key: KeyEvent) {
   if @listener.press(key, @commands) is some(command) { run(command) }
 }
 
-// The bar runs from the season's first day to the last day of grace, with a cake at the birthday.
 pub view Timeline() {
-  live errand = game.state.flight.throw.errand
-  live days = F64(@errand.last_day() - @errand.opens)
-
   <div class="timeline">
     <IconButton command={:pause} aria-pressed={game.state.tempo == :paused}>
       <Icon name={icons.pause}/>
@@ -52,12 +49,7 @@ pub view Timeline() {
       <Icon name={icons.fast_forward}/>
     </IconButton>
     <IconButton command={:replay}><Icon name={icons.rotate_ccw}/></IconButton>
-    <div class="bar" aria-hidden="true">
-      <div style.width="{(game.state.flight.day - F64(@errand.opens)) / @days * 100.0}%"></div>
-      <span style.left="{F64(@errand.birthday - @errand.opens) / @days * 100.0}%">
-        <Icon name={icons.cake}/>
-      </span>
-    </div>
+    <BarView/>
   </div>
 }
 

@@ -19,6 +19,15 @@ pub Errand is Json
 // No card is still flying once this day is over.
 pub fn Errand.last_day(self) -> Day { @birthday + envelope.days_of_grace }
 
+// How far along the bar a date is, from 0.0 on the errand's first day to 1.0 on its last.
+pub fn Errand.share_by(self, day: F64) -> F64 { (day - F64(@opens)) / F64(@last_day() - @opens) }
+
+// The nearest whole day to a place on the bar, or the end that the place is beyond.
+pub fn Errand.day_at(self, share: F64) -> Int {
+  days = @last_day() - @opens
+  @opens + (share * F64(days)).round().to_int_clamped(0, days)
+}
+
 // After the last errand comes the first.
 pub fn Errand.next(self) -> Errand { Errand.all[(Int(self) + 1) % Errand.all.size] }
 

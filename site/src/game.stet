@@ -51,6 +51,8 @@ pub fn widen() { @state.widen() }
 
 pub fn replay() { @state.replay() }
 pub fn toggle_tempo(tempo: Tempo) { @state.toggle_tempo(tempo) }
+pub fn go_to(day: Int) { @state.go_to(day) }
+pub fn hold_bar(is_held: Bool) { @state.hold_bar(is_held) }
 
 // These three can turn the postmaster off, and a new throw may follow before the next frame.
 pub fn set_postmaster(is_on_duty: Bool) {
