@@ -1,6 +1,7 @@
 // The bar under the sky, which shows the date and can be pressed or dragged to another.
 import icons { Icon }
 import ./game
+import ./words
 
 // A pixel is several days, so a press on the cake has to move this many before it's a drag.
 const cake_slack = 6.0
@@ -8,9 +9,27 @@ const cake_slack = 6.0
 // The pointer that holds the bar. While it rests on the cake, `cake_x` is where it went down.
 data Grip { id: Int, cake_x: F64? }
 
+fn move_by_key(event: KeyEvent) {
+  if event.ctrl or event.alt or event.meta { return }
+  (errand, today) = (game.state.flight.throw.errand, Int(game.state.flight.today()))
+  day: Int = match event.key {
+    "ArrowRight" => today + 1
+    "ArrowLeft" => today - 1
+    "PageUp" => today + 30
+    "PageDown" => today - 30
+    "Home" => errand.opens
+    "End" => errand.last_day()
+    else => return
+  }
+
+  event.prevent_default()
+  game.go_to(day)
+}
+
 pub view BarView() {
   var grip: Grip? = none
   live errand = game.state.flight.throw.errand
+  live today = game.state.flight.today()
   live percent = @errand.share_by(game.state.flight.day) * 100.0
 
   // A press on the cake reaches the bar too, which by then is held, as it is for a second finger.
@@ -36,7 +55,14 @@ pub view BarView() {
 
   <div
     class="bar"
-    aria-hidden="true"
+    role="slider"
+    tabindex="0"
+    aria-label="Date"
+    aria-valuemin={@errand.opens}
+    aria-valuemax={@errand.last_day()}
+    aria-valuenow={@today}
+    aria-valuetext={words.date(@today)}
+    on.keydown={move_by_key(event)}
     on.pointerdown={press(event, is_on_cake: false)}
     on.pointermove={drag(event)}
     on.pointerup={lift(event)}

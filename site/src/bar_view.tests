@@ -1,10 +1,10 @@
 import shading { vec2 }
-import test_tabs { BrowserTab, css, wait }
+import test_tabs { BrowserTab, css, open_tab, wait }
 import ./errand { Errand }
 import ./planets { Planet }
 import ./player {
   album_of, chosen_in, circle, counts, day_of, envelope_of, finish_flight, list_of, look, open_game,
-  sky_near,
+  sky_near, tab_to,
 }
 
 with test_tabs
@@ -41,7 +41,7 @@ fn has_counts(tab: BrowserTab, wanted: [Int]) -> Bool {
   shown.size == 4 and [0, 1, 2, 3].all(k => (shown[k] - wanted[k]).abs() <= 3)
 }
 
-test "a press on the middle of the bar goes to that date, and a paused flight stays paused" {
+test "a press on the bar goes to that date, the keys go on from there, and it stays paused" {
   set_time_limit(30m)
   tab = open_game("/")
   tab.click("Postmaster aims")
@@ -52,6 +52,56 @@ test "a press on the middle of the bar goes to that date, and a paused flight st
   [earth, jupiter, both, saturn] = list_of(tab) else panic("there aren't four rows")
   expect earth.is_about("E", 61_434) and jupiter.is_about("E J", 37_558)
   expect both.is_about("E J S", 921) and saturn.is_about("E S", 87)
+
+  expect tab.is_focused(css(".bar"))
+  tab.press("right")
+  wait(500ms)
+  expect date_in(tab) == "2028-08-11" and (counts(tab)[2] - 15_735).abs() <= 3
+  expect not tab.is_visible("Follow the cards")
+  tab.press("PageUp")
+  wait(500ms)
+  expect date_in(tab) == "2028-09-10" and (counts(tab)[2] - 16_406).abs() <= 3
+  expect list_of(tab).any(row => row.is_about("E J S", 1277))
+
+  for key in ["End", "right", "PageUp"] {
+    tab.press(key)
+    wait(500ms)
+    expect date_in(tab) == "2030-01-12" and has_counts(tab, [0, 0, 20_414, 79_586])
+    expect list_of(tab).size == 24 and list_of(tab)[0].is_about("E J N", 148) and is_paused(tab)
+  }
+}
+
+test "the keys go back too, a screen reader hears the date, and How to play tells of the bar" {
+  tab = open_tab("/?cards=1000")
+  expect tab_to(tab, css("[role=slider]")) and tab.name_of(css(".bar")) == "Date"
+  for (key, date) in [
+    ("End", "12 Jan 2030"), ("PageDown", "13 Dec 2029"), ("left", "12 Dec 2029"),
+    ("alt+right", "12 Dec 2029"), ("Home", "9 Mar 2027"), ("left", "9 Mar 2027"),
+    ("right", "10 Mar 2027"), ("PageDown", "9 Mar 2027"),
+  ] {
+    tab.press(key)
+    expect tab.attribute(css(".bar"), "aria-valuetext") == date and tab.texts(css("time")) == [date]
+  }
+
+  tab.press("PageUp")
+  values = ["min", "now", "max"].map(it => tab.attribute(css(".bar"), "aria-value{it}") else "")
+  expect values == ["67", "97", "1107"]
+  tab.press("?")
+  expect tab.has_text(css("dialog"), "Press or drag the bar under the sky")
+}
+
+test "End leaves the postmaster on, and after his usual wait he circles the best card" {
+  set_time_limit(30m)
+  tab = open_game("/")
+  expect tab_to(tab, css(".bar"))
+  tab.press("End")
+  wait(4500ms)
+  expect tab.is_checked("Postmaster aims") and tab.count(css(".plot polyline")) == 0
+  wait(2250ms)
+  expect tab.bounding_box(css(".plot polyline")).overlaps(tab.bounding_box(css(".pin")))
+  expect tab.has_text(css(".desk hgroup"), "Throw 1")
+  wait(1s)
+  expect tab.has_text(css(".desk hgroup"), "Throw 2") and tab.is_checked("Postmaster aims")
 }
 
 test "the date stays where she holds it, and follows a drag off the bar as far as either end" {

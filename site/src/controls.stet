@@ -114,6 +114,9 @@ pub view Help() {
         "Or Tab to the chart, and move its ring with the arrows. Shift takes smaller steps, and Escape lets go. The arrows move the sky too."
       </p>
       <p>
+        "Press or drag the bar under the sky to go to a date, or press its cake for the birthday. Or Tab to it: the right and left arrows move by a day, Page Up and Page Down by 30, and Home and End go to its ends."
+      </p>
+      <p>
         "The list counts the cards by itinerary, which is the planets of their postmarks so far. Choose a row to dim every card that can't go that way. From the birthday on, the ring follows that row's best card, for you to circle. Choose the row again to let go."
       </p>
       <p>
