@@ -9,12 +9,17 @@ import ./launch { Launch }
 import ./planets { Sky }
 import ./tally { Tally }
 
-// `today` is the first day that the cards haven't flown yet.
+// A snapshot is as large as its batch, so this trades the GPU's memory against its time.
+const days_per_snapshot = 128
+
+// `today` is the first day that the cards haven't flown yet. `snapshots` has the cards as they were
+// at even steps from the launcher on, and is empty until the batch first goes back.
 pub type Batch {
   pub readonly cards: gpu.Buffer<Card>,
   pub readonly today: Day,
   errand: Errand,
   skies: gpu.Buffer<Sky>,
+  snapshots: List<gpu.Buffer<Card>> = [],
 }
 
 pub fn Batch.new(errand: Errand, launches: [Launch]) -> Batch {
@@ -31,19 +36,29 @@ pub fn Batch.new(errand: Errand, launches: [Launch]) -> Batch {
   Batch { cards, today: opens, errand, skies }
 }
 
-// Brings every card to the end of this day. Cards can't fly backward, so if they're past it
-// already, they start again from the launcher.
+// Brings every card to the end of this day, whether that's forward or back.
 pub fn Batch.go_to(edit self, day: Day) {
-  (opens, skies) = (@errand.opens, @skies)
-  if @today > day + 1 {
-    @cards.each((_, edit card) => {
-      card = Card.thrown(card.launch, skies.items()[card.launch.day() - opens])
-    })
+  if @today > day + 1 { @rewind(max(day - @errand.opens, 0) / days_per_snapshot) }
+  @fly_through(day)
+}
 
-    @today = opens
+// Cards can't fly backward, and flying them all again at each frame of a drag would be slow. So
+// this goes back to a snapshot, and takes any that are missing on the way to it.
+fn Batch.rewind(edit self, snapshot: Size) {
+  (opens, skies) = (@errand.opens, @skies)
+  if @snapshots.is_empty() {
+    @snapshots.push(gpu.Buffer.filled_by(@cards.size, k => {
+      launch = @cards.items()[k].launch
+      Card.thrown(launch, skies.items()[launch.day() - opens])
+    }))
   }
 
-  @fly_through(day)
+  latest = min(snapshot, @snapshots.size - 1)
+  (@cards, @today) = (@snapshots[latest], Day(opens + latest * days_per_snapshot))
+  for _ in latest..snapshot {
+    @fly_through(@today + days_per_snapshot - 1)
+    @snapshots.push(@cards)
+  }
 }
 
 // Flies every card to the end of this day, unless it has got there already.

@@ -96,6 +96,20 @@ test "forward or back, a batch that goes to a day has its cards as they'd be on 
   }
 }
 
+test "going back a day at a time passes through just the days that going forward did" {
+  var batch = Batch.new(trip, Throw.first(trip, 6).spread.launches), seen = List<List<Card>>()
+  for day in trip.opens..=trip.last_day() {
+    batch.go_to(day)
+    seen.push(batch.cards.items().map(card => card))
+  }
+
+  expect batch.snapshots.is_empty()
+  for k, cards in reverse seen {
+    batch.go_to(Day(trip.opens + k))
+    expect batch.cards.items() == cards and batch.snapshots.size <= 9
+  }
+}
+
 test "a card stays as it was thrown until its date, and as it ended after that" {
   var batch = Batch.new(trip, launches())
   thrown = batch.cards.items().map(card => card)
