@@ -38,6 +38,8 @@ pub fn Batch.new(errand: Errand, launches: [Launch]) -> Batch {
 
 // Brings every card to the end of this day, whether that's forward or back.
 pub fn Batch.go_to(edit self, day: Day) {
+  claim if old @errand.opens <= day <= old @errand.last_day() { @today == day + 1 }
+
   if @today > day + 1 { @rewind(max(day - @errand.opens, 0) / days_per_snapshot) }
   @fly_through(day)
 }
@@ -55,7 +57,9 @@ fn Batch.rewind(edit self, snapshot: Size) {
 
   latest = min(snapshot, @snapshots.size - 1)
   (@cards, @today) = (@snapshots[latest], Day(opens + latest * days_per_snapshot))
-  for _ in latest..snapshot {
+  for taken in latest..snapshot {
+    invariant @errand == old @errand and @today <= opens + taken * days_per_snapshot
+
     @fly_through(@today + days_per_snapshot - 1)
     @snapshots.push(@cards)
   }

@@ -48,6 +48,14 @@ pub type Flight {
   pointer: Pointer? = none,
   director: Frozen<Director>,
 }
+  // The date never goes outside the bar's ends.
+  claim F64(@throw.errand.opens) <= @day <= F64(@throw.errand.birthday + 120)
+
+  // Before the birthday, there's no delivery to show or to keep.
+  claim if @day < F64(@throw.errand.birthday) {
+    (@survey?.tally.delivered else 0) == 0 and @arrivals is none
+  }
+
   // The counts that the page shows total the batch.
   claim if @survey is some(survey) { survey.tally.total() == @throw.spread.launches.size }
 
@@ -71,10 +79,20 @@ pub fn Flight.new(id: Int, take throw: Throw, zooms_from: Bounds? = none) -> Fli
 
 // `rate` multiplies the director's pace.
 pub fn Flight.step(edit self, seconds: F32, rate: F32, chosen: Itinerary?) {
+  claim identical(@throw, old @throw) and @id == old @id
+  claim if rate == 0 { @day == old @day }
+
   @seconds += seconds
   if @delivered() > 0 { @party_seconds += seconds }
-  @day = min(@day + F64(seconds * rate * @director.pace(@day)), F64(@throw.errand.last_day()))
+  if rate > 0 { @run_on(F64(seconds * rate * @director.pace(@day))) }
   @choose_followed(chosen)
+}
+
+fn Flight.run_on(edit self, days: F64) {
+  // No proof covers the director's pace, so this is checked each time.
+  require days >= 0.0
+
+  @day = min(@day + days, F64(@throw.errand.last_day()))
 }
 
 // Goes to the start of a day, or as near to it as the errand allows.
@@ -84,7 +102,7 @@ pub fn Flight.go_to(edit self, day: Int) {
 
   // Other counts stay until the next ones come, so that they don't blink all through a drag.
   if reached < errand.birthday {
-    if @delivered() > 0 { (@survey, @census, @postcard) = (none, none, none) }
+    if @delivered() != 0 { (@survey, @census, @postcard) = (none, none, none) }
     (@arrivals, @party_seconds) = (none, 0)
   }
 
@@ -98,7 +116,7 @@ pub fn Flight.receive(edit self, flight_id: Int, report: Report) {
   require flight_id != @id or report.survey.tally.total() == @throw.spread.launches.size
   require report.census.agrees_with(report.survey.tally)
   spec is_too_soon = old @today() < old @throw.errand.birthday
-    and (report.survey.tally.delivered > 0 or report.arrivals is not none)
+    and (report.survey.tally.delivered != 0 or report.arrivals is not none)
   claim if flight_id == old @id and not is_too_soon {
     identical(self, Flight {
       ..old self,
@@ -111,7 +129,7 @@ pub fn Flight.receive(edit self, flight_id: Int, report: Report) {
     identical(self, old self)
   }
 
-  tells_of_birthday = report.survey.tally.delivered > 0 or report.arrivals is not none
+  tells_of_birthday = report.survey.tally.delivered != 0 or report.arrivals is not none
   if flight_id != @id or (tells_of_birthday and @today() < @throw.errand.birthday) { return }
   (@survey, @census, @postcard) = (report.survey, report.census, report.postcard)
   if report.arrivals is not none { @arrivals = report.arrivals }

@@ -42,6 +42,11 @@ pub fn World.new(errand: Errand, size: BatchSize) -> World {
 }
 
 pub fn World.step(edit self, seconds: F32) {
+  // While the bar is held, the days don't run on, and the postmaster throws nothing.
+  claim if old @is_bar_held or old @tempo == :paused {
+    @flight.day == old @flight.day and identical(@flight.throw, old @flight.throw)
+  }
+
   (before, tempo) = (@flight.shot(), if @is_bar_held { Tempo.paused } else { @tempo })
   @flight.step(seconds, tempo.rate, @chosen)
   if @is_tracking { @follow_shot(before, seconds) }
@@ -62,13 +67,30 @@ pub fn World.move_pointer(edit self, step: Vec2) { @flight.move_pointer(step) }
 // ## The bar
 
 pub fn World.go_to(edit self, day: Int) {
+  spec errand = old @flight.throw.errand
+  claim @flight.today() == min(max(day, errand.opens), errand.birthday + 120)
+
+  // It's the same flight of the same throw, whose deliveries aren't taken again. Her choice, the
+  // pace, the camera, Widen's throws and whether the postmaster is on are all as they were.
+  claim identical(@flight.throw, old @flight.throw) and @flight.id == old @flight.id
+  claim identical(self, World {
+    ..old self,
+    flight: @flight,
+    lasso: if old @has_postmaster { none } else { old @lasso },
+    postmaster_seconds: if old @has_postmaster { 0 } else { old @postmaster_seconds },
+  })
+
   @flight.go_to(day)
 
   // The postmaster starts over, or his loop would hang on the chart of an earlier date.
   if @has_postmaster { @set_postmaster(true) }
 }
 
-pub fn World.hold_bar(edit self, is_held: Bool) { @is_bar_held = is_held }
+pub fn World.hold_bar(edit self, is_held: Bool) {
+  claim identical(self, World { ..old self, is_bar_held: is_held })
+
+  @is_bar_held = is_held
+}
 
 // ## Throwing
 
