@@ -113,6 +113,8 @@ canvas { position: absolute; inset: 0; width: 100%; height: 100%; touch-action: 
 .bar .line { position: absolute; inset: calc(50% - 1.5px) 0; background: #ffffff26; }
 .bar .line div { height: 100%; background: #e9e6f2; }
 .bar .handle { position: absolute; top: 50%; width: 12px; height: 12px; translate: -50% -50%; border-radius: 50%; background: #e9e6f2; box-shadow: 0 0 0 1px #0009; }
+.bar:focus-visible { outline: none; }
+.bar:focus-visible .handle { outline: 2px solid #f2b84b; outline-offset: 2px; }
 /* It takes presses from its sides and above, and leaves those on the line to the line. */
 .bar .cake { position: absolute; bottom: calc(50% + 6px); display: flex; padding: 6px 3px 0; translate: -50%; font-size: 1.15rem; color: #f8cf6d; }
 
@@ -150,6 +152,10 @@ canvas { position: absolute; inset: 0; width: 100%; height: 100%; touch-action: 
   .sky > header { padding: 0.6rem 0.9rem 1.5rem; }
   .sky h1 { font-size: 1.2rem; }
   .sky .track { top: 0.6rem; right: 0.5rem; }
+  /* Between the buttons, the bar would be hardly wider than a finger. */
+  .timeline { right: 1rem; flex-wrap: wrap-reverse; pointer-events: none; }
+  .timeline > * { pointer-events: auto; }
+  .bar { flex-basis: 100%; margin: 0 0.4rem; }
   .chart { font-size: 0.65rem; }
   .desk { gap: 0.5rem; padding: 0.6rem 0.9rem; border-left: 0; border-top: 1px solid #23274a; }
 }

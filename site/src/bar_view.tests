@@ -134,7 +134,9 @@ test "on a phone, a tap just under the line goes there, and the flight goes on w
   tab.resize(390, 800)
   while tab.count(css(".ways button")) == 0 { wait(250ms) }
   tab.click(css(".ways button", text: "Earth"))
-  expect tab.bounding_box(css(".bar")).height >= 24.0
+  strip = tab.bounding_box(css(".bar"))
+  expect strip.height >= 24.0 and strip.width > 300.0
+  expect tab.bounding_boxes(css(".sky button")).all(it => not it.overlaps(strip))
   touch_bar(tab, 0.5, below: 10.0)
   tab.finger_up()
   expect date_in(tab) == "2028-08-10"
