@@ -61,6 +61,7 @@ The solar system is a storybook one. Its planets are closer, larger and heavier 
 - Loops are kept only in the album, Widen has no redo, and a loop that's begun during the zoom is ignored.
 - A finger can't point at a card, since any touch on the chart begins a loop. A keyboard can circle any card, but only with a tap's circle.
 - If two tabs first deliver by the same itinerary for the same friend at the very same moment, the album keeps the later one's envelope.
+- Cards can't fly backward, so a flight's first step back flies them again from the launcher, which a slow GPU will show as a pause. It leaves a snapshot on the GPU every 128 days, and later steps start from those. That's up to 13 more copies of the batch, until the next throw.
 
 ## What's proved
 The proofs are about calls that return, and they trust the browser and its GPU.
@@ -69,7 +70,7 @@ The proofs are about calls that return, and they trust the browser and its GPU.
 - Given what a card met on a day, its fate changes just as rule 1 says. Once it isn't flying, its fate and postmarks never change (envelope.stet).
 - Given the same, a flying card gets a postmark exactly when it's close to a planet that it wasn't close to the day before. That goes after the others, and none is ever removed (envelope.stet).
 - Given the cards' fates, the GPU's bundles count each of them once, so their counts are the true number of each and total the batch. Adding them up loses nothing (bundles.stet, tally.stet, batch.stet).
-- A batch sends the GPU just the days that it hasn't flown yet, from the errand's first to its last, along with that errand's skies (batch.stet, errand.stet).
+- Going forward, a batch sends the GPU just the days that it hasn't flown yet, from the errand's first to its last, along with that errand's skies (batch.stet, errand.stet).
 - A new flight has no counts or envelope, and ignores any that come back for another flight (flight.stet, world.stet).
 
 **Loops** (rule 4)
@@ -99,6 +100,13 @@ These are about the loop once its corners are launches on the chart. Getting tho
 
 These are about the album in the page's memory. Saving it is only tested.
 
+**The bar** (rule 9)
+- A flight's date is never outside the bar's ends. Before the birthday, its counts have no delivery, and it has no arrivals for the album (flight.stet).
+- Given a day, going to it sets just that date, or the end that the day is beyond. It leaves the throw, with its friend, number and launches, and also the choice, the pace and whether the postmaster is on (world.stet).
+- Taking hold of the bar or letting go changes nothing else. While it's held, time passing changes neither the date nor the throw (world.stet).
+
+Getting the day from the pointer or a key is only tested, and so is putting the cards back as they were on it.
+
 ### Proved of the source, but not promised in a browser
 This code has floats and runs on the GPU, which may regroup its formulas. So these proofs catch a slip in the code, but aren't a promise about what a GPU does with it.
 - A card begins as flying, with Earth's postmark alone. A day's flight leaves it untouched if it's waiting or has met its fate (card.stet).
@@ -109,11 +117,14 @@ This code has floats and runs on the GPU, which may regroup its formulas. So the
 ## What's checked as it runs
 No proof covers what's read back from a GPU. So each time that counts arrive, the page checks that they total the batch, and that the list's rows and their deliveries add up to them. It panics if they don't. It's proved that it holds no counts or rows which haven't passed that check (flight.stet).
 
+Nor does a proof cover the pace of the days. Each frame checks that it doesn't run backward, and the proof that the date stays on the bar rests on that.
+
 ## What's only tested
 - That the gravity of rule 2 is right, against Newton's law written out again, in all five seasons and from the moment of the launch. Gravity is applied once a day.
 - Finding what a card met on a day, against a plain search of its path for its postmarks, their dates and its fate. Also how near it came to Neptune.
 - The GPU's loops that have floats, since a proof can't follow them. They throw each card, hand it its days, read off its fate, copy each bundle's counts beside its best card, note its itinerary, and pick out the arrivals.
 - That the page flies the batch to the date that it shows, gives an envelope that date, and shows the counts under the right names.
+- Pressing, dragging and letting go of the bar, its cake, keys and handle, and the date that it gives a screen reader. That the postmaster's wait starts again, and that going back gives the same cards, counts, list and envelope as going forward did.
 - The order of the list, each row's own number of deliveries, its best card, and that the ring follows that. That a row keeps the focus, how long a choice lasts, and that later flights and loops take no notice of it.
 - That each delivering itinerary has a card among the arrivals, that the page adds them to the album and says so, and the words on a kept envelope.
 - Saving the album, through a reload, with two tabs, with damaged records and with full storage. That an opened entry delivers as before, and that Widen goes back through its loops.
@@ -137,4 +148,4 @@ It's all in site/src.
 | On the GPU | stage, batch, bundles, dots, chart and tile, and scene with its backdrop, globe, spray, inks, paper, trail and party |
 | The page | app, game, shelf, which saves the album, controls, advice, face, words, and the files that end in _view |
 
-The page uses Stet's look, icons, dialog, toasts, tooltips, shortcuts and storage, and extra/data_table, extra/gestures, extra/undo and extra/zoomable's buttons. It leaves out `Zoomable` itself, which is for a picture with edges, and extra/panes, since the chart has a fixed shape and the window's size settles the desk's width. The list draws all of its rows, and not just those in view as the table would, so that one which moves out of sight keeps the focus.
+The page uses Stet's look, icons, dialog, toasts, tooltips, shortcuts and storage, and extra/data_table, extra/gestures, extra/undo and extra/zoomable's buttons. It leaves out `Zoomable` itself, which is for a picture with edges, and extra/panes, since the chart has a fixed shape and the window's size settles the desk's width. The bar is written by hand: widgets/range_slider has two thumbs, and the browser's own slider neither takes a press on the cake nor pages by 30 days. The list draws all of its rows, and not just those in view as the table would, so that one which moves out of sight keeps the focus.
