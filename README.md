@@ -68,54 +68,54 @@ The proofs are about calls that return, and they trust the browser and its GPU.
 
 **Fates, postmarks and counts** (rules 1 and 3)
 - Given what a card met on a day, its fate changes just as rule 1 says. Once it isn't flying, its fate and postmarks never change (envelope.stet).
-- Given the same, a flying card gets a postmark exactly when it's close to a planet that it wasn't close to the day before. That goes after the others, and none is ever removed (envelope.stet).
-- Given the cards' fates, the GPU's bundles count each of them once, so their counts are the true number of each and total the batch. Adding them up loses nothing (bundles.stet, tally.stet, batch.stet).
-- Going forward, a batch sends the GPU just the days that it hasn't flown yet, from the errand's first to its last, along with that errand's skies (batch.stet, errand.stet).
+- Given what it met, a flying card gets a postmark exactly when it's close to a planet that it wasn't close to the day before. That goes after the others, and none is ever removed (envelope.stet).
+- Given the cards' fates, each card is counted once, under its own fate, so the counts total the batch (bundles.stet, tally.stet, batch.stet).
+- Going forward, the GPU is asked to fly just the days that are still owed, so none is skipped or flown twice. It's given the planets' places for those days (batch.stet, errand.stet).
 - A new flight has no counts or envelope, and ignores any that come back for another flight (flight.stet, world.stet).
 
 **Loops** (rule 4)
-- A loop that's accepted gives a batch of the same size as the last, for the same birthday, and goes round each of its launches (throw.stet, patch.stet).
-- The columns are evenly spaced across the loop. Each gives any run of circled speeds the same number of cards for its length, to within one card, however often it's circled. None gives a launch more than one card over its share, even on the loop's line (bounds.stet, patch.stet, strip.stet).
+- A loop that's accepted gives a batch of the same size as the last, for the same birthday. Every launch in it is inside the loop (throw.stet, patch.stet).
+- The columns are evenly spaced across the loop. In each, any stretch of circled speeds gets its fair share of the cards, to within one, however often it's circled. Even a launch on the loop's line gets at most one card too many from a column (bounds.stet, patch.stet, strip.stet).
 - A loop is refused just when rule 4 says, with its area measured along the columns (throw.stet).
-- Its batch stays on the chart that it was drawn on. No batch has a card that's thrown out of season, or outside the launcher's speeds (throw.stet).
+- A loop's batch stays on the chart that it was drawn on. No batch has a card that's thrown out of season, or outside the launcher's speeds (throw.stet).
 - Closing a loop throws that loop's batch. If it's refused, the loop is rubbed out and nothing else changes (world.stet).
 
-These are about the loop once its corners are launches on the chart. Getting those from the pointer is only tested. Speeds are whole millimeters a second, so the proofs let a launch that's less than 1 mm/s from the loop's line count as either inside or outside.
+Turning the pointer's path into the loop is only tested. Speeds are whole millimeters a second, so the proofs let a launch that's less than 1 mm/s from the loop's line count as either inside or outside.
 
 **Envelopes** (rule 5)
 - Given a date before its card's launch date, an envelope is worded as rule 5 says. Given any other, it begins "Thrown", has all of the card's postmarks, and ends with the card's fate, and with what it hit if it crashed. It never says "Delivered" of a card that wasn't (face.stet).
 
 **The list and choosing** (rules 6 and 7)
-- An itinerary stands for just the planets of the postmarks that it was made from, and no two stand for the same planets (itinerary.stet).
+- An itinerary has just the planets of a card's postmarks, in order. Cards that went the same way have the same one (itinerary.stet).
 - Given each card's itinerary and fate, each itinerary in the batch has one row, with the true number of its cards, and there are no others. The rows total the batch, and their deliveries total the delivered cards (census.stet).
-- Putting them in order drops and repeats none, and adds only an empty row for a chosen itinerary that has no cards (census.stet).
+- Sorting the rows drops and repeats none, and adds only an empty row for a chosen itinerary that has no cards (census.stet).
 - A card counts as lit just when rule 7 says (itinerary.stet).
 - The act of choosing leaves the flight and its pace just as they were. Nothing is ever chosen while the postmaster is on (world.stet).
 
 **The album** (rule 8)
-- Given the cards that were read back as a flight's arrivals, it gives an entry for each one that was delivered and no other, with that card's launch and postmarks, and the flight's friend and loops. It gives them once, and never while the postmaster is on (entry.stet, world.stet).
-- Whatever records it's read from, an album never holds a friend's itinerary twice, and leaves none out. Adding to it takes just what's new, and removes and replaces nothing (album.stet).
-- Opening an entry chooses its itinerary, and throws a batch of the present size for its friend. Unless it reports a loop as too thin, that throw has just the entry's loops (world.stet, throw.stet).
-- The function that empties it is only called once you've confirmed (app.stet).
+- Of the cards that the GPU picks out for the album, each delivered one is offered to it, and no other. Its entry has that card's launch and postmarks, and the flight's friend and loops. None is offered while the postmaster is on, and using the bar doesn't offer them again (entry.stet, world.stet).
+- Given the entries that were saved, the album has each friend's itineraries once, and leaves none out. An entry counts as new just when that friend has none for its itinerary (album.stet).
+- Opening an entry chooses its itinerary, and throws a batch of the present size for its friend. That throw has just the entry's loops, unless it stops short of one (world.stet, throw.stet). It's only tested that it stops short just when a loop is too thin.
+- "Empty the album" only goes ahead once you've confirmed (app.stet).
 
-These are about the album in the page's memory. Saving it is only tested.
+The page always shows the album from its saved entries, and saving is only tested. So it isn't proved that a new entry is kept, or that an old one is never lost or replaced, even before a reload.
 
 **The bar** (rule 9)
-- A flight's date is never outside the bar's ends. Before the birthday, its counts have no delivery, and it has no arrivals for the album (flight.stet).
-- Given a day, going to it sets just that date, or the end that the day is beyond. It leaves the throw, with its friend, number and launches, and also the choice, the pace and whether the postmaster is on (world.stet).
-- Taking hold of the bar or letting go changes nothing else. While it's held, time passing changes neither the date nor the throw (world.stet).
+- The date is never outside the bar's ends. Before the birthday, the counts have no delivery, and there's nothing to add to the album (flight.stet). Both rest on checks that are made as it runs, as told below.
+- Going to a day sets the date to it, or to the nearer end if it's off the bar. The friend, the throw's number, its launches, the choice and the pace stay as they were, and the postmaster stays on or off (world.stet).
+- While the bar is held, the days don't run on, and the postmaster throws nothing. Letting go leaves the date and the pace as they were (world.stet).
 
-Getting the day from the pointer or a key is only tested, and so is putting the cards back as they were on it.
+It's only tested that the pointer or a key gives the right day, that the days run on afterward, that going back puts the cards as they were, and that going back before the birthday takes away a delivered envelope.
 
 ### Proved of the source, but not promised in a browser
 This code has floats and runs on the GPU, which may regroup its formulas. So these proofs catch a slip in the code, but aren't a promise about what a GPU does with it.
 - A card begins as flying, with Earth's postmark alone. A day's flight leaves it untouched if it's waiting or has met its fate (card.stet).
-- Otherwise its velocity changes by one step of `Sky.gravity` and nothing else, and its envelope records what `Leg.encounter` finds on the way. Those two are only tested. No card is delivered on another day, or flies on past its last day of grace (card.stet).
-- Given some days, a card is flown through each of them once, in order, under that day's sky (batch.stet).
-- Given a day, a card's itinerary is the planets of its postmarks, or is the waiting one before its launch date (itinerary.stet).
+- Otherwise its velocity changes by a day's gravity and nothing else, and its envelope records what it met on the way. Working out the gravity, and what it met, is only tested. No card is delivered on another day, or flies on more than 120 days past the birthday (card.stet).
+- Given some days, a card is flown through each of them once, in order, with the planets where they are that day (batch.stet).
+- Given a day, a card's itinerary is the planets of its postmarks, or is "Waiting on the launcher" before its launch date (itinerary.stet).
 
 ## What's checked as it runs
-No proof covers what's read back from a GPU. So each time that counts arrive, the page checks that they total the batch, and that the list's rows and their deliveries add up to them. It panics if they don't. It's proved that it holds no counts or rows which haven't passed that check (flight.stet).
+No proof covers what's read back from a GPU. So each time that counts arrive, the page checks that they total the batch, and that the list's rows and their deliveries add up to them. It panics if they don't. It's proved that it holds no counts or rows which haven't passed that check (flight.stet). It also ignores any counts that have a delivery while the date is before the birthday.
 
 Nor does a proof cover the pace of the days. Each frame checks that it doesn't run backward, and the proof that the date stays on the bar rests on that.
 
