@@ -22,3 +22,24 @@ I also tried 15 sizes of window, which found the one bug. I didn't try a real GP
 3. **Should Next birthday keep a delivery that's on show while the postmaster is on?** Do case 4 at `/?cards=10000`, but turn him on before the cake. It shows 16 delivered. Press `N`, and the album is empty, and the player's two loops can't be had back.
 4. **Should the chart explain its picture of the last throw?** After circling delivered cards, press Home. With every card on the launcher, the chart still shows the last throw's gold, and its deliveries in pale gray. Rule 9 says that the chart is that of the date, and the key only has gray for dimmed cards.
 5. **Should choosing a row let go of a card that the arrows pointed at?** On the birthday, move the ring with the chart's arrows, and then click the row E J S N. The ring and envelope stay on a card that went by E J S U N. Only Escape on the chart, or the pointer passing over it, lets go.
+
+## 8 Jan 2027, of 5d0c7f7
+
+The code is as it was at the last review, so that one's bug and questions still stand. This time I mostly ran the built site in a plain Chromium, in real time, with a GPU in software. These all went as README.md says:
+- Killing the browser's GPU process, freezing a tab while another delivers, and leaving the page and coming Back.
+- Two tabs that deliver by the same itineraries a moment apart, and one that empties the album while the other has it open. Also clearing the site's data in mid-game, and storage that's denied from the start.
+- Slow clicks on a row whose count is changing, a right click in the middle of a loop, and dragging with all the text selected. Also the order of Tab, a pinch whose fingers meet, and one finger on the chart with another on the bar.
+- A scribble of 6,000 points at 100,000 cards, which took under a second, and ten odd values of `?cards=`. Memory stayed level through 36 rounds of circling and going back.
+- The gap that README.md names between a route and the GPU's card. At 10,000 cards, I took the 25 with the most postmarks from each friend's first throw, and their envelopes all agreed with their routes.
+
+I didn't try a real GPU, another browser or a screen reader.
+
+### Bug: on a slow GPU, a delivery that the chart has shown can miss the album
+- **Input.** With a GPU in software, open `/?cards=10000` at 1100 by 720. Do the ticket's case 4, which turns the postmaster off, and let the chart finish zooming before you press the cake. As soon as the white tiles appear, press `N`, and then open the album.
+- **Right answer.** The album has Despina's E J S N and E J S U N. Rule 8 gives an entry "when the page shows a delivery and the postmaster is off", and the chart's key calls a white tile "delivered". Rule 9 lets the counts, list and envelope lag, but doesn't let a delivery be dropped.
+- **What it did.** The album was empty, with no word of it, and Widen can't go back to the two loops once the next birthday has begun. That was so in all four tries, one of them at 100,000 cards. Each time a screenshot had the white tiles, while the counts still said 0 delivered. Waiting for the counts gives both entries.
+- **How likely.** It's a small bug. The tiles were ahead of the counts by up to 1.7 seconds at 10,000 cards, and by 4.6 at 100,000. A quick GPU should leave too little time to press anything.
+
+### For the owner to decide
+1. **Should a key that's held down act again and again?** Each repeat of `P` turns Pause on or off, so a long press may end either way. Each repeat of `N` goes on by another birthday.
+2. **Should the counts be blank while there's no GPU?** After the GPU process was killed a second time, Chromium gave the page no other, and it said "This page needs a browser that has WebGPU." The bar still moved the date, so 24 Nov 2027 was shown beside the counts of 27 Apr 2029.
