@@ -146,6 +146,27 @@ test "on a phone, a tap just under the line goes there, and the flight goes on w
   expect has_counts(tab, [0, 0, 20_414, 79_586]) and chosen_in(tab) == ["Earth"]
 }
 
+test "on small screens, a tap on the bar's middle or its cake goes to that date" {
+  set_time_limit(30m)
+  has_touch = each(true, false)
+  tab = open_game(has_touch: has_touch)
+  tab.press("p")
+  for (width, height) in [
+    (568, 320), (640, 360), (667, 375), (740, 360), (844, 390), (683, 650), (744, 1133),
+    (820, 1180),
+  ] {
+    tab.resize(width, height)
+    length = tab.bounding_box(css(".bar")).width
+    expect length >= 200.0
+    if has_touch { tab.tap(css(".bar")) } else { tab.click(css(".bar")) }
+    expect (day_of(tab) - 587.0).abs() <= 1040.0 / length  // That's 10 Aug 2028.
+    if has_touch { tab.tap(css(".cake")) } else { tab.click(css(".cake")) }
+    expect date_in(tab) == "2029-09-14" and not tab.is_visible("Follow the cards")
+    buttons = tab.bounding_boxes(css(".sky button"))
+    for k, button in buttons { expect buttons[..k].all(other => not other.overlaps(button)) }
+  }
+}
+
 fn has_hat(tab: BrowserTab) -> Bool {
   look(tab)
   above = vec2(0.5, -1.25) * Planet.neptune.radius

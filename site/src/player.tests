@@ -10,9 +10,10 @@ import ./route { Route }
 import ./words
 
 // Drawing in software is slow, so there are few frames, and they're only drawn by `look`.
-pub fn open_game(address: Str = "/?cards=10000") -> BrowserTab {
+pub fn open_game(address: Str = "/?cards=10000", has_touch: Bool = false) -> BrowserTab {
   tab = open_blank_tab()
   tab.add_gpu()
+  if has_touch { tab.add_touch_screen() }
   tab.resize(1100, 720)
   tab.set_frame_rate(4)
   tab.visit(address)
