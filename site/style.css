@@ -3,13 +3,14 @@
 
 :root { color-scheme: dark; --font-heading: "Iowan Old Style", Palatino, Georgia, serif; }
 html, body { margin: 0; height: 100%; background: #05060f; }
-main { --desk-width: clamp(24rem, min(36vw, 64vh), 44rem); display: grid; grid-template-columns: minmax(0, 1fr) var(--desk-width); height: 100dvh; color: #e9e6f2; }
+/* The desk always leaves the sky enough room for its two sets of buttons, side by side. */
+main { --desk-width: min(clamp(24rem, min(36vw, 64vh), 44rem), 100vw - 17.5rem); display: grid; grid-template-columns: minmax(0, 1fr) var(--desk-width); height: 100dvh; color: #e9e6f2; }
 button:not(.primary, .danger, :hover, [aria-pressed="true"]) { background: #1f2344; }
 canvas { position: absolute; inset: 0; width: 100%; height: 100%; touch-action: none; }
 
 .sky { position: relative; height: 100%; overflow: hidden; }
 .sky canvas:focus-visible { outline-offset: -3px; }
-.sky .alert { position: absolute; inset: 45% 1rem auto; }
+.sky .alert { position: absolute; inset: min(45%, 100% - 11.25rem) 1rem auto; }
 .sky > header { position: absolute; inset: 0 0 auto; padding: 1.1rem 1.4rem 2.5rem; background: linear-gradient(#05060fcc, #05060f88 45%, transparent); pointer-events: none; text-shadow: 0 0 8px #05060f; }
 .sky h1 { margin: 0; font: italic 1.7rem/1.2 var(--font-heading); color: #f6ecd6; }
 .sky time { font-variant-numeric: tabular-nums; letter-spacing: 0.08em; text-transform: uppercase; color: #aeb4d4; }
@@ -147,15 +148,39 @@ canvas { position: absolute; inset: 0; width: 100%; height: 100%; touch-action: 
   .toasts { --toasts-inset: 3.8rem calc(var(--desk-width) + 1rem) auto auto; }
 }
 
-@media (max-width: 46rem) and (orientation: portrait) {
-  main { grid-template: 42% minmax(0, 1fr) / minmax(0, 1fr); }
-  .sky > header { padding: 0.6rem 0.9rem 1.5rem; }
-  .sky h1 { font-size: 1.2rem; }
-  .sky .track { top: 0.6rem; right: 0.5rem; }
-  /* Between the buttons, the bar would be hardly wider than a finger. */
+/* In a narrow sky the bar would be too short between the buttons, so it has a row of its own. */
+@media (max-width: 57rem) {
   .timeline { right: 1rem; flex-wrap: wrap-reverse; pointer-events: none; }
   .timeline > * { pointer-events: auto; }
   .bar { flex-basis: 100%; margin: 0 0.4rem; }
+  .sky > header { padding: 0.6rem 0.9rem 1.5rem; }
+  .sky h1 { font-size: 1.2rem; }
+  .sky .track { top: 0.6rem; right: 0.5rem; }
+}
+
+@media (max-width: 46rem) {
   .chart { font-size: 0.65rem; }
-  .desk { gap: 0.5rem; padding: 0.6rem 0.9rem; border-left: 0; border-top: 1px solid #23274a; }
+  .desk { gap: 0.5rem; padding: 0.6rem 0.9rem; }
+}
+
+/* A toast keeps to the desk, where it can't hide the bar. */
+@media (max-width: 46rem) and (orientation: landscape) {
+  .toasts { max-width: calc(var(--desk-width) - 2rem); }
+}
+
+@media (max-width: 46rem) and (orientation: portrait) {
+  main { grid-template: 42% minmax(0, 1fr) / minmax(0, 1fr); }
+  .desk { border-left: 0; border-top: 1px solid #23274a; }
+}
+
+/* The sky and the desk are both as narrow as a small phone. */
+@media (max-width: 23rem), (max-width: 46rem) and (orientation: landscape) {
+  .sky .track { top: 2.1rem; }
+  .sky .alert { top: 4.6rem; padding: 0.4rem 0.6rem; font-size: 0.85rem; }
+  .desk h2 { font-size: 1.05rem; }
+  .desk hgroup p { font-size: 0.8rem; }
+  .counts { gap: 0.25rem; }
+  .counts div { padding-left: 0.3rem; }
+  .counts dt { font-size: 0.6rem; letter-spacing: 0; }
+  .counts dd { font-size: 0.9rem; }
 }
