@@ -16,6 +16,7 @@ It's written in Stet, and needs a browser that has WebGPU. For a slow GPU, `/?ca
     stet run      # serves it at http://127.0.0.1:8080
     stet prove    # proves the claims
     stet test     # takes some twenty minutes, since the page's tests use a GPU in software
+    stet test --scripts    # also runs test/, which needs Python
 
 ## The rules
 The solar system is a storybook one. Its planets are closer, larger and heavier than ours, and go round in circles.
@@ -44,7 +45,8 @@ The solar system is a storybook one. Its planets are closer, larger and heavier 
    - The choice lasts through loops, Widen and Throw again, and its row stays listed, even with 0 cards. Choosing it again lets go, and so does starting a birthday, by Next birthday or by any friend's name.
    - Choosing turns the postmaster off, and turning him on clears the choice.
 8. **The album gains only real deliveries, never holds a friend's itinerary twice, and loses nothing until you empty it.**
-   - When the page shows a delivery and the postmaster is off, each delivering itinerary that's new for that friend gets an entry, with the envelope of a card that was delivered that way. Later deliveries never replace it.
+   - Once the chart has shown a delivery while the postmaster is off, each of that flight's delivering itineraries that's new for its friend gets an entry, with the envelope of a card that was delivered that way. Later deliveries never replace it.
+   - That holds whatever you press next, and however slowly the GPU answers. So the entries may come after you've started another flight, or gone back before the birthday. Late news never puts another flight's counts, list or envelope on the page.
    - A flight's deliveries are taken once. So an album that you empty stays empty for the rest of that flight, wherever the bar takes it, and Throw again brings them back.
    - Opening an entry throws its batch again from the same loops, at the page's present batch size, with its itinerary chosen. Widen goes back through those loops. If rule 4 refuses one of them at this size, you get the throw before it, and are told.
    - The album survives a reload, and tabs share it. If what was saved is damaged, or the browser won't save, the game goes on and says so once.
@@ -52,7 +54,7 @@ The solar system is a storybook one. Its planets are closer, larger and heavier 
    - The bar runs from the season's first day to 120 days after the birthday. A press goes to the nearest whole day, and a drag follows the pointer even off the bar, as far as either end.
    - The cake goes to the birthday itself. A press on it only becomes a drag once it has moved 6 pixels to one side, so that an unsteady finger doesn't miss the day.
    - The days don't run on while you hold the bar. Afterward they go on at the pace that they had, or stay paused.
-   - Forward or back, the sky, chart, counts, list and envelope become those of that date. The last three lag until the GPU has answered, but no delivery is ever shown, or added to the album, before the birthday.
+   - Forward or back, the sky, chart, counts, list and envelope become those of that date. The last three lag until the GPU has answered, but no delivery is ever shown before the birthday.
    - The postmaster stays on or off. He does nothing while you hold the bar, and any use of it rubs out a loop that he has begun, and starts his wait again.
 10. **In any window from 320 by 568, or 568 by 320, upward, the bar is at least 200 pixels long,** by touch or mouse. No button covers another, or the bar, its handle or its cake, and nothing scrolls sideways.
 
@@ -61,6 +63,11 @@ The solar system is a storybook one. Its planets are closer, larger and heavier 
 - A stroke that only looks straight is accepted, since Widen undoes it. A pointer moves by whole pixels, so at most slopes even a ruled stroke encloses some specks, and the whole batch goes there.
 - Loops are kept only in the album, Widen has no redo, and a loop that's begun during the zoom is ignored.
 - A finger can't point at a card, since any touch on the chart begins a loop. A keyboard can circle any card, but only with a tap's circle.
+- Leaving the page or losing the GPU can drop a delivery that has been shown, if the GPU hasn't yet said which cards arrived. Nothing else does.
+- An entry opens at the present batch size, so it may deliver nothing.
+- Next birthday keeps nothing that was shown only with the postmaster on.
+- After a loop, the last throw's faded picture shows until the new cards have something to tell.
+- While there's no GPU, the last counts stay.
 - If two tabs first deliver by the same itinerary for the same friend at the very same moment, the album keeps the later one's envelope.
 - Cards can't fly backward, so a flight's first step back flies them again from the launcher, which a slow GPU will show as a pause. It leaves a snapshot on the GPU every 128 days, and later steps start from those. That's up to 13 more copies of the batch, until the next throw.
 
@@ -94,7 +101,8 @@ Turning the pointer's path into the loop is only tested. Speeds are whole millim
 - The act of choosing leaves the flight and its pace just as they were. Nothing is ever chosen while the postmaster is on (world.stet).
 
 **The album** (rule 8)
-- Of the cards that the GPU picks out for the album, each delivered one is offered to it, and no other. Its entry has that card's launch and postmarks, and the flight's friend and loops. None is offered while the postmaster is on, and using the bar doesn't offer them again (entry.stet, world.stet).
+- Once the world is told that a flight's birthday has been drawn, the album is owed that flight if the postmaster is off, or is turned off while the date is the birthday or later. Nothing becomes owed while he's on. What's owed stays so, with its own throw, whatever else is done, until the GPU has answered. It's then offered just once (world.stet, mailbag.stet).
+- Of the cards that the GPU picks out for a flight, each delivered one is offered to the album, and no other. Its entry has that card's launch and postmarks, and that flight's friend and loops. Their coming changes nothing else in the world, however late it is (entry.stet, mailbag.stet, world.stet).
 - Given the entries that were saved, the album has each friend's itineraries once, and leaves none out. An entry counts as new just when that friend has none for its itinerary (album.stet).
 - Opening an entry chooses its itinerary, and throws a batch of the present size for its friend. That throw has just the entry's loops, unless it stops short of one (world.stet, throw.stet). It's only tested that it stops short just when a loop is too thin.
 - "Empty the album" only goes ahead once you've confirmed (app.stet).
@@ -102,7 +110,7 @@ Turning the pointer's path into the loop is only tested. Speeds are whole millim
 The page always shows the album from its saved entries, and saving is only tested. So it isn't proved that a new entry is kept, or that an old one is never lost or replaced, even before a reload.
 
 **The bar** (rule 9)
-- The date is never outside the bar's ends. Before the birthday, the counts have no delivery, and there's nothing to add to the album (flight.stet). Both rest on checks that are made as it runs, as told below.
+- The date is never outside the bar's ends. Before the birthday, the counts have no delivery (flight.stet). Both rest on checks that are made as it runs, as told below.
 - Going to a day sets the date to it, or to the nearer end if it's off the bar. The friend, the throw's number, its launches, the choice and the pace stay as they were, and the postmaster stays on or off (world.stet).
 - While the bar is held, the days don't run on, and the postmaster throws nothing. Letting go leaves the date and the pace as they were (world.stet).
 
@@ -127,6 +135,7 @@ Nor does a proof cover the pace of the days. Each frame checks that it doesn't r
 - That the page flies the batch to the date that it shows, gives an envelope that date, and shows the counts under the right names.
 - Pressing, dragging and letting go of the bar, its cake, keys and handle, and the date that it gives a screen reader. That the postmaster's wait starts again, and that going back gives the same cards, counts, list and envelope as going forward did.
 - The order of the list, each row's own number of deliveries, its best card, and that the ring follows that. That a row keeps the focus, how long a choice lasts, and that later flights and loops take no notice of it.
+- That the page tells the world of each frame that it draws, and asks the GPU for that flight's arrivals. The scripts in test/ try this in Chromium, with the GPU's answers held back.
 - That each delivering itinerary has a card among the arrivals, that the page adds them to the album and says so, and the words on a kept envelope.
 - Saving the album, through a reload, with two tabs, with damaged records and with full storage. That an opened entry delivers as before, and that Widen goes back through its loops.
 - That the chart, five rows and an envelope with up to six postmarks fit together at 1280 by 760 and 1100 by 720, and that nothing scrolls sideways at 390 by 800.
@@ -141,11 +150,11 @@ Nor does a proof cover the pace of the days. Each frame checks that it doesn't r
 It has only been run on a GPU in software, so its frame rate on a real one is unmeasured. The line of a followed card's route is worked out again on the CPU. A GPU that rounds differently could part from it after several close flybys, but the postmarks and counts are always read from the GPU's own cards.
 
 ## The code
-It's all in site/src.
+It's all in site/src, apart from the scripts in test/.
 
 | Part | Files |
 |-|-|
-| The rules | planets, launch, card, envelope, tally, patch, side, strip, bounds, errand, throw, itinerary, census, entry, album, and the lemmas in proofs/ |
+| The rules | planets, launch, card, envelope, tally, patch, side, strip, bounds, errand, throw, itinerary, census, entry, album, mailbag, and the lemmas in proofs/ |
 | The game | world, flight, lasso, postmaster, route, camera, and director, which aims the camera and paces the days |
 | On the GPU | stage, batch, bundles, dots, chart and tile, and scene with its backdrop, globe, spray, inks, paper, trail and party |
 | The page | app, game, shelf, which saves the album, controls, advice, face, words, and the files that end in _view |

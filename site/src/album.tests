@@ -3,7 +3,7 @@ import shading { vec2 }
 import ./batch { Batch }
 import ./face { Face }
 import ./lasso { Lasso }
-import ./reports { report_on, way }
+import ./reports { arrivals_of, report_on, take_entries, way }
 import ./world { World }
 
 // Despina's third throw, which delivers by two ways. The postmaster is on.
@@ -21,7 +21,9 @@ fn fly_until(edit world: World, day: Int) -> Batch {
   while world.flight.today() < day {
     world.step(1)
     batch.fly_through(world.flight.today())
-    world.receive(world.flight.id, report_on(batch, has_arrivals: world.flight.wants_arrivals()))
+    world.note_shown()
+    world.receive(world.flight.id, report_on(batch))
+    if world.wants_arrivals() { world.receive_arrivals(world.flight.id, arrivals_of(batch)) }
   }
 
   batch
@@ -31,10 +33,10 @@ test "each delivering way gives one entry, once the postmaster is off, and once 
   set_time_limit(2m)
   var world = about_to_deliver()
   batch = fly_until(edit world, 1000)
-  expect world.flight.delivered() > 5 and world.take_deliveries().is_empty()
+  expect world.flight.delivered() > 5 and take_entries(edit world).is_empty()
 
   world.set_postmaster(false)
-  entries = world.take_deliveries()
+  entries = take_entries(edit world)
   expect entries.map(Entry.itinerary).sorted_by(it => it.code) == [way("EJSN"), way("EJSUN")]
   for entry in entries {
     card = batch.cards.items().first_where(it => it.launch == entry.launch) else panic("no card")
@@ -42,12 +44,12 @@ test "each delivering way gives one entry, once the postmaster is off, and once 
     expect json.try_decode<Entry>(json.encode(entry)) == entry
   }
 
-  expect world.take_deliveries().is_empty()
+  expect take_entries(edit world).is_empty()
   world.replay()
   _ = fly_until(edit world, 950)
-  expect world.take_deliveries().is_empty()
+  expect take_entries(edit world).is_empty()
   _ = fly_until(edit world, 1000)
-  expect world.take_deliveries() == entries
+  expect take_entries(edit world) == entries
 }
 
 test "a card that only crashed into Neptune makes no entry" {

@@ -27,8 +27,7 @@ fn Followed.new(throw: Throw, index: Size) -> Followed {
 data Pointer { place: Vec2, index: Size }
 
 // What the GPU says of a batch, all for one day. `postcard` is the card that's being followed.
-// `arrivals` has a delivered card for each itinerary that has any, if the flight asked for those.
-pub data Report { survey: Survey, census: Census, postcard: Card, arrivals: List<Card>? }
+pub data Report { survey: Survey, census: Census, postcard: Card }
 
 // No two flights of a world have the same `id`. `day` is the time in the solar system, and
 // `seconds` is how long the viewer has been watching this flight. If it began as a loop was closed,
@@ -44,17 +43,14 @@ pub type Flight {
   pub readonly census: Census? = none,
   pub readonly followed: Followed,
   pub readonly postcard: Card? = none,
-  pub readonly arrivals: List<Card>? = none,
   pointer: Pointer? = none,
   director: Frozen<Director>,
 }
   // The date never goes outside the bar's ends.
   claim F64(@throw.errand.opens) <= @day <= F64(@throw.errand.birthday + 120)
 
-  // Before the birthday, there's no delivery to show or to keep.
-  claim if @day < F64(@throw.errand.birthday) {
-    (@survey?.tally.delivered else 0) == 0 and @arrivals is none
-  }
+  // Before the birthday, there's no delivery to show.
+  claim if @day < F64(@throw.errand.birthday) { (@survey?.tally.delivered else 0) == 0 }
 
   // The counts that the page shows total the batch.
   claim if @survey is some(survey) { survey.tally.total() == @throw.spread.launches.size }
@@ -69,7 +65,7 @@ pub type Flight {
 
 pub fn Flight.new(id: Int, take throw: Throw, zooms_from: Bounds? = none) -> Flight {
   claim result.id == id and identical(result.throw, old throw)
-  claim result.survey is none and result.postcard is none and result.arrivals is none
+  claim result.survey is none and result.postcard is none
 
   day = F64(max(throw.bounds.low.day() - lead_days, throw.errand.opens))
   director = Director.new(throw)
@@ -103,7 +99,7 @@ pub fn Flight.go_to(edit self, day: Int) {
   // Other counts stay until the next ones come, so that they don't blink all through a drag.
   if reached < errand.birthday {
     if @delivered() != 0 { (@survey, @census, @postcard) = (none, none, none) }
-    (@arrivals, @party_seconds) = (none, 0)
+    @party_seconds = 0
   }
 
   @day = F64(reached)
@@ -115,29 +111,24 @@ pub fn Flight.receive(edit self, flight_id: Int, report: Report) {
   // No proof covers what's read back from a GPU, so these are checked each time.
   require flight_id != @id or report.survey.tally.total() == @throw.spread.launches.size
   require report.census.agrees_with(report.survey.tally)
-  spec is_too_soon = old @today() < old @throw.errand.birthday
-    and (report.survey.tally.delivered != 0 or report.arrivals is not none)
+  spec is_too_soon =
+    old @today() < old @throw.errand.birthday and report.survey.tally.delivered != 0
   claim if flight_id == old @id and not is_too_soon {
     identical(self, Flight {
       ..old self,
       survey: report.survey,
       census: report.census,
       postcard: report.postcard,
-      arrivals: if report.arrivals is none { old @arrivals } else { report.arrivals },
     })
   } else {
     identical(self, old self)
   }
 
-  tells_of_birthday = report.survey.tally.delivered != 0 or report.arrivals is not none
-  if flight_id != @id or (tells_of_birthday and @today() < @throw.errand.birthday) { return }
-  (@survey, @census, @postcard) = (report.survey, report.census, report.postcard)
-  if report.arrivals is not none { @arrivals = report.arrivals }
-}
+  if flight_id != @id or (report.survey.tally.delivered != 0 and not @is_birthday_reached()) {
+    return
+  }
 
-// Cards are only delivered on the birthday, so one report from then on has them all.
-pub fn Flight.wants_arrivals(self) -> Bool {
-  @today() >= @throw.errand.birthday and @arrivals is none
+  (@survey, @census, @postcard) = (report.survey, report.census, report.postcard)
 }
 
 pub fn Flight.point_at(edit self, place: Vec2?) {
@@ -153,7 +144,7 @@ pub fn Flight.move_pointer(edit self, step: Vec2) {
 // Unless the player points at a card, this is the director's star until the birthday, and then the
 // best of the chosen itinerary, or else of the batch.
 fn Flight.choose_followed(edit self, chosen: Itinerary?) {
-  best = if @today() >= @throw.errand.birthday { @best_of(chosen) else @survey?.best } else { none }
+  best = if @is_birthday_reached() { @best_of(chosen) else @survey?.best } else { none }
   index = @pointer?.index else (best else @director.star)
   if index != @followed.index { @followed = Followed.new(@throw, index) }
 }
@@ -162,6 +153,8 @@ fn Flight.choose_followed(edit self, chosen: Itinerary?) {
 pub fn Flight.best_of(self, chosen: Itinerary?) -> Size? { (try @census).row_of(try chosen).best }
 
 pub fn Flight.today(self) -> Day { Day(@day.to_int_clamped()) }
+
+pub fn Flight.is_birthday_reached(self) -> Bool { @today() >= @throw.errand.birthday }
 
 // How much of today has gone by, from 0.0 to 1.0.
 pub fn Flight.time_of_day(self) -> F32 { F32(@day - @day.floor()) }

@@ -54,7 +54,7 @@ pub fn toggle_tempo(tempo: Tempo) { @state.toggle_tempo(tempo) }
 pub fn go_to(day: Int) { @state.go_to(day) }
 pub fn hold_bar(is_held: Bool) { @state.hold_bar(is_held) }
 
-// These three can turn the postmaster off, and a new throw may follow before the next frame.
+// These three can turn the postmaster off, which lets the album have the deliveries on show.
 pub fn set_postmaster(is_on_duty: Bool) {
   @state.set_postmaster(is_on_duty)
   keep_deliveries()
@@ -72,7 +72,8 @@ pub fn choose(itinerary: Itinerary) {
 
 // Until the saved album has been read, there's no telling which are new.
 fn keep_deliveries() {
-  if not shelf.is_loading { shelf.keep(@state.take_deliveries()) }
+  if shelf.is_loading { return }
+  for parcel in @state.take_deliveries() { shelf.keep(parcel.entries()) }
 }
 
 pub fn revisit(entry: Entry) {
@@ -99,6 +100,7 @@ task find_gpu {
     if @has_gpu == true {
       await gpu.lost()
       take_survey.stop()
+      fetch_arrivals.stop()
       @has_gpu = none
     }
 
@@ -109,7 +111,7 @@ task find_gpu {
 task play {
   run while @has_gpu == true and @sky_canvas is some(sky) and @chart_canvas is some(plot)
 
-  var shown = Stage.new(@state)
+  var shown = Stage.new(@state), fetched_id: Int? = none
   var last_frame = await Window.next_frame()
   loop {
     now = await Window.next_frame()
@@ -125,49 +127,58 @@ task play {
         shown.batch.start_survey(),
         shown.batch.start_census(),
         shown.batch.copy_card(@state.flight.followed.index),
-        if @state.flight.wants_arrivals() { copy shown.batch.cards } else { none },
       )
     }
 
     graphics.resize_to_display(plot)
     shown.draw(@state, sky, plot)
+    @state.note_shown()
+    keep_deliveries()
+
+    // This can't wait for the next survey, since the batch may have gone by then.
+    if @state.wants_arrivals() and fetched_id != shown.flight_id {
+      fetched_id = shown.flight_id
+      fetch_arrivals(shown.flight_id, shown.batch.start_census(), copy shown.batch.cards)
+    }
   }
 }
 
-// The GPU takes a moment to answer, and the frames don't wait for it. Which cards have
-// arrived isn't known until it has, so when those are wanted, `all_cards` is a copy of the batch's.
+// The GPU takes a moment to answer, and the frames don't wait for it.
 action take_survey(
   flight_id: Int,
   bundles: gpu.Buffer<Survey>,
   sightings: Sightings,
   followed: gpu.Buffer<Card>,
-  all_cards: gpu.Buffer<Card>?,
 ) {
   skip if running
 
-  (surveys, cards, codes, fates, misses) = await all(
+  (surveys, cards, census) = await all(
     () => await bundles.read(),
     () => await followed.read(),
+    () => await read_census(sightings),
+  )
+
+  @state.receive(flight_id, Report { survey: gather(surveys), census, postcard: cards[0] })
+}
+
+// Which cards have arrived isn't known until the GPU has answered, so `cards` is a copy of all.
+action fetch_arrivals(flight_id: Int, sightings: Sightings, cards: gpu.Buffer<Card>) {
+  overlap if running
+
+  census = await read_census(sightings)
+  arrivals = await pick(cards, census.arrivals()).read()
+  @state.receive_arrivals(flight_id, arrivals)
+  keep_deliveries()
+}
+
+fn read_census(sightings: Sightings) -> Census {
+  (codes, fates, misses) = await all(
     () => await sightings.codes.read(),
     () => await sightings.fates.read(),
     () => await sightings.misses.read(),
   )
 
-  census = Census.of(codes, fates, misses)
-  arrivals = if all_cards is some(flown) {
-    some(await pick(flown, census.arrivals()).read())
-  } else {
-    none
-  }
-
-  @state.receive(flight_id, Report {
-    survey: gather(surveys),
-    census,
-    postcard: cards[0],
-    arrivals,
-  })
-
-  keep_deliveries()
+  Census.of(codes, fates, misses)
 }
 
 // Gives a canvas as many pixels as it covers, and returns its size on the page.

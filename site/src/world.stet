@@ -3,12 +3,13 @@ import shading { Vec2, exp, vec2 }
 import extra/undo { History }
 import ./bounds { Bounds }
 import ./camera { Camera }
+import ./card { Card }
 import ./director { Shot }
-import ./entry { Entry }
 import ./errand { Errand }
 import ./flight { Flight, Report }
 import ./itinerary { Itinerary }
 import ./lasso { Lasso }
+import ./mailbag { Mailbag, Parcel }
 import ./patch { BatchSize }
 import ./postmaster
 import ./throw { Throw }
@@ -19,8 +20,7 @@ pub table Tempo | rate: F32 {
   hurried       | 5
 }
 
-// `wider` has the throws that led to this flight's. `taken_id` is the latest flight whose
-// deliveries have been taken for the album.
+// `wider` has the throws that led to this flight's.
 pub type World {
   pub readonly flight: Flight,
   pub readonly tempo: Tempo = :steady,
@@ -29,13 +29,32 @@ pub type World {
   pub readonly lasso: Lasso? = none,
   pub readonly has_postmaster: Bool = true,
   pub readonly chosen: Itinerary? = none,
+  pub readonly mailbag: Mailbag = Mailbag.new(),
   is_bar_held: Bool = false,
   postmaster_seconds: F32 = 0,
-  taken_id: Int? = none,
   wider: History<Throw> = History<Throw>.new(),
 }
   // The postmaster never works while the player is pursuing an itinerary.
   claim not @has_postmaster or @chosen is none
+
+  // A new flight isn't mistaken for one that has had its parcel, and a parcel has its own throw.
+  claim @mailbag.latest_id <= @flight.id
+  claim every it in @mailbag.parcels {
+    it.flight_id <= @mailbag.latest_id
+      and (it.flight_id != @flight.id or identical(it.throw, @flight.throw))
+  }
+
+  // What the album is owed stays owed, whatever she presses next.
+  claim every method except [take_deliveries] {
+    every it in (old @mailbag).parcels { not it.is_owed or @mailbag.owes(it.flight_id, it.throw) }
+  }
+
+  // Nothing becomes owed while the postmaster is on.
+  claim every method {
+    not (old @has_postmaster and @has_postmaster) or every it in @mailbag.parcels {
+      not it.is_owed or (old @mailbag).owes(it.flight_id, it.throw)
+    }
+  }
 
 pub fn World.new(errand: Errand, size: BatchSize) -> World {
   World { flight: Flight.new(1, Throw.first(errand, size)) }
@@ -97,7 +116,7 @@ pub fn World.hold_bar(edit self, is_held: Bool) {
 fn World.start(edit self, take throw: Throw, zooms_from: Bounds? = none) {
   // It has a new id and no counts, so nothing of the last batch can be shown as this one's.
   claim identical(@flight.throw, old throw) and @flight.id == old @flight.id + 1
-  claim @flight.survey is none and @flight.postcard is none and @flight.arrivals is none
+  claim @flight.survey is none and @flight.postcard is none
 
   @flight = Flight.new(@flight.id + 1, throw, zooms_from)
   (@lasso, @is_tracking, @postmaster_seconds) = (none, true, 0)
@@ -164,9 +183,10 @@ pub fn World.revisit(edit self, errand: Errand, loops: [Lasso], itinerary: Itine
     throw = next
   }
 
+  // The last flight goes first, or turning the postmaster off would keep its deliveries.
+  @start(throw)
   @set_postmaster(false)
   @chosen = itinerary
-  @start(throw)
   @flight.throw.loops.size == loops.size
 }
 
@@ -186,51 +206,63 @@ pub fn World.choose(edit self, itinerary: Itinerary) {
 
 // ## The album
 
-// An entry for each way by which this flight has delivered. They're given just once, or an album
-// that was emptied would fill again from the flight that's still on show.
-pub fn World.take_deliveries(edit self) -> List<Entry> {
-  spec is_due = not old @has_postmaster and old @taken_id != (old @flight).id
-  claim identical(self, World { ..old self, taken_id: @taken_id })
+// The page calls this each time that it has drawn the chart.
+pub fn World.note_shown(edit self) {
+  spec is_on_show = old @flight.today() >= old @flight.throw.errand.birthday
+  claim identical(self, World { ..old self, mailbag: @mailbag })
+  claim if not is_on_show { identical(self, old self) }
 
-  // Each entry is of a card that this flight really delivered, and never while the postmaster's on.
-  claim every entry in result {
-    is_due and @flight.arrivals is some(cards) and any card in cards {
-      card.envelope.fate == :delivered
-        and entry.launch == card.launch
-        and entry.postmarks == card.envelope.postmarks()
-    }
+  // A flight gets its parcel the first time that its birthday is shown, and never another.
+  claim if is_on_show { @mailbag.latest_id == @flight.id }
+  claim (any it in @mailbag.parcels { it.flight_id == @flight.id })
+    == ((is_on_show and old @mailbag.latest_id < @flight.id)
+      or any it in (old @mailbag).parcels { it.flight_id == @flight.id })
+
+  // That's owed if the postmaster is off.
+  claim if is_on_show and not @has_postmaster {
+    every it in @mailbag.parcels { it.flight_id != @flight.id or it.is_owed }
   }
 
-  claim every entry in result {
-    entry.errand == @flight.throw.errand and identical(entry.loops, @flight.throw.loops)
-  }
+  if @flight.is_birthday_reached() { @mailbag.add(@flight.id, @flight.throw) }
+  @owe_deliveries()
+}
 
-  // None is left out, and they stay due until they've been given.
-  claim if is_due and @flight.arrivals is some(cards) {
-    every card in cards {
-      if card.envelope.fate == :delivered {
-        any entry in result { entry.postmarks == card.envelope.postmarks() }
-      }
-    }
-  }
+fn World.owe_deliveries(edit self) {
+  if @flight.is_birthday_reached() and not @has_postmaster { @mailbag.owe(@flight.id) }
+}
 
-  claim if is_due and @flight.arrivals is some(cards) {
-    result.size == cards.count(card => card.envelope.fate == :delivered) and @taken_id == @flight.id
-  } else {
-    @taken_id == old @taken_id
-  }
+// Cards are only delivered on the birthday, so any day's from then on will do.
+pub fn World.wants_arrivals(self) -> Bool {
+  @flight.is_birthday_reached() and @mailbag.awaits(@flight.id)
+}
 
-  if @has_postmaster or @taken_id == @flight.id { return [] }
-  cards = @flight.arrivals else return []
-  @taken_id = @flight.id
-  cards.filter_map(card => Entry.of(card, @flight.throw))
+pub fn World.receive_arrivals(edit self, flight_id: Int, arrivals: List<Card>) {
+  // However late they come, they change nothing that's on the page.
+  claim identical(self, World { ..old self, mailbag: @mailbag })
+
+  @mailbag.receive(flight_id, arrivals)
+}
+
+pub fn World.take_deliveries(edit self) -> List<Parcel> {
+  claim identical(self, World { ..old self, mailbag: @mailbag })
+
+  @mailbag.take_ready()
 }
 
 // ## The postmaster
 
 pub fn World.set_postmaster(edit self, is_on_duty: Bool) {
+  // Turning him off gives the album the deliveries that are on show, and no others.
+  spec is_on_show = old @flight.today() >= old @flight.throw.errand.birthday
+  claim @mailbag.parcels.size == old @mailbag.parcels.size
+  claim every k, was in (old @mailbag).parcels {
+    @mailbag.parcels[k].is_owed
+      == (was.is_owed or (not is_on_duty and is_on_show and was.flight_id == @flight.id))
+  }
+
   if is_on_duty { @chosen = none }
   (@has_postmaster, @postmaster_seconds, @lasso) = (is_on_duty, 0, none)
+  @owe_deliveries()
 }
 
 fn World.step_postmaster(edit self, seconds: F32) {

@@ -1,5 +1,7 @@
 import ./batch { Batch }
-import ./reports { report_on, way }
+import ./launch { Launch }
+import ./planets { Sky }
+import ./reports { arrivals_of, report_on, take_entries, way }
 
 // Does what the page does, until the next batch is thrown or a minute has gone by. Returns the
 // flight's last report, which is of its best card.
@@ -321,15 +323,15 @@ test "the bar moves the date between its ends, and changes nothing that she has 
   }
 }
 
-fn last_report(world: World) -> Report {
-  var batch = Batch.new(world.flight.throw.errand, world.flight.throw.spread.launches)
-  batch.fly_through(world.flight.throw.errand.last_day())
-  report_on(batch, has_arrivals: true)
+fn flown(throw: Throw) -> Batch {
+  var batch = Batch.new(throw.errand, throw.spread.launches)
+  batch.fly_through(throw.errand.last_day())
+  batch
 }
 
 test "the postmaster waits while the bar is held, and starts over once it has been used" {
   var world = World.new(:despina, 1000)
-  report = last_report(world)
+  report = report_on(flown(world.flight.throw))
 
   // Each time, he has all but closed his loop when she goes back, or to the end again.
   for day in [500, 1107, 1107] {
@@ -367,28 +369,87 @@ fn third_throw() -> World {
 
 test "going back before the birthday takes back its deliveries, even those still on their way" {
   var world = third_throw()
-  (report, id) = (last_report(world), world.flight.id)
+  (batch, id) = (flown(world.flight.throw), world.flight.id)
+  report = report_on(batch)
   world.set_postmaster(true)
   world.go_to(1000)
   world.receive(id, report)
   world.step(1)
+  world.note_shown()
   world.go_to(987)
   expect world.flight.delivered() > 0 and world.flight.party_seconds == 1
 
   world.go_to(986)
   world.set_postmaster(false)
-  for late in [report, Report { ..report, arrivals: none }, report] {
+  for _ in 0..2 {
+    world.note_shown()
     expect world.flight.delivered() == 0 and world.flight.party_seconds == 0
-    expect world.flight.postcard is none and world.take_deliveries().is_empty()
-    world.receive(id, late)
+    expect world.flight.postcard is none and take_entries(edit world).is_empty()
+    world.receive(id, report)
+    world.receive_arrivals(id, arrivals_of(batch))
   }
 
   // However often she comes back to them, a flight's deliveries are taken once.
   for entries in [2, 0] {
     world.go_to(987)
-    expect world.flight.wants_arrivals()
+    world.note_shown()
     world.receive(id, report)
-    expect world.flight.delivered() > 0 and world.take_deliveries().size == entries
+    world.receive_arrivals(id, arrivals_of(batch))
+    expect world.flight.delivered() > 0 and take_entries(edit world).size == entries
     world.go_to(986)
   }
+}
+
+// ## The album
+
+// The GPU's answers come in any order, or not until she has done.
+type Stop = first_day | birthday
+type Event = step(Step) | revisit | jump(Stop, has_frame: Bool) | frame | answer(which: u8)
+type Events = List<Event> where it.size <= 20
+
+// A card that stands for this flight's arrivals.
+fn token_for(flight_id: Int) -> List<Card> {
+  [Card.thrown(Launch { time: 0, speed: i32(flight_id) }, Sky.on(0))]
+}
+
+test "the album is offered each flight that was on show with the postmaster off, and no other" (
+  events: Events,
+) {
+  set_time_limit(5m)
+  var world = World.new(:despina, 200), asked = List<Int>(), offered = List<Int>()
+  var shown = Map<Int, Throw>(), owed = Set<Int>()
+  for event in events + List.filled(20, Event.answer(0)) {
+    (id, birthday) = (world.flight.id, world.flight.throw.errand.birthday)
+    match event {
+      :step(step) => {
+        turns_him_off = step is :postmaster(false) | :choose(_) | :act(:tap(_, _) | :stroke)
+        if turns_him_off and shown.has(id) and world.flight.today() >= birthday { owed.add(id) }
+        world.take_step(step)
+      }
+      :revisit => _ = world.revisit(:proteus, [], way("EJN"))
+      :jump(stop, _) => world.go_to(if stop == :birthday { birthday } else { 0 })
+      :frame => {}
+      :answer(which) => if not asked.is_empty() {
+        late = asked.remove(Int(which) % asked.size)
+        world.receive_arrivals(late, token_for(late))
+      }
+    }
+
+    if event is :frame | :jump(_, true) {
+      world.note_shown()
+      if world.wants_arrivals() and not asked.has(id) { asked.push(id) }
+      if world.flight.today() >= birthday {
+        shown[id] = world.flight.throw
+        if not world.has_postmaster { owed.add(id) }
+      }
+    }
+
+    for parcel in world.take_deliveries() {
+      expect owed.has(parcel.flight_id) and shown.get(parcel.flight_id) == parcel.throw
+      expect parcel.arrivals == token_for(parcel.flight_id)
+      offered.push(parcel.flight_id)
+    }
+  }
+
+  expect offered.sorted() == owed.keys().sorted()
 }

@@ -24,6 +24,7 @@ def album(page):
 
 def make_party_throw(page):
     page.open()
+    page.hold_answers()  # The counts aren't needed yet, and take time.
     for across, down in [(0.5277, 0.765), (0.5, 0.5)]:
         page.click("#chart", across, down)
         page.frames(8)

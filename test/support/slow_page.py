@@ -79,13 +79,7 @@ class Page:
             stdin=subprocess.PIPE,
             stdout=subprocess.PIPE,
         )
-        self.unread, self.calls, self.session = b"", 0, {}
-        tab = self.call("Target.createTarget", url="about:blank")
-        self.session = self.call("Target.attachToTarget", flatten=True, **tab)
-        self.call("Page.enable")
-        self.call("Page.addScriptToEvaluateOnNewDocument", source=HARNESS)
-        self.call("Emulation.setDeviceMetricsOverride", width=1100, height=720,
-                  deviceScaleFactor=1, mobile=False)
+        self.unread, self.calls, self.session, self.context = b"", 0, {}, None
         return self
 
     def __exit__(self, *_):
@@ -125,8 +119,17 @@ class Page:
 
     def open(self, cards=10_000):
         """Starts from a new page with an empty album."""
-        self.call("Page.navigate", url="about:blank")
-        self.call("Storage.clearDataForOrigin", origin=self.origin, storageTypes="all")
+        # Clearing the storage instead can leave IndexedDB unable to open.
+        self.session = {}
+        if self.context:
+            self.call("Target.disposeBrowserContext", **self.context)
+        self.context = self.call("Target.createBrowserContext")
+        tab = self.call("Target.createTarget", url="about:blank", **self.context)
+        self.session = self.call("Target.attachToTarget", flatten=True, **tab)
+        self.call("Page.enable")
+        self.call("Page.addScriptToEvaluateOnNewDocument", source=HARNESS)
+        self.call("Emulation.setDeviceMetricsOverride", width=1100, height=720,
+                  deviceScaleFactor=1, mobile=False)
         self.call("Page.navigate", url=f"{self.origin}/?cards={cards}")
         self.until("window.harness?.frame().then(() => /\\d/.test(document.querySelector('.counts')?.innerText))")
 

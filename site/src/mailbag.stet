@@ -1,0 +1,115 @@
+// The deliveries that the chart has shown, on their way to the album. A GPU may take seconds to say
+// which cards they were, so they have to outlast their flight.
+import ./card { Card }
+import ./entry { Entry }
+import ./throw { Throw }
+
+// A flight whose birthday the chart has shown. It's owed to the album once that has been on show
+// with the postmaster off. `arrivals` has a delivered card for each itinerary that has any, once
+// the GPU has said.
+pub data Parcel {
+  flight_id: Int,
+  throw: Throw,
+  is_owed: Bool = false,
+  arrivals: List<Card>? = none,
+}
+
+fn Parcel.is_ready(self) -> Bool { @is_owed and @arrivals is not none }
+
+pub fn Parcel.entries(self) -> List<Entry> {
+  // Each entry is of a card that this flight really delivered, under its own friend and loops.
+  claim every entry in result {
+    @arrivals is some(cards) and any card in cards {
+      card.envelope.fate == :delivered
+        and entry.launch == card.launch
+        and entry.postmarks == card.envelope.postmarks()
+    }
+  }
+
+  claim every entry in result {
+    entry.errand == @throw.errand and identical(entry.loops, @throw.loops)
+  }
+
+  // None is left out.
+  claim if @arrivals is some(cards) {
+    result.size == cards.count(card => card.envelope.fate == :delivered) and every card in cards {
+      if card.envelope.fate == :delivered {
+        any entry in result { entry.postmarks == card.envelope.postmarks() }
+      }
+    }
+  }
+
+  cards = @arrivals else return []
+  cards.filter_map(card => Entry.of(card, @throw))
+}
+
+// `latest_id` is the latest flight that has had a parcel.
+pub type Mailbag { pub readonly parcels: List<Parcel> = [], pub readonly latest_id: Int = 0 }
+
+pub spec fn Mailbag.owes(self, flight_id: Int, throw: Throw) -> Bool {
+  any it in @parcels {
+    it.is_owed and it.flight_id == flight_id and identical(it.throw, throw)
+  }
+}
+
+pub fn Mailbag.new() -> Mailbag { Mailbag {} }
+
+// A flight only ever gets one parcel, or an album that was emptied would fill again from the flight
+// that's still on show. Earlier flights' that aren't owed by now never will be.
+pub fn Mailbag.add(edit self, flight_id: Int, throw: Throw) {
+  claim if flight_id <= old @latest_id {
+    identical(self, old self)
+  } else {
+    @latest_id == flight_id
+      and identical(
+        @parcels,
+        (old @parcels).filter(it => it.is_owed) + [Parcel { flight_id, throw }],
+      )
+  }
+
+  if flight_id <= @latest_id { return }
+  @parcels.retain(it => it.is_owed)
+  @parcels.push(Parcel { flight_id, throw })
+  @latest_id = flight_id
+}
+
+pub fn Mailbag.owe(edit self, flight_id: Int) {
+  claim @latest_id == old @latest_id and @parcels.size == old @parcels.size
+  claim every k, was in old @parcels {
+    identical(@parcels[k], Parcel { ..was, is_owed: was.is_owed or was.flight_id == flight_id })
+  }
+
+  for edit parcel in @parcels {
+    if parcel.flight_id == flight_id { parcel.is_owed = true }
+  }
+}
+
+pub fn Mailbag.awaits(self, flight_id: Int) -> Bool {
+  @parcels.any(it => it.flight_id == flight_id and it.arrivals is none)
+}
+
+pub fn Mailbag.receive(edit self, flight_id: Int, arrivals: List<Card>) {
+  // The cards only go in their own flight's parcel.
+  claim @latest_id == old @latest_id and @parcels.size == old @parcels.size
+  claim every k, was in old @parcels {
+    identical(
+      @parcels[k],
+      if was.flight_id == flight_id { Parcel { ..was, arrivals } } else { was },
+    )
+  }
+
+  for edit parcel in @parcels {
+    if parcel.flight_id == flight_id { parcel.arrivals = arrivals }
+  }
+}
+
+pub fn Mailbag.take_ready(edit self) -> List<Parcel> {
+  // A parcel stays until it's both owed and answered, and is then given just once.
+  claim identical(result, (old @parcels).filter(it => it.is_owed and it.arrivals is not none))
+  claim identical(@parcels, (old @parcels).filter(it => not it.is_owed or it.arrivals is none))
+  claim @latest_id == old @latest_id
+
+  ready = @parcels.filter(Parcel.is_ready)
+  @parcels.retain(it => not it.is_ready())
+  ready
+}
