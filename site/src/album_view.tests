@@ -1,25 +1,13 @@
-import shading { vec2 }
 import test_tabs { BrowserTab, css, open_tab, role, wait }
 import ./player {
-  album_of, chosen_in, circle, counts, finish_flight, kept_rows, list_of, open_game,
+  album_of, chosen_in, counts, finish_flight, heading, kept_rows, list_of, open_game, tap_twice,
 }
 
 with test_tabs
 
 const both_ways: List<Text> = ["Despina's E J S N", "Despina's E J S U N"]
 
-// After these, Despina's third throw delivers by two ways.
-fn tap_twice(tab: BrowserTab) {
-  for place in [vec2(0.5277, 0.765), vec2(0.5, 0.5)] {
-    circle(tab, [place])
-    tab.pointer_up()
-    wait(2s)
-  }
-}
-
 fn notices(tab: BrowserTab, words: Str) -> Int { tab.count(css(".toast"), showing: words) }
-
-fn heading(tab: BrowserTab) -> Text { tab.texts(css(".desk hgroup"))[0] }
 
 // As in `open_game`, nothing is drawn.
 fn reload(tab: BrowserTab) {

@@ -132,6 +132,23 @@ pub fn circle(tab: BrowserTab, places: [Vec2]) {
   for place in places[1..] { point_on_chart(tab, place) }
 }
 
+// After these, Despina's third throw delivers by two ways.
+pub fn tap_twice(tab: BrowserTab) {
+  for place in [vec2(0.5277, 0.765), vec2(0.5, 0.5)] {
+    circle(tab, [place])
+    tab.pointer_up()
+    wait(2s)
+  }
+}
+
+// That throw, paused long before the birthday.
+pub fn make_party_throw(tab: BrowserTab) {
+  tap_twice(tab)
+  tab.press("p")
+}
+
+pub fn heading(tab: BrowserTab) -> Text { tab.texts(css(".desk hgroup"))[0] }
+
 // The color of a swatch in the chart's key.
 pub fn swatch(tab: BrowserTab, target: Str) -> TestColor {
   style = tab.attribute(target, "style") else panic("the swatch has no style")
