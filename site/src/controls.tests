@@ -1,5 +1,5 @@
-import test_tabs { BrowserTab, css, open_tab }
-import ./player { heading, make_party_throw, open_game, tab_to }
+import test_tabs { BrowserTab, css, open_tab, role, wait }
+import ./player { chosen_in, day_of, heading, make_party_throw, open_game, tab_to, tap_twice }
 
 with test_tabs
 
@@ -35,4 +35,37 @@ test "the arrows, Page Up and Page Down repeat while they're held" {
     hold(tab, key, repeats)
     expect tab.texts(css("time")) == [date]
   }
+}
+
+// What any command changes, apart from the date.
+fn settings_of(tab: BrowserTab) -> (Text, List<Text>, Int, List<Text?>) {
+  tempos = ["Pause", "Hurry"].map(it => tab.attribute(css("[aria-label={it}]"), "aria-pressed"))
+  (heading(tab), chosen_in(tab), tab.count(css("dialog")), tempos)
+}
+
+// The repeat comes late enough for the chart to have zoomed in, and the days to have run on.
+fn expect_one_act(tab: BrowserTab, key: Str) {
+  (before, first_day) = (settings_of(tab), day_of(tab))
+  tab.key_down(key)
+  expect settings_of(tab) != before or day_of(tab) < first_day
+  wait(1750ms)
+  (settings, day) = (settings_of(tab), day_of(tab))
+  tab.key_repeat(key)
+  tab.key_up(key)
+  expect settings_of(tab) == settings and day_of(tab) >= day
+  if tab.count(css("dialog")) > 0 { tab.press("escape") }
+}
+
+test "each command acts once, however long its key is held, or Enter on its button" {
+  set_time_limit(30m)
+  is_by_enter = each(false, true)
+  tab = open_game("/?cards=1000")
+  tap_twice(tab)
+  for command in Command.all {
+    if is_by_enter { tab.focus(role(:button, command.label)) }
+    expect_one_act(tab, if is_by_enter { "enter" } else { command.keys })
+  }
+
+  tab.focus(role(:button, "Earth"))
+  expect_one_act(tab, "enter")
 }
