@@ -57,6 +57,7 @@ The solar system is a storybook one. Its planets are closer, larger and heavier 
    - Forward or back, the sky, chart, counts, list and envelope become those of that date. The last three lag until the GPU has answered, but no delivery is ever shown before the birthday.
    - The postmaster stays on or off. He does nothing while you hold the bar, and any use of it rubs out a loop that he has begun, and starts his wait again.
 10. **In any window from 320 by 568, or 568 by 320, upward, the bar is at least 200 pixels long,** by touch or mouse. No button covers another, or the bar, its handle or its cake, and nothing scrolls sideways.
+11. **Each command's key acts once for each press, however long it's held,** and so does Enter on a button. The arrows, Page Up and Page Down repeat.
 
 ## Limits
 - A loop that's only minutes wide keeps its uneven seconds. At the fifth tap, 400 columns fall on 273 seconds, so nearly half of those get twice the cards, and a quarter of the batch repeats another card's launch.
@@ -140,6 +141,7 @@ Nor does a proof cover the pace of the days. Each frame checks that it doesn't r
 - Saving the album, through a reload, with two tabs, with damaged records and with full storage. That an opened entry delivers as before, and that Widen goes back through its loops.
 - That the chart, five rows and an envelope with up to six postmarks fit together at 1280 by 760 and 1100 by 720, and that nothing scrolls sideways at 390 by 800.
 - Rule 10, by touch and by mouse, in 272 windows from 320 to 1,401 pixels wide.
+- Rule 11, for every command.
 - The dates, speeds, distances and days early or late on an envelope.
 - Cutting a loop off at the chart's edge, turning the pointer's places into launches, a tap into a circle, going back by Widen, and when the chart is ready for a loop.
 - Pointing at the chart, and moving the sky, by pointer or by keyboard.

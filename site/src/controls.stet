@@ -37,7 +37,7 @@ fn run(command: Command) {
 }
 
 pub fn press(key: KeyEvent) {
-  if @listener.press(key, @commands) is some(command) { run(command) }
+  if @listener.press(key, @commands) is some(command) and not key.repeat { run(command) }
 }
 
 pub view Timeline() {
