@@ -12,7 +12,7 @@ import ./throw { Throw }
 import ./player {
   Listed, circle, album_of, chosen_in, kept_rows, brightness, chart_at, counts, envelope_of,
   finish_flight, list_of, look, open_game, pause_on, point_on_chart, route_of, sky_near, day_of,
-  tab_to, wait_for_day,
+  make_party_throw, tab_to, wait_for_day,
 }
 
 with test_tabs
@@ -252,6 +252,29 @@ test "a row is chosen by pointer, finger or keyboard, until she lets go or calls
     expect chosen_in(tab) == ["Earth"]
     tab.click(ender)
     expect chosen_in(tab).is_empty()
+  }
+}
+
+test "after the chart's arrows, choosing a row moves the ring to its best card" {
+  set_time_limit(30m)
+  tab = open_game()
+  make_party_throw(tab)
+  tab.click(css(".cake"))
+  wait(500ms)
+  for is_by_keyboard in [true, false] {
+    tab.press_in(css("#chart"), "right")
+    wait(750ms)
+    expect envelope_of(tab).last() == "On its way to Despina."
+    for label in ["Earth, Jupiter, Saturn, Uranus, Neptune", by_saturn] {
+      row = role(:button, label)
+      if is_by_keyboard { tab.press_in(row, "enter") } else { tab.click(row) }
+      wait(750ms)
+      expect tab.texts(css(".postcard strong")).join(", ") == label
+      expect envelope_of(tab).last() == "Delivered on Despina's birthday!"
+    }
+
+    tab.click(role(:button, by_saturn))
+    wait(500ms)
   }
 }
 
