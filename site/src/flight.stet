@@ -135,6 +135,8 @@ pub fn Flight.point_at(edit self, place: Vec2?) {
   @pointer = place.map(it => Pointer { place: it, index: @throw.card_at(it) })
 }
 
+pub spec fn Flight.is_pointing(self) -> Bool { @pointer is not none }
+
 // If she isn't pointing yet, this starts from the card that's being followed.
 pub fn Flight.move_pointer(edit self, step: Vec2) {
   from = @pointer?.place else @throw.place_of(@followed.index)

@@ -197,6 +197,13 @@ pub fn World.choose(edit self, itinerary: Itinerary) {
   claim @chosen == (if old @chosen == itinerary { none } else { some(itinerary) })
   claim not @has_postmaster
 
+  // Wherever she had pointed, from the birthday on the ring is on the chosen row's best card.
+  claim not @flight.is_pointing()
+  claim if @flight.today() >= @flight.throw.errand.birthday
+      and @flight.best_of(@chosen) is some(best) {
+    @flight.followed.index == best
+  }
+
   // It changes no card's launch and no count, and neither the date nor its pace.
   claim identical(@flight, old @flight) and @tempo == old @tempo
 
