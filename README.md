@@ -42,6 +42,7 @@ The solar system is a storybook one. Its planets are closer, larger and heavier 
 7. **Choosing an itinerary changes no card's launch, flight or fate, and no count.**
    - Its cards stay lit, in the sky and on the chart. So do flying cards whose postmarks so far are its beginning, including those that wait. All others are dimmed. A loop still spreads over everything that it goes round, lit or dim.
    - From the birthday on, unless you point at a card, the ring and envelope follow its best card. If it has none, they follow the batch's best.
+   - Choosing a row, or letting go of one, ends your pointing, as Escape does. The arrows then start from the ringed card.
    - The choice lasts through loops, Widen and Throw again, and its row stays listed, even with 0 cards. Choosing it again lets go, and so does starting a birthday, by Next birthday or by any friend's name.
    - Choosing turns the postmaster off, and turning him on clears the choice.
 8. **The album gains only real deliveries, never holds a friend's itinerary twice, and loses nothing until you empty it.**
@@ -99,7 +100,7 @@ Turning the pointer's path into the loop is only tested. Speeds are whole millim
 - Given each card's itinerary and fate, each itinerary in the batch has one row, with the true number of its cards, and there are no others. The rows total the batch, and their deliveries total the delivered cards (census.stet).
 - Sorting the rows drops and repeats none, and adds only an empty row for a chosen itinerary that has no cards (census.stet).
 - A card counts as lit just when rule 7 says (itinerary.stet).
-- The act of choosing leaves the flight and its pace just as they were. Nothing is ever chosen while the postmaster is on (world.stet).
+- The act of choosing, or of letting go, ends any pointing. From the birthday on, it puts the ring on the card that the chosen row has as its best. It leaves the rest of the flight, and its pace, just as they were. Nothing is ever chosen while the postmaster is on (world.stet).
 
 **The album** (rule 8)
 - Once the world is told that a flight's birthday has been drawn, the album is owed that flight if the postmaster is off, or is turned off while the date is the birthday or later. Nothing becomes owed while he's on. What's owed stays so, with its own throw, whatever else is done, until the GPU has answered. It's then offered just once (world.stet, mailbag.stet).
@@ -135,7 +136,7 @@ Nor does a proof cover the pace of the days. Each frame checks that it doesn't r
 - The GPU's loops that have floats, since a proof can't follow them. They throw each card, hand it its days, read off its fate, copy each bundle's counts beside its best card, note its itinerary, and pick out the arrivals.
 - That the page flies the batch to the date that it shows, gives an envelope that date, and shows the counts under the right names.
 - Pressing, dragging and letting go of the bar, its cake, keys and handle, and the date that it gives a screen reader. That the postmaster's wait starts again, and that going back gives the same cards, counts, list and envelope as going forward did.
-- The order of the list, each row's own number of deliveries, its best card, and that the ring follows that. That a row keeps the focus, how long a choice lasts, and that later flights and loops take no notice of it.
+- The order of the list, each row's own number of deliveries, its best card, and that the ring goes on following that. That a row keeps the focus, how long a choice lasts, and that later flights and loops take no notice of it.
 - That the page tells the world of each frame that it draws, and asks the GPU for that flight's arrivals. The scripts in test/ try this in Chromium, with the GPU's answers held back.
 - That each delivering itinerary has a card among the arrivals, that the page adds them to the album and says so, and the words on a kept envelope.
 - Saving the album, through a reload, with two tabs, with damaged records and with full storage. That an opened entry delivers as before, and that Widen goes back through its loops.

@@ -135,6 +135,16 @@ pub fn Flight.point_at(edit self, place: Vec2?) {
   @pointer = place.map(it => Pointer { place: it, index: @throw.card_at(it) })
 }
 
+// The ring moves at once, since on a slow GPU her next key may come before the next frame.
+pub fn Flight.stop_pointing(edit self, chosen: Itinerary?) {
+  @pointer = none
+  @choose_followed(chosen)
+}
+
+pub spec fn Flight.is_same_but_for_ring(self, other: Flight) -> Bool {
+  identical(self, Flight { ..other, pointer: @pointer, followed: @followed })
+}
+
 pub spec fn Flight.is_pointing(self) -> Bool { @pointer is not none }
 
 // If she isn't pointing yet, this starts from the card that's being followed.

@@ -205,10 +205,11 @@ pub fn World.choose(edit self, itinerary: Itinerary) {
   }
 
   // It changes no card's launch and no count, and neither the date nor its pace.
-  claim identical(@flight, old @flight) and @tempo == old @tempo
+  claim @flight.is_same_but_for_ring(old @flight) and @tempo == old @tempo
 
   @set_postmaster(false)
   @chosen = if @chosen == itinerary { none } else { itinerary }
+  @flight.stop_pointing(@chosen)
 }
 
 // ## The album

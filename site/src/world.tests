@@ -233,6 +233,25 @@ test "from the birthday on, the ring follows the chosen way's best card, if it h
   expect world.flight.followed.index == nearest_first[0]
 }
 
+test "choosing a row or letting go of it ends her pointing, and the arrows start from the ring" {
+  var world = third_throw()
+  report = report_on(flown(world.flight.throw))
+  world.go_to(987)
+  world.receive(world.flight.id, report)
+  row_best = report.census.row_of(way("EJS")).best else panic("none went that way")
+  throw = world.flight.throw
+  for best in [row_best, report.survey.best] {
+    world.point_at(vec2(0.1, 0.5))
+    world.step(0)
+    expect world.flight.followed.index != best
+    world.choose(way("EJS"))
+    expect world.flight.followed.index == best
+    world.move_pointer(vec2(0, 0.025))
+    world.step(0)
+    expect world.flight.followed.index == throw.card_at(throw.place_of(best) + vec2(0, 0.025))
+  }
+}
+
 // ## Going back to a throw
 
 test "a throw's loops lead back to it from anywhere, and Widen goes back through them" (
