@@ -1,6 +1,7 @@
 import test_tabs { BrowserTab, css, open_tab, role, wait }
 import ./player {
-  album_of, chosen_in, counts, finish_flight, heading, kept_rows, list_of, open_game, tap_twice,
+  album_of, chosen_in, counts, finish_flight, heading, kept_rows, list_of, make_party_throw,
+  open_game, tap_twice,
 }
 
 with test_tabs
@@ -142,6 +143,51 @@ test "the album is emptied only once she confirms, and stays so until the next f
   tab.click("Throw again")
   finish_flight(tab)
   expect album_of(tab) == both_ways and album_of(other) == both_ways
+}
+
+fn go_to_birthday(tab: BrowserTab) {
+  tab.click(css(".cake"))
+  wait(500ms)
+  expect counts(tab)[1] > 0
+}
+
+fn throw_again_and_pause(tab: BrowserTab) {
+  tab.click("Throw again")
+  tab.click("Pause")
+}
+
+fn empty_album(tab: BrowserTab) {
+  for button in ["Album", "Empty the album", "Empty it", "Close"] { tab.click(button) }
+}
+
+test "emptying gives up the deliveries that have been shown, but not those of a flight on its way" {
+  set_time_limit(30m)
+  tab = open_game()
+  make_party_throw(tab)
+  go_to_birthday(tab)
+  expect album_of(tab) == both_ways
+
+  throw_again_and_pause(tab)
+  tab.click("Postmaster aims")
+  go_to_birthday(tab)
+  empty_album(tab)
+  tab.click("Postmaster aims")
+  wait(500ms)
+  expect album_of(tab).is_empty()
+  tab.press_in(css(".bar"), "Home")
+  wait(500ms)
+  go_to_birthday(tab)
+  expect album_of(tab).is_empty()
+
+  throw_again_and_pause(tab)
+  go_to_birthday(tab)
+  expect album_of(tab) == both_ways
+
+  throw_again_and_pause(tab)
+  empty_album(tab)
+  expect album_of(tab).is_empty()
+  go_to_birthday(tab)
+  expect album_of(tab) == both_ways
 }
 
 const saved_keys = [
