@@ -48,7 +48,7 @@ The solar system is a storybook one. Its planets are closer, larger and heavier 
 8. **The album gains only real deliveries, never holds a friend's itinerary twice, and loses nothing until you empty it.**
    - Once the chart has shown a delivery while the postmaster is off, each of that flight's delivering itineraries that's new for its friend gets an entry, with the envelope of a card that was delivered that way. Later deliveries never replace it.
    - That holds whatever you press next, and however slowly the GPU answers. So the entries may come after you've started another flight, or gone back before the birthday. Late news never puts another flight's counts, list or envelope on the page.
-   - A flight's deliveries are taken once. So an album that you empty stays empty for the rest of that flight, wherever the bar takes it, and Throw again brings them back.
+   - Emptying gives up every delivery that this tab has shown so far, even if the postmaster was on or its counts haven't come. The album regains none of them, wherever the bar takes the flight, until you throw it again. A flight that hasn't yet reached its birthday still adds its own.
    - Opening an entry throws its batch again from the same loops, at the page's present batch size, with its itinerary chosen. Widen goes back through those loops. If rule 4 refuses one of them at this size, you get the throw before it, and are told.
    - The album survives a reload, and tabs share it. If what was saved is damaged, or the browser won't save, the game goes on and says so once.
 9. **The date never goes outside the bar's ends, and using the bar leaves the friend, the throw's number, the chart's launches and the chosen itinerary as they were.**
@@ -65,11 +65,12 @@ The solar system is a storybook one. Its planets are closer, larger and heavier 
 - A stroke that only looks straight is accepted, since Widen undoes it. A pointer moves by whole pixels, so at most slopes even a ruled stroke encloses some specks, and the whole batch goes there.
 - Loops are kept only in the album, Widen has no redo, and a loop that's begun during the zoom is ignored.
 - A finger can't point at a card, since any touch on the chart begins a loop. A keyboard can circle any card, but only with a tap's circle.
-- Leaving the page or losing the GPU can drop a delivery that has been shown, if the GPU hasn't yet said which cards arrived. Nothing else does.
+- Leaving the page or losing the GPU can drop a delivery that has been shown, if the GPU hasn't yet said which cards arrived. Nothing else does, short of emptying the album.
 - An entry opens at the present batch size, so it may deliver nothing.
 - Next birthday keeps nothing that was shown only with the postmaster on.
 - After a loop, the last throw's faded picture shows until the new cards have something to tell.
 - While there's no GPU, the last counts stay.
+- Emptying gives up only this tab's deliveries. Another tab can still add those that it has shown and not yet kept.
 - If two tabs first deliver by the same itinerary for the same friend at the very same moment, the album keeps the later one's envelope.
 - Cards can't fly backward, so a flight's first step back flies them again from the launcher, which a slow GPU will show as a pause. It leaves a snapshot on the GPU every 128 days, and later steps start from those. That's up to 13 more copies of the batch, until the next throw.
 
@@ -103,11 +104,11 @@ Turning the pointer's path into the loop is only tested. Speeds are whole millim
 - The act of choosing, or of letting go, ends any pointing. From the birthday on, it puts the ring on the card that the chosen row has as its best. It leaves the rest of the flight, and its pace, just as they were. Nothing is ever chosen while the postmaster is on (world.stet).
 
 **The album** (rule 8)
-- Once the world is told that a flight's birthday has been drawn, the album is owed that flight if the postmaster is off, or is turned off while the date is the birthday or later. Nothing becomes owed while he's on. What's owed stays so, with its own throw, whatever else is done, until the GPU has answered. It's then offered just once (world.stet, mailbag.stet).
+- Once the world is told that a flight's birthday has been drawn, the album is owed that flight if the postmaster is off, or is turned off while the date is the birthday or later. Nothing becomes owed while he's on. What's owed stays so, with its own throw, whatever else is done, until the GPU has answered or the album is emptied. It's then offered just once (world.stet, mailbag.stet).
 - Of the cards that the GPU picks out for a flight, each delivered one is offered to the album, and no other. Its entry has that card's launch and postmarks, and that flight's friend and loops. Their coming changes nothing else in the world, however late it is (entry.stet, mailbag.stet, world.stet).
 - Given the entries that were saved, the album has each friend's itineraries once, and leaves none out. An entry counts as new just when that friend has none for its itinerary (album.stet).
 - Opening an entry chooses its itinerary, and throws a batch of the present size for its friend. That throw has just the entry's loops, unless it stops short of one (world.stet, throw.stet). It's only tested that it stops short just when a loop is too thin.
-- "Empty the album" only goes ahead once you've confirmed (app.stet).
+- "Empty the album" only goes ahead once you've confirmed. It first gives up every flight whose birthday the world has been told was drawn, and none of those is ever offered again (app.stet, world.stet).
 
 The page always shows the album from its saved entries, and saving is only tested. So it isn't proved that a new entry is kept, or that an old one is never lost or replaced, even before a reload.
 

@@ -15,7 +15,7 @@ pub view AlbumView(on.close) {
       <FriendPage errand={errand} on.leave={on.close()}/>
     }
     <footer class="row">
-      <button disabled={shelf.album.entries.is_empty()} on.click={shelf.ask_to_empty()}>
+      <button disabled={shelf.album.entries.is_empty()} on.click={game.ask_to_empty_album()}>
         "Empty the album"
       </button>
       <button class="end" on.click={on.close()}>"Close"</button>

@@ -5,6 +5,7 @@ import graphics
 import router
 import shading { Vec2, vec2 }
 import extra/gestures { Motion }
+import widgets/dialog
 import widgets/toasts
 import ./batch { Sightings, Survey, gather, pick }
 import ./card { Card }
@@ -74,6 +75,16 @@ pub fn choose(itinerary: Itinerary) {
 fn keep_deliveries() {
   if shelf.is_loading { return }
   for parcel in @state.take_deliveries() { shelf.keep(parcel.entries()) }
+}
+
+pub action ask_to_empty_album() {
+  skip if running
+
+  detail = "Every friend's entries will go, and can't be brought back."
+  if await dialog.confirm("Empty the album?", detail, accept: "Empty it", is_destructive: true) {
+    @state.give_up_deliveries()
+    shelf.empty()
+  }
 }
 
 pub fn revisit(entry: Entry) {

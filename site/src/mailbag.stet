@@ -113,3 +113,5 @@ pub fn Mailbag.take_ready(edit self) -> List<Parcel> {
   @parcels.retain(it => not it.is_ready())
   ready
 }
+
+pub fn Mailbag.clear(edit self) { @parcels.clear() }

@@ -2,7 +2,6 @@
 // each other's, and damage to one spares the rest.
 import json { Json }
 import storage
-import widgets/dialog
 import widgets/toasts
 import ./album { Album }
 import ./entry { Entry }
@@ -30,16 +29,7 @@ pub fn keep(entries: [Entry]) {
   toasts.show("New in the album for {friend}: {news.join("; and ")}.", kind: :success)
 }
 
-pub action ask_to_empty() {
-  skip if running
-
-  detail = "Every friend's entries will go, and can't be brought back."
-  if await dialog.confirm("Empty the album?", detail, accept: "Empty it", is_destructive: true) {
-    empty()
-  }
-}
-
-fn empty() {
+pub fn empty() {
   for key in @saved.all.keys() + @saved.unreadable { @saved.remove(key) }
 }
 

@@ -44,8 +44,8 @@ pub type World {
       and (it.flight_id != @flight.id or identical(it.throw, @flight.throw))
   }
 
-  // What the album is owed stays owed, whatever she presses next.
-  claim every method except [take_deliveries] {
+  // What the album is owed stays owed, whatever she presses next, unless she empties it.
+  claim every method except [take_deliveries, give_up_deliveries] {
     every it in (old @mailbag).parcels { not it.is_owed or @mailbag.owes(it.flight_id, it.throw) }
   }
 
@@ -53,6 +53,14 @@ pub type World {
   claim every method {
     not (old @has_postmaster and @has_postmaster) or every it in @mailbag.parcels {
       not it.is_owed or (old @mailbag).owes(it.flight_id, it.throw)
+    }
+  }
+
+  // A flight whose deliveries have been taken or given up never gets them back.
+  claim every method {
+    @mailbag.latest_id >= old @mailbag.latest_id and every it in @mailbag.parcels {
+      it.flight_id > old @mailbag.latest_id
+        or any was in (old @mailbag).parcels { was.flight_id == it.flight_id }
     }
   }
 
@@ -255,6 +263,14 @@ pub fn World.take_deliveries(edit self) -> List<Parcel> {
   claim identical(self, World { ..old self, mailbag: @mailbag })
 
   @mailbag.take_ready()
+}
+
+// This goes for every flight that has shown its birthday, whether or not the GPU has answered.
+pub fn World.give_up_deliveries(edit self) {
+  claim identical(self, World { ..old self, mailbag: @mailbag })
+  claim @mailbag.parcels.is_empty() and @mailbag.latest_id == old @mailbag.latest_id
+
+  @mailbag.clear()
 }
 
 // ## The postmaster

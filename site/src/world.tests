@@ -423,7 +423,7 @@ test "going back before the birthday takes back its deliveries, even those still
 
 // The GPU's answers come in any order, or not until she has done.
 type Stop = first_day | birthday
-type Event = step(Step) | revisit | jump(Stop, has_frame: Bool) | frame | answer(which: u8)
+type Event = step(Step) | revisit | jump(Stop, has_frame: Bool) | frame | answer(which: u8) | empty
 type Events = List<Event> where it.size <= 20
 
 // A card that stands for this flight's arrivals.
@@ -431,12 +431,12 @@ fn token_for(flight_id: Int) -> List<Card> {
   [Card.thrown(Launch { time: 0, speed: i32(flight_id) }, Sky.on(0))]
 }
 
-test "the album is offered each flight that was on show with the postmaster off, and no other" (
+test "the album is offered each flight that was on show with the postmaster off, unless emptied" (
   events: Events,
 ) {
   set_time_limit(5m)
   var world = World.new(:despina, 200), asked = List<Int>(), offered = List<Int>()
-  var shown = Map<Int, Throw>(), owed = Set<Int>()
+  var shown = Map<Int, Throw>(), owed = Set<Int>(), given_up = Set<Int>()
   for event in events + List.filled(20, Event.answer(0)) {
     (id, birthday) = (world.flight.id, world.flight.throw.errand.birthday)
     match event {
@@ -448,6 +448,10 @@ test "the album is offered each flight that was on show with the postmaster off,
       :revisit => _ = world.revisit(:proteus, [], way("EJN"))
       :jump(stop, _) => world.go_to(if stop == :birthday { birthday } else { 0 })
       :frame => {}
+      :empty => {
+        world.give_up_deliveries()
+        given_up = Set.of(shown.keys().filter(it => not offered.has(it)))
+      }
       :answer(which) => if not asked.is_empty() {
         late = asked.remove(Int(which) % asked.size)
         world.receive_arrivals(late, token_for(late))
@@ -465,10 +469,10 @@ test "the album is offered each flight that was on show with the postmaster off,
 
     for parcel in world.take_deliveries() {
       expect owed.has(parcel.flight_id) and shown.get(parcel.flight_id) == parcel.throw
-      expect parcel.arrivals == token_for(parcel.flight_id)
+      expect parcel.arrivals == token_for(parcel.flight_id) and not given_up.has(parcel.flight_id)
       offered.push(parcel.flight_id)
     }
   }
 
-  expect offered.sorted() == owed.keys().sorted()
+  expect offered.sorted() == owed.keys().filter(it => not given_up.has(it)).sorted()
 }
