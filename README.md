@@ -17,6 +17,7 @@ It's written in Stet, and needs a browser that has WebGPU. For a slow GPU, `/?ca
     stet prove    # proves the claims
     stet test     # takes some twenty minutes, since the page's tests use a GPU in software
     stet test --scripts    # also runs test/, which needs Python
+    stet build && SITE=site/tmp/site slow/emptied_drawn.py    # takes minutes
 
 ## The rules
 The solar system is a storybook one. Its planets are closer, larger and heavier than ours, and go round in circles.
@@ -138,7 +139,7 @@ Nor does a proof cover the pace of the days. Each frame checks that it doesn't r
 - That the page flies the batch to the date that it shows, gives an envelope that date, and shows the counts under the right names.
 - Pressing, dragging and letting go of the bar, its cake, keys and handle, and the date that it gives a screen reader. That the postmaster's wait starts again, and that going back gives the same cards, counts, list and envelope as going forward did.
 - The order of the list, each row's own number of deliveries, its best card, and that the ring goes on following that. That a row keeps the focus, how long a choice lasts, and that later flights and loops take no notice of it.
-- That the page tells the world of each frame that it draws, and asks the GPU for that flight's arrivals. The scripts in test/ try this in Chromium, with the GPU's answers held back.
+- That the page tells the world of each frame that it draws, and asks the GPU for that flight's arrivals. The scripts in test/ and slow/ try this in Chromium, with the GPU's answers held back.
 - That each delivering itinerary has a card among the arrivals, that the page adds them to the album and says so, and the words on a kept envelope.
 - Saving the album, through a reload, with two tabs, with damaged records and with full storage. That an opened entry delivers as before, and that Widen goes back through its loops.
 - That the chart, five rows and an envelope with up to six postmarks fit together at 1280 by 760 and 1100 by 720, and that nothing scrolls sideways at 390 by 800.
@@ -154,7 +155,7 @@ Nor does a proof cover the pace of the days. Each frame checks that it doesn't r
 It has only been run on a GPU in software, so its frame rate on a real one is unmeasured. The line of a followed card's route is worked out again on the CPU. A GPU that rounds differently could part from it after several close flybys, but the postmarks and counts are always read from the GPU's own cards.
 
 ## The code
-It's all in site/src, apart from the scripts in test/.
+It's all in site/src, apart from the scripts in test/ and slow/.
 
 | Part | Files |
 |-|-|

@@ -7,6 +7,9 @@ STEPS = ["cake", "cake", "home", "postmaster", "throw again", "frame", "answer"]
 # Each of these leaves the birthday for good.
 ENDINGS = ["n", "w", "c", "home"]
 
+# The album has to have something in it to be emptied.
+FILLING = ["cake", "answer", "throw again"]
+
 
 class Model:
     has_postmaster = is_on_chart = was_shown = is_given_up = is_owed = False
