@@ -105,7 +105,7 @@ Turning the pointer's path into the loop is only tested. Speeds are whole millim
 - The act of choosing, or of letting go, ends any pointing. From the birthday on, it puts the ring on the card that the chosen row has as its best. It leaves the rest of the flight, and its pace, just as they were. Nothing is ever chosen while the postmaster is on (world.stet).
 
 **The album** (rule 8)
-- Once the world is told that a flight's birthday has been drawn, the album is owed that flight if the postmaster is off, or is turned off while the date is the birthday or later. Nothing becomes owed while he's on. What's owed stays so, with its own throw, whatever else is done, until the GPU has answered or the album is emptied. It's then offered just once (world.stet, mailbag.stet).
+- Once the world is told that a flight's birthday has been drawn, the album is owed that flight if the postmaster is off, or is turned off while that flight is still at the birthday or later. Nothing becomes owed while he's on. What's owed stays so, with its own throw, whatever else is done, until the GPU has answered or the album is emptied. It's then offered just once (world.stet, mailbag.stet).
 - Of the cards that the GPU picks out for a flight, each delivered one is offered to the album, and no other. Its entry has that card's launch and postmarks, and that flight's friend and loops. Their coming changes nothing else in the world, however late it is (entry.stet, mailbag.stet, world.stet).
 - Given the entries that were saved, the album has each friend's itineraries once, and leaves none out. An entry counts as new just when that friend has none for its itinerary (album.stet).
 - Opening an entry chooses its itinerary, and throws a batch of the present size for its friend. That throw has just the entry's loops, unless it stops short of one (world.stet, throw.stet). It's only tested that it stops short just when a loop is too thin.

@@ -104,11 +104,6 @@ pub fn Mailbag.receive(edit self, flight_id: Int, arrivals: List<Card>) {
 }
 
 pub fn Mailbag.take_ready(edit self) -> List<Parcel> {
-  // A parcel stays until it's both owed and answered, and is then given just once.
-  claim identical(result, (old @parcels).filter(it => it.is_owed and it.arrivals is not none))
-  claim identical(@parcels, (old @parcels).filter(it => not it.is_owed or it.arrivals is none))
-  claim @latest_id == old @latest_id
-
   ready = @parcels.filter(Parcel.is_ready)
   @parcels.retain(it => not it.is_ready())
   ready

@@ -49,6 +49,13 @@ pub type World {
     every it in (old @mailbag).parcels { not it.is_owed or @mailbag.owes(it.flight_id, it.throw) }
   }
 
+  // The present flight keeps its parcel too, in case she turns the postmaster off.
+  claim every method except [take_deliveries, give_up_deliveries] {
+    every was in (old @mailbag).parcels {
+      was.flight_id != @flight.id or any it in @mailbag.parcels { it.flight_id == @flight.id }
+    }
+  }
+
   // Nothing becomes owed while the postmaster is on.
   claim every method {
     not (old @has_postmaster and @has_postmaster) or every it in @mailbag.parcels {
@@ -185,7 +192,12 @@ pub fn World.revisit(edit self, errand: Errand, loops: [Lasso], itinerary: Itine
 
   var throw = Throw.first(errand, @flight.throw.spread.launches.size)
   @wider.clear()
-  for lasso in loops {
+  for k, lasso in loops {
+    // The throw has the loops so far, and only Widen's throws have changed in the world.
+    invariant identical(throw.loops, loops[..k]) and throw.errand == errand
+    invariant throw.spread.launches.size == @flight.throw.spread.launches.size
+    invariant identical(self, World { ..old self, wider: @wider })
+
     next = throw.narrowed(lasso) else break
     @wider.record(throw)
     throw = next
@@ -255,12 +267,20 @@ pub fn World.wants_arrivals(self) -> Bool {
 pub fn World.receive_arrivals(edit self, flight_id: Int, arrivals: List<Card>) {
   // However late they come, they change nothing that's on the page.
   claim identical(self, World { ..old self, mailbag: @mailbag })
+  claim every it in @mailbag.parcels {
+    it.flight_id != flight_id or identical(it.arrivals, some(arrivals))
+  }
 
   @mailbag.receive(flight_id, arrivals)
 }
 
 pub fn World.take_deliveries(edit self) -> List<Parcel> {
   claim identical(self, World { ..old self, mailbag: @mailbag })
+
+  // A parcel stays until it's both owed and answered, and is then given just once.
+  spec parcels = (old @mailbag).parcels
+  claim identical(result, parcels.filter(it => it.is_owed and it.arrivals is not none))
+  claim identical(@mailbag.parcels, parcels.filter(it => not it.is_owed or it.arrivals is none))
 
   @mailbag.take_ready()
 }
