@@ -2,18 +2,8 @@ import json
 import shading { vec2 }
 import ./batch { Batch }
 import ./face { Face }
-import ./lasso { Lasso }
-import ./reports { arrivals_of, report_on, take_entries, way }
+import ./reports { arrivals_of, party_world, report_on, take_entries, way }
 import ./world { World }
-
-// Despina's third throw, which delivers by two ways. The postmaster is on.
-fn about_to_deliver() -> World {
-  var world = World.new(:despina, 10_000)
-  loops = [vec2(0.5277, 0.765), vec2(0.5, 0.5)].map(Lasso.around)
-  expect world.revisit(:despina, loops, way("E"))
-  world.set_postmaster(true)
-  world
-}
 
 // Does what the page does, until this day has come. Returns the batch.
 fn fly_until(edit world: World, day: Int) -> Batch {
@@ -31,13 +21,14 @@ fn fly_until(edit world: World, day: Int) -> Batch {
 
 test "each delivering way gives one entry, once the postmaster is off, and once for each flight" {
   set_time_limit(2m)
-  var world = about_to_deliver()
+  var world = party_world()
+  world.set_postmaster(true)
   batch = fly_until(edit world, 1000)
   expect world.flight.delivered() > 5 and take_entries(edit world).is_empty()
 
   world.set_postmaster(false)
   entries = take_entries(edit world)
-  expect entries.map(Entry.itinerary).sorted_by(it => it.code) == [way("EJSN"), way("EJSUN")]
+  expect entries.map(Entry.itinerary).sorted_by(it => it.code) == [way("E J S N"), way("E J S U N")]
   for entry in entries {
     card = batch.cards.items().first_where(it => it.launch == entry.launch) else panic("no card")
     expect card.envelope.fate == :delivered and Face.kept(entry) == Face.of(card, :despina, 1000)

@@ -1,14 +1,19 @@
 import test_tabs { BrowserTab, css, open_tab, role, wait }
 import ./player {
   album_of, chosen_in, counts, finish_flight, heading, kept_rows, list_of, make_party_throw,
-  open_game, tap_twice,
+  narrow_by_taps, open_game,
 }
+import ./reports { party_taps }
 
 with test_tabs
 
 const both_ways: List<Text> = ["Despina's E J S N", "Despina's E J S U N"]
 
 fn notices(tab: BrowserTab, words: Str) -> Int { tab.count(css(".toast"), showing: words) }
+
+fn empty_album(tab: BrowserTab, answer: Str = "Empty it") {
+  for button in ["Album", "Empty the album", answer, "Close"] { tab.click(button) }
+}
 
 // As in `open_game`, nothing is drawn.
 fn reload(tab: BrowserTab) {
@@ -41,7 +46,7 @@ test "the album opens by a button or a key, and a friend's name starts that birt
 test "a delivery is kept through a reload, and its entry throws the same batch again" {
   set_time_limit(100m)
   tab = open_game("/")
-  tap_twice(tab)
+  narrow_by_taps(tab, party_taps)
   finish_flight(tab)
   (rows, delivered) = (list_of(tab), counts(tab)[1])
   expect (delivered - 155).abs() <= 10 and rows.sum(row => row.delivered) == delivered
@@ -74,7 +79,7 @@ test "the postmaster's delivery is kept once he's turned off, and two tabs share
   set_time_limit(100m)
   (first, second) = (open_game(), open_game("/"))
   second.press("p")
-  tap_twice(first)
+  narrow_by_taps(first, party_taps)
   finish_flight(first)
 
   second.click("Album")
@@ -97,7 +102,7 @@ test "the postmaster's delivery is kept once he's turned off, and two tabs share
 test "a delivery is kept even if the key that turns the postmaster off throws the next batch" {
   set_time_limit(30m)
   tab = open_game()
-  tap_twice(tab)
+  narrow_by_taps(tab, party_taps)
   tab.click("Postmaster aims")
   finish_flight(tab)
   expect counts(tab)[1] > 0 and album_of(tab).is_empty()
@@ -127,13 +132,10 @@ test "a delivery is kept even if the key that turns the postmaster off throws th
 test "the album is emptied only once she confirms, and stays so until the next flight delivers" {
   set_time_limit(30m)
   tab = open_game()
-  tap_twice(tab)
+  narrow_by_taps(tab, party_taps)
   finish_flight(tab)
   for (answer, left) in [("Cancel", 2), ("Empty it", 0)] {
-    tab.click("Album")
-    tab.click("Empty the album")
-    tab.click(answer)
-    tab.click("Close")
+    empty_album(tab, answer: answer)
     wait(1s)
     expect album_of(tab).size == left and kept_rows(tab).size == left
   }
@@ -154,10 +156,6 @@ fn go_to_birthday(tab: BrowserTab) {
 fn throw_again_and_pause(tab: BrowserTab) {
   tab.click("Throw again")
   tab.click("Pause")
-}
-
-fn empty_album(tab: BrowserTab) {
-  for button in ["Album", "Empty the album", "Empty it", "Close"] { tab.click(button) }
 }
 
 test "emptying gives up the deliveries that have been shown, but not those of a flight on its way" {
@@ -197,7 +195,7 @@ const saved_keys = [
 test "damage is told of once, spares the other entries, and doesn't stop the next delivery" {
   set_time_limit(30m)
   tab = open_game()
-  tap_twice(tab)
+  narrow_by_taps(tab, party_taps)
   finish_flight(tab)
   whole = (tab.stored_file(saved_keys[0]) else panic("it wasn't saved")).text()
 
@@ -215,7 +213,7 @@ test "damage is told of once, spares the other entries, and doesn't stop the nex
   expect album_of(tab).is_empty() and counts(tab).sum() == 10_000
 
   reload(tab)
-  tap_twice(tab)
+  narrow_by_taps(tab, party_taps)
   expect notices(tab, "") == 0
   finish_flight(tab)
   reload(tab)
@@ -226,14 +224,11 @@ test "if the browser won't save, the game says so once, and has the album until 
   set_time_limit(30m)
   tab = open_game()
   tab.set_storage_full(true)
-  tap_twice(tab)
+  narrow_by_taps(tab, party_taps)
   for _ in 0..2 {
     finish_flight(tab)
     expect album_of(tab) == both_ways and notices(tab, "won't save the album") == 1
-    tab.click("Album")
-    tab.click("Empty the album")
-    tab.click("Empty it")
-    tab.click("Close")
+    empty_album(tab)
     tab.click("Throw again")
   }
 }

@@ -6,14 +6,15 @@ import ./director { scout_index }
 import ./envelope { Fate }
 import ./errand { Errand }
 import ./planets { Planet }
+import ./reports { party_taps }
 import ./route { Route }
 import ./throw { Throw }
 import ./tile
 import ./words
 import ./player {
-  brightness, chart_at, colors_around, circle, counts, day_of, envelope_of, is_shown_as, label_of,
-  look, open_game, pause_on, pixel_of, point_on_chart, ring_of, route_of, sky_near, sky_pixel,
-  swatch, swatch_over, tab_to, wait_for_day,
+  brightness, chart_at, circle, colors_around, counts, day_of, envelope_of, heading, is_paused,
+  is_shown_as, label_of, look, narrow_by_taps, open_game, pause_on, pixel_of, point_on_chart,
+  ring_of, route_of, sky_near, sky_pixel, swatch, swatch_over, tab_to, wait_for_day,
 }
 
 with test_tabs
@@ -158,7 +159,7 @@ test "circling a patch throws the next batch across it alone, and Widen goes bac
   tab.pointer_up()
   look(tab)
   expect tab.count(css(".plot polyline")) == 0
-  expect tab.texts(css(".desk header p")) == ["Throw 2, to arrive on 14 Sep 2029"]
+  expect heading(tab) == "For Despina, on Neptune Throw 2, to arrive on 14 Sep 2029"
   expect tab.texts(css(".axis span")) == ["5.50 km/s", "6.90 km/s", "8 Apr 2027", "7 Jun 2027"]
   expect counts(tab) == [10_000, 0, 0, 0] and day_of(tab) < 100.0
   expect chart_at(tab, vec2(0.7, 0.7)).b > 25  // This is outside the loop, on the earlier chart.
@@ -187,7 +188,7 @@ test "the chart takes a tap at once after Widen or Throw again, since it doesn't
     wait(500ms)
     circle(tab, [vec2(0.5, 0.5)])
     tab.pointer_up()
-    expect tab.has_text(css(".desk hgroup"), afterward)
+    expect heading(tab).contains(afterward)
     wait(2s)
   }
 }
@@ -202,7 +203,7 @@ test "a round that's drawn back again is refused, and two rounds throw across th
   tab.pointer_up()
   expect tab.is_visible("The launcher can't be set so finely. Circle more.")
   wait(500ms)
-  expect tab.has_text(css(".desk hgroup"), "Throw 1") and day_of(tab) > day
+  expect heading(tab).contains("Throw 1") and day_of(tab) > day
 
   circle(tab, [a, b, c, d, a, b, c, d])
   tab.set_gpu_drawing(true)  // The next chart begins with a picture of this one.
@@ -230,7 +231,7 @@ test "a straight diagonal stroke is refused, and the flight goes on" {
   tab.pointer_up()
   expect tab.is_visible("The launcher can't be set so finely. Circle more.")
   wait(500ms)
-  expect tab.has_text(css(".desk hgroup"), "Throw 1") and day_of(tab) > day
+  expect heading(tab).contains("Throw 1") and day_of(tab) > day
 }
 
 test "the chart has no cracks in it, even when it's only minutes wide" {
@@ -251,8 +252,7 @@ test "the chart has no cracks in it, even when it's only minutes wide" {
 test "the next birthday has its own friend and season" {
   tab = open_tab("/?cards=1000")
   tab.click("Next birthday")
-  expect tab.texts(css(".desk hgroup"))
-    == ["For Galatea, on Neptune Throw 1, to arrive on 25 Mar 2035"]
+  expect heading(tab) == "For Galatea, on Neptune Throw 1, to arrive on 25 Mar 2035"
   expect tab.texts(css(".dates span")) == ["27 Aug 2032", "25 Dec 2032"]
   expect tab.is_checked("Postmaster aims")
   tab.click("Postmaster aims")
@@ -336,11 +336,7 @@ test "all across the chart, a card is shown as thrown just when its launch date 
 test "two taps narrow a full batch until cards arrive on the birthday, and Neptune has a party" {
   set_time_limit(60m)
   tab = open_game("/")
-  for place in [vec2(0.5277, 0.765), vec2(0.5, 0.5)] {
-    circle(tab, [place])
-    tab.pointer_up()
-    wait(2s)
-  }
+  narrow_by_taps(tab, party_taps)
 
   birthday = Errand.despina.birthday
   wait_for_day(tab, birthday - 8)
@@ -387,14 +383,14 @@ test "the flight can be paused, hurried, thrown again and narrowed from the keyb
   tab.press("p")
   paused_on = day_of(tab)
   wait(1s)
-  expect day_of(tab) == paused_on and tab.attribute("Pause", "aria-pressed") == "true"
+  expect day_of(tab) == paused_on and is_paused(tab)
   tab.press("h")
   wait(1s)
   expect day_of(tab) > paused_on + 150.0
   tab.click("Throw again")
   expect day_of(tab) == F64(Errand.despina.opens)
   tab.press("c")
-  expect tab.has_text(css(".desk hgroup"), "Throw 2") and not tab.is_checked("Postmaster aims")
+  expect heading(tab).contains("Throw 2") and not tab.is_checked("Postmaster aims")
   tab.press("?")
   expect tab.has_text(css("dialog"), "borrows some of its speed")
 }

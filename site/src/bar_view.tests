@@ -3,15 +3,13 @@ import test_tabs { BrowserTab, css, open_tab, wait }
 import ./errand { Errand }
 import ./planets { Planet }
 import ./player {
-  album_of, chosen_in, circle, counts, day_of, envelope_of, finish_flight, list_of, look, open_game,
-  sky_near, tab_to,
+  album_of, chosen_in, counts, covers_a_control, day_of, envelope_of, finish_flight, heading,
+  is_hurried, is_paused, list_of, look, make_party_throw, open_game, sky_near, tab_to,
 }
 
 with test_tabs
 
 fn date_in(tab: BrowserTab) -> Text { tab.attribute(css("time"), "datetime") else "" }
-
-fn is_paused(tab: BrowserTab) -> Bool { tab.attribute("Pause", "aria-pressed") == "true" }
 
 // The place in the bar that's this share of the way along its line, and this many pixels below it.
 fn place_on_bar(tab: BrowserTab, share: F64, below: F64) -> (F64, F64) {
@@ -99,9 +97,9 @@ test "End leaves the postmaster on, and after his usual wait he circles the best
   expect tab.is_checked("Postmaster aims") and tab.count(css(".plot polyline")) == 0
   wait(2250ms)
   expect tab.bounding_box(css(".plot polyline")).overlaps(tab.bounding_box(css(".pin")))
-  expect tab.has_text(css(".desk hgroup"), "Throw 1")
+  expect heading(tab).contains("Throw 1")
   wait(1s)
-  expect tab.has_text(css(".desk hgroup"), "Throw 2") and tab.is_checked("Postmaster aims")
+  expect heading(tab).contains("Throw 2") and tab.is_checked("Postmaster aims")
 }
 
 test "the date stays where she holds it, and follows a drag off the bar as far as either end" {
@@ -136,7 +134,7 @@ test "on a phone, a tap just under the line goes there, and the flight goes on w
   tab.click(css(".ways button", text: "Earth"))
   strip = tab.bounding_box(css(".bar"))
   expect strip.height >= 24.0 and strip.width > 300.0
-  expect tab.bounding_boxes(css(".sky button")).all(it => not it.overlaps(strip))
+  expect not covers_a_control(tab, css(".sky button"))
   touch_bar(tab, 0.5, below: 10.0)
   tab.finger_up()
   expect date_in(tab) == "2028-08-10"
@@ -162,8 +160,7 @@ test "on small screens, a tap on the bar's middle or its cake goes to that date"
     expect (day_of(tab) - 587.0).abs() <= 1040.0 / length  // That's 10 Aug 2028.
     if has_touch { tab.tap(css(".cake")) } else { tab.click(css(".cake")) }
     expect date_in(tab) == "2029-09-14" and not tab.is_visible("Follow the cards")
-    buttons = tab.bounding_boxes(css(".sky button"))
-    for k, button in buttons { expect buttons[..k].all(other => not other.overlaps(button)) }
+    expect not covers_a_control(tab, css(".sky button"))
   }
 }
 
@@ -176,16 +173,10 @@ fn has_hat(tab: BrowserTab) -> Bool {
 test "the cake goes to the birthday and its party, and going back takes the party away" {
   set_time_limit(60m)
   tab = open_game("/")
-  for place in [vec2(0.5277, 0.765), vec2(0.5, 0.5)] {
-    wait(1750ms)
-    circle(tab, [place])
-    tab.pointer_up()
-  }
-
-  tab.click("Pause")
+  make_party_throw(tab)
   tab.click(css(".cake"))
   wait(2s)
-  expect date_in(tab) == "2029-09-14" and tab.has_text(css(".desk hgroup"), "Throw 3")
+  expect date_in(tab) == "2029-09-14" and heading(tab).contains("Throw 3")
   expect (counts(tab)[1] - 155).abs() <= 10 and has_hat(tab)
   expect album_of(tab) == ["Despina's E J S N", "Despina's E J S U N"]
 
@@ -251,7 +242,7 @@ test "a second finger can't take the bar, and the days go on however the first o
   expect date_in(tab) == "2028-08-10"
   tab.cancel_touch()
   wait(500ms)
-  expect day_of(tab) > 587.0 + 150.0 and tab.attribute("Hurry", "aria-pressed") == "true"
+  expect day_of(tab) > 587.0 + 150.0 and is_hurried(tab)
 
   // A dialog makes the rest of the page deaf.
   point_on_bar(tab, 0.5)

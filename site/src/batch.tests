@@ -1,5 +1,6 @@
 import ./launch { seconds_per_day }
 import ./patch { Patch }
+import ./reports { flown_alone }
 import ./throw { Throw }
 
 const trip = Errand.despina
@@ -55,13 +56,6 @@ test "cards end up in the same places however fast the days go by" {
   fast.fly_through(500)
   expect slow.cards.items() == fast.cards.items()
   expect slow.today == 501
-}
-
-// One card, flown by itself through each day from its launch to this one.
-fn flown_alone(launch: Launch, errand: Errand, last_day: Int) -> Card {
-  var card = Card.thrown(launch, Sky.on(launch.day()))
-  for day in launch.day()..=last_day { card.fly(Day(day), Sky.on(day), errand.birthday) }
-  card
 }
 
 // Days from an errand's opening. They may repeat, go backward, or be before it or past its end.

@@ -2,7 +2,7 @@ import ./batch { Batch }
 import ./envelope { Day }
 import ./errand { Errand }
 import ./face { Face }
-import ./reports { by_way_of, report_on, way }
+import ./reports { report_on, way }
 import ./throw { Throw }
 
 // Days from an errand's opening. The first 120 have launches.
@@ -45,16 +45,16 @@ test "a row has its own cards' deliveries, and the first of its best" (
 test "waiting cards come first, and the rest go by deliveries, Neptune, cards and then names" {
   in_order = [
     Row { itinerary: waiting, cards: 1 },
-    Row { itinerary: way("ESN"), cards: 2, delivered: 2 },
-    Row { itinerary: way("EJN"), cards: 9, delivered: 1 },
-    Row { itinerary: way("ENU"), cards: 4 },
-    Row { itinerary: way("EUN"), cards: 3 },
-    Row { itinerary: way("EV"), cards: 90 },
+    Row { itinerary: way("E S N"), cards: 2, delivered: 2 },
+    Row { itinerary: way("E J N"), cards: 9, delivered: 1 },
+    Row { itinerary: way("E N U"), cards: 4 },
+    Row { itinerary: way("E U N"), cards: 3 },
+    Row { itinerary: way("E V"), cards: 90 },
     Row { itinerary: way("E"), cards: 7 },
-    Row { itinerary: way("EJ"), cards: 7 },
-    Row { itinerary: way("EJV"), cards: 7 },
-    Row { itinerary: way("EM"), cards: 7 },
-    Row { itinerary: by_way_of([:earth, :mercury]), cards: 7 },
+    Row { itinerary: way("E J"), cards: 7 },
+    Row { itinerary: way("E J V"), cards: 7 },
+    Row { itinerary: way("E Ma"), cards: 7 },
+    Row { itinerary: way("E Me"), cards: 7 },
   ]
 
   expect Census { rows: in_order.reversed() }.listed(none) == in_order
@@ -62,8 +62,8 @@ test "waiting cards come first, and the rest go by deliveries, Neptune, cards an
 
 test "the chosen itinerary is listed once, and in its place, even with no cards" {
   (neptune, earth) =
-    (Row { itinerary: way("EJN"), cards: 1 }, Row { itinerary: way("E"), cards: 9 })
+    (Row { itinerary: way("E J N"), cards: 1 }, Row { itinerary: way("E"), cards: 9 })
   census = Census { rows: [earth, neptune] }
   expect census.listed(way("E")) == [neptune, earth]
-  expect census.listed(way("EJSN")) == [neptune, Row { itinerary: way("EJSN") }, earth]
+  expect census.listed(way("E J S N")) == [neptune, Row { itinerary: way("E J S N") }, earth]
 }

@@ -1,5 +1,8 @@
 import test_tabs { BrowserTab, css, open_tab, role, wait }
-import ./player { chosen_in, day_of, heading, make_party_throw, open_game, tab_to, tap_twice }
+import ./player {
+  chosen_in, day_of, heading, is_paused, make_party_throw, narrow_by_taps, open_game, tab_to,
+}
+import ./reports { party_taps }
 
 with test_tabs
 
@@ -20,7 +23,7 @@ test "a held W goes back one throw, a held N on one birthday, and a held P pause
   hold(tab, "n", 2)
   expect heading(tab).contains("Galatea")
   hold(tab, "p", 1)
-  expect tab.attribute("Pause", "aria-pressed") == "true"
+  expect is_paused(tab)
 }
 
 test "the arrows, Page Up and Page Down repeat while they're held" {
@@ -60,7 +63,7 @@ test "each command acts once, however long its key is held, or Enter on its butt
   set_time_limit(30m)
   is_by_enter = each(false, true)
   tab = open_game("/?cards=1000")
-  tap_twice(tab)
+  narrow_by_taps(tab, party_taps)
   for command in Command.all {
     if is_by_enter { tab.focus(role(:button, command.label)) }
     expect_one_act(tab, if is_by_enter { "enter" } else { command.keys })

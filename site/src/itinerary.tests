@@ -8,11 +8,11 @@ test "an itinerary gives back its planets, in order and with repeats" (planets: 
 }
 
 test "eight postmarks fit, even if they're all the last planet's" {
-  expect way("NNNNNNNN").planets() == List.filled(8, Planet.neptune)
+  expect way("N N N N N N N N").planets() == List.filled(8, Planet.neptune)
 }
 
 test "an itinerary is named by its planets, unless it has none yet" {
-  expect way("EEJ").label() == "Earth, Earth, Jupiter"
+  expect way("E E J").label() == "Earth, Earth, Jupiter"
   expect way("").label() == "Waiting on the launcher"
 }
 

@@ -1,18 +1,15 @@
 import shading { Vec2, vec2 }
 import test_tabs { BrowserTab, TestColor, css, role, wait }
 import time { Date }
-import ./card { Card }
 import ./director { scout_index }
 import ./envelope { Day, Fate }
-import ./errand { Errand }
 import ./launch { Launch }
-import ./planets { Sky }
-import ./reports { way }
+import ./reports { flown_alone, way }
 import ./throw { Throw }
 import ./player {
-  Listed, circle, album_of, chosen_in, kept_rows, brightness, chart_at, counts, envelope_of,
-  finish_flight, list_of, look, open_game, pause_on, point_on_chart, route_of, sky_near, day_of,
-  make_party_throw, tab_to, wait_for_day,
+  Listed, album_of, brightness, chart_at, chosen_in, counts, day_of, envelope_of, finish_flight,
+  heading, kept_rows, list_of, look, make_party_throw, narrow_by_taps, open_game, pause_on,
+  point_on_chart, route_of, sky_near, tab_to, wait_for_day,
 }
 
 with test_tabs
@@ -66,8 +63,8 @@ fn choose_by_way_of_saturn(tab: BrowserTab) {
   ways = near.map(k => Itinerary.of(throw.route_of(k).card.envelope.postmarks()))
   var lit = List<Vec2>(), others = List<Vec2>()
   for k, index in near {
-    if ways[k] == way("EJSN") { lit.push(throw.place_of(index)) }
-    if ways[k] == way("EJN") { others.push(throw.place_of(index)) }
+    if ways[k] == way("E J S N") { lit.push(throw.place_of(index)) }
+    if ways[k] == way("E J N") { others.push(throw.place_of(index)) }
   }
 
   expect lit.size == 35 and lit.all(place => brightness(chart_at(tab, place)) > 150)
@@ -98,19 +95,18 @@ fn throw_again_with_the_choice(tab: BrowserTab) {
   for k in 300..99_700 by 97 {
     kinds = [0, -1, 1, -250, 250].map(step => kind_on(731, throw.spread.launches[k + step]))
     if kinds.any(it => it != kinds[0]) { continue }
-    is_lit = kinds[0].1 == :flying and [way("E"), way("EJ"), way("EJS")].has(kinds[0].0)
+    is_lit = kinds[0].1 == :flying and [way("E"), way("E J"), way("E J S")].has(kinds[0].0)
     expect is_gray(chart_at(tab, throw.place_of(k))) != is_lit
     seen.add(kinds[0])
   }
 
-  expect ["E", "EJ", "EJS", "ES"].all(it => seen.has((way(it), :flying)))
-  expect seen.has((way("EJ"), :crashed))
+  expect ["E", "E J", "E J S", "E S"].all(it => seen.has((way(it), :flying)))
+  expect seen.has((way("E J"), :crashed))
 }
 
 fn kind_on(day: Day, launch: Launch) -> (Itinerary, Fate) {
-  var card = Card.thrown(launch, Sky.on(launch.day()))
-  for today in launch.day()..=day { card.fly(today, Sky.on(today), Errand.despina.birthday) }
-  (Itinerary.of(card.envelope.postmarks()), card.envelope.fate)
+  envelope = flown_alone(launch, :despina, day).envelope
+  (Itinerary.of(envelope.postmarks()), envelope.fate)
 }
 
 fn circle_the_chosen_card(tab: BrowserTab) {
@@ -118,7 +114,7 @@ fn circle_the_chosen_card(tab: BrowserTab) {
   tab.press("c")
   finish_flight(tab)
   rows = list_of(tab)
-  expect tab.has_text(css(".desk hgroup"), "Throw 2") and rows.size == 7
+  expect heading(tab).contains("Throw 2") and rows.size == 7
   expect rows[0].is_about("E J S U N", 4415, delivered: 4, within: 10)
   expect rows[1].is_about("E J S N", 1805, within: 10)
     and rows[2].is_about("E J N", 1115, within: 10)
@@ -188,12 +184,7 @@ test "there's room for an envelope with six postmarks too" {
   set_time_limit(30m)
   tab = open_game("/?cards=5000")
   for _ in 0..4 { tab.click("Next birthday") }
-  for place in [vec2(0.77875, 0.042), vec2(0.5, 0.33)] {
-    circle(tab, [place])
-    tab.pointer_up()
-    wait(2s)
-  }
-
+  narrow_by_taps(tab, [vec2(0.77875, 0.042), vec2(0.5, 0.33)])
   finish_flight(tab, :thalassa)
   longest = tab.texts(css(".ways button")).max_by(label => label.split(',').list().size)
   tab.click(longest else panic("the list is empty"))

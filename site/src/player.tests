@@ -6,6 +6,7 @@ import time { Date }
 import ./errand { Errand }
 import ./launch { Launch }
 import ./planets { Planet }
+import ./reports { initials_of, party_taps }
 import ./route { Route }
 import ./words
 
@@ -40,7 +41,7 @@ pub fn wait_for_day(tab: BrowserTab, day: Int) {
 // Lets the flight go on to just this date, and pauses there until the GPU has answered.
 pub fn pause_on(tab: BrowserTab, date: Date) {
   day = F64(time.days_between(words.day_zero, date))
-  if tab.attribute("Pause", "aria-pressed") == "true" { tab.press("p") }
+  if is_paused(tab) { tab.press("p") }
   while day_of(tab) < day - 45.0 { wait(250ms) }
 
   // Now no frame takes as much as a day.
@@ -132,22 +133,25 @@ pub fn circle(tab: BrowserTab, places: [Vec2]) {
   for place in places[1..] { point_on_chart(tab, place) }
 }
 
-// After these, Despina's third throw delivers by two ways.
-pub fn tap_twice(tab: BrowserTab) {
-  for place in [vec2(0.5277, 0.765), vec2(0.5, 0.5)] {
+// Taps each of these places, and lets the chart zoom in on it.
+pub fn narrow_by_taps(tab: BrowserTab, places: [Vec2]) {
+  for place in places {
     circle(tab, [place])
     tab.pointer_up()
     wait(2s)
   }
 }
 
-// That throw, paused long before the birthday.
+// The party throw, paused long before the birthday.
 pub fn make_party_throw(tab: BrowserTab) {
-  tap_twice(tab)
+  narrow_by_taps(tab, party_taps)
   tab.press("p")
 }
 
 pub fn heading(tab: BrowserTab) -> Text { tab.texts(css(".desk hgroup"))[0] }
+
+pub fn is_paused(tab: BrowserTab) -> Bool { tab.attribute("Pause", "aria-pressed") == "true" }
+pub fn is_hurried(tab: BrowserTab) -> Bool { tab.attribute("Hurry", "aria-pressed") == "true" }
 
 // The color of a swatch in the chart's key.
 pub fn swatch(tab: BrowserTab, target: Str) -> TestColor {
@@ -177,17 +181,15 @@ pub data Listed { way: Text, cards: Int, delivered: Int }
 pub fn list_of(tab: BrowserTab) -> List<Listed> {
   cells = tab.texts(css(".ways tbody td"))
   List.filled_by(cells.size / 3, k => Listed {
-    way: initials_of(cells[3 * k]),
+    way: way_of(cells[3 * k]),
     cards: number_in(cells[3 * k + 1]),
     delivered: number_in(cells[3 * k + 2]),
   })
 }
 
-fn initials_of(label: Str) -> Text {
+fn way_of(label: Str) -> Text {
   if label == "Waiting on the launcher" { return "waiting" }
-  label.split_text(", ")
-    .map(name => Text(name.first_bytes(if name[0] == 'M' { 2 } else { 1 })))
-    .join(" ")
+  initials_of(label.split_text(", ").list())
 }
 
 fn number_in(text: Str) -> Int {
@@ -217,7 +219,7 @@ pub fn album_of(tab: BrowserTab) -> List<Text> {
     page = ".album section:nth-of-type({Int(errand) + 1})"
     List.filled_by(tab.count(css("{page} article")), k => {
       planets = tab.texts(css("{page} ul > :nth-child({k + 1}) strong"))
-      "{tab.texts(css("{page} h3"))[0]}'s {initials_of(planets.join(", "))}"
+      "{tab.texts(css("{page} h3"))[0]}'s {way_of(planets.join(", "))}"
     })
   })
 
@@ -227,7 +229,18 @@ pub fn album_of(tab: BrowserTab) -> List<Text> {
 
 // The rows that are marked as being in the album.
 pub fn kept_rows(tab: BrowserTab) -> List<Text> {
-  tab.texts(css(".ways tr:has(.kept) button")).map(label => initials_of(label))
+  tab.texts(css(".ways tr:has(.kept) button")).map(label => way_of(label))
 }
 
 pub fn chosen_in(tab: BrowserTab) -> List<Text> { tab.texts(css(".ways [aria-pressed=true]")) }
+
+// Whether any of these buttons overlaps another, or the bar, its handle or its cake.
+pub fn covers_a_control(tab: BrowserTab, buttons: Str) -> Bool {
+  var others = tab.bounding_boxes(css(".bar, .handle, .cake"))
+  for button in tab.bounding_boxes(buttons) {
+    if others.any(it => it.overlaps(button)) { return true }
+    others.push(button)
+  }
+
+  false
+}

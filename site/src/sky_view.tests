@@ -1,6 +1,6 @@
 import random
 import test_tabs { BoundingBox, BrowserTab, css, open_blank_tab, wait }
-import ./player { counts, open_game }
+import ./player { counts, covers_a_control, open_game }
 
 with test_tabs
 
@@ -14,20 +14,16 @@ fn is_inside(part: BoundingBox, whole: BoundingBox) -> Bool {
 // What would get in her way in a window of this size.
 fn faults_at(tab: BrowserTab, width: Int, height: Int) -> List<Text> {
   tab.resize(width, height)
-  (sky, buttons) =
-    (tab.bounding_box(css(".sky")), tab.bounding_boxes(css(".sky button, .desk button")))
-  bar = tab.bounding_boxes(css(".bar, .handle, .cake"))
+  sky = tab.bounding_box(css(".sky"))
   var faults = List<Text>()
-  if bar[0].width < 200.0 { faults.push("the bar is short") }
+  if tab.bounding_box(css(".bar")).width < 200.0 { faults.push("the bar is short") }
   if not tab.bounding_boxes(css(".sky button, .bar, .handle, .cake"))
       .all(it => is_inside(it, sky)) {
     faults.push("a control is cut off")
   }
 
-  for k, cover in buttons {
-    if (bar + buttons[..k]).any(it => it.overlaps(cover)) {
-      faults.push("a button covers a control")
-    }
+  if covers_a_control(tab, css(".sky button, .desk button")) {
+    faults.push("a button covers a control")
   }
 
   if tab.overflows_horizontally(css("html, .desk, .ways")) { faults.push("it scrolls") }

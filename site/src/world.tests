@@ -1,7 +1,7 @@
 import ./batch { Batch }
 import ./launch { Launch }
 import ./planets { Sky }
-import ./reports { arrivals_of, report_on, take_entries, way }
+import ./reports { arrivals_of, party_world, report_on, take_entries, way }
 
 // Does what the page does, until the next batch is thrown or a minute has gone by. Returns the
 // flight's last report, which is of its best card.
@@ -160,7 +160,11 @@ test "a press begins a loop, unless the chart is zooming in on one that was just
 
 // ## Choosing
 
-type Way = ejn | ejsn
+table Way    | initials: Str {
+  by_jupiter | "E J N"
+  by_saturn  | "E J S N"
+}
+
 type Step = act(Act) | choose(Way) | postmaster(Bool)
 type Steps = List<Step> where it.size <= 8
 
@@ -174,7 +178,7 @@ fn World.take_step(edit self, step: Step) {
     :act(:widen) => @widen()
     :act(:replay) => @replay()
     :act(:next_errand) => @next_errand()
-    :choose(it) => @choose(way(it.name.upper_ascii()))
+    :choose(it) => @choose(way(it.initials))
     :postmaster(is_on_duty) => @set_postmaster(is_on_duty)
   }
 
@@ -195,7 +199,7 @@ test "a choice lasts until she lets go, starts a birthday or calls the postmaste
       :act(:widen | :replay) => {}
     }
 
-    expect world.chosen == chosen.map(it => way(it.name.upper_ascii()))
+    expect world.chosen == chosen.map(it => way(it.initials))
     expect world.has_postmaster == has_postmaster
 
     // A player who never chooses gets the very same flights, and her loops the same batches.
@@ -207,7 +211,7 @@ test "a choice lasts until she lets go, starts a birthday or calls the postmaste
 test "from the birthday on, the ring follows the chosen way's best card, if it has one" {
   var world = World.new(:despina, 1000)
   star = world.flight.followed.index
-  world.choose(way("EJ"))
+  world.choose(way("E J"))
   var batch = Batch.new(:despina, world.flight.throw.spread.launches)
   while world.flight.today() < Errand.despina.birthday {
     expect world.flight.followed.index == star
@@ -228,23 +232,23 @@ test "from the birthday on, the ring follows the chosen way's best card, if it h
   expect world.flight.followed.index == 0
 
   world.point_at(none)
-  world.choose(way("ENN"))
+  world.choose(way("E N N"))
   world.step(0)
   expect world.flight.followed.index == nearest_first[0]
 }
 
 test "choosing a row or letting go of it ends her pointing, and the arrows start from the ring" {
-  var world = third_throw()
+  var world = party_world()
   report = report_on(flown(world.flight.throw))
   world.go_to(987)
   world.receive(world.flight.id, report)
-  row_best = report.census.row_of(way("EJS")).best else panic("none went that way")
+  row_best = report.census.row_of(way("E J S")).best else panic("none went that way")
   throw = world.flight.throw
   for best in [row_best, report.survey.best] {
     world.point_at(vec2(0.1, 0.5))
     world.step(0)
     expect world.flight.followed.index != best
-    world.choose(way("EJS"))
+    world.choose(way("E J S"))
     expect world.flight.followed.index == best
     world.move_pointer(vec2(0, 0.025))
     world.step(0)
@@ -263,10 +267,10 @@ test "a throw's loops lead back to it from anywhere, and Widen goes back through
   for step in steps { world.take_step(step) }
   for step in elsewhere { later.take_step(step) }
   throw = world.flight.throw
-  expect later.revisit(throw.errand, throw.loops, way("EJN"))
+  expect later.revisit(throw.errand, throw.loops, way("E J N"))
   for _ in 0..=throw.number {
     expect later.flight.throw == world.flight.throw
-    expect later.chosen == way("EJN") and not later.has_postmaster
+    expect later.chosen == way("E J N") and not later.has_postmaster
     world.widen()
     later.widen()
   }
@@ -282,7 +286,7 @@ test "going back stops short of a loop that's too thin for a smaller batch" {
   loops = [Lasso.around(vec2(0.5, 0.5)), thin, Lasso.around(vec2(0.5, 0.5))]
   (size, number) = each((100_000, 4), (1000, 2))
   var world = World.new(:despina, size)
-  expect world.revisit(:proteus, loops, way("EJN")) == (number == 4)
+  expect world.revisit(:proteus, loops, way("E J N")) == (number == 4)
   expect world.flight.throw.number == number and world.flight.throw.spread.launches.size == size
 }
 
@@ -291,7 +295,7 @@ test "whatever a saved loop has become, going back by it throws a whole batch" (
 ) {
   var lasso = Lasso.new(vec2(0.5, 0.5)), world = World.new(:despina, 200)
   for (x, y) in places { lasso.extend(vec2(x, y)) }
-  is_whole = world.revisit(:galatea, [lasso], way("EJN"))
+  is_whole = world.revisit(:galatea, [lasso], way("E J N"))
   expect world.flight.throw.number == 1 + Int(is_whole)
   expect world.flight.throw.spread.launches.size == 200
 }
@@ -374,20 +378,8 @@ test "the postmaster waits while the bar is held, and starts over once it has be
   expect world.flight.throw.number == 2
 }
 
-// Its batch delivers some cards.
-fn third_throw() -> World {
-  var world = World.new(:despina, 10_000)
-  for place in [vec2(0.5277, 0.765), vec2(0.5, 0.5)] {
-    world.begin_lasso(place)
-    _ = world.close_lasso()
-    world.step(2)
-  }
-
-  world
-}
-
 test "going back before the birthday takes back its deliveries, even those still on their way" {
-  var world = third_throw()
+  var world = party_world()
   (batch, id) = (flown(world.flight.throw), world.flight.id)
   report = report_on(batch)
   world.set_postmaster(true)
@@ -445,7 +437,7 @@ test "the album is offered each flight that was on show with the postmaster off,
         if turns_him_off and shown.has(id) and world.flight.today() >= birthday { owed.add(id) }
         world.take_step(step)
       }
-      :revisit => _ = world.revisit(:proteus, [], way("EJN"))
+      :revisit => _ = world.revisit(:proteus, [], way("E J N"))
       :jump(stop, _) => world.go_to(if stop == :birthday { birthday } else { 0 })
       :frame => {}
       :empty => {
