@@ -1,4 +1,4 @@
-import test_tabs { BrowserTab, css, open_tab, role, wait }
+import test_tabs { BrowserTab, css, open_tab, wait }
 import ./player {
   album_of, chosen_in, counts, finish_flight, heading, kept_rows, list_of, make_party_throw,
   narrow_by_taps, open_game,

@@ -1,10 +1,32 @@
 import test_tabs { BrowserTab, css, open_tab, role, wait }
+import ./errand { Errand }
 import ./player {
   chosen_in, day_of, heading, is_paused, make_party_throw, narrow_by_taps, open_game, tab_to,
 }
 import ./reports { party_taps }
 
 with test_tabs
+
+test "the flight can be paused, hurried, thrown again and narrowed from the keyboard" {
+  set_time_limit(10m)
+  tab = open_game("/?cards=1000")
+  wait(1s)
+  tab.press("p")
+  paused_on = day_of(tab)
+  wait(1s)
+  expect day_of(tab) == paused_on and is_paused(tab)
+  tab.press("h")
+  wait(1s)
+  expect day_of(tab) > paused_on + 150.0
+  tab.click("Throw again")
+  expect day_of(tab) == F64(Errand.despina.opens)
+  tab.press("c")
+  expect heading(tab).contains("Throw 2") and not tab.is_checked("Postmaster aims")
+  tab.press("?")
+  expect tab.has_text(css("dialog"), "borrows some of its speed")
+}
+
+// ## Held keys
 
 fn hold(tab: BrowserTab, key: Str, repeats: Int) {
   tab.key_down(key)

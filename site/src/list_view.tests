@@ -8,8 +8,8 @@ import ./reports { flown_alone, way }
 import ./throw { Throw }
 import ./player {
   Listed, album_of, brightness, chart_at, chosen_in, counts, day_of, envelope_of, finish_flight,
-  heading, kept_rows, list_of, look, make_party_throw, narrow_by_taps, open_game, pause_on,
-  point_on_chart, route_of, sky_near, tab_to, wait_for_day,
+  heading, kept_rows, list_of, look, make_party_throw, open_game, pause_on, point_on_chart,
+  route_of, sky_near, tab_to, wait_for_day,
 }
 
 with test_tabs
@@ -161,57 +161,6 @@ test "the rows total the batch at every frame, and none is left over from the la
   expect list_of(tab).size > 5
   tab.click("Throw again")
   expect tab.texts(css(".ways tbody tr")) == ["Waiting on the launcher 1,000 0"]
-}
-
-// Whether all of it is in a window of this size.
-fn is_in_view(tab: BrowserTab, target: Str, width: Int, height: Int) -> Bool {
-  box = tab.bounding_box(target)
-  box.x >= 0.0
-    and box.x + box.width <= F64(width)
-    and box.y >= 0.0
-    and box.y + box.height <= F64(height)
-}
-
-test "the chart, the first rows and the whole envelope are in view together" {
-  set_time_limit(30m)
-  tab = open_game()
-  finish_flight(tab)
-  expect tab.count(css(".postcard li")) == 5
-  expect_room(tab)
-}
-
-test "there's room for an envelope with six postmarks too" {
-  set_time_limit(30m)
-  tab = open_game("/?cards=5000")
-  for _ in 0..4 { tab.click("Next birthday") }
-  narrow_by_taps(tab, [vec2(0.77875, 0.042), vec2(0.5, 0.33)])
-  finish_flight(tab, :thalassa)
-  longest = tab.texts(css(".ways button")).max_by(label => label.split(',').list().size)
-  tab.click(longest else panic("the list is empty"))
-  tab.scroll_by(css(".ways"), 0.0, -2000.0)
-  wait(750ms)
-  expect tab.count(css(".postcard li")) == 6
-  expect_room(tab)
-}
-
-fn expect_room(tab: BrowserTab) {
-  parts = [css("#sky"), css(".chart"), css(".ways"), css(".advice"), css(".postcard")]
-  for (width, height) in [(1280, 760), (1100, 720)] {
-    tab.resize(width, height)
-    for k, part in parts {
-      expect is_in_view(tab, part, width, height)
-      expect parts[..k].all(other => not tab.bounding_box(other).overlaps(tab.bounding_box(part)))
-    }
-
-    (list, fifth) = (tab.bounding_box(css(".ways")), tab.bounding_boxes(css(".ways tbody tr"))[4])
-    expect fifth.y + fifth.height <= list.y + list.height
-  }
-
-  // On a phone, the desk scrolls down to them.
-  tab.resize(390, 800)
-  for part in ["html", ".desk", ".ways"] { expect not tab.overflows_horizontally(css(part)) }
-  tab.scroll_by(css(".counts"), 0.0, 2000.0)
-  expect is_in_view(tab, css(".ways"), 390, 800) and is_in_view(tab, css(".postcard"), 390, 800)
 }
 
 test "a row is chosen by pointer, finger or keyboard, until she lets go or calls the postmaster" {

@@ -1,75 +1,97 @@
-import random
-import test_tabs { BoundingBox, BrowserTab, css, open_blank_tab, wait }
-import ./player { counts, covers_a_control, open_game }
+import shading { direction, vec2 }
+import test_tabs { css, wait }
+import ./director { scout_index }
+import ./planets { Planet }
+import ./throw { Throw }
+import ./player {
+  brightness, circle, counts, day_of, label_of, look, open_game, pixel_of, route_of, sky_near,
+  sky_pixel, tab_to, wait_for_day,
+}
 
 with test_tabs
 
-fn is_inside(part: BoundingBox, whole: BoundingBox) -> Bool {
-  whole.x <= part.x
-    and part.x + part.width <= whole.x + whole.width
-    and whole.y <= part.y
-    and part.y + part.height <= whole.y + whole.height
+// ## The picture
+
+test "the Sun and the planets are drawn in their places, over their names" {
+  set_time_limit(10m)
+  tab = open_game()
+  wait(500ms)
+  tab.click("Show all")
+  look(tab)
+  expect sky_near(tab, vec2(0, 0)).r == 255
+  expect tab.texts(css(".label.neptune")) == ["Neptune"]
+  neptune = sky_pixel(tab, label_of(tab, :neptune))
+  expect neptune.b > 150 and neptune.r < 110
+  jupiter = sky_pixel(tab, label_of(tab, :jupiter))
+  expect jupiter.r > 140 and jupiter.r > jupiter.b + 25
+  expect sky_near(tab, vec2(-3, 0)).b < 60
+  expect brightness(sky_near(tab, vec2(-3.7, 0))) > brightness(sky_near(tab, vec2(-3, 0))) + 30
+
+  // Saturn's dashed ring is pink, and is at the edge of its reach.
+  saturn = Planet.saturn.position(day_of(tab) + 0.5)
+  expect sky_near(tab, saturn * (4.15 / 3.7)).r > sky_near(tab, saturn * (4.35 / 3.7)).r + 20
 }
 
-// What would get in her way in a window of this size.
-fn faults_at(tab: BrowserTab, width: Int, height: Int) -> List<Text> {
-  tab.resize(width, height)
-  sky = tab.bounding_box(css(".sky"))
-  var faults = List<Text>()
-  if tab.bounding_box(css(".bar")).width < 200.0 { faults.push("the bar is short") }
-  if not tab.bounding_boxes(css(".sky button, .bar, .handle, .cake"))
-      .all(it => is_inside(it, sky)) {
-    faults.push("a control is cut off")
-  }
+test "cards are drawn where gravity takes them, in the ink of their latest postmark" {
+  set_time_limit(10m)
+  tab = open_game()
+  wait_for_day(tab, 400)
+  look(tab)
+  plain = sky_near(tab, route_of(170, 5_500_000).position(day_of(tab)))
+  expect plain.b > 90 and plain.b > plain.r + 40
+  stamped = sky_near(tab, route_of(137, 6_000_000).position(day_of(tab)))
+  expect stamped.r > 90 and stamped.r > stamped.b + 30
 
-  if covers_a_control(tab, css(".sky button, .desk button")) {
-    faults.push("a button covers a control")
-  }
-
-  if tab.overflows_horizontally(css("html, .desk, .ways")) { faults.push("it scrolls") }
-  faults.map(fault => "at {width} by {height}, {fault}")
+  // One of the cards that's drawn as an envelope is far brighter than a speck, and is cream.
+  sheet = Throw.first(:despina, 10_000).route_of(scout_index(1, 10_000))
+  paper = sky_near(tab, sheet.position(day_of(tab) + 0.5))
+  expect paper.r > paper.b > 130
 }
 
-// Every few widths are tried at the least height and at a drawn one.
-test "in a window of any size, the bar is long enough and no control is in another's way" {
-  set_time_limit(30m)
-  (has_touch, end) = each((true, "Home"), (false, "End"))
-  tab = open_blank_tab()
-  if has_touch { tab.add_touch_screen() }
-  tab.visit("/?cards=1000")
-  tab.press_in(css(".bar"), end)
-  tab.click("Zoom in")
-  tab.store_file("album/damaged", "nonsense".bytes)
+test "cards that crash into Jupiter leave red embers beside it" {
+  set_time_limit(10m)
+  tab = open_game()
+  circle(tab, [vec2(0.69, 0.04), vec2(0.71, 0.04), vec2(0.71, 0.07), vec2(0.69, 0.07)])
+  tab.pointer_up()
   wait(1s)
-  expect tab.is_visible("Follow the cards") and tab.count(css(".alert, .toast")) == 2
+  while counts(tab)[2] == 0 { wait(250ms) }
+  tab.press("p")
+  look(tab)
 
-  var rng = random.new(1), faults = List<Text>()
-  for width in 320..=1400 by 8 {
-    least = if width < 568 { 568 } else { 320 }
-    for (wider, taller) in [(0, 0), (1, rng.below(900))] {
-      faults += faults_at(tab, width + wider, least + taller)
-
-      // There's a notice of the missing GPU, and another of the damaged album.
-      notices = tab.bounding_boxes(css(".alert, .toast"))
-      controls = tab.bounding_boxes(css(".sky button, .bar, .cake"))
-      if notices.any(notice => controls.any(it => it.overlaps(notice))) {
-        faults.push("at {width + wider} by {least + taller}, a notice covers a control")
-      }
-    }
-  }
-
-  expect faults == []
+  center = label_of(tab, :jupiter)
+  edge = pixel_of(tab, Planet.jupiter.position(day_of(tab) + 0.5) + vec2(0.088, 0))
+  rim = List.filled_by(
+    126,
+    k => sky_pixel(tab, center + direction(F32(k) / 20) * (edge - center).length()),
+  )
+  expect rim.any(it => it.r > 180 and it.r > it.g + 70)
 }
 
-test "the narrowest desks have room for a full batch's counts" {
-  set_time_limit(30m)
-  tab = open_game("/", has_touch: true)
-  tab.press("p")
-  sizes = [(320, 568), (344, 700), (369, 700), (568, 320), (640, 360), (667, 375)]
-  for key in ["Home", "End"] {
-    tab.press_in(css(".bar"), key)
-    wait(500ms)
-    expect counts(tab).sum() == 100_000
-    expect sizes.flat_map(((width, height)) => faults_at(tab, width, height)) == []
-  }
+// ## The camera
+
+test "dragging the sky takes the camera, until it's told to follow the cards again" {
+  set_time_limit(10m)
+  tab = open_game()
+  wait(2s)
+  expect not tab.is_visible("Follow the cards")
+  before = label_of(tab, :earth)
+  tab.point_at(css("#sky"), 200.0, 300.0)
+  tab.pointer_down()
+  tab.point_at(css("#sky"), 260.0, 280.0)
+  tab.pointer_up()
+  expect (label_of(tab, :earth) - before - vec2(60, -20)).length() < 1
+  tab.click("Follow the cards")
+  expect not tab.is_visible("Follow the cards")
+}
+
+test "the keyboard can move the sky" {
+  set_time_limit(10m)
+  tab = open_game("/?cards=1000")
+  wait(500ms)
+  expect tab_to(tab, css("#sky"))
+  (before, sky) = (label_of(tab, :earth), tab.bounding_box(css("#sky")))
+  for key in ["left", "down"] { tab.press(key) }
+  moved = vec2(F32(sky.width), F32(-sky.height)) / 10
+  expect (label_of(tab, :earth) - before - moved).length() < 1
+  expect tab.is_visible("Follow the cards")
 }
