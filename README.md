@@ -17,7 +17,7 @@ It's written in Stet, and needs a browser that has WebGPU. For a slow GPU, `/?ca
     stet prove    # proves the claims
     stet test     # takes some twenty minutes, since the page's tests use a GPU in software
     stet test --scripts    # also runs test/, which needs Python
-    stet build && SITE=site/tmp/site slow/emptied_drawn.py    # takes minutes
+    stet build && SITE=site/tmp/site slow/emptied_drawn.sh    # takes minutes
 
 ## The rules
 The solar system is a storybook one. Its planets are closer, larger and heavier than ours, and go round in circles.

@@ -1,59 +1,33 @@
 """Plays steps on the party throw, while the GPU answers only when a step lets it, and compares the
 album with a model of rule 8."""
 from support.player import BY_SATURN, BY_URANUS, album, make_party_throw
-
-STEPS = ["cake", "cake", "home", "postmaster", "throw again", "frame", "answer"]
+from support.steps import Step, take
 
 # Each of these leaves the birthday for good.
-ENDINGS = ["n", "w", "c", "home"]
+ENDINGS = [Step.NEXT_BIRTHDAY, Step.WIDEN, Step.CIRCLE, Step.GO_TO_START]
 
 # The album has to have something in it to be emptied.
-FILLING = ["cake", "answer", "throw again"]
+FILLING = [Step.GO_TO_BIRTHDAY, Step.LET_GPU_ANSWER, Step.THROW_AGAIN]
 
 
 class Model:
     has_postmaster = is_on_chart = was_shown = is_given_up = is_owed = False
 
     def take(self, step):
-        if step == "cake":
+        if step == Step.GO_TO_BIRTHDAY:
             self.is_on_chart = self.was_shown = True
-        if step == "empty":
+        if step == Step.EMPTY_ALBUM:
             self.is_owed, self.is_given_up = False, self.was_shown
-        if step == "postmaster":
+        if step == Step.SWITCH_POSTMASTER:
             self.has_postmaster = not self.has_postmaster
-        if step == "c":
+        if step == Step.CIRCLE:
             self.has_postmaster = False
         if self.is_on_chart and not self.has_postmaster and not self.is_given_up:
             self.is_owed = True
-        if step in ENDINGS or step == "throw again":
+        if step in ENDINGS or step == Step.THROW_AGAIN:
             self.is_on_chart = False
-        if step == "throw again":
+        if step == Step.THROW_AGAIN:
             self.was_shown = self.is_given_up = False
-
-
-def take(page, step):
-    if step == "cake":
-        page.click(".cake")
-        page.frames()
-    elif step == "home":
-        page.click(".bar", across=0.01)
-    elif step == "postmaster":
-        page.click("[role=switch]")
-    elif step == "throw again":
-        page.press("r")
-        page.press("p")
-    elif step == "empty":
-        page.press("a")
-        page.click(".album footer button")
-        page.click("dialog button.danger")
-        page.click(".album footer .end")
-    elif step == "frame":
-        page.frames()
-    elif step == "answer":
-        page.answer()
-        page.hold_answers()
-    else:
-        page.press(step)
 
 
 def play(page, steps):
