@@ -1,7 +1,7 @@
 import test_tabs { BrowserTab, css, open_tab, wait }
 import ./player {
-  album_of, chosen_in, counts, finish_flight, heading, kept_rows, list_of, make_party_throw,
-  narrow_by_taps, open_game,
+  album_of, chosen_in, counts, finish_flight, go_to_birthday, heading, kept_rows, list_of,
+  make_party_throw, narrow_by_taps, open_game,
 }
 import ./reports { party_taps }
 
@@ -86,6 +86,7 @@ test "the postmaster's delivery is kept once he's turned off, and two tabs share
   second.click("Larissa")
   finish_flight(second, :larissa)
   expect counts(second)[1] == 1 and list_of(second)[0].is_about("E J N", 606, delivered: 1)
+  expect second.is_visible("Larissa writes: “It came, and on the very day!”")
   expect album_of(second) == both_ways and kept_rows(second).is_empty()
   second.click("Postmaster aims")
   expect heading(second).contains("Throw 1") and kept_rows(second) == ["E J N"]
@@ -129,6 +130,19 @@ test "a delivery is kept even if the key that turns the postmaster off throws th
   expect heading(tab).contains("Throw 3") and counts(tab).sum() == 2000
 }
 
+test "turning the postmaster off keeps what's on show at once, even with no GPU to draw a frame" {
+  set_time_limit(30m)
+  tab = open_game()
+  make_party_throw(tab)
+  tab.click("Postmaster aims")
+  go_to_birthday(tab)
+  tab.lose_gpu(missing_for: 1h)
+  wait(3s)
+  expect tab.is_visible("This page needs a browser that has WebGPU.") and album_of(tab).is_empty()
+  tab.click("Postmaster aims")
+  expect album_of(tab) == both_ways
+}
+
 test "the album is emptied only once she confirms, and stays so until the next flight delivers" {
   set_time_limit(30m)
   tab = open_game()
@@ -145,12 +159,6 @@ test "the album is emptied only once she confirms, and stays so until the next f
   tab.click("Throw again")
   finish_flight(tab)
   expect album_of(tab) == both_ways and album_of(other) == both_ways
-}
-
-fn go_to_birthday(tab: BrowserTab) {
-  tab.click(css(".cake"))
-  wait(500ms)
-  expect counts(tab)[1] > 0
 }
 
 fn throw_again_and_pause(tab: BrowserTab) {
@@ -186,6 +194,29 @@ test "emptying gives up the deliveries that have been shown, but not those of a 
   expect album_of(tab).is_empty()
   go_to_birthday(tab)
   expect album_of(tab) == both_ways
+}
+
+// Its loop has two spikes, which fit between the columns of a batch of 1,000.
+const saved_record = `{"errand":"larissa","launch":{"time":487308577,"speed":7286828},`
+  + `"postmarks":[{"planet":"earth","day":5640},{"planet":"jupiter","day":5790},`
+  + `{"planet":"neptune","day":6330}],"loops":[{"places":[{"x":0,"y":0.5},{"x":0,"y":0.1},`
+  + `{"x":0.01,"y":0.5},{"x":0.99,"y":0.5},{"x":1,"y":0.1},{"x":1,"y":0.5}]}]}`
+
+test "a record that was saved earlier opens, as far as its loops suit the batch's size" {
+  set_time_limit(10m)
+  is_full = each(true, false)
+  tab = open_tab(if is_full { "/" } else { "/?cards=1000" })
+  tab.store_file("album/larissa-earth-jupiter-neptune", saved_record.bytes)
+  wait(1s)
+  tab.click("Album")
+  expect tab.texts(css(".album .posted")) == ["Thrown 11 Jun, 03:29, at 7.2868 km/s"]
+  tab.click("Open Larissa's Earth, Jupiter, Neptune")
+  expect heading(tab).starts_with("For Larissa, on Neptune Throw {if is_full { 2 } else { 1 }},")
+  expect chosen_in(tab) == ["Earth, Jupiter, Neptune"]
+  expect tab.is_visible("The next loop is too thin for a batch of this size.") != is_full
+  if is_full {
+    expect tab.texts(css(".speeds span")) == ["6.20 km/s", "7.32 km/s"]
+  }
 }
 
 const saved_keys = [

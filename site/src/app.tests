@@ -9,8 +9,8 @@ import ./route { Route }
 import ./throw { Throw }
 import ./tile
 import ./player {
-  chart_at, colors_around, counts, day_of, heading, label_of, look, narrow_by_taps, open_game,
-  sky_near, wait_for_day,
+  chart_at, colors_around, counts, day_of, go_to_birthday, heading, label_of, list_of, look,
+  make_party_throw, narrow_by_taps, open_game, sky_near, wait_for_day,
 }
 
 with test_tabs
@@ -76,6 +76,30 @@ test "in the last season too, the GPU's cards meet the fates that the CPU's do" 
   }
 }
 
+test "the address sets the size of a batch, from 1,000 to 100,000 cards" {
+  set_time_limit(10m)
+  (asked, size) = each(
+    ("5", "1,000"),
+    ("-3", "1,000"),
+    ("1234", "1,234"),
+    ("999999", "100,000"),
+    ("lots", "100,000"),
+  )
+
+  expect open_tab("/?cards={asked}").has_text(css(".advice"), "so here go {size} copies")
+}
+
+test "the five birthdays come round in order" {
+  tab = open_tab("/?cards=10000")
+  for (friend, birthday) in [
+    ("Galatea", "25 Mar 2035"), ("Proteus", "19 Sep 2039"), ("Larissa", "2 Jun 2044"),
+    ("Thalassa", "20 Oct 2055"), ("Despina", "14 Sep 2029"),
+  ] {
+    tab.press("n")
+    expect heading(tab) == "For {friend}, on Neptune Throw 1, to arrive on {birthday}"
+  }
+}
+
 test "the next birthday has its own friend and season" {
   tab = open_tab("/?cards=1000")
   tab.click("Next birthday")
@@ -114,6 +138,23 @@ test "two taps narrow a full batch until cards arrive on the birthday, and Neptu
   expect [9, 12, 15, 17, 19, 21].any(
     spacing => colors_around(tab, beside, F32(spacing)).any(it => it.r > 245 and it.b < 170)
   )
+}
+
+test "the more cards that arrive, the more the friend has to say" {
+  set_time_limit(30m)
+  tab = open_game()
+  make_party_throw(tab)
+  go_to_birthday(tab)
+  expect (counts(tab)[1] - 16).abs() <= 3
+  expect tab.is_visible("Despina writes: “You remembered! They're all on the mantelpiece.”")
+
+  tab.press("n")
+  narrow_by_taps(tab, [vec2(0.6271, 0.1061), vec2(0.5, 0.5)])
+  tab.press("p")
+  go_to_birthday(tab)
+  expect (counts(tab)[1] - 122).abs() <= 3
+  expect list_of(tab).filter(row => row.delivered > 0).map(row => row.way) == ["E J N"]
+  expect tab.is_visible("Galatea writes: “I've run out of mantelpiece.”")
 }
 
 test "left alone, the postmaster draws a loop around the best card and throws again" {

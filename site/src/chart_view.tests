@@ -99,6 +99,21 @@ test "a straight diagonal stroke is refused, and the flight goes on" {
   expect heading(tab).contains("Throw 1") and day_of(tab) > day
 }
 
+test "a touch that the browser cancels rubs out its loop, and throws nothing" {
+  set_time_limit(10m)
+  tab = open_game()
+  plot = tab.bounding_box(css("#chart"))
+  tab.finger_down(css("#chart"), plot.width * 0.25, plot.height * 0.25)
+  for down in [0.25, 0.75] {
+    tab.finger_move(css("#chart"), plot.width * 0.75, plot.height * down)
+  }
+
+  expect tab.count(css(".plot polyline")) == 1
+  tab.cancel_touch()
+  expect tab.count(css(".plot polyline, .toast")) == 0 and heading(tab).contains("Throw 1")
+  expect not tab.is_checked("Postmaster aims")
+}
+
 test "the chart has no cracks in it, even when it's only minutes wide" {
   set_time_limit(10m)
   tab = open_game()

@@ -1,7 +1,8 @@
 import test_tabs { BrowserTab, css, open_tab, role, wait }
 import ./errand { Errand }
 import ./player {
-  chosen_in, day_of, heading, is_paused, make_party_throw, narrow_by_taps, open_game, tab_to,
+  chosen_in, day_of, heading, is_hurried, is_paused, make_party_throw, narrow_by_taps, open_game,
+  tab_to,
 }
 import ./reports { party_taps }
 
@@ -24,6 +25,17 @@ test "the flight can be paused, hurried, thrown again and narrowed from the keyb
   expect heading(tab).contains("Throw 2") and not tab.is_checked("Postmaster aims")
   tab.press("?")
   expect tab.has_text(css("dialog"), "borrows some of its speed")
+}
+
+test "Hurry lasts through a new throw, which ends a pause, and each turns the other off" {
+  tab = open_tab("/?cards=10000")
+  for (keys, tempo) in [
+    ("h r n", "hurried"), ("p", "paused"), ("r", "steady"), ("p h", "hurried"), ("h", "steady"),
+    ("p w", "paused"),
+  ] {
+    for key in keys.words() { tab.press(key) }
+    expect is_hurried(tab) == (tempo == "hurried") and is_paused(tab) == (tempo == "paused")
+  }
 }
 
 // ## Held keys

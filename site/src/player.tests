@@ -244,3 +244,10 @@ pub fn covers_a_control(tab: BrowserTab, buttons: Str) -> Bool {
 
   false
 }
+
+// Presses the cake, for a flight that delivers.
+pub fn go_to_birthday(tab: BrowserTab) {
+  tab.click(css(".cake"))
+  wait(500ms)
+  expect counts(tab)[1] > 0
+}

@@ -2,6 +2,9 @@
 BY_SATURN = "Open Despina's Earth, Jupiter, Saturn, Neptune"
 BY_URANUS = "Open Despina's Earth, Jupiter, Saturn, Uranus, Neptune"
 
+# The first tap of the party throw, as shares of the chart's width and height.
+PARTY_TAP = (0.5277, 0.765)
+
 
 def expect(found, wanted):
     assert found == wanted, f"expected {wanted!r}, but found {found!r}"
@@ -22,12 +25,17 @@ def album(page):
     return labels
 
 
-def make_party_throw(page):
-    page.open()
-    page.hold_answers()  # The counts aren't needed yet, and take time.
-    for across, down in [(0.5277, 0.765), (0.5, 0.5)]:
+def narrow_twice(page, first_tap):
+    """Taps there, and then in the middle of the next chart, and pauses once that has zoomed in."""
+    for across, down in [first_tap, (0.5, 0.5)]:
         page.click("#chart", across, down)
         page.frames(8)
     page.press("p")
+
+
+def make_party_throw(page):
+    page.open()
+    page.hold_answers()  # The counts aren't needed yet, and take time.
+    narrow_twice(page, PARTY_TAP)
     page.settle()
     expect(heading(page), "For Despina, on Neptune Throw 3")
