@@ -35,9 +35,9 @@ pub view DeskView() {
         }
         <p>{advice.about(game.state.flight, game.state.chosen)}</p>
       </div>
-      if game.state.flight.postcard is some(card) {
+      if game.state.flight.report is some(report) {
         <Postcard
-          face={Face.of(card, @errand, game.state.flight.today())}
+          face={Face.of(report.followed_card, @errand, game.state.flight.today())}
           aria-label="The card that's being followed"
         />
       }
@@ -51,8 +51,8 @@ view Counts() {
       <div class="{fate.name}">
         <dt>{fate.name}</dt>
         <dd>
-          if game.state.flight.survey is some(survey) {
-            {survey.tally.count(fate).with_commas()}
+          if game.state.flight.report is some(report) {
+            {report.survey.tally.count(fate).with_commas()}
           } else {
             "–"
           }

@@ -26,12 +26,12 @@ fn Followed.new(throw: Throw, index: Size) -> Followed {
 // The place on the chart that the player points at, and the index of the card that's nearest to it.
 data Pointer { place: Vec2, index: Size }
 
-// What the GPU says of a batch, all for one day. `postcard` is the card that's being followed.
-pub data Report { survey: Survey, census: Census, postcard: Card }
+// What the GPU says of a batch, all for one day.
+pub data Report { survey: Survey, census: Census, followed_card: Card }
 
 // No two flights of a world have the same `id`. `day` is the time in the solar system, and
 // `seconds` is how long the viewer has been watching this flight. If it began as a loop was closed,
-// `zooms_from` is the chart that the loop was drawn on.
+// `zooms_from` is the chart that the loop was drawn on. `report` is the GPU's latest.
 pub type Flight {
   pub readonly id: Int,
   pub readonly throw: Throw,
@@ -39,10 +39,8 @@ pub type Flight {
   pub readonly day: F64,
   pub readonly seconds: F32 = 0,
   pub readonly party_seconds: F32 = 0,
-  pub readonly survey: Survey? = none,
-  pub readonly census: Census? = none,
+  pub readonly report: Report? = none,
   pub readonly followed: Followed,
-  pub readonly postcard: Card? = none,
   pointer: Pointer? = none,
   director: Frozen<Director>,
 }
@@ -50,22 +48,18 @@ pub type Flight {
   claim F64(@throw.errand.opens) <= @day <= F64(@throw.errand.birthday + 120)
 
   // Before the birthday, there's no delivery to show.
-  claim if @day < F64(@throw.errand.birthday) { (@survey?.tally.delivered else 0) == 0 }
+  claim if @day < F64(@throw.errand.birthday) { (@report?.survey.tally.delivered else 0) == 0 }
 
-  // The counts that the page shows total the batch.
-  claim if @survey is some(survey) { survey.tally.total() == @throw.spread.launches.size }
-
-  // The list comes with the counts, and its rows add up to them.
-  claim match (@survey, @census) {
-    (some(survey), some(census)) => census.rows.sum(row => row.cards) == survey.tally.total()
-      and census.rows.sum(row => row.delivered) == survey.tally.delivered
-    (none, none) => true
-    else => false
+  // The counts that the page shows total the batch, and the list's rows add up to them.
+  claim if @report is some(report) {
+    report.survey.tally.total() == @throw.spread.launches.size
+      and report.census.rows.sum(row => row.cards) == report.survey.tally.total()
+      and report.census.rows.sum(row => row.delivered) == report.survey.tally.delivered
   }
 
 pub fn Flight.new(id: Int, take throw: Throw, zooms_from: Bounds? = none) -> Flight {
   claim result.id == id and identical(result.throw, old throw)
-  claim result.survey is none and result.postcard is none
+  claim result.report is none
 
   day = F64(max(throw.bounds.low.day() - lead_days, throw.errand.opens))
   director = Director.new(throw)
@@ -98,7 +92,7 @@ pub fn Flight.go_to(edit self, day: Int) {
 
   // Other counts stay until the next ones come, so that they don't blink all through a drag.
   if reached < errand.birthday {
-    if @delivered() != 0 { (@survey, @census, @postcard) = (none, none, none) }
+    if @delivered() != 0 { @report = none }
     @party_seconds = 0
   }
 
@@ -114,12 +108,7 @@ pub fn Flight.receive(edit self, flight_id: Int, report: Report) {
   spec is_too_soon =
     old @today() < old @throw.errand.birthday and report.survey.tally.delivered != 0
   claim if flight_id == old @id and not is_too_soon {
-    identical(self, Flight {
-      ..old self,
-      survey: report.survey,
-      census: report.census,
-      postcard: report.postcard,
-    })
+    identical(self, Flight { ..old self, report })
   } else {
     identical(self, old self)
   }
@@ -128,7 +117,7 @@ pub fn Flight.receive(edit self, flight_id: Int, report: Report) {
     return
   }
 
-  (@survey, @census, @postcard) = (report.survey, report.census, report.postcard)
+  @report = report
 }
 
 pub fn Flight.point_at(edit self, place: Vec2?) {
@@ -156,13 +145,15 @@ pub fn Flight.move_pointer(edit self, step: Vec2) {
 // Unless the player points at a card, this is the director's star until the birthday, and then the
 // best of the chosen itinerary, or else of the batch.
 fn Flight.choose_followed(edit self, chosen: Itinerary?) {
-  best = if @is_birthday_reached() { @best_of(chosen) else @survey?.best } else { none }
+  best = if @is_birthday_reached() { @best_of(chosen) else @report?.survey.best } else { none }
   index = @pointer?.index else (best else @director.star)
   if index != @followed.index { @followed = Followed.new(@throw, index) }
 }
 
 // The index of the best card that has gone this way, if any has.
-pub fn Flight.best_of(self, chosen: Itinerary?) -> Size? { (try @census).row_of(try chosen).best }
+pub fn Flight.best_of(self, chosen: Itinerary?) -> Size? {
+  (try @report).census.row_of(try chosen).best
+}
 
 pub fn Flight.today(self) -> Day { Day(@day.to_int_clamped()) }
 
@@ -175,10 +166,10 @@ pub fn Flight.is_zooming(self) -> Bool { @zooms_from is not none and @seconds < 
 
 pub fn Flight.shot(self) -> Shot { @director.shot(@day) }
 
-pub fn Flight.delivered(self) -> Int { @survey?.tally.delivered else 0 }
+pub fn Flight.delivered(self) -> Int { @report?.survey.tally.delivered else 0 }
 
 // The last survey, once the flight is over.
 pub fn Flight.outcome(self) -> Survey? {
-  survey = try @survey
+  survey = (try @report).survey
   if @today() == @throw.errand.last_day() and survey.tally.flying == 0 { survey } else { none }
 }

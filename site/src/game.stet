@@ -169,7 +169,7 @@ action take_survey(
     () => await read_census(sightings),
   )
 
-  @state.receive(flight_id, Report { survey: gather(surveys), census, postcard: cards[0] })
+  @state.receive(flight_id, Report { survey: gather(surveys), census, followed_card: cards[0] })
 }
 
 // Which cards have arrived isn't known until the GPU has answered, so `cards` is a copy of all.

@@ -12,7 +12,7 @@ Line is fields.Fields
 
 pub view ListView() {
   // Until a new flight's counts come, the chosen row is the only one.
-  live census = game.state.flight.census else Census.of([], [], [])
+  live census = game.state.flight.report?.census else Census.of([], [], [])
   live lines = @census.listed(game.state.chosen).map(row => {
     Line { code: row.itinerary.code, cards: row.cards, delivered: row.delivered }
   })

@@ -17,10 +17,10 @@ fn census_of(batch: Batch) -> Census {
   Census.of(seen.codes.items(), seen.fates.items(), seen.misses.items())
 }
 
-// The postcard is the batch's best card.
+// The followed card is the batch's best card.
 pub fn report_on(batch: Batch) -> Report {
   survey = gather(batch.start_survey().items())
-  Report { survey, census: census_of(batch), postcard: batch.cards.items()[survey.best] }
+  Report { survey, census: census_of(batch), followed_card: batch.cards.items()[survey.best] }
 }
 
 pub fn arrivals_of(batch: Batch) -> List<Card> {

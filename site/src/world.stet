@@ -131,7 +131,7 @@ pub fn World.hold_bar(edit self, is_held: Bool) {
 fn World.start(edit self, take throw: Throw, zooms_from: Bounds? = none) {
   // It has a new id and no counts, so nothing of the last batch can be shown as this one's.
   claim identical(@flight.throw, old throw) and @flight.id == old @flight.id + 1
-  claim @flight.survey is none and @flight.postcard is none
+  claim @flight.report is none
 
   @flight = Flight.new(@flight.id + 1, throw, zooms_from)
   (@lasso, @is_tracking, @postmaster_seconds) = (none, true, 0)

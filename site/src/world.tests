@@ -31,7 +31,7 @@ test "every birthday can be reached by narrowing, and only with a giant planet's
     if world.flight.throw.errand == errand { latest = play_one_batch(edit world) }
   }
 
-  (survey, best) = (latest.survey, latest.postcard)
+  (survey, best) = (latest.survey, latest.followed_card)
   expect survey.tally.delivered >= 50 and world.flight.throw.errand == errand.next()
   postmarks = best.envelope.postmarks()
   expect best.envelope.fate == :delivered and best.day == errand.birthday
@@ -51,8 +51,7 @@ test "a survey that comes back after the next throw is ignored" {
   report = play_one_batch(edit world)
   expect world.flight.id == 2
   world.receive(1, report)
-  expect world.flight.survey is none and world.flight.postcard is none
-  expect world.flight.census is none
+  expect world.flight.report is none
 }
 
 test "the second half of a double click doesn't narrow the spray again" {
@@ -395,7 +394,7 @@ test "going back before the birthday takes back its deliveries, even those still
   for _ in 0..2 {
     world.note_shown()
     expect world.flight.delivered() == 0 and world.flight.party_seconds == 0
-    expect world.flight.postcard is none and take_entries(edit world).is_empty()
+    expect world.flight.report is none and take_entries(edit world).is_empty()
     world.receive(id, report)
     world.receive_arrivals(id, arrivals_of(batch))
   }
