@@ -18,7 +18,7 @@ pub fn about(flight: Flight, chosen: Itinerary?) -> Text {
   }
 
   size = flight.throw.spread.launches.size.with_commas()
-  if flight.throw.number > 1 {
+  if flight.throw.number() > 1 {
     return "All {size} cards of this batch come from inside the loop."
   }
 

@@ -56,7 +56,7 @@ pub view Timeline() {
 pub view ThrowButtons() {
   <div class="row">
     <IconButton command={:narrow}><Icon name={icons.lasso}/></IconButton>
-    <IconButton command={:widen} disabled={game.state.flight.throw.number == 1}>
+    <IconButton command={:widen} disabled={game.state.flight.throw.number() == 1}>
       <Icon name={icons.undo_2}/>
     </IconButton>
     <button class.primary={game.state.flight.delivered() > 0} on.click={run(:next_errand)}>

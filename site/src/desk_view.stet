@@ -17,7 +17,7 @@ pub view DeskView() {
       <hgroup>
         <h2>"For {@errand.friend}, on Neptune"</h2>
         <p>
-          "Throw {game.state.flight.throw.number}, to arrive on "
+          "Throw {game.state.flight.throw.number()}, to arrive on "
           <b>{words.date(@errand.birthday)}</b>
         </p>
       </hgroup>

@@ -15,7 +15,7 @@ pub type Move = wait | draw(Lasso) | close(Lasso) | move_on
 
 // `survey` is of a batch whose flight ended `seconds` ago.
 pub fn next_move(throw: Throw, survey: Survey, seconds: F32) -> Move {
-  if survey.tally.delivered >= survey.tally.total() / 200 or throw.number >= most_throws {
+  if survey.tally.delivered >= survey.tally.total() / 200 or throw.number() >= most_throws {
     return if seconds < time_to_celebrate { :wait } else { :move_on }
   }
 

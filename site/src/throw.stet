@@ -18,11 +18,9 @@ const least_speeds = 200
 // It's always thinner than this many of them.
 const least_thickness = 4
 
-// `number` counts the throws that have narrowed the spray this far, starting from 1, and `loops`
-// has what was drawn on each one's chart.
+// `loops` has what was drawn on the chart of each throw that led to this one.
 pub type Throw {
   pub readonly errand: Errand,
-  pub readonly number: Int,
   pub readonly loops: List<Lasso> = [],
   pub readonly bounds: Bounds,
   pub readonly spread: Frozen<Spread>,
@@ -41,13 +39,16 @@ pub type Throw {
 
 // The first throw tries everything that the launcher can do in the errand's season.
 pub fn Throw.first(errand: Errand, size: BatchSize) -> Throw {
-  claim result.errand == errand and result.number == 1 and result.spread.launches.size == size
+  claim result.errand == errand and result.number() == 1 and result.spread.launches.size == size
   claim result.loops.is_empty()
 
   bounds = limits(errand)
   spread = Patch.rectangle(bounds.low, bounds.high).spread(size) else panic("the season is empty")
-  Throw { errand, number: 1, bounds, spread: Frozen.of(spread), skies: Frozen.of(errand.skies()) }
+  Throw { errand, bounds, spread: Frozen.of(spread), skies: Frozen.of(errand.skies()) }
 }
+
+// A birthday's first throw is Throw 1.
+pub fn Throw.number(self) -> Int { @loops.size + 1 }
 
 // The next throw, whose batch is spread inside a loop on this one's chart. Returns none if the loop
 // has too little in it.
@@ -55,7 +56,7 @@ pub fn Throw.narrowed(self, lasso: Lasso) -> Throw? {
   spec drawn = @patch_of(lasso)
   claim if result is some(next) {
     next.errand == @errand
-      and next.number == @number + 1
+      and next.number() == @number() + 1
       and next.spread.launches.size == @spread.launches.size
       and identical(next.loops, @loops + [lasso])
   }
@@ -96,7 +97,7 @@ pub fn Throw.narrowed(self, lasso: Lasso) -> Throw? {
   proof more_is_enough(bounds, patch.least_room(columns), spread.room, spread.columns)
   proof more_is_enough(bounds, spread.room, patch.most_room(columns), spread.columns)
   if is_sliver(bounds, spread) { return none }
-  Throw { ..self, number: @number + 1, loops: @loops + [lasso], bounds, spread: Frozen.of(spread) }
+  Throw { ..self, loops: @loops + [lasso], bounds, spread: Frozen.of(spread) }
 }
 
 // `room` is how many launches a loop holds in so many columns, which gives its area.

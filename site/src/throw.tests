@@ -12,7 +12,7 @@ test "the next batch is as large as the last, and has only the launches that wer
   first = Throw.first(:despina, 5000)
   next =
     first.narrowed(lasso_through([(0.25, 0.25), (0.75, 0.25), (0.25, 0.75)])) else panic("refused")
-  expect next.number == 2 and next.spread.launches.size == 5000
+  expect next.number() == 2 and next.spread.launches.size == 5000
   expect next.bounds.low == Launch { time: 97 * seconds_per_day, speed: 5_500_000 }
   expect next.bounds.high == Launch { time: 157 * seconds_per_day, speed: 6_900_000 }
   for choice in next.spread.launches {
@@ -36,7 +36,7 @@ test "a straight stroke circles nothing" {
 test "tapping narrows the spray until the launcher can be set no finer" {
   var throw = Throw.first(:despina, 100)
   while throw.narrowed(lasso_through([(0.5, 0.5)])) is some(next) { throw = next }
-  expect throw.number == 6 and throw.bounds.seconds() < 600
+  expect throw.number() == 6 and throw.bounds.seconds() < 600
 }
 
 // ## Loops that go round more than once
@@ -195,7 +195,7 @@ fn lasso_through_pixels(pixels: [(Int, Int)]) -> Lasso {
 
 test "a diagonal stroke that the pointer reports at every pixel circles nothing" {
   stroke = lasso_through_pixels(List.filled_by(150, k => (100 + k, 50 + k)))
-  expect after_taps(each(0..=5), full_batch).narrowed(stroke)?.number is none
+  expect after_taps(each(0..=5), full_batch).narrowed(stroke)?.number() is none
 }
 
 type Stride = Int where -14 <= it <= 14
@@ -209,7 +209,7 @@ test "no straight stroke circles anything, at any slope or zoom" (
   pixels = ([-10, 10] + stops.map(stop => Int(stop))).map(
     stop => (211 + stop * stride.0, 149 + stop * stride.1)
   )
-  expect after_taps(each(0..=5), 1000).narrowed(lasso_through_pixels(pixels))?.number is none
+  expect after_taps(each(0..=5), 1000).narrowed(lasso_through_pixels(pixels))?.number() is none
 }
 
 test "a sloping loop that's only one pixel wide is accepted" {
@@ -237,7 +237,7 @@ test "a triangle that covers a hundredth of the chart is accepted, and its cards
 test "a straight stroke that runs off the chart circles nothing" {
   (x, y, slope) = each((320, 50, 1), (415, 50, 0))
   stroke = lasso_through_pixels(List.filled_by(150, k => (x + k, y + k * slope)))
-  expect Throw.first(:despina, 1000).narrowed(stroke)?.number is none
+  expect Throw.first(:despina, 1000).narrowed(stroke)?.number() is none
 }
 
 test "a loop that's let go beside the chart is closed by a straight line from there" {

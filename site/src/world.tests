@@ -62,7 +62,7 @@ test "the second half of a double click doesn't narrow the spray again" {
     world.step(0.2)
   }
 
-  expect world.flight.throw.number == 2
+  expect world.flight.throw.number() == 2
 }
 
 test "the postmaster waits while the game is paused" {
@@ -73,7 +73,7 @@ test "the postmaster waits while the game is paused" {
   for number in [1, 2] {
     world.toggle_tempo(:paused)
     for _ in 0..40 { world.step(0.25) }
-    expect world.flight.throw.number == number
+    expect world.flight.throw.number() == number
   }
 }
 
@@ -111,7 +111,7 @@ test "the throws follow a plain stack of the loops that were accepted" (acts: Ac
       }
     }
 
-    expect world.flight.throw == stack[stack.size - 1] and world.flight.throw.number == stack.size
+    expect world.flight.throw == stack[stack.size - 1] and world.flight.throw.number() == stack.size
     expect world.flight.id == id + Int(is_thrown)
 
     // A new flight begins no later than its first launch, and an old one goes on from where it was.
@@ -267,7 +267,7 @@ test "a throw's loops lead back to it from anywhere, and Widen goes back through
   for step in elsewhere { later.take_step(step) }
   throw = world.flight.throw
   expect later.revisit(throw.errand, throw.loops, way("E J N"))
-  for _ in 0..=throw.number {
+  for _ in 0..=throw.number() {
     expect later.flight.throw == world.flight.throw
     expect later.chosen == way("E J N") and not later.has_postmaster
     world.widen()
@@ -286,7 +286,7 @@ test "going back stops short of a loop that's too thin for a smaller batch" {
   (size, number) = each((100_000, 4), (1000, 2))
   var world = World.new(:despina, size)
   expect world.revisit(:proteus, loops, way("E J N")) == (number == 4)
-  expect world.flight.throw.number == number and world.flight.throw.spread.launches.size == size
+  expect world.flight.throw.number() == number and world.flight.throw.spread.launches.size == size
 }
 
 test "whatever a saved loop has become, going back by it throws a whole batch" (
@@ -295,7 +295,7 @@ test "whatever a saved loop has become, going back by it throws a whole batch" (
   var lasso = Lasso.new(vec2(0.5, 0.5)), world = World.new(:despina, 200)
   for (x, y) in places { lasso.extend(vec2(x, y)) }
   is_whole = world.revisit(:galatea, [lasso], way("E J N"))
-  expect world.flight.throw.number == 1 + Int(is_whole)
+  expect world.flight.throw.number() == 1 + Int(is_whole)
   expect world.flight.throw.spread.launches.size == 200
 }
 
@@ -372,9 +372,9 @@ test "the postmaster waits while the bar is held, and starts over once it has be
   for _ in 0..60 { world.step(0.25) }
   world.hold_bar(false)
   for _ in 0..27 { world.step(0.25) }
-  expect world.flight.throw.number == 1
+  expect world.flight.throw.number() == 1
   world.step(0.25)
-  expect world.flight.throw.number == 2
+  expect world.flight.throw.number() == 2
 }
 
 test "going back before the birthday takes back its deliveries, even those still on their way" {
