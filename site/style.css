@@ -40,7 +40,6 @@ canvas { position: absolute; inset: 0; width: 100%; height: 100%; touch-action: 
 .flying { --tone: #3c9cf5; }
 .delivered { --tone: #fff; }
 .crashed { --tone: #d9483b; }
-.wrecked { --tone: #470a12; }
 .lost { --tone: #5d6288; }
 
 .chart { display: grid; grid-template-columns: auto minmax(0, 1fr); gap: 0.2rem; margin: 0; font-size: 0.75rem; color: #aeb4d4; }
@@ -54,7 +53,7 @@ canvas { position: absolute; inset: 0; width: 100%; height: 100%; touch-action: 
 .chart figcaption p:not(.timings) > :first-child { margin-right: auto; }
 /* It keeps its room, so that the list doesn't move under the pointer that chooses a row. */
 .choice.idle { visibility: hidden; }
-.key i { display: inline-block; width: 0.8em; height: 0.8em; margin-right: 0.3em; background: var(--tone); }
+.key i { display: inline-block; width: 0.8em; height: 0.8em; margin-right: 0.3em; }
 .run { display: flex; height: 0.6em; margin: 1px 0; }
 .run i { flex: 1; }
 .chart figcaption .timings { gap: 0; margin-bottom: 0.15rem; font-size: 0.65rem; }

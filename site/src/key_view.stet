@@ -14,8 +14,8 @@ pub view Key(has_choice: Bool) {
   <figcaption>
     <p>
       <span>"Bright is near Neptune."</span>
-      <span class="key delivered"><i></i>"delivered"</span>
-      <span class="key wrecked"><i></i>"crashed"</span>
+      <span class="key"><Swatch color={tile.delivered}/>"delivered"</span>
+      <span class="key"><Swatch color={tile.wreck_in_key}/>"crashed"</span>
     </p>
     <div class="run">
       for k in 0..labels.size * shades_per_label {

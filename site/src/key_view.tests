@@ -35,3 +35,9 @@ test "the key's dim blue and dim violet are those of far cards that passed no pl
     )
   }
 }
+
+test "the key has white for a delivery, and dark red for a crash" {
+  tab = open_tab("/?cards=1000")
+  seen = [2, 3].map(k => swatch(tab, css("figcaption p:first-child .key:nth-child({k}) i")))
+  expect seen.map(it => [it.r, it.g, it.b]) == [[255, 255, 255], [0x47, 0x0a, 0x12]]
+}

@@ -4,13 +4,18 @@ import shading { Rgb, fract, ln, rgb, smoothstep, white }
 import ./card { Card }
 import ./envelope { Day }
 
+pub const delivered = white
 const wreck = rgb(0.014, 0.001, 0.003)
+
+// A wreck is so dark that its swatch would be lost against the desk, so the key brightens it.
+pub const wreck_in_key = wreck * rgb(4.5, 3, 2)
+
 const unhelped = rgb(0.13, 0.32, 1.2)
 const helped = rgb(0.55, 0.26, 1.3)
 
 pub fn color_of(card: Card, birthday: Day) -> Rgb {
   envelope = card.envelope
-  if envelope.fate == :delivered { return white }
+  if envelope.fate == :delivered { return delivered }
   if envelope.fate == :crashed and envelope.beside != some(:neptune) { return wreck }
 
   days_late = F32(card.nearest.day - birthday)
