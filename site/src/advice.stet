@@ -4,7 +4,7 @@ import ./itinerary { Itinerary }
 
 pub fn about(flight: Flight, chosen: Itinerary?) -> Text {
   if flight.delivered() > 0 {
-    if chosen is some(itinerary) and flight.report?.census.row_of(itinerary).delivered == 0 {
+    if chosen is some(itinerary) and flight.report?.list.row_of(itinerary).delivered == 0 {
       return "Those came by another way, so their tiles are dimmed. Keep narrowing, or choose their row."
     }
 

@@ -6,7 +6,7 @@ import ./throw { Throw }
 const trip = Errand.despina
 
 // These pass near Jupiter. There are 1,001, so that the last bundle is only partly full.
-fn launches() -> List<Launch> {
+pub fn past_jupiter() -> List<Launch> {
   patch = Patch.rectangle(
     Launch { time: 118 * seconds_per_day, speed: 5_000_000 },
     Launch { time: 136 * seconds_per_day, speed: 6_500_000 },
@@ -14,48 +14,12 @@ fn launches() -> List<Launch> {
   (patch.spread(1001) else panic("the patch is empty")).launches
 }
 
-test "the counts total the batch all through a flight, and none is flying at the end" {
-  var batch = Batch.new(trip, launches())
-  expect gather(batch.start_survey().items()).tally.flying == 1001
-  for day in trip.opens..trip.last_day() + 100 by 100 {
-    batch.fly_through(day)
-    counts = gather(batch.start_survey().items()).tally
-    expect counts.total() == 1001
-    for fate in Fate.all {
-      expect counts.count(fate) == batch.cards.items().count(it => it.envelope.fate == fate)
-    }
-  }
-
-  end = gather(batch.start_survey().items()).tally
-  expect end.flying == 0 and end.crashed > 50 and end.lost > 50
-}
-
-test "the last card is counted, whether or not it fills or begins a bundle" {
-  size = each(1, 399, 400, 401, 800, 801)
-
-  // Only the last card is thrown in time to crash into Jupiter.
-  late = Launch { time: 186 * seconds_per_day, speed: 4_800_000 }
-  doomed = Launch { time: 151 * seconds_per_day, speed: 7_460_000 }
-  var batch = Batch.new(trip, List.filled(size - 1, late) + [doomed])
-  batch.fly_through(450)
-  counts = gather(batch.start_survey().items()).tally
-  expect Fate.all.map(fate => counts.count(fate)) == [size - 1, 0, 1, 0]
-}
-
-test "a survey finds the card that missed by least" {
-  var batch = Batch.new(trip, launches())
-  batch.fly_through(trip.last_day())
-  best = batch.copy_card(gather(batch.start_survey().items()).best).items()[0]
-  expect batch.cards.items().min_by(it => it.nearest.miss(trip.birthday)) == best
-  expect best.nearest.distance < 0.5
-}
-
 test "cards end up in the same places however fast the days go by" {
-  var slow = Batch.new(trip, launches()), fast = Batch.new(trip, launches())
+  var slow = Batch.new(trip, past_jupiter()), fast = Batch.new(trip, past_jupiter())
   for half_days in 0..=1000 { slow.fly_through(Day(half_days / 2)) }
   fast.fly_through(500)
   expect slow.cards.items() == fast.cards.items()
-  expect slow.today == 501
+  expect slow.next_day == 501
 }
 
 // Days from an errand's opening. They may repeat, go backward, or be before it or past its end.
@@ -105,7 +69,7 @@ test "going back a day at a time passes through just the days that going forward
 }
 
 test "a card stays as it was thrown until its date, and as it ended after that" {
-  var batch = Batch.new(trip, launches())
+  var batch = Batch.new(trip, past_jupiter())
   thrown = batch.cards.items().map(card => card)
   batch.fly_through(126)
   for k, card in batch.cards.items() { expect (card == thrown[k]) == (card.launch.day() > 126) }

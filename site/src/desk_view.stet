@@ -24,7 +24,7 @@ pub view DeskView() {
       <AlbumButton/>
       <Help/>
     </header>
-    <Counts/>
+    <CountsView/>
     <ChartView/>
     <ThrowButtons/>
     <ListView/>
@@ -45,14 +45,14 @@ pub view DeskView() {
   </aside>
 }
 
-view Counts() {
+view CountsView() {
   <dl class="counts">
     for fate in Fate.all {
       <div class="{fate.name}">
         <dt>{fate.name}</dt>
         <dd>
           if game.state.flight.report is some(report) {
-            {report.survey.tally.count(fate).with_commas()}
+            {report.counts.tally.count(fate).with_commas()}
           } else {
             "–"
           }

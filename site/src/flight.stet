@@ -1,9 +1,9 @@
 // One batch's flight as the page sees it: the date, the latest counts, and the card it's following.
 import shading { Vec2, saturate }
-import ./batch { Survey }
+import ./counts { Counts }
 import ./bounds { Bounds }
 import ./card { Card }
-import ./census { Census }
+import ./itinerary_list { ItineraryList }
 import ./director { Director, Shot }
 import ./envelope { Day }
 import ./itinerary { Itinerary }
@@ -27,7 +27,7 @@ fn Followed.new(throw: Throw, index: Size) -> Followed {
 data Pointer { place: Vec2, index: Size }
 
 // What the GPU says of a batch, all for one day.
-pub data Report { survey: Survey, census: Census, followed_card: Card }
+pub data Report { counts: Counts, list: ItineraryList, followed_card: Card }
 
 // No two flights of a world have the same `id`. `day` is the time in the solar system, and
 // `seconds` is how long the viewer has been watching this flight. If it began as a loop was closed,
@@ -48,13 +48,13 @@ pub type Flight {
   claim F64(@throw.errand.opens) <= @day <= F64(@throw.errand.birthday + 120)
 
   // Before the birthday, there's no delivery to show.
-  claim if @day < F64(@throw.errand.birthday) { (@report?.survey.tally.delivered else 0) == 0 }
+  claim if @day < F64(@throw.errand.birthday) { (@report?.counts.tally.delivered else 0) == 0 }
 
   // The counts that the page shows total the batch, and the list's rows add up to them.
   claim if @report is some(report) {
-    report.survey.tally.total() == @throw.spread.launches.size
-      and report.census.rows.sum(row => row.cards) == report.survey.tally.total()
-      and report.census.rows.sum(row => row.delivered) == report.survey.tally.delivered
+    report.counts.tally.total() == @throw.spread.launches.size
+      and report.list.rows.sum(row => row.cards) == report.counts.tally.total()
+      and report.list.rows.sum(row => row.delivered) == report.counts.tally.delivered
   }
 
 pub fn Flight.new(id: Int, take throw: Throw, zooms_from: Bounds? = none) -> Flight {
@@ -103,17 +103,17 @@ pub fn Flight.go_to(edit self, day: Int) {
 // of a birthday that the player has since gone back from.
 pub fn Flight.receive(edit self, flight_id: Int, report: Report) {
   // No proof covers what's read back from a GPU, so these are checked each time.
-  require flight_id != @id or report.survey.tally.total() == @throw.spread.launches.size
-  require report.census.agrees_with(report.survey.tally)
+  require flight_id != @id or report.counts.tally.total() == @throw.spread.launches.size
+  require report.list.agrees_with(report.counts.tally)
   spec is_too_soon =
-    old @today() < old @throw.errand.birthday and report.survey.tally.delivered != 0
+    old @today() < old @throw.errand.birthday and report.counts.tally.delivered != 0
   claim if flight_id == old @id and not is_too_soon {
     identical(self, Flight { ..old self, report })
   } else {
     identical(self, old self)
   }
 
-  if flight_id != @id or (report.survey.tally.delivered != 0 and not @is_birthday_reached()) {
+  if flight_id != @id or (report.counts.tally.delivered != 0 and not @is_birthday_reached()) {
     return
   }
 
@@ -145,14 +145,14 @@ pub fn Flight.move_pointer(edit self, step: Vec2) {
 // Unless the player points at a card, this is the director's star until the birthday, and then the
 // best of the chosen itinerary, or else of the batch.
 fn Flight.choose_followed(edit self, chosen: Itinerary?) {
-  best = if @is_birthday_reached() { @best_of(chosen) else @report?.survey.best } else { none }
+  best = if @is_birthday_reached() { @best_of(chosen) else @report?.counts.best } else { none }
   index = @pointer?.index else (best else @director.star)
   if index != @followed.index { @followed = Followed.new(@throw, index) }
 }
 
 // The index of the best card that has gone this way, if any has.
 pub fn Flight.best_of(self, chosen: Itinerary?) -> Size? {
-  (try @report).census.row_of(try chosen).best
+  (try @report).list.row_of(try chosen).best
 }
 
 pub fn Flight.today(self) -> Day { Day(@day.to_int_clamped()) }
@@ -166,10 +166,10 @@ pub fn Flight.is_zooming(self) -> Bool { @zooms_from is not none and @seconds < 
 
 pub fn Flight.shot(self) -> Shot { @director.shot(@day) }
 
-pub fn Flight.delivered(self) -> Int { @report?.survey.tally.delivered else 0 }
+pub fn Flight.delivered(self) -> Int { @report?.counts.tally.delivered else 0 }
 
-// The last survey, once the flight is over.
-pub fn Flight.outcome(self) -> Survey? {
-  survey = (try @report).survey
-  if @today() == @throw.errand.last_day() and survey.tally.flying == 0 { survey } else { none }
+// The last counts, once the flight is over.
+pub fn Flight.outcome(self) -> Counts? {
+  counts = (try @report).counts
+  if @today() == @throw.errand.last_day() and counts.tally.flying == 0 { counts } else { none }
 }

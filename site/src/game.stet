@@ -7,9 +7,11 @@ import shading { Vec2, vec2 }
 import extra/gestures { Motion }
 import widgets/dialog
 import widgets/toasts
-import ./batch { Sightings, Survey, gather, pick }
+import ./batch { pick }
 import ./card { Card }
-import ./census { Census }
+import ./card_notes { CardNotes }
+import ./counts { Counts }
+import ./itinerary_list { ItineraryList }
 import ./entry { Entry }
 import ./errand { Errand }
 import ./flight { Report }
@@ -110,7 +112,7 @@ task find_gpu {
     @has_gpu = await gpu.start()
     if @has_gpu == true {
       await gpu.lost()
-      take_survey.stop()
+      take_report.stop()
       fetch_arrivals.stop()
       @has_gpu = none
     }
@@ -132,11 +134,11 @@ task play {
     @state.step(F32(min(now - last_frame, 250.0) / 1000.0))
     last_frame = now
     shown.catch_up(@state)
-    if not take_survey.running {
-      take_survey(
+    if not take_report.running {
+      take_report(
         shown.flight_id,
-        shown.batch.start_survey(),
-        shown.batch.start_census(),
+        Counts.by_bundle(shown.batch),
+        CardNotes.of(shown.batch),
         shown.batch.copy_card(@state.flight.followed.index),
       )
     }
@@ -146,50 +148,47 @@ task play {
     @state.note_shown()
     keep_deliveries()
 
-    // This can't wait for the next survey, since the batch may have gone by then.
+    // This can't wait for the next report, since the batch may have gone by then.
     if @state.wants_arrivals() and fetched_id != shown.flight_id {
       fetched_id = shown.flight_id
-      fetch_arrivals(shown.flight_id, shown.batch.start_census(), copy shown.batch.cards)
+      fetch_arrivals(shown.flight_id, CardNotes.of(shown.batch), copy shown.batch.cards)
     }
   }
 }
 
 // The GPU takes a moment to answer, and the frames don't wait for it.
-action take_survey(
+action take_report(
   flight_id: Int,
-  bundles: gpu.Buffer<Survey>,
-  sightings: Sightings,
+  bundles: gpu.Buffer<Counts>,
+  notes: CardNotes,
   followed: gpu.Buffer<Card>,
 ) {
   skip if running
 
-  (surveys, cards, census) = await all(
-    () => await bundles.read(),
-    () => await followed.read(),
-    () => await read_census(sightings),
-  )
+  (parts, cards, list) =
+    await all(() => await bundles.read(), () => await followed.read(), () => await read_list(notes))
 
-  @state.receive(flight_id, Report { survey: gather(surveys), census, followed_card: cards[0] })
+  @state.receive(flight_id, Report { counts: Counts.join(parts), list, followed_card: cards[0] })
 }
 
 // Which cards have arrived isn't known until the GPU has answered, so `cards` is a copy of all.
-action fetch_arrivals(flight_id: Int, sightings: Sightings, cards: gpu.Buffer<Card>) {
+action fetch_arrivals(flight_id: Int, notes: CardNotes, cards: gpu.Buffer<Card>) {
   overlap if running
 
-  census = await read_census(sightings)
-  arrivals = await pick(cards, census.arrivals()).read()
+  list = await read_list(notes)
+  arrivals = await pick(cards, list.arrivals()).read()
   @state.receive_arrivals(flight_id, arrivals)
   keep_deliveries()
 }
 
-fn read_census(sightings: Sightings) -> Census {
+fn read_list(notes: CardNotes) -> ItineraryList {
   (codes, fates, misses) = await all(
-    () => await sightings.codes.read(),
-    () => await sightings.fates.read(),
-    () => await sightings.misses.read(),
+    () => await notes.codes.read(),
+    () => await notes.fates.read(),
+    () => await notes.misses.read(),
   )
 
-  Census.of(codes, fates, misses)
+  ItineraryList.of(codes, fates, misses)
 }
 
 // Gives a canvas as many pixels as it covers, and returns its size on the page.

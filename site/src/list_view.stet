@@ -2,7 +2,7 @@
 import fields
 import icons { Icon }
 import extra/data_table
-import ./census { Census }
+import ./itinerary_list { ItineraryList }
 import ./game
 import ./itinerary { Code, Itinerary, waiting }
 import ./shelf
@@ -12,8 +12,8 @@ Line is fields.Fields
 
 pub view ListView() {
   // Until a new flight's counts come, the chosen row is the only one.
-  live census = game.state.flight.report?.census else Census.of([], [], [])
-  live lines = @census.listed(game.state.chosen).map(row => {
+  live list = game.state.flight.report?.list else ItineraryList.of([], [], [])
+  live lines = @list.listed(game.state.chosen).map(row => {
     Line { code: row.itinerary.code, cards: row.cards, delivered: row.delivered }
   })
 

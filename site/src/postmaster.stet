@@ -1,6 +1,6 @@
 // The postmaster plays for anyone who would rather watch. He sees no more than the player does, and
 // simply circles the card that came nearest.
-import ./batch { Survey }
+import ./counts { Counts }
 import ./lasso { Lasso }
 import ./throw { Throw }
 
@@ -13,14 +13,14 @@ const most_throws = 5
 
 pub type Move = wait | draw(Lasso) | close(Lasso) | move_on
 
-// `survey` is of a batch whose flight ended `seconds` ago.
-pub fn next_move(throw: Throw, survey: Survey, seconds: F32) -> Move {
-  if survey.tally.delivered >= survey.tally.total() / 200 or throw.number() >= most_throws {
+// `counts` are of a batch whose flight ended `seconds` ago.
+pub fn next_move(throw: Throw, counts: Counts, seconds: F32) -> Move {
+  if counts.tally.delivered >= counts.tally.total() / 200 or throw.number() >= most_throws {
     return if seconds < time_to_celebrate { :wait } else { :move_on }
   }
 
   progress = (seconds - time_to_study) / time_to_draw
   if progress < 0 { return :wait }
-  circle = Lasso.around(throw.place_of(survey.best))
+  circle = Lasso.around(throw.place_of(counts.best))
   if progress < 1.3 { :draw(circle.first_part(progress)) } else { :close(circle) }
 }

@@ -1,8 +1,10 @@
 // What the tests of the rules share, in place of the page and its GPU.
 import shading { Vec2, vec2 }
-import ./batch { Batch, gather, pick }
+import ./batch { Batch, pick }
 import ./card { Card }
-import ./census { Census }
+import ./card_notes { CardNotes }
+import ./counts { Counts }
+import ./itinerary_list { ItineraryList }
 import ./entry { Entry }
 import ./envelope { Day, Postmark }
 import ./errand { Errand }
@@ -12,19 +14,19 @@ import ./launch { Launch }
 import ./planets { Planet, Sky }
 import ./world { World }
 
-fn census_of(batch: Batch) -> Census {
-  seen = batch.start_census()
-  Census.of(seen.codes.items(), seen.fates.items(), seen.misses.items())
+fn list_of(batch: Batch) -> ItineraryList {
+  notes = CardNotes.of(batch)
+  ItineraryList.of(notes.codes.items(), notes.fates.items(), notes.misses.items())
 }
 
 // The followed card is the batch's best card.
 pub fn report_on(batch: Batch) -> Report {
-  survey = gather(batch.start_survey().items())
-  Report { survey, census: census_of(batch), followed_card: batch.cards.items()[survey.best] }
+  counts = Counts.join(Counts.by_bundle(batch).items())
+  Report { counts, list: list_of(batch), followed_card: batch.cards.items()[counts.best] }
 }
 
 pub fn arrivals_of(batch: Batch) -> List<Card> {
-  pick(batch.cards, census_of(batch).arrivals()).items().map(card => card)
+  pick(batch.cards, list_of(batch).arrivals()).items().map(card => card)
 }
 
 // The entries that the page would now offer to the album.

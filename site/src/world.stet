@@ -310,9 +310,9 @@ pub fn World.set_postmaster(edit self, is_on_duty: Bool) {
 }
 
 fn World.step_postmaster(edit self, seconds: F32) {
-  survey = @flight.outcome() else return
+  counts = @flight.outcome() else return
   @postmaster_seconds += seconds
-  match postmaster.next_move(@flight.throw, survey, @postmaster_seconds) {
+  match postmaster.next_move(@flight.throw, counts, @postmaster_seconds) {
     :wait => {}
     :draw(lasso) => @lasso = lasso
     :close(lasso) => {

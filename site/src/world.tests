@@ -26,13 +26,13 @@ test "every birthday can be reached by narrowing, and only with a giant planet's
   errand = each(Errand.all)
   var world = World.new(errand, 10_000)
   var latest = play_one_batch(edit world)
-  expect latest.survey.tally.delivered < 3
+  expect latest.counts.tally.delivered < 3
   for _ in 0..4 {
     if world.flight.throw.errand == errand { latest = play_one_batch(edit world) }
   }
 
-  (survey, best) = (latest.survey, latest.followed_card)
-  expect survey.tally.delivered >= 50 and world.flight.throw.errand == errand.next()
+  (counts, best) = (latest.counts, latest.followed_card)
+  expect counts.tally.delivered >= 50 and world.flight.throw.errand == errand.next()
   postmarks = best.envelope.postmarks()
   expect best.envelope.fate == :delivered and best.day == errand.birthday
   expect postmarks.any(mark => mark.planet is :jupiter | :saturn)
@@ -46,7 +46,7 @@ test "once the player draws, the postmaster leaves the chart to her" {
   expect world.flight.id == 1 and world.lasso == Lasso.new(vec2(0.5, 0.5))
 }
 
-test "a survey that comes back after the next throw is ignored" {
+test "a report that comes back after the next throw is ignored" {
   var world = World.new(:despina, 1000)
   report = play_one_batch(edit world)
   expect world.flight.id == 2
@@ -241,9 +241,9 @@ test "choosing a row or letting go of it ends her pointing, and the arrows start
   report = report_on(flown(world.flight.throw))
   world.go_to(987)
   world.receive(world.flight.id, report)
-  row_best = report.census.row_of(way("E J S")).best else panic("none went that way")
+  row_best = report.list.row_of(way("E J S")).best else panic("none went that way")
   throw = world.flight.throw
-  for best in [row_best, report.survey.best] {
+  for best in [row_best, report.counts.best] {
     world.point_at(vec2(0.1, 0.5))
     world.step(0)
     expect world.flight.followed.index != best

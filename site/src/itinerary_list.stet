@@ -1,4 +1,4 @@
-// Which ways a batch's cards have gone, and how many went each way.
+// The list of the ways that a batch's cards have gone, and how many went each way.
 import ./envelope { Fate }
 import ./itinerary { Code, Itinerary, waiting }
 import ./tally { Tally }
@@ -14,12 +14,12 @@ pub data Row {
 }
 
 // Other modules can't write the rows, so they can only come from counting cards.
-pub type Census { pub readonly rows: List<Row> }
+pub type ItineraryList { pub readonly rows: List<Row> }
   // No itinerary has two rows.
   claim every itinerary: Itinerary { @rows.count(row => row.itinerary == itinerary) <= 1 }
 
 // Each list has an item for each card.
-pub fn Census.of(codes: [Code], fates: [Fate], misses: [F32]) -> Census {
+pub fn ItineraryList.of(codes: [Code], fates: [Fate], misses: [F32]) -> ItineraryList {
   require fates.size == codes.size and misses.size == codes.size
 
   // Every card is in the row of its own itinerary, and there are no other rows.
@@ -51,7 +51,7 @@ pub fn Census.of(codes: [Code], fates: [Fate], misses: [F32]) -> Census {
     rows[at].add(index, fates[index], misses)
   }
 
-  Census { rows }
+  ItineraryList { rows }
 }
 
 spec fn cards_by(code: Code, rows: [Row]) -> Int {
@@ -78,20 +78,20 @@ fn Row.add(edit self, index: Size, fate: Fate, misses: [F32]) {
 }
 
 // Whether the rows total the batch, and their deliveries total the delivered count.
-pub fn Census.agrees_with(self, tally: Tally) -> Bool {
+pub fn ItineraryList.agrees_with(self, tally: Tally) -> Bool {
   @rows.sum(row => row.cards) == tally.total()
     and @rows.sum(row => row.delivered) == tally.delivered
 }
 
 // The index of a delivered card for each itinerary that has any.
-pub fn Census.arrivals(self) -> List<Size> { @rows.filter_map(row => row.arrival) }
+pub fn ItineraryList.arrivals(self) -> List<Size> { @rows.filter_map(row => row.arrival) }
 
-pub fn Census.row_of(self, itinerary: Itinerary) -> Row {
+pub fn ItineraryList.row_of(self, itinerary: Itinerary) -> Row {
   @rows.first_where(row => row.itinerary == itinerary) else Row { itinerary }
 }
 
 // The rows as the page lists them. The chosen itinerary has one, even if no card has gone its way.
-pub fn Census.listed(self, chosen: Itinerary?) -> List<Row> {
+pub fn ItineraryList.listed(self, chosen: Itinerary?) -> List<Row> {
   claim match chosen {
     some(itinerary) if not @rows.any(row => row.itinerary == itinerary) =>
       is_permutation(result, @rows + [Row { itinerary }])

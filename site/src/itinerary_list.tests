@@ -16,7 +16,7 @@ test "on any day, each row has just the cards whose envelopes give its planets" 
   today = Day(min(errand.opens + stop, errand.last_day()))
   var batch = Batch.new(errand, Throw.first(errand, 150).spread.launches)
   batch.fly_through(today)
-  (cards, rows) = (batch.cards.items(), report_on(batch).census.listed(none))
+  (cards, rows) = (batch.cards.items(), report_on(batch).list.listed(none))
   shown = cards.map(card => Face.of(card, errand, today).postmarks.map(mark => mark.planet))
   expect rows.size == Set.of(shown).size and rows.sum(row => row.cards) == 150
   for row in rows {
@@ -31,8 +31,11 @@ type Few = Int where 0 <= it <= 3
 test "a row has its own cards' deliveries, and the first of its best" (
   cards: List<(Few, Fate, Few)>,
 ) {
-  rows =
-    Census.of(cards.map(it => Code(it.0)), cards.map(it => it.1), cards.map(it => F32(it.2))).rows
+  rows = ItineraryList.of(
+    cards.map(it => Code(it.0)),
+    cards.map(it => it.1),
+    cards.map(it => F32(it.2)),
+  ).rows
   expect rows.size == Set.of(cards.map(it => it.0)).size
   for row in rows {
     members = List.filled_by(cards.size, k => k).filter(k => cards[k].0 == row.itinerary.code)
@@ -57,13 +60,13 @@ test "waiting cards come first, and the rest go by deliveries, Neptune, cards an
     Row { itinerary: way("E Me"), cards: 7 },
   ]
 
-  expect Census { rows: in_order.reversed() }.listed(none) == in_order
+  expect ItineraryList { rows: in_order.reversed() }.listed(none) == in_order
 }
 
 test "the chosen itinerary is listed once, and in its place, even with no cards" {
   (neptune, earth) =
     (Row { itinerary: way("E J N"), cards: 1 }, Row { itinerary: way("E"), cards: 9 })
-  census = Census { rows: [earth, neptune] }
-  expect census.listed(way("E")) == [neptune, earth]
-  expect census.listed(way("E J S N")) == [neptune, Row { itinerary: way("E J S N") }, earth]
+  list = ItineraryList { rows: [earth, neptune] }
+  expect list.listed(way("E")) == [neptune, earth]
+  expect list.listed(way("E J S N")) == [neptune, Row { itinerary: way("E J S N") }, earth]
 }
