@@ -22,11 +22,11 @@ fn fly_until(edit world: World, day: Int) -> Batch {
 test "each delivering way gives one entry, once the postmaster is off, and once for each flight" {
   set_time_limit(2m)
   var world = party_world()
-  world.set_postmaster(true)
+  world.call_postmaster()
   batch = fly_until(edit world, 1000)
   expect world.flight.delivered() > 5 and take_entries(edit world).is_empty()
 
-  world.set_postmaster(false)
+  world.take_over()
   entries = take_entries(edit world)
   expect entries.map(Entry.itinerary).sorted_by(it => it.code) == [way("E J S N"), way("E J S U N")]
   for entry in entries {

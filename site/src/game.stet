@@ -59,7 +59,7 @@ pub fn hold_bar(is_held: Bool) { @state.hold_bar(is_held) }
 
 // These three can turn the postmaster off, which lets the album have the deliveries on show.
 pub fn set_postmaster(is_on_duty: Bool) {
-  @state.set_postmaster(is_on_duty)
+  if is_on_duty { @state.call_postmaster() } else { @state.take_over() }
   keep_deliveries()
 }
 

@@ -117,7 +117,7 @@ pub fn World.go_to(edit self, day: Int) {
   @flight.go_to(day)
 
   // The postmaster starts over, or his loop would hang on the chart of an earlier date.
-  if @has_postmaster { @set_postmaster(true) }
+  if @has_postmaster { @start_postmaster_over() }
 }
 
 pub fn World.hold_bar(edit self, is_held: Bool) {
@@ -142,7 +142,7 @@ pub fn World.replay(edit self) { @start(@flight.throw) }
 
 // While the chart is zooming, a loop wouldn't hold the launches that it seems to.
 pub fn World.begin_lasso(edit self, place: Vec2) {
-  @set_postmaster(false)
+  @take_over()
   if not @flight.is_zooming() { @lasso = Lasso.new(place) }
 }
 
@@ -203,10 +203,9 @@ pub fn World.revisit(edit self, errand: Errand, loops: [Lasso], itinerary: Itine
     throw = next
   }
 
-  // The last flight goes first, or turning the postmaster off would keep its deliveries.
+  // She leaves the last flight rather than taking it over, so none of its deliveries become hers.
   @start(throw)
-  @set_postmaster(false)
-  @chosen = itinerary
+  (@has_postmaster, @chosen) = (false, itinerary)
   @flight.throw.loops.size == loops.size
 }
 
@@ -227,7 +226,7 @@ pub fn World.choose(edit self, itinerary: Itinerary) {
   // It changes no card's launch and no count, and neither the date nor its pace.
   claim @flight.is_same_but_for_ring(old @flight) and @tempo == old @tempo
 
-  @set_postmaster(false)
+  @take_over()
   @chosen = if @chosen == itinerary { none } else { itinerary }
   @flight.stop_pointing(@chosen)
 }
@@ -252,6 +251,20 @@ pub fn World.note_shown(edit self) {
   }
 
   if @flight.is_birthday_reached() { @mailbag.add(@flight.id, @flight.throw) }
+  @owe_deliveries()
+}
+
+// The player takes the flight over from the postmaster, by his switch, the chart or the list.
+pub fn World.take_over(edit self) {
+  // That gives the album the deliveries that are on show, and no others.
+  spec is_on_show = old @flight.today() >= old @flight.throw.errand.birthday
+  claim not @has_postmaster and @mailbag.parcels.size == old @mailbag.parcels.size
+  claim every k, was in (old @mailbag).parcels {
+    @mailbag.parcels[k].is_owed == (was.is_owed or (is_on_show and was.flight_id == @flight.id))
+  }
+
+  @has_postmaster = false
+  @start_postmaster_over()
   @owe_deliveries()
 }
 
@@ -295,19 +308,15 @@ pub fn World.give_up_deliveries(edit self) {
 
 // ## The postmaster
 
-pub fn World.set_postmaster(edit self, is_on_duty: Bool) {
-  // Turning him off gives the album the deliveries that are on show, and no others.
-  spec is_on_show = old @flight.today() >= old @flight.throw.errand.birthday
-  claim @mailbag.parcels.size == old @mailbag.parcels.size
-  claim every k, was in (old @mailbag).parcels {
-    @mailbag.parcels[k].is_owed
-      == (was.is_owed or (not is_on_duty and is_on_show and was.flight_id == @flight.id))
-  }
+pub fn World.call_postmaster(edit self) {
+  claim @has_postmaster and identical(@mailbag, old @mailbag)
 
-  if is_on_duty { @chosen = none }
-  (@has_postmaster, @postmaster_seconds, @lasso) = (is_on_duty, 0, none)
-  @owe_deliveries()
+  (@has_postmaster, @chosen) = (true, none)
+  @start_postmaster_over()
 }
+
+// Rubs out any loop that's been begun, and starts his wait again.
+fn World.start_postmaster_over(edit self) { (@lasso, @postmaster_seconds) = (none, 0) }
 
 fn World.step_postmaster(edit self, seconds: F32) {
   counts = @flight.outcome() else return

@@ -67,9 +67,9 @@ test "the second half of a double click doesn't narrow the spray again" {
 
 test "the postmaster waits while the game is paused" {
   var world = World.new(:despina, 1000)
-  world.set_postmaster(false)
+  world.take_over()
   _ = play_one_batch(edit world)
-  world.set_postmaster(true)
+  world.call_postmaster()
   for number in [1, 2] {
     world.toggle_tempo(:paused)
     for _ in 0..40 { world.step(0.25) }
@@ -178,7 +178,8 @@ fn World.take_step(edit self, step: Step) {
     :act(:replay) => @replay()
     :act(:next_errand) => @next_errand()
     :choose(it) => @choose(way(it.initials))
-    :postmaster(is_on_duty) => @set_postmaster(is_on_duty)
+    :postmaster(true) => @call_postmaster()
+    :postmaster(false) => @take_over()
   }
 
   @step(1.5)
@@ -381,7 +382,7 @@ test "going back before the birthday takes back its deliveries, even those still
   var world = party_world()
   (batch, id) = (flown(world.flight.throw), world.flight.id)
   report = report_on(batch)
-  world.set_postmaster(true)
+  world.call_postmaster()
   world.go_to(1000)
   world.receive(id, report)
   world.step(1)
@@ -390,7 +391,7 @@ test "going back before the birthday takes back its deliveries, even those still
   expect world.flight.delivered() > 0 and world.flight.party_seconds == 1
 
   world.go_to(986)
-  world.set_postmaster(false)
+  world.take_over()
   for _ in 0..2 {
     world.note_shown()
     expect world.flight.delivered() == 0 and world.flight.party_seconds == 0
