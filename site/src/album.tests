@@ -2,7 +2,7 @@ import json
 import shading { vec2 }
 import ./batch { Batch }
 import ./face { Face }
-import ./reports { arrivals_of, party_world, report_on, take_entries, way }
+import ./reports { contents_of, party_world, report_on, take_entries, way }
 import ./world { World }
 
 // Does what the page does, until this day has come. Returns the batch.
@@ -13,7 +13,7 @@ fn fly_until(edit world: World, day: Int) -> Batch {
     batch.fly_through(world.flight.today())
     world.note_shown()
     world.receive(world.flight.id, report_on(batch))
-    if world.wants_arrivals() { world.receive_arrivals(world.flight.id, arrivals_of(batch)) }
+    if world.ask_for_contents() { world.fill_parcel(world.flight.id, contents_of(batch)) }
   }
 
   batch

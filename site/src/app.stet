@@ -12,7 +12,7 @@ import ./world { World }
 claim before shelf.empty() { dialog.confirm returned true }
 
 // No delivery that has been shown is left to fill it again.
-claim before shelf.empty() { World.give_up_deliveries called }
+claim before shelf.empty() { World.give_up_parcels called }
 
 view Page() {
   <main class="dark" on.keydown={controls.press(event)}>

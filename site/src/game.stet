@@ -60,23 +60,23 @@ pub fn hold_bar(is_held: Bool) { @state.hold_bar(is_held) }
 // These three can turn the postmaster off, which lets the album have the deliveries on show.
 pub fn set_postmaster(is_on_duty: Bool) {
   if is_on_duty { @state.call_postmaster() } else { @state.take_over() }
-  keep_deliveries()
+  keep_parcels()
 }
 
 pub fn begin_lasso(place: Vec2) {
   @state.begin_lasso(place)
-  keep_deliveries()
+  keep_parcels()
 }
 
 pub fn choose(itinerary: Itinerary) {
   @state.choose(itinerary)
-  keep_deliveries()
+  keep_parcels()
 }
 
 // Until the saved album has been read, there's no telling which are new.
-fn keep_deliveries() {
+fn keep_parcels() {
   if shelf.is_loading { return }
-  for parcel in @state.take_deliveries() { shelf.keep(parcel.entries()) }
+  for parcel in @state.take_ready_parcels() { shelf.keep(parcel.entries()) }
 }
 
 pub action ask_to_empty_album() {
@@ -84,7 +84,7 @@ pub action ask_to_empty_album() {
 
   detail = "Every friend's entries will go, and can't be brought back."
   if await dialog.confirm("Empty the album?", detail, accept: "Empty it", is_destructive: true) {
-    @state.give_up_deliveries()
+    @state.give_up_parcels()
     shelf.empty()
   }
 }
@@ -113,7 +113,8 @@ task find_gpu {
     if @has_gpu == true {
       await gpu.lost()
       take_report.stop()
-      fetch_arrivals.stop()
+      fetch_contents.stop()
+      @state.forget_asking()
       @has_gpu = none
     }
 
@@ -124,7 +125,7 @@ task find_gpu {
 task play {
   run while @has_gpu == true and @sky_canvas is some(sky) and @chart_canvas is some(plot)
 
-  var shown = Stage.new(@state), fetched_id: Int? = none
+  var shown = Stage.new(@state)
   var last_frame = await Window.next_frame()
   loop {
     now = await Window.next_frame()
@@ -146,12 +147,11 @@ task play {
     graphics.resize_to_display(plot)
     shown.draw(@state, sky, plot)
     @state.note_shown()
-    keep_deliveries()
+    keep_parcels()
 
     // This can't wait for the next report, since the batch may have gone by then.
-    if @state.wants_arrivals() and fetched_id != shown.flight_id {
-      fetched_id = shown.flight_id
-      fetch_arrivals(shown.flight_id, CardNotes.of(shown.batch), copy shown.batch.cards)
+    if @state.ask_for_contents() {
+      fetch_contents(shown.flight_id, CardNotes.of(shown.batch), copy shown.batch.cards)
     }
   }
 }
@@ -171,14 +171,14 @@ action take_report(
   @state.receive(flight_id, Report { counts: Counts.join(parts), list, followed_card: cards[0] })
 }
 
-// Which cards have arrived isn't known until the GPU has answered, so `cards` is a copy of all.
-action fetch_arrivals(flight_id: Int, notes: CardNotes, cards: gpu.Buffer<Card>) {
+// Which cards were delivered isn't known until the GPU has answered, so `cards` is a copy of all.
+action fetch_contents(flight_id: Int, notes: CardNotes, cards: gpu.Buffer<Card>) {
   overlap if running
 
   list = await read_list(notes)
-  arrivals = await pick(cards, list.arrivals()).read()
-  @state.receive_arrivals(flight_id, arrivals)
-  keep_deliveries()
+  delivered = await pick(cards, list.first_deliveries()).read()
+  @state.fill_parcel(flight_id, delivered)
+  keep_parcels()
 }
 
 fn read_list(notes: CardNotes) -> ItineraryList {

@@ -4,13 +4,13 @@ import ./itinerary { Code, Itinerary, waiting }
 import ./tally { Tally }
 
 // `best` is the index in the batch of the row's card that has come nearest to being delivered, and
-// `arrival` that of the first one that was.
+// `first_delivered` that of the first one that was.
 pub data Row {
   itinerary: Itinerary,
   cards: Int = 0,
   delivered: Int = 0,
   best: Size? = none,
-  arrival: Size? = none,
+  first_delivered: Size? = none,
 }
 
 // Other modules can't write the rows, so they can only come from counting cards.
@@ -30,7 +30,7 @@ pub fn ItineraryList.of(codes: [Code], fates: [Fate], misses: [F32]) -> Itinerar
   claim result.rows.sum(row => row.cards) == codes.size
   claim result.rows.sum(row => row.delivered) == fates.count(it => it == :delivered)
 
-  // A row has an arrival just when it has deliveries. That and its best are cards of its own.
+  // A row has a first delivered card just when it has deliveries. That and its best are its own.
   claim every row in result.rows { row.is_from(codes, fates) }
 
   var rows = List<Row>(), at: Size = 0
@@ -60,7 +60,7 @@ spec fn cards_by(code: Code, rows: [Row]) -> Int {
 
 spec fn Row.is_from(self, codes: [Code], fates: [Fate]) -> Bool {
   is_own = @best is some(best) and codes.get(best) == @itinerary.code
-  is_own and match @arrival {
+  is_own and match @first_delivered {
     some(k) => @delivered > 0 and codes.get(k) == @itinerary.code and fates.get(k) == Fate.delivered
     none => @delivered == 0
   }
@@ -70,7 +70,7 @@ fn Row.add(edit self, index: Size, fate: Fate, misses: [F32]) {
   @cards += 1
   if fate == :delivered {
     @delivered += 1
-    if @arrival is none { @arrival = index }
+    if @first_delivered is none { @first_delivered = index }
   }
 
   if @best is some(best) and misses[best] <= misses[index] { return }
@@ -84,7 +84,9 @@ pub fn ItineraryList.agrees_with(self, tally: Tally) -> Bool {
 }
 
 // The index of a delivered card for each itinerary that has any.
-pub fn ItineraryList.arrivals(self) -> List<Size> { @rows.filter_map(row => row.arrival) }
+pub fn ItineraryList.first_deliveries(self) -> List<Size> {
+  @rows.filter_map(row => row.first_delivered)
+}
 
 pub fn ItineraryList.row_of(self, itinerary: Itinerary) -> Row {
   @rows.first_where(row => row.itinerary == itinerary) else Row { itinerary }

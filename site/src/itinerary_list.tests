@@ -39,9 +39,9 @@ test "a row has its own cards' deliveries, and the first of its best" (
   expect rows.size == Set.of(cards.map(it => it.0)).size
   for row in rows {
     members = List.filled_by(cards.size, k => k).filter(k => cards[k].0 == row.itinerary.code)
-    arrivals = members.filter(k => cards[k].1 == :delivered)
-    expect row.cards == members.size and row.delivered == arrivals.size
-    expect row.arrival == arrivals.first() and row.best == members.min_by(k => cards[k].2)
+    delivered = members.filter(k => cards[k].1 == :delivered)
+    expect row.cards == members.size and row.delivered == delivered.size
+    expect row.first_delivered == delivered.first() and row.best == members.min_by(k => cards[k].2)
   }
 }
 

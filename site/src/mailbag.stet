@@ -1,25 +1,29 @@
 // The deliveries that the chart has shown, on their way to the album. A GPU may take seconds to say
-// which cards they were, so they have to outlast their flight.
+// which cards they were, so each flight's go in a parcel, which outlasts the flight.
+//
+// A parcel is added when the chart first shows its flight's birthday. Two things then have to
+// happen, in either order. It's owed once that has been on show with the postmaster off, and it's
+// filled once the GPU has answered. Then it's ready, and the page takes it to the album.
 import ./card { Card }
 import ./entry { Entry }
 import ./throw { Throw }
 
-// A flight whose birthday the chart has shown. It's owed to the album once that has been on show
-// with the postmaster off. `arrivals` has a delivered card for each itinerary that has any, once
-// the GPU has said.
+// The GPU's answer has a delivered card for each itinerary that has any.
+pub type Contents = unasked | asked | filled(List<Card>)
+
 pub data Parcel {
   flight_id: Int,
   throw: Throw,
   is_owed: Bool = false,
-  arrivals: List<Card>? = none,
+  contents: Contents = :unasked,
 }
 
-fn Parcel.is_ready(self) -> Bool { @is_owed and @arrivals is not none }
+fn Parcel.is_ready(self) -> Bool { @is_owed and @contents is :filled(_) }
 
 pub fn Parcel.entries(self) -> List<Entry> {
   // Each entry is of a card that this flight really delivered, under its own friend and loops.
   claim every entry in result {
-    @arrivals is some(cards) and any card in cards {
+    @contents is :filled(cards) and any card in cards {
       card.envelope.fate == :delivered
         and entry.launch == card.launch
         and entry.postmarks == card.envelope.postmarks()
@@ -31,7 +35,7 @@ pub fn Parcel.entries(self) -> List<Entry> {
   }
 
   // None is left out.
-  claim if @arrivals is some(cards) {
+  claim if @contents is :filled(cards) {
     result.size == cards.count(card => card.envelope.fate == :delivered) and every card in cards {
       if card.envelope.fate == :delivered {
         any entry in result { entry.postmarks == card.envelope.postmarks() }
@@ -39,7 +43,7 @@ pub fn Parcel.entries(self) -> List<Entry> {
     }
   }
 
-  cards = @arrivals else return []
+  :filled(cards) = @contents else return []
   cards.filter_map(card => Entry.of(card, @throw))
 }
 
@@ -84,22 +88,49 @@ pub fn Mailbag.owe(edit self, flight_id: Int) {
   }
 }
 
-pub fn Mailbag.awaits(self, flight_id: Int) -> Bool {
-  @parcels.any(it => it.flight_id == flight_id and it.arrivals is none)
+// Returns true if the GPU should now be asked for this flight's cards.
+pub fn Mailbag.ask(edit self, flight_id: Int) -> Bool {
+  claim result == any it in old @parcels { it.flight_id == flight_id and it.contents is :unasked }
+  claim @latest_id == old @latest_id and @parcels.size == old @parcels.size
+  claim every k, was in old @parcels {
+    is_due = was.flight_id == flight_id and was.contents is :unasked
+    identical(@parcels[k], if is_due { Parcel { ..was, contents: :asked } } else { was })
+  }
+
+  is_due = @parcels.any(it => it.flight_id == flight_id and it.contents is :unasked)
+  for edit parcel in @parcels {
+    if parcel.flight_id == flight_id and parcel.contents is :unasked { parcel.contents = :asked }
+  }
+
+  is_due
 }
 
-pub fn Mailbag.receive(edit self, flight_id: Int, arrivals: List<Card>) {
+pub fn Mailbag.forget_asking(edit self) {
+  claim @latest_id == old @latest_id and @parcels.size == old @parcels.size
+  claim every k, was in old @parcels {
+    identical(
+      @parcels[k],
+      if was.contents is :asked { Parcel { ..was, contents: :unasked } } else { was },
+    )
+  }
+
+  for edit parcel in @parcels {
+    if parcel.contents is :asked { parcel.contents = :unasked }
+  }
+}
+
+pub fn Mailbag.fill(edit self, flight_id: Int, cards: List<Card>) {
   // The cards only go in their own flight's parcel.
   claim @latest_id == old @latest_id and @parcels.size == old @parcels.size
   claim every k, was in old @parcels {
     identical(
       @parcels[k],
-      if was.flight_id == flight_id { Parcel { ..was, arrivals } } else { was },
+      if was.flight_id == flight_id { Parcel { ..was, contents: :filled(cards) } } else { was },
     )
   }
 
   for edit parcel in @parcels {
-    if parcel.flight_id == flight_id { parcel.arrivals = arrivals }
+    if parcel.flight_id == flight_id { parcel.contents = :filled(cards) }
   }
 }
 

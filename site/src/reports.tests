@@ -25,13 +25,14 @@ pub fn report_on(batch: Batch) -> Report {
   Report { counts, list: list_of(batch), followed_card: batch.cards.items()[counts.best] }
 }
 
-pub fn arrivals_of(batch: Batch) -> List<Card> {
-  pick(batch.cards, list_of(batch).arrivals()).items().map(card => card)
+// What the GPU fills this batch's parcel with.
+pub fn contents_of(batch: Batch) -> List<Card> {
+  pick(batch.cards, list_of(batch).first_deliveries()).items().map(card => card)
 }
 
 // The entries that the page would now offer to the album.
 pub fn take_entries(edit world: World) -> List<Entry> {
-  world.take_deliveries().flat_map(parcel => parcel.entries())
+  world.take_ready_parcels().flat_map(parcel => parcel.entries())
 }
 
 pub fn by_way_of(planets: [Planet]) -> Itinerary {

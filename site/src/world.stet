@@ -45,12 +45,12 @@ pub type World {
   }
 
   // What the album is owed stays owed, whatever she presses next, unless she empties it.
-  claim every method except [take_deliveries, give_up_deliveries] {
+  claim every method except [take_ready_parcels, give_up_parcels] {
     every it in (old @mailbag).parcels { not it.is_owed or @mailbag.owes(it.flight_id, it.throw) }
   }
 
   // The present flight keeps its parcel too, in case she turns the postmaster off.
-  claim every method except [take_deliveries, give_up_deliveries] {
+  claim every method except [take_ready_parcels, give_up_parcels] {
     every was in (old @mailbag).parcels {
       was.flight_id != @flight.id or any it in @mailbag.parcels { it.flight_id == @flight.id }
     }
@@ -233,7 +233,8 @@ pub fn World.choose(edit self, itinerary: Itinerary) {
 
 // ## The album
 
-// The page calls this each time that it has drawn the chart.
+// The page calls this each time that it has drawn the chart. It's where a delivery sets out for the
+// album, by the steps that mailbag.stet gives.
 pub fn World.note_shown(edit self) {
   spec is_on_show = old @flight.today() >= old @flight.throw.errand.birthday
   claim identical(self, World { ..old self, mailbag: @mailbag })
@@ -251,7 +252,7 @@ pub fn World.note_shown(edit self) {
   }
 
   if @flight.is_birthday_reached() { @mailbag.add(@flight.id, @flight.throw) }
-  @owe_deliveries()
+  @owe_parcel()
 }
 
 // The player takes the flight over from the postmaster, by his switch, the chart or the list.
@@ -265,41 +266,54 @@ pub fn World.take_over(edit self) {
 
   @has_postmaster = false
   @start_postmaster_over()
-  @owe_deliveries()
+  @owe_parcel()
 }
 
-fn World.owe_deliveries(edit self) {
+fn World.owe_parcel(edit self) {
   if @flight.is_birthday_reached() and not @has_postmaster { @mailbag.owe(@flight.id) }
 }
 
+// Returns true if the page should now ask the GPU which of this flight's cards were delivered.
 // Cards are only delivered on the birthday, so any day's from then on will do.
-pub fn World.wants_arrivals(self) -> Bool {
-  @flight.is_birthday_reached() and @mailbag.awaits(@flight.id)
+pub fn World.ask_for_contents(edit self) -> Bool {
+  claim identical(self, World { ..old self, mailbag: @mailbag })
+
+  @flight.is_birthday_reached() and @mailbag.ask(@flight.id)
 }
 
-pub fn World.receive_arrivals(edit self, flight_id: Int, arrivals: List<Card>) {
+// A GPU that's lost never answers, so the next one has to be asked again.
+pub fn World.forget_asking(edit self) {
+  claim identical(self, World { ..old self, mailbag: @mailbag })
+
+  @mailbag.forget_asking()
+}
+
+pub fn World.fill_parcel(edit self, flight_id: Int, cards: List<Card>) {
   // However late they come, they change nothing that's on the page.
   claim identical(self, World { ..old self, mailbag: @mailbag })
   claim every it in @mailbag.parcels {
-    it.flight_id != flight_id or identical(it.arrivals, some(arrivals))
+    it.flight_id != flight_id or identical(it.contents, :filled(cards))
   }
 
-  @mailbag.receive(flight_id, arrivals)
+  @mailbag.fill(flight_id, cards)
 }
 
-pub fn World.take_deliveries(edit self) -> List<Parcel> {
+pub fn World.take_ready_parcels(edit self) -> List<Parcel> {
   claim identical(self, World { ..old self, mailbag: @mailbag })
 
-  // A parcel stays until it's both owed and answered, and is then given just once.
+  // A parcel stays until it's both owed and filled, and is then given just once.
   spec parcels = (old @mailbag).parcels
-  claim identical(result, parcels.filter(it => it.is_owed and it.arrivals is not none))
-  claim identical(@mailbag.parcels, parcels.filter(it => not it.is_owed or it.arrivals is none))
+  claim identical(result, parcels.filter(it => it.is_owed and it.contents is :filled(_)))
+  claim identical(
+    @mailbag.parcels,
+    parcels.filter(it => not it.is_owed or it.contents is not :filled(_)),
+  )
 
   @mailbag.take_ready()
 }
 
 // This goes for every flight that has shown its birthday, whether or not the GPU has answered.
-pub fn World.give_up_deliveries(edit self) {
+pub fn World.give_up_parcels(edit self) {
   claim identical(self, World { ..old self, mailbag: @mailbag })
   claim @mailbag.parcels.is_empty() and @mailbag.latest_id == old @mailbag.latest_id
 

@@ -1,7 +1,7 @@
 import ./batch { Batch }
 import ./launch { Launch }
 import ./planets { Sky }
-import ./reports { arrivals_of, party_world, report_on, take_entries, way }
+import ./reports { contents_of, party_world, report_on, take_entries, way }
 
 // Does what the page does, until the next batch is thrown or a minute has gone by. Returns the
 // flight's last report, which is of its best card.
@@ -397,7 +397,7 @@ test "going back before the birthday takes back its deliveries, even those still
     expect world.flight.delivered() == 0 and world.flight.party_seconds == 0
     expect world.flight.report is none and take_entries(edit world).is_empty()
     world.receive(id, report)
-    world.receive_arrivals(id, arrivals_of(batch))
+    world.fill_parcel(id, contents_of(batch))
   }
 
   // However often she comes back to them, a flight's deliveries are taken once.
@@ -405,7 +405,7 @@ test "going back before the birthday takes back its deliveries, even those still
     world.go_to(987)
     world.note_shown()
     world.receive(id, report)
-    world.receive_arrivals(id, arrivals_of(batch))
+    world.fill_parcel(id, contents_of(batch))
     expect world.flight.delivered() > 0 and take_entries(edit world).size == entries
     world.go_to(986)
   }
@@ -413,12 +413,32 @@ test "going back before the birthday takes back its deliveries, even those still
 
 // ## The album
 
+test "the GPU is asked once for a flight's cards, and again only if it's lost before it answers" {
+  var world = World.new(:despina, 200)
+  world.go_to(987)
+  expect not world.ask_for_contents()
+  world.note_shown()
+  for _ in 0..2 {
+    expect world.ask_for_contents() and not world.ask_for_contents()
+    world.forget_asking()
+  }
+
+  // Before the birthday, the batch has no delivered cards to give.
+  world.go_to(986)
+  expect not world.ask_for_contents()
+  world.go_to(987)
+  expect world.ask_for_contents()
+  world.fill_parcel(1, [])
+  world.forget_asking()
+  expect not world.ask_for_contents()
+}
+
 // The GPU's answers come in any order, or not until she has done.
 type Stop = first_day | birthday
 type Event = step(Step) | revisit | jump(Stop, has_frame: Bool) | frame | answer(which: u8) | empty
 type Events = List<Event> where it.size <= 20
 
-// A card that stands for this flight's arrivals.
+// A card that stands for those that this flight delivered.
 fn token_for(flight_id: Int) -> List<Card> {
   [Card.thrown(Launch { time: 0, speed: i32(flight_id) }, Sky.on(0))]
 }
@@ -441,27 +461,32 @@ test "the album is offered each flight that was on show with the postmaster off,
       :jump(stop, _) => world.go_to(if stop == :birthday { birthday } else { 0 })
       :frame => {}
       :empty => {
-        world.give_up_deliveries()
+        world.give_up_parcels()
         given_up = Set.of(shown.keys().filter(it => not offered.has(it)))
       }
       :answer(which) => if not asked.is_empty() {
         late = asked.remove(Int(which) % asked.size)
-        world.receive_arrivals(late, token_for(late))
+        world.fill_parcel(late, token_for(late))
       }
     }
 
     if event is :frame | :jump(_, true) {
       world.note_shown()
-      if world.wants_arrivals() and not asked.has(id) { asked.push(id) }
+      if world.ask_for_contents() {
+        expect not asked.has(id)
+        asked.push(id)
+      }
+
       if world.flight.today() >= birthday {
         shown[id] = world.flight.throw
         if not world.has_postmaster { owed.add(id) }
       }
     }
 
-    for parcel in world.take_deliveries() {
+    for parcel in world.take_ready_parcels() {
       expect owed.has(parcel.flight_id) and shown.get(parcel.flight_id) == parcel.throw
-      expect parcel.arrivals == token_for(parcel.flight_id) and not given_up.has(parcel.flight_id)
+      expect parcel.contents == :filled(token_for(parcel.flight_id))
+      expect not given_up.has(parcel.flight_id)
       offered.push(parcel.flight_id)
     }
   }
