@@ -5,7 +5,19 @@ import ./face { Face }
 import ./game
 import ./postcard_view { Postcard }
 import ./shelf
+import ./state
 import ./words
+import ./world { World }
+
+action ask_to_empty_album() {
+  skip if running
+
+  detail = "Every friend's entries will go, and can't be brought back."
+  if await dialog.confirm("Empty the album?", detail, accept: "Empty it", is_destructive: true) {
+    state.change(World.give_up_parcels)
+    shelf.empty()
+  }
+}
 
 pub view AlbumView(on.close) {
   <dialog.Dialog class="album" aria-label="Album" on.close={on.close()}>
@@ -15,7 +27,7 @@ pub view AlbumView(on.close) {
       <FriendPage errand={errand} on.leave={on.close()}/>
     }
     <footer class="row">
-      <button disabled={shelf.album.entries.is_empty()} on.click={game.ask_to_empty_album()}>
+      <button disabled={shelf.album.entries.is_empty()} on.click={ask_to_empty_album()}>
         "Empty the album"
       </button>
       <button class="end" on.click={on.close()}>"Close"</button>

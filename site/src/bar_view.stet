@@ -1,6 +1,7 @@
 // The bar under the sky, which shows the date and can be pressed or dragged to another.
 import icons { Icon }
 import ./game
+import ./state
 import ./words
 
 // A pixel is several days, so a press on the cake has to move this many before it's a drag.
@@ -11,7 +12,7 @@ data Grip { id: Int, cake_x: F64? }
 
 fn move_by_key(event: KeyEvent) {
   if event.ctrl or event.alt or event.meta { return }
-  (errand, today) = (game.state.flight.throw.errand, Int(game.state.flight.today()))
+  (errand, today) = (state.world.flight.throw.errand, Int(state.world.flight.today()))
   day: Int = match event.key {
     "ArrowRight" => today + 1
     "ArrowLeft" => today - 1
@@ -28,9 +29,9 @@ fn move_by_key(event: KeyEvent) {
 
 pub view BarView() {
   var grip: Grip? = none
-  live errand = game.state.flight.throw.errand
-  live today = game.state.flight.today()
-  live percent = @errand.share_by(game.state.flight.day) * 100.0
+  live errand = state.world.flight.throw.errand
+  live today = state.world.flight.today()
+  live percent = @errand.share_by(state.world.flight.day) * 100.0
 
   // A press on the cake reaches the bar too, which by then is held, as it is for a second finger.
   fn press(event: PointerEvent, is_on_cake: Bool) {

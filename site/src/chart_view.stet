@@ -1,8 +1,10 @@
 // The chart, with its axes and its key.
 import browser
 import shading { Vec2, vec2 }
+import ./frames
 import ./game
 import ./key_view { Key }
+import ./state
 import ./words
 
 fn place_of(event: PointerEvent) -> Vec2 {
@@ -27,7 +29,7 @@ fn point_by_key(event: KeyEvent) {
 }
 
 pub view ChartView() {
-  live bounds = game.state.flight.throw.bounds
+  live bounds = state.world.flight.throw.bounds
 
   <figure class="chart">
     <div class="speeds axis">
@@ -41,7 +43,7 @@ pub view ChartView() {
       <i>"launch date"</i>
       <span>{words.moment(@bounds.high.time, @bounds.seconds())}</span>
     </div>
-    <Key has_choice={game.state.chosen is not none}/>
+    <Key has_choice={state.world.chosen is not none}/>
   </figure>
 }
 
@@ -67,7 +69,7 @@ view Plot() {
       role="application"
       tabindex="0"
       aria-label="A chart of every launch by date and speed, colored by how near it came"
-      on.mount={game.show_chart_on(element)}
+      on.mount={frames.show_chart_on(element)}
       on.keydown={point_by_key(event)}
       on.pointerdown={press(event)}
       on.pointermove={
@@ -81,14 +83,14 @@ view Plot() {
       on.pointerup={lift(event, is_canceled: false)}
       on.pointercancel={lift(event, is_canceled: true)}
     ></canvas>
-    pin = game.state.flight.throw.place_of(game.state.flight.followed.index) * 100
+    pin = state.world.flight.throw.place_of(state.world.flight.followed.index) * 100
     <span
       class="pin"
-      hidden={game.state.flight.is_zooming()}
+      hidden={state.world.flight.is_zooming()}
       style.left="{F64(pin.x)}%"
       style.top="{F64(pin.y)}%"
     ></span>
-    if game.state.lasso is some(lasso) {
+    if state.world.lasso is some(lasso) {
       <svg viewBox="0 0 1 1" preserveAspectRatio="none" aria-hidden="true">
         <polyline points={lasso.places.map(place => "{place.x},{place.y}").join(" ")}/>
       </svg>

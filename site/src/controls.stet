@@ -5,6 +5,7 @@ import widgets/shortcuts
 import ./album_view { AlbumView }
 import ./bar_view { BarView }
 import ./game
+import ./state
 
 table Command | label: Str               | keys: Str {
   pause       | "Pause"                  | "p"
@@ -42,10 +43,10 @@ pub fn press(key: KeyEvent) {
 
 pub view Timeline() {
   <div class="timeline">
-    <IconButton command={:pause} aria-pressed={game.state.tempo == :paused}>
+    <IconButton command={:pause} aria-pressed={state.world.tempo == :paused}>
       <Icon name={icons.pause}/>
     </IconButton>
-    <IconButton command={:hurry} aria-pressed={game.state.tempo == :hurried}>
+    <IconButton command={:hurry} aria-pressed={state.world.tempo == :hurried}>
       <Icon name={icons.fast_forward}/>
     </IconButton>
     <IconButton command={:replay}><Icon name={icons.rotate_ccw}/></IconButton>
@@ -56,10 +57,10 @@ pub view Timeline() {
 pub view ThrowButtons() {
   <div class="row">
     <IconButton command={:narrow}><Icon name={icons.lasso}/></IconButton>
-    <IconButton command={:widen} disabled={game.state.flight.throw.number() == 1}>
+    <IconButton command={:widen} disabled={state.world.flight.throw.number() == 1}>
       <Icon name={icons.undo_2}/>
     </IconButton>
-    <button class.primary={game.state.flight.delivered() > 0} on.click={run(:next_errand)}>
+    <button class.primary={state.world.flight.delivered() > 0} on.click={run(:next_errand)}>
       {Command.next_errand.label}
     </button>
     <label
@@ -69,7 +70,7 @@ pub view ThrowButtons() {
       <input
         type="checkbox"
         role="switch"
-        checked={game.state.has_postmaster}
+        checked={state.world.has_postmaster}
         on.change={game.set_postmaster(checked)}
       />
       "Postmaster aims"

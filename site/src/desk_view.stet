@@ -7,17 +7,18 @@ import ./face { Face }
 import ./game
 import ./list_view { ListView }
 import ./postcard_view { Postcard }
+import ./state
 import ./words
 
 pub view DeskView() {
-  live errand = game.state.flight.throw.errand
+  live errand = state.world.flight.throw.errand
 
   <aside class="desk">
     <header>
       <hgroup>
         <h2>"For {@errand.friend}, on Neptune"</h2>
         <p>
-          "Throw {game.state.flight.throw.number()}, to arrive on "
+          "Throw {state.world.flight.throw.number()}, to arrive on "
           <b>{words.date(@errand.birthday)}</b>
         </p>
       </hgroup>
@@ -30,14 +31,14 @@ pub view DeskView() {
     <ListView/>
     <div class="tray">
       <div class="advice" role="status">
-        if advice.reply(game.state.flight.delivered()) is some(reply) {
+        if advice.reply(state.world.flight.delivered()) is some(reply) {
           <p class="reply">"{@errand.friend} writes: “{reply}”"</p>
         }
-        <p>{advice.about(game.state.flight, game.state.chosen)}</p>
+        <p>{advice.about(state.world.flight, state.world.chosen)}</p>
       </div>
-      if game.state.flight.report is some(report) {
+      if state.world.flight.report is some(report) {
         <Postcard
-          face={Face.of(report.followed_card, @errand, game.state.flight.today())}
+          face={Face.of(report.followed_card, @errand, state.world.flight.today())}
           aria-label="The card that's being followed"
         />
       }
@@ -51,7 +52,7 @@ view CountsView() {
       <div class="{fate.name}">
         <dt>{fate.name}</dt>
         <dd>
-          if game.state.flight.report is some(report) {
+          if state.world.flight.report is some(report) {
             {report.counts.tally.count(fate).with_commas()}
           } else {
             "–"

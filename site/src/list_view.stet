@@ -6,14 +6,15 @@ import ./itinerary_list { ItineraryList }
 import ./game
 import ./itinerary { Code, Itinerary, waiting }
 import ./shelf
+import ./state
 
 data Line { code: Code, cards: Int, delivered: Int }
 Line is fields.Fields
 
 pub view ListView() {
   // Until a new flight's counts come, the chosen row is the only one.
-  live list = game.state.flight.report?.list else ItineraryList.of([], [], [])
-  live lines = @list.listed(game.state.chosen).map(row => {
+  live list = state.world.flight.report?.list else ItineraryList.of([], [], [])
+  live lines = @list.listed(state.world.chosen).map(row => {
     Line { code: row.itinerary.code, cards: row.cards, delivered: row.delivered }
   })
 
@@ -47,7 +48,7 @@ view Cell(line: Line, field: Text) {
   match field {
     "cards" => "{line.cards.with_commas()}"
     "delivered" => {
-      if shelf.album.has(game.state.flight.throw.errand, itinerary) {
+      if shelf.album.has(state.world.flight.throw.errand, itinerary) {
         <span class="kept" role="img" aria-label="In the album">
           <Icon name={icons.book_heart}/>
         </span>
@@ -58,7 +59,7 @@ view Cell(line: Line, field: Text) {
     else => {
       <button
         class="plain row-link"
-        aria-pressed={game.state.chosen == itinerary}
+        aria-pressed={state.world.chosen == itinerary}
         on.click={game.choose(itinerary)}
       >
         {itinerary.label()}

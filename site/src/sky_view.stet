@@ -4,12 +4,14 @@ import extra/gestures
 import extra/zoomable/buttons { Buttons }
 import ./camera
 import ./controls { Timeline }
+import ./frames
 import ./game
 import ./globe
+import ./state
 import ./words
 
 fn move_by_key(event: KeyEvent) {
-  size = game.state.camera.size
+  size = state.world.camera.size
   motion = gestures.key(event, F64(size.x), F64(size.y)) else return
   event.prevent_default()
   game.move_camera(motion)
@@ -17,8 +19,8 @@ fn move_by_key(event: KeyEvent) {
 
 pub view SkyView() {
   var pointers = gestures.Pointers.new()
-  live today = game.state.flight.today()
-  live radius = game.state.camera.radius
+  live today = state.world.flight.today()
+  live radius = state.world.camera.radius
 
   <section class="sky">
     <canvas
@@ -26,7 +28,7 @@ pub view SkyView() {
       role="application"
       tabindex="0"
       aria-label="The solar system, with the cards flying through it"
-      on.mount={game.show_sky_on(element)}
+      on.mount={frames.show_sky_on(element)}
       on.keydown={move_by_key(event)}
       on.pointerdown={@pointers.press(event)}
       on.pointermove={if @pointers.move(event) is some(motion) { game.move_camera(motion) }}
@@ -34,7 +36,7 @@ pub view SkyView() {
       on.pointercancel={@pointers.cancel(event)}
       on.wheel.prevent={game.move_camera(gestures.wheel(event, always_zooms: true))}
     ></canvas>
-    if game.has_gpu == true { <Labels/> }
+    if frames.has_gpu == true { <Labels/> }
     <header>
       <h1>"Birthday Cards to Neptune"</h1>
       <time datetime="{words.date_of(@today)}">{words.date(@today)}</time>
@@ -45,10 +47,10 @@ pub view SkyView() {
       can_zoom_out={@radius < camera.most_radius}
       on.zoom={game.zoom(value)}
     />
-    if not game.state.is_tracking {
+    if not state.world.is_tracking {
       <button class="track small" on.click={game.track()}>"Follow the cards"</button>
     }
-    if game.has_gpu == false {
+    if frames.has_gpu == false {
       <p class="alert">"This page needs a browser that has WebGPU."</p>
     }
   </section>
@@ -56,9 +58,9 @@ pub view SkyView() {
 
 // Each label hangs from its planet's center, and fades when the planets are too crowded for it.
 view Labels() {
-  lens = game.state.camera
+  lens = state.world.camera
 
-  for ball in globe.all_on(game.state.flight.day, lens.pixel()) key ball.planet {
+  for ball in globe.all_on(state.world.flight.day, lens.pixel()) key ball.planet {
     at = lens.to_screen(ball.at)
     <span
       class="label {ball.planet.name}"
