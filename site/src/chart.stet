@@ -19,6 +19,10 @@ const sampler = Sampler { repeats: false, mipmaps: false }
 // that follows no loop has a blank picture.
 pub type Chart { throw: Throw, earlier: Texture, earlier_area: Camera2d }
 
+// The tiles that one coat paints: every tile in its color, every tile dimmed, or just those that a
+// choice leaves lit.
+type Coat = all | all_dimmed | lit_by(Itinerary)
+
 pub fn Chart.new(throw: Throw) -> Chart {
   Chart { throw, earlier: graphics.create_texture([0], 1), earlier_area: whole }
 }
@@ -30,9 +34,10 @@ pub fn Chart.next(self, batch: Batch, flight: Flight) -> Chart {
 
   earlier = create_texture_by_drawing(800, 560, untried.opaque(), sampler: sampler, (edit pass) => {
     pass.camera = whole
+    @paint_earlier(edit pass, 1)
 
     // The picture outlasts any choice, so nothing in it is dimmed.
-    @paint(edit pass, batch, 1, is_dimmed: false)
+    @paint_tiles(edit pass, batch, 1, :all, @tile_reach())
   })
 
   (low, high) =
@@ -56,38 +61,31 @@ pub fn Chart.draw(self, canvas: HTMLCanvasElement, batch: Batch, seconds: F32, c
       size: from.size.mix(whole.size, zoomed),
     }
 
-    @paint(edit pass, batch, zoomed, is_dimmed: chosen is not none)
-
-    // A tile can be smaller than a pixel, so lit ones go on top, and are made large enough to show.
-    if chosen is not none {
-      @paint_tiles(
-        edit pass,
-        batch,
-        zoomed,
-        @tile_reach().max(pixel * 0.55),
-        is_dimmed: false,
-        chosen,
-      )
+    @paint_earlier(edit pass, zoomed)
+    reach = @tile_reach()
+    if chosen is some(itinerary) {
+      // A tile can be smaller than a pixel, so lit ones go on top, made large enough to show.
+      @paint_tiles(edit pass, batch, zoomed, :all_dimmed, reach)
+      @paint_tiles(edit pass, batch, zoomed, :lit_by(itinerary), reach.max(pixel * 0.55))
+    } else {
+      @paint_tiles(edit pass, batch, zoomed, :all, reach)
     }
   })
 }
 
 // The earlier picture fades as `zoomed` goes from 0.0 to 1.0, and most of all outside the loop.
-fn Chart.paint(self, edit pass: RenderPass, batch: Batch, zoomed: F32, is_dimmed: Bool) {
+fn Chart.paint_earlier(self, edit pass: RenderPass, zoomed: F32) {
   (earlier, area) = (@earlier, @earlier_area)
   pass.fill(pixel => untried + color_at(earlier, area, pixel.position_2d()) * (1 - zoomed * 0.94))
-  @paint_tiles(edit pass, batch, zoomed, @tile_reach(), is_dimmed, none)
 }
 
-// Paints the tiles that are lit by a choice, which is all of them if there's none.
 fn Chart.paint_tiles(
   self,
   edit pass: RenderPass,
   batch: Batch,
   zoomed: F32,
+  coat: Coat,
   reach: Vec2,
-  is_dimmed: Bool,
-  chosen: Itinerary?,
 ) {
   (bounds, birthday) = (@throw.bounds, @throw.errand.birthday)
   (earlier, area) = (@earlier, @earlier_area)
@@ -96,11 +94,11 @@ fn Chart.paint_tiles(
     batch.cards,
     :replace,
     card => {
-      if not is_lit(card.envelope, chosen) { return none }
+      if coat is :lit_by(chosen) and not is_lit(card.envelope, chosen) { return none }
       center = bounds.place_of(card.launch)
       guess = color_at(earlier, area, center) * (1 - zoomed * 0.55)
       color = tile.color_of(card, birthday).max(guess * doubt_about(card))
-      Dot { center, reach, color: if is_dimmed { tile.dimmed(color) } else { color } }
+      Dot { center, reach, color: if coat is :all_dimmed { tile.dimmed(color) } else { color } }
     },
     _ => 1,
   )

@@ -15,10 +15,10 @@ data Sheet { quad: Quad, width: F32, light: F32, seal: Rgb }
 
 // The followed card is the largest, and is drawn last.
 pub fn draw(edit pass: RenderPass, cards: gpu.Buffer<Card>, followed: Size, spray: Spray) {
-  chosen = gpu.Buffer.of(List.filled_by(sheet_count, k => scout_index(k, cards.size)) + [followed])
-  sheets = gpu.Buffer.filled_by(chosen.size, k => {
+  indexes = gpu.Buffer.of(List.filled_by(sheet_count, k => scout_index(k, cards.size)) + [followed])
+  sheets = gpu.Buffer.filled_by(indexes.size, k => {
     width: F32 = if k == sheet_count { 16 } else { 5 + 5 * smoothstep(0.012, 0.002, spray.pixel) }
-    sheet_for(cards.items()[chosen.items()[k]], random(k), width, spray)
+    sheet_for(cards.items()[indexes.items()[k]], random(k), width, spray)
   })
 
   pass.draw_quads(sheets, :alpha, sheet => sheet.quad, (pixel, sheet) => sheet.color_at(pixel.uv))
