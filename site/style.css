@@ -77,30 +77,30 @@ canvas { position: absolute; inset: 0; width: 100%; height: 100%; touch-action: 
 .ways th { color: #aeb4d4; background: #0d0f1f; }
 
 .tray { display: grid; gap: 0.75rem; }
-.postcard {
+.envelope {
   padding: 0.5rem 0.8rem; rotate: -0.8deg; color: #33293a; background: #f3ead6;
   border: 5px solid; border-image: repeating-linear-gradient(-45deg, #c8453a 0 9px, #f3ead6 0 16px, #34579f 0 25px, #f3ead6 0 32px) 5;
 }
-.postcard .posted { font: 0.72rem ui-monospace, monospace; color: #655a66; }
-.postcard .news { font: italic 1.05rem var(--font-heading); }
+.envelope .posted { font: 0.72rem ui-monospace, monospace; color: #655a66; }
+.envelope .news { font: italic 1.05rem var(--font-heading); }
 /* It keeps room for the first postmark, so that the envelope doesn't jump when that comes. */
-.postcard ol { display: flex; flex-wrap: wrap; gap: 0.2rem; min-height: 4.1rem; margin: 0.4rem 0; padding: 0; list-style: none; }
-.postcard li {
+.envelope ol { display: flex; flex-wrap: wrap; gap: 0.2rem; min-height: 4.1rem; margin: 0.4rem 0; padding: 0; list-style: none; }
+.envelope li {
   display: grid; place-content: center; width: 4.1rem; height: 4.1rem; margin: 0; border: 3px double; border-radius: 50%;
   font: 0.64rem/1.15 ui-monospace, monospace; text-align: center; text-transform: uppercase; rotate: -9deg;
 }
-.postcard li:nth-child(2n) { rotate: 11deg; }
-.postcard li:nth-child(3n) { rotate: -3deg; }
-.postcard .mercury { color: #655c55; }
-.postcard .venus { color: #6f6f00; }
-.postcard .earth { color: #1769b5; }
-.postcard .mars { color: #bd2a20; }
-.postcard .jupiter { color: #a85500; }
-.postcard .saturn { color: #b0287f; }
-.postcard .uranus { color: #087a4e; }
-.postcard .neptune { color: #3d38b8; }
+.envelope li:nth-child(2n) { rotate: 11deg; }
+.envelope li:nth-child(3n) { rotate: -3deg; }
+.envelope .mercury { color: #655c55; }
+.envelope .venus { color: #6f6f00; }
+.envelope .earth { color: #1769b5; }
+.envelope .mars { color: #bd2a20; }
+.envelope .jupiter { color: #a85500; }
+.envelope .saturn { color: #b0287f; }
+.envelope .uranus { color: #087a4e; }
+.envelope .neptune { color: #3d38b8; }
 @keyframes stamp { from { scale: 1.7; opacity: 0; } }
-@media (prefers-reduced-motion: no-preference) { .postcard li { animation: stamp 0.18s ease-in; } }
+@media (prefers-reduced-motion: no-preference) { .envelope li { animation: stamp 0.18s ease-in; } }
 
 .advice { color: #d5d8ee; }
 .advice .reply { margin-bottom: 0.2rem; font: italic 1.1rem/1.25 var(--font-heading); color: #f8cf6d; }
@@ -125,7 +125,7 @@ canvas { position: absolute; inset: 0; width: 100%; height: 100%; touch-action: 
 .album h3 button.link { font: inherit; background: none; }
 .album ul { display: grid; grid-template-columns: repeat(auto-fill, minmax(min(24rem, 100%), 1fr)); gap: 0 1rem; margin: 0; padding: 0; list-style: none; }
 .album ul > li { position: relative; margin: 0.7rem 0 0; }
-.album ul > li:hover .postcard { rotate: 0deg; }
+.album ul > li:hover .envelope { rotate: 0deg; }
 .album li > button.plain { position: absolute; inset: 0; width: 100%; background: none; outline-offset: 4px; }
 
 .help { width: min(40rem, 100vw - 1.5rem); max-width: none; background: #14172e; }

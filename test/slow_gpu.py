@@ -41,7 +41,7 @@ def next_birthday(page):
         step()
         expect(heading(page), "For Galatea, on Neptune Throw 1")
         assert delivered(page) in ["–", "0"] and page.texts(".reply, .kept") == []
-        assert not any("Delivered" in text for text in page.texts(".postcard"))
+        assert not any("Delivered" in text for text in page.texts(".envelope"))
         assert not any("Neptune" in text for text in page.texts(".ways button"))
 
     expect_party_throw_in_album(page)

@@ -1,9 +1,9 @@
 // The album, with a page for each friend.
 import widgets/dialog
+import ./envelope_view { EnvelopeView }
 import ./errand { Errand }
 import ./face { Face }
 import ./game
-import ./postcard_view { Postcard }
 import ./shelf
 import ./state
 import ./words
@@ -58,7 +58,7 @@ view FriendPage(errand: Errand, on.leave) {
     <ul>
       for entry in @entries key entry.itinerary().code {
         <li>
-          <Postcard face={Face.kept(entry)}/>
+          <EnvelopeView face={Face.kept(entry)}/>
           <button
             class="plain"
             aria-label="Open {errand.friend}'s {entry.itinerary().label()}"

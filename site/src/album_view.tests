@@ -112,11 +112,11 @@ test "a delivery is kept even if the key that turns the postmaster off throws th
 
   // This batch delivers other cards by the same ways, and they replace nothing.
   tab.press("a")
-  envelopes = tab.texts(css(".album .postcard"))
+  envelopes = tab.texts(css(".album .envelope"))
   tab.press("escape")
   finish_flight(tab)
   tab.press("a")
-  expect counts(tab)[1] > 50 and tab.texts(css(".album .postcard")) == envelopes
+  expect counts(tab)[1] > 50 and tab.texts(css(".album .envelope")) == envelopes
 
   // It fits a phone, and opens at the page's present size.
   tab.visit("/?cards=2000")

@@ -126,8 +126,8 @@ test "two taps narrow a full batch until cards arrive on the birthday, and Neptu
   look(tab)
   expect 100 < counts(tab)[1] < 1000 and counts(tab).sum() == 100_000
   expect tab.has_text(css(".advice"), "Despina writes: “I've run out of mantelpiece")
-  expect tab.texts(css(".postcard strong")) == ["Earth", "Jupiter", "Saturn", "Uranus", "Neptune"]
-  expect tab.texts(css(".postcard .news")) == ["Delivered on Despina's birthday!"]
+  expect tab.texts(css(".envelope strong")) == ["Earth", "Jupiter", "Saturn", "Uranus", "Neptune"]
+  expect tab.texts(css(".envelope .news")) == ["Delivered on Despina's birthday!"]
   expect List
     .filled_by(100, k => chart_at(tab, vec2(0.45 + F32(k) / 1000, 0.5)))
     .any(it => it.b == 255)

@@ -161,12 +161,12 @@ test "pointing at a launch shows its card's route in the sky, and its postmarks 
     < 1.0
 
   days = route.card.envelope.postmarks().map(mark => words.date(mark.day))
-  expect tab.texts(css(".postcard li"))
+  expect tab.texts(css(".envelope li"))
     == ["Earth {days[0]}", "Jupiter {days[1]}", "Saturn {days[2]}"]
-  expect tab.has_text(css(".postcard .news"), "Lost. It missed by")
+  expect tab.has_text(css(".envelope .news"), "Lost. It missed by")
   point_on_chart(tab, vec2(0.7, 0.05))
   wait(500ms)
-  expect tab.texts(css(".postcard .news")) == ["Crashed into Jupiter."]
+  expect tab.texts(css(".envelope .news")) == ["Crashed into Jupiter."]
 }
 
 test "the keyboard can point at a launch on the chart, let it go, and circle it" {

@@ -3,10 +3,10 @@ import ./advice
 import ./chart_view { ChartView }
 import ./controls { AlbumButton, Help, ThrowButtons }
 import ./envelope { Fate }
+import ./envelope_view { EnvelopeView }
 import ./face { Face }
 import ./game
 import ./list_view { ListView }
-import ./postcard_view { Postcard }
 import ./state
 import ./words
 
@@ -37,7 +37,7 @@ pub view DeskView() {
         <p>{advice.about(state.world.flight, state.world.chosen)}</p>
       </div>
       if state.world.flight.report is some(report) {
-        <Postcard
+        <EnvelopeView
           face={Face.of(report.followed_card, @errand, state.world.flight.today())}
           aria-label="The card that's being followed"
         />

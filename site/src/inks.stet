@@ -1,4 +1,6 @@
-// Each planet postmarks in its own ink, which colors the cards, the chart and the postcard alike.
+// Each planet postmarks in its own ink, which colors the sky: its dashed ring, and the
+// specks, seals and routes of the cards that it has postmarked. The postmarks on the page's
+// envelopes have darker colors of their own, in style.css.
 import shading { Rgb, rgb }
 import ./planets { Planet }
 

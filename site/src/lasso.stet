@@ -1,4 +1,4 @@
-// A loop that's being drawn on the chart.
+// A loop on the chart, whether it's still being drawn, has led to a throw or is saved in the album.
 import json { Json }
 import math { tau }
 import shading { Vec2, direction, saturate, vec2 }

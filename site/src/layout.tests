@@ -96,7 +96,7 @@ fn is_in_view(tab: BrowserTab, target: Str, width: Int, height: Int) -> Bool {
 }
 
 fn expect_room(tab: BrowserTab) {
-  parts = [css("#sky"), css(".chart"), css(".ways"), css(".advice"), css(".postcard")]
+  parts = [css("#sky"), css(".chart"), css(".ways"), css(".advice"), css(".envelope")]
   for (width, height) in [(1280, 760), (1100, 720)] {
     tab.resize(width, height)
     for k, part in parts {
@@ -112,14 +112,14 @@ fn expect_room(tab: BrowserTab) {
   tab.resize(390, 800)
   for part in ["html", ".desk", ".ways"] { expect not tab.overflows_horizontally(css(part)) }
   tab.scroll_by(css(".counts"), 0.0, 2000.0)
-  expect is_in_view(tab, css(".ways"), 390, 800) and is_in_view(tab, css(".postcard"), 390, 800)
+  expect is_in_view(tab, css(".ways"), 390, 800) and is_in_view(tab, css(".envelope"), 390, 800)
 }
 
 test "the chart, the first rows and the whole envelope are in view together" {
   set_time_limit(30m)
   tab = open_game()
   finish_flight(tab)
-  expect tab.count(css(".postcard li")) == 5
+  expect tab.count(css(".envelope li")) == 5
   expect_room(tab)
 }
 
@@ -133,6 +133,6 @@ test "there's room for an envelope with six postmarks too" {
   tab.click(longest else panic("the list is empty"))
   tab.scroll_by(css(".ways"), 0.0, -2000.0)
   wait(750ms)
-  expect tab.count(css(".postcard li")) == 6
+  expect tab.count(css(".envelope li")) == 6
   expect_room(tab)
 }

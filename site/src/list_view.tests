@@ -180,7 +180,7 @@ test "a row is chosen by pointer, finger or keyboard, until she lets go or calls
   tab.tap(role(:button, "Earth, Jupiter"))
   wait(750ms)
   expect chosen_in(tab) == ["Earth, Jupiter"] and (counts(tab), list_of(tab)) == before
-  expect tab.texts(css(".postcard strong")) == ["Earth", "Jupiter"]
+  expect tab.texts(css(".envelope strong")) == ["Earth", "Jupiter"]
   expect tab.has_text(css(".advice"), "marks the nearest that went your way.")
   tab.press("space")
   expect chosen_in(tab).is_empty() and not tab.is_checked("Postmaster aims")
@@ -209,7 +209,7 @@ test "after the chart's arrows, choosing a row moves the ring to its best card" 
       row = role(:button, label)
       if is_by_keyboard { tab.press_in(row, "enter") } else { tab.click(row) }
       wait(750ms)
-      expect tab.texts(css(".postcard strong")).join(", ") == label
+      expect tab.texts(css(".envelope strong")).join(", ") == label
       expect envelope_of(tab).last() == "Delivered on Despina's birthday!"
     }
 

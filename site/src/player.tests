@@ -54,7 +54,7 @@ pub fn pause_on(tab: BrowserTab, date: Date) {
 }
 
 // The followed card's envelope, from top to bottom.
-pub fn envelope_of(tab: BrowserTab) -> List<Text> { tab.texts(css(".postcard p, .postcard li")) }
+pub fn envelope_of(tab: BrowserTab) -> List<Text> { tab.texts(css(".envelope p, .envelope li")) }
 
 // The pixel that a planet's label hangs from.
 pub fn label_of(tab: BrowserTab, planet: Planet) -> Vec2 {

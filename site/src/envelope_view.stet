@@ -2,8 +2,8 @@
 import ./face { Face }
 import ./words
 
-pub view Postcard(face: Face, ...article) {
-  <article class="postcard" ...>
+pub view EnvelopeView(face: Face, ...article) {
+  <article class="envelope" ...>
     <p class="posted">{face.posted}</p>
     <ol aria-label="Postmarks">
       for k, mark in face.postmarks key k {
