@@ -3,14 +3,31 @@
 
 :root { color-scheme: dark; --font-heading: "Iowan Old Style", Palatino, Georgia, serif; }
 html, body { margin: 0; height: 100%; background: #05060f; }
-/* The desk always leaves the sky enough room for its two sets of buttons, side by side. */
-main { --desk-width: min(clamp(24rem, min(36vw, 64vh), 44rem), 100vw - 17.5rem); display: grid; grid-template-columns: minmax(0, 1fr) var(--desk-width); height: 100dvh; color: #e9e6f2; }
+main {
+  /* The sky's buttons get their sizes from Stet's look. The timeline's three are largest on a touch
+     screen, so that's what is allowed for. The three that zoom keep 0.5rem from the sky's edge. */
+  --timeline-button: 2.75rem;
+  --zoom-button: 2rem;
+  --button-gap: 0.25rem;
+  --timeline-buttons: calc(3 * var(--timeline-button) + 2 * var(--button-gap));
+  --zoom-buttons: calc(3 * var(--zoom-button) + 2 * var(--button-gap) + 0.5rem);
+
+  /* The bar in a row of its own, a gap, the buttons and the margin under them. */
+  --two-row-timeline: calc(2rem + var(--button-gap) + var(--timeline-button) + 0.5rem);
+
+  /* The desk always leaves the sky room for a margin, and both sets of buttons 0.75rem apart. */
+  --least-sky: calc(1rem + var(--timeline-buttons) + 0.75rem + var(--zoom-buttons));
+  --desk-width: min(clamp(24rem, min(36vw, 64vh), 44rem), 100vw - var(--least-sky));
+
+  display: grid; grid-template-columns: minmax(0, 1fr) var(--desk-width); height: 100dvh; color: #e9e6f2;
+}
 button:not(.primary, .danger, :hover, [aria-pressed="true"]) { background: #1f2344; }
 canvas { position: absolute; inset: 0; width: 100%; height: 100%; touch-action: none; }
 
 .sky { position: relative; height: 100%; overflow: hidden; }
 .sky canvas:focus-visible { outline-offset: -3px; }
-.sky .alert { position: absolute; inset: min(45%, 100% - 11.25rem) 1rem auto; }
+/* In a short sky the notice begins 5.75rem above the timeline, which is room for it and the cake. */
+.sky .alert { position: absolute; inset: min(45%, 100% - var(--two-row-timeline) - 5.75rem) 1rem auto; }
 .sky > header { position: absolute; inset: 0 0 auto; padding: 1.1rem 1.4rem 2.5rem; background: linear-gradient(#05060fcc, #05060f88 45%, transparent); pointer-events: none; text-shadow: 0 0 8px #05060f; }
 .sky h1 { margin: 0; font: italic 1.7rem/1.2 var(--font-heading); color: #f6ecd6; }
 .sky time { font-variant-numeric: tabular-nums; letter-spacing: 0.08em; text-transform: uppercase; color: #aeb4d4; }
@@ -105,7 +122,8 @@ canvas { position: absolute; inset: 0; width: 100%; height: 100%; touch-action: 
 .advice { color: #d5d8ee; }
 .advice .reply { margin-bottom: 0.2rem; font: italic 1.1rem/1.25 var(--font-heading); color: #f8cf6d; }
 
-.timeline { position: absolute; inset: auto 8.5rem 0.5rem 1rem; display: flex; align-items: center; gap: 0.25rem; }
+/* It stops 1.5rem short of the buttons that zoom. */
+.timeline { position: absolute; inset: auto calc(var(--zoom-buttons) + 1.5rem) 0.5rem 1rem; display: flex; align-items: center; gap: var(--button-gap); }
 .timeline [aria-pressed="true"] { color: #201600; background: #f2b84b; }
 .bar { position: relative; flex: 1; height: 32px; margin: 0 0.4rem 0 0.8rem; cursor: pointer; touch-action: none; user-select: none; }
 /* A press that just misses an end still goes to it. */
@@ -132,7 +150,20 @@ canvas { position: absolute; inset: 0; width: 100%; height: 100%; touch-action: 
 .help h2 { outline: none; }
 .desk .help p, .help dl { margin: 0.8rem 0; color: inherit; }
 
-/* Where there's room, the advice and the envelope lie under the sky, and leave the desk to the list. */
+/* ## Layouts
+
+   Each window has one of five. The rules above give the plain one. No window is both wide and
+   narrow, and a block that's inside another adds to it.
+
+   Layout     Window                            Such as       Blocks
+   Wide       from 66rem by 36rem               1100 by 720   wide
+   Plain      any other that's over 57rem wide  1024 by 768   none
+   Narrow     over 46rem wide, up to 57rem      844 by 390    narrow
+   Sideways   up to 46rem wide, landscape       667 by 375    narrow, phone, sideways, small print
+   Upright    up to 46rem wide, portrait        390 by 800    narrow, phone, upright
+                                                360 by 640    those, and small print up to 23rem */
+
+/* Wide: the advice and the envelope lie under the sky, and leave the desk to the list. */
 @media (min-width: 66rem) and (min-height: 36rem) {
   main { --tray-height: 9.75rem; }
   .sky { height: calc(100% - var(--tray-height)); }
@@ -147,7 +178,10 @@ canvas { position: absolute; inset: 0; width: 100%; height: 100%; touch-action: 
   .toasts { --toasts-inset: 3.8rem calc(var(--desk-width) + 1rem) auto auto; }
 }
 
-/* In a narrow sky the bar would be too short between the buttons, so it has a row of its own. */
+/* Narrow: the bar has a row of its own, since between the buttons it would soon be under rule 10's
+   12.5rem. A query can't use the sizes in `main`, so if they change, add these up again:
+   desk 24 + margin 1 + timeline's buttons 8.75 + gap 0.25 + bar 12.5 + its margins 1.2
+   + space 1.5 + zoom buttons 7 = 56.2rem, which is rounded up. */
 @media (max-width: 57rem) {
   .timeline { right: 1rem; flex-wrap: wrap-reverse; pointer-events: none; }
   .timeline > * { pointer-events: auto; }
@@ -155,31 +189,33 @@ canvas { position: absolute; inset: 0; width: 100%; height: 100%; touch-action: 
   .sky > header { padding: 0.6rem 0.9rem 1.5rem; }
   .sky h1 { font-size: 1.2rem; }
   .sky .track { top: 0.6rem; right: 0.5rem; }
-}
 
-@media (max-width: 46rem) {
-  .chart { font-size: 0.65rem; }
-  .desk { gap: 0.5rem; padding: 0.6rem 0.9rem; }
-}
+  /* Phone: the desk is packed more tightly. */
+  @media (max-width: 46rem) {
+    .chart { font-size: 0.65rem; }
+    .desk { gap: 0.5rem; padding: 0.6rem 0.9rem; }
 
-/* A toast keeps to the desk, where it can't hide the bar. */
-@media (max-width: 46rem) and (orientation: landscape) {
-  .toasts { max-width: calc(var(--desk-width) - 2rem); }
-}
+    /* Sideways: a toast keeps to the desk, where it can't hide the bar. */
+    @media (orientation: landscape) {
+      .toasts { max-width: calc(var(--desk-width) - 2rem); }
+    }
 
-@media (max-width: 46rem) and (orientation: portrait) {
-  main { grid-template: 42% minmax(0, 1fr) / minmax(0, 1fr); }
-  .desk { border-left: 0; border-top: 1px solid #23274a; }
-}
+    /* Upright: the desk is under the sky. */
+    @media (orientation: portrait) {
+      main { grid-template: 42% minmax(0, 1fr) / minmax(0, 1fr); }
+      .desk { border-left: 0; border-top: 1px solid #23274a; }
+    }
 
-/* The sky and the desk are both as narrow as a small phone. */
-@media (max-width: 23rem), (max-width: 46rem) and (orientation: landscape) {
-  .sky .track { top: 2.1rem; }
-  .sky .alert { top: 4.6rem; padding: 0.4rem 0.6rem; font-size: 0.85rem; }
-  .desk h2 { font-size: 1.05rem; }
-  .desk hgroup p { font-size: 0.8rem; }
-  .counts { gap: 0.25rem; }
-  .counts div { padding-left: 0.3rem; }
-  .counts dt { font-size: 0.6rem; letter-spacing: 0; }
-  .counts dd { font-size: 0.9rem; }
+    /* Small print: the sky and the desk are both as narrow as a small phone. */
+    @media (orientation: landscape), (max-width: 23rem) {
+      .sky .track { top: 2.1rem; }
+      .sky .alert { top: 4.6rem; padding: 0.4rem 0.6rem; font-size: 0.85rem; }
+      .desk h2 { font-size: 1.05rem; }
+      .desk hgroup p { font-size: 0.8rem; }
+      .counts { gap: 0.25rem; }
+      .counts div { padding-left: 0.3rem; }
+      .counts dt { font-size: 0.6rem; letter-spacing: 0; }
+      .counts dd { font-size: 0.9rem; }
+    }
+  }
 }

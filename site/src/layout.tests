@@ -32,6 +32,31 @@ fn faults_at(tab: BrowserTab, width: Int, height: Int) -> List<Text> {
   faults.map(fault => "at {width} by {height}, {fault}")
 }
 
+test "each of the windows that style.css names has the layout that it says" {
+  tab = open_tab("/?cards=1000")
+  for (width, height, wanted) in [
+    (1100, 720, "tray under sky"),
+    (1024, 768, ""),
+    (844, 390, "own row"),
+    (667, 375, "own row, small print"),
+    (390, 800, "own row, desk under sky"),
+    (360, 640, "own row, desk under sky, small print"),
+  ] {
+    tab.resize(width, height)
+    [bar, pause, desk, tray, count] = [
+      css(".bar"), "Pause", css(".desk"), css(".tray"), css(".lost dd"),
+    ].map(it => tab.bounding_box(it)) else panic("there are five parts")
+    traits = [
+      ("tray under sky", tray.x < desk.x),
+      ("own row", bar.y + bar.height <= pause.y),
+      ("desk under sky", desk.y > 0.0),
+      ("small print", count.height < 20.0),
+    ]
+
+    expect traits.filter(it => it.1).map(it => it.0).join(", ") == wanted
+  }
+}
+
 // Every few widths are tried at the least height and at a drawn one.
 test "in a window of any size, the bar is long enough and no control is in another's way" {
   set_time_limit(30m)
