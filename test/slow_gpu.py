@@ -4,8 +4,7 @@ import sys
 
 sys.dont_write_bytecode = True
 from support.player import (
-    BY_SATURN, BY_URANUS, PARTY_TAP, album, delivered, expect, heading, make_party_throw,
-    narrow_twice,
+    BY_SATURN, BY_URANUS, album, delivered, expect, expect_third_throw, heading, make_party_throw,
 )
 from support.slow_page import Page
 
@@ -17,12 +16,6 @@ def show_birthday_ahead_of_counts(page):
     page.click(".cake")
     page.frames()
     expect(delivered(page), "0")
-
-
-def expect_third_throw(page, entry, friend):
-    page.press("a")
-    page.click(f'[aria-label="{entry}"]')
-    expect(heading(page), f"For {friend}, on Neptune Throw 3")
 
 
 def expect_party_throw_in_album(page):
@@ -80,25 +73,6 @@ def with_the_postmaster_on(page):
     expect(album(page), [])
 
 
-def two_friends(page):
-    page.open()
-    page.hold_answers()
-    for first_tap in [PARTY_TAP, (0.6271, 0.1061)]:
-        narrow_twice(page, first_tap)
-        page.click(".cake")
-        page.frames()
-        page.press("n")
-    page.press("p")
-    expect(album(page), [])
-
-    page.settle()
-    expect((heading(page), delivered(page)), ("For Proteus, on Neptune Throw 1", "0"))
-    to_galatea = "Open Galatea's Earth, Jupiter, Neptune"
-    expect(album(page), [BY_SATURN, BY_URANUS, to_galatea])
-    for entry, friend in [(BY_SATURN, "Despina"), (BY_URANUS, "Despina"), (to_galatea, "Galatea")]:
-        expect_third_throw(page, entry, friend)
-
-
 with Page() as page:
     next_birthday(page)
     another_throw(page, lambda: page.press("w"), 2)
@@ -106,4 +80,3 @@ with Page() as page:
     another_throw(page, lambda: page.click("#chart"), 4)
     home(page)
     with_the_postmaster_on(page)
-    two_friends(page)

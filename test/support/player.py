@@ -39,3 +39,9 @@ def make_party_throw(page):
     narrow_twice(page, PARTY_TAP)
     page.settle()
     expect(heading(page), "For Despina, on Neptune Throw 3")
+
+
+def expect_third_throw(page, entry, friend):
+    page.press("a")
+    page.click(f'[aria-label="{entry}"]')
+    expect(heading(page), f"For {friend}, on Neptune Throw 3")
