@@ -9,8 +9,8 @@ import ./route { Route }
 import ./throw { Throw }
 import ./tile
 import ./player {
-  chart_at, colors_around, counts, day_of, go_to_birthday, heading, label_of, list_of, look,
-  make_party_throw, narrow_by_taps, open_game, sky_near, wait_for_day,
+  album_of, chart_at, colors_around, counts, day_of, go_to_birthday, heading, label_of, list_of,
+  look, make_party_throw, narrow_by_taps, open_game, sky_near, wait_for_day,
 }
 
 with test_tabs
@@ -155,6 +155,26 @@ test "the more cards that arrive, the more the friend has to say" {
   expect (counts(tab)[1] - 122).abs() <= 3
   expect list_of(tab).filter(row => row.delivered > 0).map(row => row.way) == ["E J N"]
   expect tab.is_visible("Galatea writes: “I've run out of mantelpiece.”")
+}
+
+test "README.md's steps get a first card delivered" {
+  set_time_limit(30m)
+  tab = open_game()
+  tab.click("Postmaster aims")
+  bar = tab.bounding_box(css(".bar"))
+  for number in 1..=3 {
+    tab.point_at(css(".bar"), bar.width - 2.0, bar.height / 2.0)
+    tab.pointer_down()
+    tab.pointer_up()
+    wait(2s)
+    expect heading(tab).contains("Throw {number}")
+    expect tab.has_text(css(".advice"), "None arrived on the day.") == (number < 3)
+    if number < 3 { tab.press("c") }
+  }
+
+  expect (counts(tab)[1] - 21).abs() <= 3
+  expect tab.is_visible("Despina writes: “You remembered! They're all on the mantelpiece.”")
+  expect album_of(tab) == ["Despina's E J S N", "Despina's E J S U N"]
 }
 
 test "left alone, the postmaster draws a loop around the best card and throws again" {
