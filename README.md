@@ -30,7 +30,7 @@ The solar system is a storybook one. Its planets are closer, larger and heavier 
 - *Proved* holds for every input, in calls that return. It trusts the browser and its GPU.
 - *Proved of the source* is for code that has floats and runs on the GPU, which may regroup its formulas. It catches a slip in the code, but isn't promised in a browser.
 - *Checked* means that the page checks it each time as it runs.
-- *Only tested* means that no proof covers it. No proof covers what the page shows, or what it reads back from a GPU.
+- *Only tested* means that no proof covers it. No proof covers what the page draws, or what it reads back from a GPU.
 
 ### 1. Every card is flying, delivered, crashed or lost, and the counts total the batch
 - It's *delivered* if it reaches Neptune on the birthday.
@@ -117,7 +117,7 @@ Until the page shows that date, it begins "To be thrown", has no postmark, and s
 
 **Proved.** Once a flight's birthday is noted as drawn, the album is owed that flight if the postmaster is off, or is turned off while it's still at the birthday or later. Nothing becomes owed while he's on. What's owed stays so, with its own throw, until it's given up, or the GPU has answered and it's offered to the album, just once. Each delivered card in that answer is offered, and no other, with its own launch and postmarks and its flight's friend and loops. A late answer changes nothing else.
 
-Given the saved entries, the album has each friend's itineraries once and leaves none out, and an entry counts as new just when it isn't there. Opening an entry chooses its itinerary, and throws a batch of the present size for its friend, with just its loops unless it stops short. The album is only emptied once you've confirmed, and every flight noted as drawn has been given up for good.
+Given the saved entries, the album has each friend's itineraries once and leaves none out, and an entry counts as new just when it isn't there. Opening an entry chooses its itinerary, and throws a batch of the present size for its friend, with just its loops unless it stops short. The album is only emptied once you've confirmed. That first gives up every flight whose birthday was noted as drawn, and none of those is offered again.
 
 **Only tested** are that the page notes each frame and asks the GPU, that the answer has a card for each delivering itinerary, and that the page adds the entries and says so. Saving is only tested too, so it isn't proved that a new entry is kept, or that an old one is never lost or replaced, even before a reload. The same goes for a kept envelope's words, and that an opened entry delivers as before, stops short only at a thin loop, and can be widened.
 
